@@ -1,0 +1,15 @@
+# Notes
+
+## Open questions about the spec
+- **Does an urgent message interrupt a normal handler that's already running?** The spec says only that urgent messages go first. Here it does, between two instructions, and the normal handler then goes on where it stopped.
+- **Is a link's delay for one hop or for the whole trip?** Here the caller gives one delay for each ordered pair of cores. There's no routing and no contention, and queues never fill.
+- **How can two messages from one sender arrive together?** With a fixed delay and one send in a cycle they couldn't, though the spec orders them. Here a send may hold its message for extra cycles, which also gives programs timers.
+- **What should a core's mistake do,** such as a store outside its memory? Here the whole run fails with the earliest one, so that nobody takes a broken experiment for a result.
+
+## Rules that must always hold
+1. The same program and delays give the same memories, counts and cycles, on any number of host threads.
+2. A message is never handled before its arrival cycle, and no later than the first cycle in which its core may take it.
+3. Urgent messages go first. Within a priority the earliest arrival goes first, and equal arrivals are ordered by sender and then by sending order.
+4. No core runs past a cycle in which a message that it hasn't been given could still arrive.
+5. No message is lost or handled twice, and only a core's own handlers change its memory.
+6. No program bytes crash the host: bad bytes are refused, and a core's mistake is reported.
