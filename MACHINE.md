@@ -1,0 +1,42 @@
+# The machine
+This page defines the machine exactly. Nothing here depends on the host.
+
+## Instructions
+Every core runs the same code, which isn't in its memory. A handler has sixteen 32-bit registers, r0 to r15. r0 is always 0, and a program that would write it is refused. Every instruction takes one cycle, and arithmetic wraps.
+
+An instruction has three register fields, `a`, `b` and `c`, and a 32-bit `number`. Below, `x` is register `c` plus `number`. Fields that an instruction doesn't use are ignored.
+
+| Opcode | Instruction | What it does |
+|-|-|-|
+| 0 | `end` | Ends the handler |
+| 1 | `set a, x` | a = x |
+| 2, 3, 4 | `add`, `sub`, `mul a, b, x` | a = b + x, b - x, b * x |
+| 5, 6 | `div`, `rem a, b, x` | a = the unsigned quotient or remainder of b / x |
+| 7, 8, 9 | `and`, `or`, `xor a, b, x` | a = b and x, combined bit by bit |
+| 10, 11, 12 | `shl`, `shr`, `sar a, b, x` | a = b shifted by x mod 32: left, right, or right keeping its sign |
+| 13, 14 | `load`, `loadb a, x` | a = the little-endian word, or the byte, at address x. A word needn't be aligned |
+| 15, 16 | `store`, `storeb a, x` | Stores a, or its low byte, at address x |
+| 17 | `jump number` | Goes to that instruction, counting from 0 |
+| 18, 19 | `beq`, `bne a, b, number` | Goes there if a = b, or if a ≠ b |
+| 20, 21 | `blt`, `bge a, b, number` | Goes there if a < b, or if a ≥ b, as signed numbers |
+| 22, 23 | `bltu`, `bgeu a, b, number` | The same, as unsigned numbers |
+| 24 | `call a, number` | a = the next instruction's position, and goes to `number` |
+| 25 | `ret a` | Goes to the position in a |
+| 26, 27 | `send`, `urgent a, number, c` | Sends r1 to r4 to handler `number` on core a, at normal or urgent priority, held for c extra cycles |
+| 28, 29 | `core`, `cores a` | a = this core's number, counting from 0, or how many cores there are |
+| 30 | `cycle a` | a = the low 32 bits of this instruction's cycle |
+
+## Program bytes
+Numbers are little-endian, and nothing may follow the data.
+
+| Bytes | What |
+|-|-|
+| 4 | `KLC1` |
+| 4 | How many handlers there are, from 1 to 65,536 |
+| 4 | How many instructions there are |
+| 4 | How many bytes of data there are |
+| 4 for each handler | The position of its first instruction |
+| 8 for each instruction | The opcode, `a`, `b` and `c` in a byte each, and then `number` |
+| the rest | The data, which each core's memory begins with |
+
+A program is refused if it names an opcode, register, handler or instruction that doesn't exist, or if its last instruction isn't `end`, `jump` or `ret`.
