@@ -40,3 +40,15 @@ Numbers are little-endian, and nothing may follow the data.
 | the rest | The data, which each core's memory begins with |
 
 A program is refused if it names an opcode, register, handler or instruction that doesn't exist, or if its last instruction isn't `end`, `jump` or `ret`.
+
+## Assembly
+`kilocore.assemble` turns text into program bytes. A line holds one of these, and `;` begins a comment.
+
+| Line | Meaning |
+|-|-|
+| `handler name` | A handler begins here. Handlers are numbered from 0 in the order they're written |
+| `name:` | A label. Labels and handlers share one set of names, and a jump may go to either |
+| `data 1, -2, 0xff` | Adds these words to the data |
+| `add r1, r2, 5` | An instruction, with its operands in the table's order |
+
+Write `x` as `r3`, `12`, `r3 + 12` or `r3 - 12`. A number is decimal or hexadecimal, from -2^31 to 2^32 - 1. A send may leave out its last operand, and then isn't held.

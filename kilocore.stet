@@ -3,8 +3,13 @@
 
 pub module
 
+import ./machine/assembler
 import ./machine/program
 
 pub type Flaw = program.Flaw
 
+pub type BadAssembly = assembler.BadAssembly
 pub type BadProgram = program.BadProgram
+
+// Turns assembly text into program bytes.
+pub fn assemble(source: Str) -> List<u8> fails BadAssembly { assembler.assemble(source) }
