@@ -4,10 +4,16 @@
 pub module
 
 import ./machine/assembler
+import ./machine/links
 import ./machine/program
+
+pub type Delay = links.Delay
 
 pub type Flaw = program.Flaw
 
+pub type Links = links.Links
+
+pub type BadLinks = links.BadLinks
 pub type BadAssembly = assembler.BadAssembly
 pub type BadProgram = program.BadProgram
 

@@ -1,0 +1,90 @@
+// How long a message takes from each core to each other one.
+
+// A message names a core in 16 bits. The delays of that many cores already fill 16 GiB.
+pub const max_cores = 1 << 16
+pub const max_delay = 0xffff_ffff
+
+// With no delay, a core could act on a message in the cycle that it's sent, and no two cores could
+// be advanced apart.
+pub type Delay = u32 where it >= 1
+
+// The machine's cores, and the delay in cycles for each ordered pair of them.
+pub type Links {
+  // The delay from one core to another is `rows[sender][receiver]`.
+  pub readonly rows: List<List<Delay>>,
+  // The shortest delay between two different cores, or `max_delay` if there's only one core.
+  pub readonly shortest_delay: Delay,
+}
+
+// Why delays were refused.
+pub type BadLinks =
+  | bad_core_count
+  | not_square(Int)      // Holds the row that has the wrong size.
+  | bad_delay(Int, Int)  // Holds the sender and the receiver.
+
+BadLinks is Shown {
+  fn text(self) -> Text {
+    match self {
+      :bad_core_count => "a machine needs from 1 to {max_cores} cores"
+      :not_square(row) => "row {row} doesn't have one delay for each core"
+      :bad_delay(sender, receiver) => {
+        "the delay from core {sender} to core {receiver} isn't from 1 to {max_delay} cycles"
+      }
+    }
+  }
+}
+
+// Asks `delay(sender, receiver)` once for each pair of cores, including a core and itself.
+pub fn Links.from_function(core_count: Int, delay: fn(Int, Int) -> Int) -> Links fails BadLinks {
+  if not (1 <= core_count <= max_cores) { fail :bad_core_count }
+  var rows = List<List<Delay>>()
+  for sender in 0..core_count {
+    var row = List<Delay>()
+    for receiver in 0..core_count {
+      row.push(to_delay(delay(sender, receiver)) else fail :bad_delay(sender, receiver))
+    }
+
+    rows.push(row)
+  }
+
+  Links { shortest_delay: shortest_between_cores(rows), rows }
+}
+
+// Takes the delay from one core to another from `rows[sender][receiver]`.
+pub fn Links.from_table(rows: [List<Int>]) -> Links fails BadLinks {
+  if rows.find_where(row => row.size != rows.size) is some(row) { fail :not_square(row) }
+  Links.from_function(rows.size, (sender, receiver) => rows[sender][receiver])
+}
+
+// Every message takes the same time.
+pub fn Links.uniform(core_count: Int, delay: Int) -> Links fails BadLinks {
+  Links.from_function(core_count, (_, _) => delay)
+}
+
+// A grid whose cores are numbered row by row. A message takes `base` cycles, and `per_hop` more for
+// each step along a row or a column.
+pub fn Links.mesh(width: u16, height: u16, base: u32, per_hop: u32) -> Links fails BadLinks {
+  if width == 0 { fail :bad_core_count }
+  columns = Int(width)
+  Links.from_function(columns * height, (sender, receiver) => {
+    across = (sender % columns - receiver % columns).abs()
+    down = (sender / columns - receiver / columns).abs()
+    (across + down) * per_hop + base
+  })
+}
+
+pub fn Links.core_count(self) -> Size { @rows.size }
+
+fn to_delay(cycles: Int) -> Delay? { Delay.of(try u32.of(cycles)) }
+
+// A core's delay to itself doesn't count, since those messages go straight into its own inbox.
+fn shortest_between_cores(rows: [List<Delay>]) -> Delay {
+  var shortest: Delay = max_delay
+  for sender, row in rows {
+    for receiver, delay in row {
+      if sender != receiver and delay < shortest { shortest = delay }
+    }
+  }
+
+  shortest
+}
