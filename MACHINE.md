@@ -52,3 +52,15 @@ A program is refused if it names an opcode, register, handler or instruction tha
 | `add r1, r2, 5` | An instruction, with its operands in the table's order |
 
 Write `x` as `r3`, `12`, `r3 + 12` or `r3 - 12`. A number is decimal or hexadecimal, from -2^31 to 2^32 - 1. A send may leave out its last operand, and then isn't held.
+
+## Messages and dispatch
+A message that's sent in cycle `t` arrives in cycle `t + delay + hold`, where `delay` is the link's, from the sender to the receiver. A core may send to itself. Sending never blocks, and no queue fills.
+
+Each core begins with one normal message, from itself to handler 0, whose words are zero and which arrives in cycle 0. In every cycle, a core does this:
+1. If no urgent handler is running and an urgent message has arrived, it starts that message's handler. A normal handler that was running is suspended, and keeps its registers.
+2. Otherwise, if no handler is running or suspended and a normal message has arrived, it starts that message's handler.
+3. It runs one instruction of its urgent handler if it has one, or else of its normal handler. With neither, it's idle.
+
+So a handler's first instruction runs in the cycle in which it starts. Of the messages of one priority that have arrived, the earliest arrival is taken. If several arrived together, it's the one from the lowest-numbered sender, and then the one that was sent first.
+
+A handler starts with the message's words in r1 to r4, the sender's number in r5, and 0 in the other registers.
