@@ -64,3 +64,6 @@ Each core begins with one normal message, from itself to handler 0, whose words 
 So a handler's first instruction runs in the cycle in which it starts. Of the messages of one priority that have arrived, the earliest arrival is taken. If several arrived together, it's the one from the lowest-numbered sender, and then the one that was sent first.
 
 A handler starts with the message's words in r1 to r4, the sender's number in r5, and 0 in the other registers.
+
+## Faults
+It's a fault to load or store a byte that's outside the core's memory, to divide by zero, to send to a core that doesn't exist, or to `ret` to an instruction that doesn't exist.

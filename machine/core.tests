@@ -1,0 +1,104 @@
+import ./assembler { assemble }
+
+// Runs core 1 of 2 by itself, with 16 bytes of memory and delays of 3 cycles. In `source`, a slash
+// separates lines. Returns the core's report, and what it sent to others.
+fn run_alone(source: Str, window: Int = 100) -> (CoreReport, List<Message>) {
+  links = Links.uniform(2, 3)
+  program = Program.decode(assemble("handler boot\n{source.replace("/", "\n")}"))
+  setup = Setup { program, links, records_starts: true }
+  var core = Core(1, setup.program, 16), outbox = List<Message>()
+  for count in 1..=100 / window { core.advance(setup, count * window, edit outbox) }
+  (core.into_report(), outbox)
+}
+
+fn r1_after(source: Str) -> u32 {
+  run_alone("{source} / store r1, 0 / end").0.memory.load_le32(0)
+}
+
+test r1_after {
+  "set r2, -1 / add r1, r2, 3"                   => 2
+  "set r2, 4 / sub r1, r0, r2 + 1"               => 0xffff_fffb
+  "set r2, 0x10001 / mul r1, r2, r2"             => 0x2_0001
+  "set r2, -1 / div r1, r2, 2"                   => 0x7fff_ffff
+  "set r2, -1 / rem r1, r2, 10"                  => 5
+  "set r2, 12 / and r1, r2, 10"                  => 8
+  "set r2, 12 / or r1, r2, 10"                   => 14
+  "set r2, 12 / xor r1, r2, 10"                  => 6
+  "set r2, -1 / shl r1, r2, 36"                  => 0xffff_fff0
+  "set r2, -16 / shr r1, r2, 34"                 => 0x3fff_fffc
+  "set r2, -16 / sar r1, r2, 34"                 => 0xffff_fffc
+  "data 0x44332211, 0x55 / load r1, 1"           => 0x5544_3322
+  "data 0x8000 / loadb r1, 1"                    => 0x80
+  "set r2, 0x1234 / storeb r2, 15 / load r1, 12" => 0x3400_0000
+  "call r1, f / jump out / f: / add r1, r1, 0 / ret r1 / out:" => 1
+  "core r1"                                      => 1
+  "cores r1"                                     => 2
+  "set r2, 0 / set r2, 0 / cycle r1"             => 2
+}
+
+// Whether the branch is taken for -1 and 1, for 1 and 1, and for 1 and -1.
+fn branches(mnemonic: Str) -> List<Bool> {
+  [(-1, 1), (1, 1), (1, -1)].map(((a, b)) => {
+    r1_after("set r2, {a} / set r3, {b} / {mnemonic} r2, r3, taken / set r1, 1 / taken:") == 0
+  })
+}
+
+test branches {
+  "beq"  => [false, true, false]
+  "bne"  => [true, false, true]
+  "blt"  => [true, false, false]
+  "bge"  => [false, true, true]
+  "bltu" => [false, false, true]
+  "bgeu" => [true, true, false]
+}
+
+test "an instruction that can't be carried out is a fault" {
+  (line, cause) = each(
+    ("load r1, 13", Cause.bad_address(13)),
+    ("store r1, 13", Cause.bad_address(13)),
+    ("store r1, -1", Cause.bad_address(0xffff_ffff)),
+    ("loadb r1, 16", Cause.bad_address(16)),
+    ("storeb r1, 16", Cause.bad_address(16)),
+    ("div r1, r2, 0", Cause.division_by_zero),
+    ("rem r1, r2, 0", Cause.division_by_zero),
+    ("send r2, boot", Cause.no_such_core(2)),
+    ("ret r3", Cause.bad_return(4)),
+  )
+
+  _ = run_alone("set r2, 2 / set r3, 4 / {line} / end") catch Fault(found) {
+    expect found == Fault { cycle: 2, core: 1, position: 2, cause }
+    return
+  }
+
+  expect false
+}
+
+test "a message carries r1 to r4, and arrives after the link's delay and its hold" {
+  (_, sent) = run_alone("set r1, 7 / set r4, 9 / urgent r0, other, r1 / handler other / end")
+  expect sent == [
+    Message {
+      arrival: 12,
+      sent: 2,
+      words: [7, 0, 0, 9],
+      sender: 1,
+      receiver: 0,
+      handler: 1,
+      priority: :urgent,
+    },
+  ]
+}
+
+test "an urgent handler interrupts a normal one, which then goes on with its own registers" {
+  source = """
+    core r6 / set r7, 5 / urgent r6, alarm
+    again: / add r1, r1, 1 / bne r1, r7, again
+    store r1, 0 / end
+    handler alarm / store r5, 4 / store r7, 8 / set r1, 99 / end
+    """
+
+  (result, _) = run_alone(source, window: each(1, 2, 5, 100))
+  expect result.starts.map(start => (start.cycle, start.handler)) == [(0, 0), (5, 1)]
+  expect [0, 4, 8].map(address => result.memory.load_le32(address)) == [5, 1, 0]
+  expect (result.normal_cycles, result.urgent_cycles) == (15, 4)
+  expect result.handler_counts == [1, 1] and result.messages_sent == 1
+}

@@ -1,0 +1,43 @@
+// What a run gives back. None of it depends on the host.
+
+import ./inbox { Priority }
+
+pub data CoreReport {
+  memory: List<u8>,
+  // How many times each handler started, by its number.
+  handler_counts: List<Int>,
+  // The cycles spent in handlers of each priority. In the rest, the core was idle.
+  normal_cycles: Int = 0,
+  urgent_cycles: Int = 0,
+  messages_sent: Int = 0,
+  // Every handler's start, in order. It's empty unless the run was asked to record them.
+  starts: List<HandlerStart> = [],
+}
+
+// The cycle in which a handler started, and the message that started it.
+pub data HandlerStart {
+  cycle: Int,
+  handler: Int,
+  priority: Priority,
+  sender: Int,
+  sent: Int,
+  arrival: Int,
+}
+
+// An instruction that a core couldn't carry out.
+pub data Fault { cycle: Int, core: Int, position: Int, cause: Cause }
+
+pub type Cause = bad_address(u32) | division_by_zero | no_such_core(u32) | bad_return(u32)
+
+Fault is Shown {
+  fn text(self) -> Text {
+    what = match @cause {
+      :bad_address(address) => "reached outside its memory, from address {address}"
+      :division_by_zero => "divided by zero"
+      :no_such_core(core) => "sent to core {core}, which doesn't exist"
+      :bad_return(position) => "returned to instruction {position}, which doesn't exist"
+    }
+
+    "in cycle {@cycle}, at instruction {@position}, core {@core} {what}"
+  }
+}
