@@ -67,3 +67,8 @@ A handler starts with the message's words in r1 to r4, the sender's number in r5
 
 ## Faults
 It's a fault to load or store a byte that's outside the core's memory, to divide by zero, to send to a core that doesn't exist, or to `ret` to an instruction that doesn't exist.
+
+A run that has a fault gives no report. It fails with the fault of the earliest cycle, and of the lowest-numbered core in that cycle.
+
+## The end of a run
+Cycles are counted from 0. A run is finished when no handler is running and no message is left, and its length is one more than the last cycle in which an instruction ran. If it hasn't finished within `max_cycles`, it stops with every core exactly as it was after that many cycles.

@@ -4,18 +4,61 @@
 pub module
 
 import ./machine/assembler
+import ./machine/core { Setup }
+import ./machine/inbox
 import ./machine/links
-import ./machine/program
-
-pub type Delay = links.Delay
-
-pub type Flaw = program.Flaw
+import ./machine/program { Program }
+import ./machine/report
+import ./machine/scheduler
 
 pub type Links = links.Links
+pub type Delay = links.Delay
+pub type CycleCount = scheduler.CycleCount
+
+pub type Report = report.Report
+pub type CoreReport = report.CoreReport
+pub type Ending = report.Ending
+pub type HandlerStart = report.HandlerStart
+pub type Priority = inbox.Priority
 
 pub type BadLinks = links.BadLinks
 pub type BadAssembly = assembler.BadAssembly
 pub type BadProgram = program.BadProgram
+pub type Flaw = program.Flaw
+pub type Fault = report.Fault
+pub type Cause = report.Cause
+
+// An address has 32 bits.
+pub type MemorySize = Int where 0 <= it <= 1 << 32
+
+pub data Options {
+  // The bytes of memory that each core has.
+  memory_size: MemorySize = 4096,
+  // The run stops after this many cycles. Set it for any program that might not finish.
+  max_cycles: CycleCount = scheduler.most_cycles,
+  // Whether each core's report lists the start of every handler.
+  records_starts: Bool = false,
+}
+
+// The program's data doesn't fit in a core's memory.
+pub data MemoryTooSmall { needed: Int }
+
+MemoryTooSmall is Shown {
+  fn text(self) -> Text {
+    "the program's data needs a memory_size of at least {@needed}"
+  }
+}
 
 // Turns assembly text into program bytes.
 pub fn assemble(source: Str) -> List<u8> fails BadAssembly { assembler.assemble(source) }
+
+// Runs the program on every core of `network`, until no work is left or `max_cycles` have passed.
+pub fn run(program_bytes: [u8], network: Links, options: Options = Options {}) -> Report
+    fails BadProgram | MemoryTooSmall | Fault {
+  decoded = Program.decode(program_bytes)
+  needed = decoded.initial_data.size
+  if needed > options.memory_size { fail MemoryTooSmall { needed } }
+
+  setup = Setup { program: decoded, links: network, records_starts: options.records_starts }
+  scheduler.run(setup, options.memory_size, options.max_cycles)
+}

@@ -48,6 +48,8 @@ pub fn Core.new(id: u16, program: Program, memory_size: Size) -> Core {
 
 pub fn Core.into_report(take self) -> CoreReport { take @report }
 
+pub fn Core.messages_pending(self) -> Int { @inbox.size() }
+
 pub fn Core.receive(edit self, message: Message) {
   // Otherwise this core was advanced too far, and may have missed the message's cycle.
   require message.arrival >= @clock

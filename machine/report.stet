@@ -2,6 +2,20 @@
 
 import ./inbox { Priority }
 
+pub data Report {
+  ending: Ending,
+  // How long the run took on the simulated machine.
+  cycles: Int,
+  // How many times each handler started, on all cores together.
+  handler_counts: List<Int>,
+  // Messages whose handlers hadn't started. There are none if the run finished.
+  messages_pending: Int,
+  cores: List<CoreReport>,
+}
+
+// Whether the machine ran out of work, or was stopped at `max_cycles` with some left.
+pub type Ending = finished | cycle_limit
+
 pub data CoreReport {
   memory: List<u8>,
   // How many times each handler started, by its number.
@@ -12,6 +26,11 @@ pub data CoreReport {
   messages_sent: Int = 0,
   // Every handler's start, in order. It's empty unless the run was asked to record them.
   starts: List<HandlerStart> = [],
+}
+
+// The cycles that all cores together spent in handlers, which is also how many instructions ran.
+pub fn Report.busy_cycles(self) -> Int {
+  @cores.sum(core => core.normal_cycles + core.urgent_cycles)
 }
 
 // The cycle in which a handler started, and the message that started it.

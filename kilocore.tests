@@ -1,0 +1,103 @@
+// The expected cycles here were worked out by hand from MACHINE.md.
+
+// In `source`, a slash separates lines.
+fn try_out(source: Str, network: Links, options: Options = Options {}) -> Report {
+  bytes = assemble(source.replace("/", "\n"))
+  run(bytes, network, Options { ..options, records_starts: true })
+}
+
+fn start_cycles(result: Report, id: Int) -> List<Int> {
+  result.cores[id].starts.map(start => start.cycle)
+}
+
+// Core 0 sends a count to core 1, and it goes back and forth until it's 3.
+const ping_pong = """
+  handler boot / core r6 / bne r6, r0, done / set r6, 1 / send r6, ball
+  done: / end
+  handler ball / add r1, r1, 1 / store r1, 0 / set r6, 3 / beq r1, r6, done / send r5, ball / end
+  """
+
+test "a run returns memories, handler counts and cycle totals" {
+  result = try_out(ping_pong, Links.from_table([[1, 10], [20, 1]]), Options { memory_size: 4 })
+  expect start_cycles(result, 0) == [0, 37] and start_cycles(result, 1) == [0, 13, 51]
+  expect (result.ending, result.cycles, result.messages_pending) == (:finished, 56, 0)
+  expect result.cores.map(each => each.memory) == [[2, 0, 0, 0], [3, 0, 0, 0]]
+  expect result.cores.map(each => each.handler_counts) == [[1, 1], [1, 2]]
+  expect result.handler_counts == [2, 3] and result.busy_cycles() == 25
+}
+
+test "a run stops at exactly its limit, even inside a handler" {
+  (max_cycles, ending, cycles, pending, stored) = each(
+    (0, Ending.cycle_limit, 0, 2, 0),
+    (13, Ending.cycle_limit, 13, 1, 0),
+    (14, Ending.cycle_limit, 14, 0, 0),
+    (15, Ending.cycle_limit, 15, 0, 1),
+    (55, Ending.cycle_limit, 55, 0, 3),
+    (56, Ending.finished, 56, 0, 3),
+    (57, Ending.finished, 56, 0, 3),
+  )
+
+  result = try_out(ping_pong, Links.from_table([[1, 10], [20, 1]]), Options { max_cycles })
+  expect (result.ending, result.cycles, result.messages_pending) == (ending, cycles, pending)
+  expect result.cores[1].memory[0] == stored
+}
+
+test "equal arrivals go urgent first, then by sender, then by sending order" {
+  // Everything reaches core 0 in cycle 20, and higher cores send theirs with longer holds.
+  source = """
+    handler boot / core r6 / beq r6, r0, done
+    add r7, r6, 3 / add r8, r6, 2 / add r9, r6, 1
+    send r0, note, r7 / send r0, note, r8 / urgent r0, note, r9
+    handler note / done: / end
+    """
+
+  result = try_out(source, Links.from_function(3, (sender, _) => 12 - sender))
+  starts = result.cores[0].starts[1..]
+  expect starts.all(start => start.arrival == 20)
+  expect starts.map(start => (start.cycle, start.priority, start.sender, start.sent)) == [
+    (20, :urgent, 1, 7),
+    (21, :urgent, 2, 7),
+    (22, :normal, 1, 5),
+    (23, :normal, 1, 6),
+    (24, :normal, 2, 5),
+    (25, :normal, 2, 6),
+  ]
+}
+
+test "an urgent message interrupts a core that's spinning, in its arrival cycle" {
+  source = """
+    handler boot / core r6 / bne r6, r0, other
+    spin: / load r1, 0 / beq r1, r0, spin / end
+    other: / urgent r0, release / end
+    handler release / store r5, 0 / end
+    """
+
+  delay = each(1, 2, 7, 100)
+  result = try_out(source, Links.uniform(2, delay))
+  expect start_cycles(result, 0) == [0, 2 + delay] and result.ending == :finished
+}
+
+test "long idle stretches are skipped, and cycles are counted past 32 bits" {
+  source = "handler boot / set r6, -1 / send r0, late, r6 / end / handler late / end"
+  result = try_out(source, Links.uniform(each(1, 3), 0xffff_ffff))
+  expect start_cycles(result, 0)[1] == (1 << 33) - 1
+}
+
+test "the fault that's reported is the earliest, and then the lowest core's" {
+  // Cores 0 and 1 get there a cycle later than cores 2 and 3.
+  source = """
+    handler boot / core r6 / shr r6, r6, 1 / bne r6, r0, bad / set r1, 0
+    bad: / div r1, r1, 0 / end
+    """
+
+  expect try_out(source, Links.uniform(4, each(1, 50))) fails Fault { cycle: 3, core: 2, .. }
+  expect try_out(source, Links.uniform(4, 50), Options { max_cycles: 3 }) succeeds
+}
+
+test "bad bytes and data that doesn't fit are refused" {
+  network = Links.uniform(1, 1)
+  bytes = assemble("data 1, 2\nhandler boot\nend")
+  expect run(bytes[1..], network) fails BadProgram.not_a_program
+  expect run(bytes, network, Options { memory_size: 7 }) fails MemoryTooSmall { needed: 8 }
+  expect run(bytes, network, Options { memory_size: 8 }) succeeds
+}
