@@ -18,7 +18,8 @@ const ping_pong = """
   """
 
 test "a run returns memories, handler counts and cycle totals" {
-  result = try_out(ping_pong, Links.from_table([[1, 10], [20, 1]]), Options { memory_size: 4 })
+  options = Options { memory_size: 4, max_cycles: 1000 }
+  result = try_out(ping_pong, Links.from_table([[1, 10], [20, 1]]), options)
   expect start_cycles(result, 0) == [0, 37] and start_cycles(result, 1) == [0, 13, 51]
   expect (result.ending, result.cycles, result.messages_pending) == (:finished, 56, 0)
   expect result.cores.map(each => each.memory) == [[2, 0, 0, 0], [3, 0, 0, 0]]
@@ -73,7 +74,7 @@ test "an urgent message interrupts a core that's spinning, in its arrival cycle"
     """
 
   delay = each(1, 2, 7, 100)
-  result = try_out(source, Links.uniform(2, delay))
+  result = try_out(source, Links.uniform(2, delay), Options { max_cycles: 1000 })
   expect start_cycles(result, 0) == [0, 2 + delay] and result.ending == :finished
 }
 

@@ -1,0 +1,80 @@
+import kilocore { Fault, Links, Options, Report }
+import ./experiments { Experiment, memory_size }
+import ./model { run_plainly }
+
+type Outcome = ran(Report) | faulted(Fault)
+type CoreCount = Int where 1 <= it <= 9
+
+fn plain_outcome(experiment: Experiment, max_cycles: Int) -> Outcome {
+  :ran(
+    run_plainly(experiment.bytes, experiment.delays, memory_size, max_cycles) catch Fault(fault) {
+      return :faulted(fault)
+    }
+  )
+}
+
+fn outcome(experiment: Experiment, max_cycles: Int) -> Outcome {
+  options = Options { memory_size, max_cycles, records_starts: true }
+  links = Links.from_table(experiment.delays)
+  :ran(kilocore.run(experiment.bytes, links, options) catch Fault(fault) { return :faulted(fault) })
+}
+
+test "a random experiment agrees with the plain machine" (seed: u32, cores: CoreCount, limit: u8) {
+  experiment = Experiment.random(seed, cores)
+  expect outcome(experiment, limit) == plain_outcome(experiment, limit)
+}
+
+// This is about the harm, so it looks only at the report, and not at the plain machine.
+fn expect_fair_starts(report: Report, delays: [List<Int>]) {
+  sent = report.cores.size + report.cores.sum(core => core.messages_sent)
+  expect report.handler_counts.sum() + report.messages_pending == sent
+
+  for id, core in report.cores {
+    for index, start in core.starts {
+      expect start.cycle >= start.arrival
+      if start.arrival > 0 {
+        expect start.arrival >= start.sent + delays[start.sender][id]
+      }
+
+      // No message that had to wait for this one should have gone before it.
+      for later in core.starts[index + 1..] {
+        expect later.cycle > start.cycle
+        if later.priority == start.priority {
+          expect (start.arrival, start.sender, start.sent)
+            < (later.arrival, later.sender, later.sent)
+        } else if later.priority == :urgent {
+          expect later.arrival > start.cycle
+        }
+      }
+    }
+  }
+}
+
+test "longer experiments agree too, handle each message in its turn, and reach the hard cases" {
+  set_time_limit(120s)
+  var finished = 0, stopped = 0, faulted = 0, sender_ties = 0, order_ties = 0
+  for seed in 0..200 {
+    experiment = Experiment.random(seed, 1 + seed % 9)
+    result = outcome(experiment, 600)
+    expect result == plain_outcome(experiment, 600)
+    :ran(report) = result else {
+      faulted += 1
+      continue
+    }
+
+    expect_fair_starts(report, experiment.delays)
+    if report.ending == :finished { finished += 1 } else { stopped += 1 }
+    for core in report.cores {
+      for index in 1..core.starts.size {
+        (first, second) = (core.starts[index - 1], core.starts[index])
+        if first.arrival != second.arrival or first.priority != second.priority { continue }
+        if first.sender == second.sender { order_ties += 1 } else { sender_ties += 1 }
+      }
+    }
+  }
+
+  expect finished >= 10
+  expect stopped >= 10
+  expect faulted >= 10
+  expect sender_ties >= 100 and order_ties >= 100
+}

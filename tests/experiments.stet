@@ -1,0 +1,73 @@
+// Makes random programs and delays for the tests. The programs are full of sends, ties and
+// interruptions, and what they store depends on the order and the cycles of their handlers.
+
+import kilocore
+import random { Rng }
+
+pub const memory_size = 32
+
+const handler_count = 4
+
+pub data Experiment { bytes: List<u8>, delays: List<List<Int>> }
+
+pub fn Experiment.random(seed: Int, core_count: Size) -> Experiment {
+  var rng = random.new(seed)
+  may_fault = rng.below(4) == 0
+  var source = "data {rng.below(1 << 32)}, {rng.below(1 << 32)}\n"
+  for handler in 0..handler_count {
+    // r13 mixes the message into memory. r15 keeps the number of cores.
+    source.add("""
+      handler h{handler}
+      cores r15\ncore r8\ncycle r9
+      load r13, 0\nmul r13, r13, 31\nadd r13, r13, r1\nxor r13, r13, r9\nadd r13, r13, r5\nstore r13, 0
+
+      """)
+
+    for part in 0..rng.below(9) {
+      source.add("{random_lines(edit rng, "l{handler}_{part}", may_fault)}\n")
+    }
+
+    source.add("end\n")
+  }
+
+  source.add("double:\nadd r1, r1, r1\nret r14\n")
+
+  // A core's delay to itself may be shorter than a window.
+  (shortest, spread) = (1 + rng.below(20), 1 + rng.below(6))
+  delays = List.filled_by(core_count, sender => List.filled_by(core_count, receiver => {
+    rng.below(spread) + if sender == receiver { 1 } else { shortest }
+  }))
+
+  Experiment { bytes: kilocore.assemble(source), delays }
+}
+
+fn pick(edit rng: Rng, words: Str) -> Text {
+  choices = words.words().list()
+  choices[rng.below(choices.size)]
+}
+
+fn random_lines(edit rng: Rng, label: Str, may_fault: Bool) -> Text {
+  output = pick(edit rng, "r1 r2 r3 r4 r10")
+  left = pick(edit rng, "r0 r1 r2 r3 r4 r5 r8 r9 r10 r13")
+  right = pick(edit rng, "r0 r1 r2 r3 r4 r5 r8 r9 r10 r13")
+  value = "{right} + {pick(edit rng, "0 1 33 -1 0x80000000")}"
+  send = "{pick(edit rng, "send send urgent")} r6, h{rng.below(handler_count)}"
+  match rng.below(if may_fault { 15 } else { 12 }) {
+    0 | 1 => "{pick(edit rng, "add sub mul and or xor shl shr sar")} {output}, {left}, {value}"
+    2 => "or r7, {right}, 1\n{pick(edit rng, "div rem")} {output}, {left}, r7"
+    3 => "and r7, {left}, 15\n{pick(edit rng, "load loadb store storeb")} {output}, r7 + 13"
+    4 => "{pick(edit rng, "beq bne blt bge bltu bgeu")} {left}, {right}, {label}\nend\n{label}:"
+    5 => "and r7, {left}, 15\n{label}:\nsub r7, r7, 1\nbge r7, r0, {label}"
+    6 => "call r14, double\njump {label}\nend\n{label}:\nset {output}, {value}"
+    7 | 8 | 9 => "rem r6, {left}, r15\n{send}"
+    10 => "rem r6, {left}, r15\nand r7, {right}, 31\n{send}, r7"
+    // Two messages that arrive together.
+    11 => "rem r6, {left}, r15\nset r7, 2\n{send}, r7\nadd r1, r1, 1\n{send}"
+    else => match rng.below(4) {
+      0 => "and r7, {left}, 3\n{pick(edit rng, "div rem")} {output}, {right}, r7"
+      1 => "and r7, {left}, 7\n{pick(edit rng, "load loadb store storeb")} {output}, r7 + 26"
+      2 => "and r6, {left}, 7\n{send}"
+      else => "ret {left}"
+    }
+  }
+}
