@@ -31,7 +31,12 @@ pub type Cause = report.Cause
 // An address has 32 bits.
 pub type MemorySize = Int where 0 <= it <= 1 << 32
 
+pub type ThreadCount = Int where it >= 1
+
 pub data Options {
+  // How many groups the cores are divided into, and so the most host threads that are used. It
+  // changes how long a run takes on the host, and nothing in its report.
+  threads: ThreadCount = 1,
   // The bytes of memory that each core has.
   memory_size: MemorySize = 4096,
   // The run stops after this many cycles. Set it for any program that might not finish.
@@ -60,5 +65,5 @@ pub fn run(program_bytes: [u8], network: Links, options: Options = Options {}) -
   if needed > options.memory_size { fail MemoryTooSmall { needed } }
 
   setup = Setup { program: decoded, links: network, records_starts: options.records_starts }
-  scheduler.run(setup, options.memory_size, options.max_cycles)
+  scheduler.run(setup, options.memory_size, options.max_cycles, options.threads)
 }

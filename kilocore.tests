@@ -1,9 +1,9 @@
 // The expected cycles here were worked out by hand from MACHINE.md.
 
-// In `source`, a slash separates lines.
+// In `source`, a slash separates lines. The test is run for each number of threads.
 fn try_out(source: Str, network: Links, options: Options = Options {}) -> Report {
   bytes = assemble(source.replace("/", "\n"))
-  run(bytes, network, Options { ..options, records_starts: true })
+  run(bytes, network, Options { ..options, threads: each(1, 2, 3, 64), records_starts: true })
 }
 
 fn start_cycles(result: Report, id: Int) -> List<Int> {

@@ -48,6 +48,11 @@ pub data Fault { cycle: Int, core: Int, position: Int, cause: Cause }
 
 pub type Cause = bad_address(u32) | division_by_zero | no_such_core(u32) | bad_return(u32)
 
+// Of two faults, the one that a run reports.
+pub fn Fault.or_earlier(self, known: Fault?) -> Fault {
+  if known is some(other) and (other.cycle, other.core) < (@cycle, @core) { other } else { self }
+}
+
 Fault is Shown {
   fn text(self) -> Text {
     what = match @cause {

@@ -1,11 +1,12 @@
-// Advances all the cores, one window of cycles at a time.
+// Advances groups of cores on the host's threads, one window of cycles at a time.
 //
 // A window starts at the first cycle in which any core is busy, and is as long as the shortest
 // delay between two cores. So nothing that one core sends another in a window can arrive in it, and
 // the cores can run through it in any order. Messages change hands between windows.
 
 import ./core { Core, Setup }
-import ./inbox { Message, end_of_time }
+import ./group { Group, Layout }
+import ./inbox { end_of_time }
 import ./links { Delay }
 import ./report { Fault, Report }
 
@@ -14,24 +15,34 @@ pub const most_cycles = 1 << 62
 
 pub type CycleCount = Int where 0 <= it <= most_cycles
 
-pub fn run(setup: Setup, memory_size: Size, max_cycles: CycleCount) -> Report fails Fault {
-  var cores =
-    List.filled_by(setup.links.core_count(), id => Core(u16(id), setup.program, memory_size))
-  var mail = List<Message>(), start = 0
+pub fn run(setup: Setup, memory_size: Size, max_cycles: CycleCount, threads: Int) -> Report
+    fails Fault {
+  require threads >= 1
+
+  core_count = setup.links.core_count()
+  layout = Layout(core_count, min(threads, core_count))
+  var groups = List.filled_by(layout.group_count, index => Group(index, layout, setup, memory_size))
+  var posted = List.filled(layout.group_count, layout.empty_mail())
+  var start = 0
   while start < max_cycles {
     until = window_end(start, setup.links.shortest_delay, max_cycles)
-    var fault: Fault? = none
-    for edit each in cores {
-      each.advance(setup, until, edit mail) catch found { fault = earlier(fault, found) }
-    }
+    groups.parallel_each((_, edit group) => {
+      group.collect(posted)
+      group.advance(setup, layout, until)
+    })
 
-    if fault is some(first) { fail first }
-    for message in mail { cores[message.receiver].receive(message) }
-    mail.clear()
+    if first_fault(groups) is some(fault) { fail fault }
     start = end_of_time
-    for each in cores { start = min(start, each.next_busy_cycle()) }
+    for index, edit group in groups {
+      group.post(edit posted[index])
+      start = min(start, group.next_event)
+    }
   }
 
+  // If the run was stopped, the last window's mail is still pending.
+  for edit group in groups { group.collect(posted) }
+  var cores = List<Core>()
+  for group in take groups { cores.append(group.into_cores()) }
   summarize(cores, setup.program.entries.size, max_cycles)
 }
 
@@ -42,14 +53,13 @@ fn window_end(start: Int, shortest_delay: Delay, max_cycles: CycleCount) -> Int 
   min(start + shortest_delay, max_cycles)
 }
 
-// Every core runs to the end of the window even if another has a fault, so the one that's reported
-// doesn't depend on which ran first.
-fn earlier(known: Fault?, found: Fault) -> Fault {
-  if known is some(other) and (other.cycle, other.core) < (found.cycle, found.core) {
-    other
-  } else {
-    found
+fn first_fault(groups: [Group]) -> Fault? {
+  var first: Fault? = none
+  for group in groups {
+    if group.fault is some(found) { first = found.or_earlier(first) }
   }
+
+  first
 }
 
 fn summarize(take cores: List<Core>, handler_count: Size, max_cycles: Int) -> Report {

@@ -13,15 +13,16 @@ fn plain_outcome(experiment: Experiment, max_cycles: Int) -> Outcome {
   )
 }
 
-fn outcome(experiment: Experiment, max_cycles: Int) -> Outcome {
-  options = Options { memory_size, max_cycles, records_starts: true }
+fn outcome(experiment: Experiment, max_cycles: Int, threads: Int) -> Outcome {
+  options = Options { threads, memory_size, max_cycles, records_starts: true }
   links = Links.from_table(experiment.delays)
   :ran(kilocore.run(experiment.bytes, links, options) catch Fault(fault) { return :faulted(fault) })
 }
 
 test "a random experiment agrees with the plain machine" (seed: u32, cores: CoreCount, limit: u8) {
   experiment = Experiment.random(seed, cores)
-  expect outcome(experiment, limit) == plain_outcome(experiment, limit)
+  expected = plain_outcome(experiment, limit)
+  for threads in 1..=cores + 1 { expect outcome(experiment, limit, threads) == expected }
 }
 
 // This is about the harm, so it looks only at the report, and not at the plain machine.
@@ -55,7 +56,7 @@ test "longer experiments agree too, handle each message in its turn, and reach t
   var finished = 0, stopped = 0, faulted = 0, sender_ties = 0, order_ties = 0
   for seed in 0..200 {
     experiment = Experiment.random(seed, 1 + seed % 9)
-    result = outcome(experiment, 600)
+    result = outcome(experiment, 600, threads: 1 + seed % 5)
     expect result == plain_outcome(experiment, 600)
     :ran(report) = result else {
       faulted += 1
