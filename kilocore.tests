@@ -84,6 +84,17 @@ test "long idle stretches are skipped, and cycles are counted past 32 bits" {
   expect start_cycles(result, 0)[1] == (1 << 33) - 1
 }
 
+test "a message wakes each of many idle cores in its arrival cycle" {
+  // Each core passes a message to the next in its handler's fifth cycle.
+  source = """
+    handler boot / core r6 / beq r6, r0, pass / done: / end
+    handler pass / core r6 / add r6, r6, 1 / cores r7 / beq r6, r7, done / send r6, pass / end
+    """
+
+  result = try_out(source, Links.uniform(100, 6), Options { max_cycles: 2000 })
+  for id in 1..100 { expect start_cycles(result, id) == [0, 2 + 10 * id] }
+}
+
 test "the fault that's reported is the earliest, and then the lowest core's" {
   // Cores 0 and 1 get there a cycle later than cores 2 and 3.
   source = """

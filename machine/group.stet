@@ -21,12 +21,17 @@ pub fn Layout.empty_mail(self) -> Mail { List.filled(@group_count, []) }
 
 fn Layout.first_core(self, group: Int) -> Int { @group_of.partition_point(each => each < group) }
 
+// A window passes over this many idle cores at once.
+const block_size = 32
+
 pub type Group {
   index: Size,
   first_core: Size,
   cores: List<Core>,
   // Each core's next busy cycle. It's kept apart, so that a window doesn't touch idle cores.
   busy_from: List<Int>,
+  // The least `busy_from` in each block of cores.
+  block_busy_from: List<Int>,
   outbox: List<Message> = [],
   outgoing: Mail,
   // The first cycle in which one of these cores is busy, or a message that they just sent arrives.
@@ -39,7 +44,14 @@ pub fn Group.new(index: Size, layout: Layout, setup: Setup, memory_size: Size) -
   first_core = layout.first_core(index)
   size = layout.first_core(index + 1) - first_core
   cores = List.filled_by(size, offset => Core(u16(first_core + offset), setup.program, memory_size))
-  Group { index, first_core, cores, busy_from: List.filled(size, 0), outgoing: layout.empty_mail() }
+  Group {
+    index,
+    first_core,
+    cores,
+    busy_from: List.filled(size, 0),
+    block_busy_from: List.filled(size.ceil_div(block_size), 0),
+    outgoing: layout.empty_mail(),
+  }
 }
 
 pub fn Group.into_cores(take self) -> List<Core> { take @cores }
@@ -49,8 +61,10 @@ pub fn Group.collect(edit self, posted: [Mail]) {
   for mail in posted {
     for message in mail[@index] {
       offset = message.receiver - @first_core
+      block = offset / block_size
       @cores[offset].receive(message)
       @busy_from[offset] = min(@busy_from[offset], message.arrival)
+      @block_busy_from[block] = min(@block_busy_from[block], message.arrival)
     }
   }
 }
@@ -59,15 +73,9 @@ pub fn Group.collect(edit self, posted: [Mail]) {
 // that the fault which is reported doesn't depend on which ran first.
 pub fn Group.advance(edit self, setup: Setup, layout: Layout, until: Int) {
   var next_event = end_of_time
-  for offset in 0..@cores.size {
-    if @busy_from[offset] < until {
-      edit each = @cores[offset]
-      each.advance(setup, until, edit @outbox) catch found { @fault = found.or_earlier(@fault) }
-
-      @busy_from[offset] = each.next_busy_cycle()
-    }
-
-    next_event = min(next_event, @busy_from[offset])
+  for block in 0..@block_busy_from.size {
+    if @block_busy_from[block] < until { @advance_block(setup, block, until) }
+    next_event = min(next_event, @block_busy_from[block])
   }
 
   for message in @outbox {
@@ -77,6 +85,21 @@ pub fn Group.advance(edit self, setup: Setup, layout: Layout, until: Int) {
 
   @outbox.clear()
   @next_event = next_event
+}
+
+fn Group.advance_block(edit self, setup: Setup, block: Size, until: Int) {
+  var earliest = end_of_time
+  for offset in block * block_size..min((block + 1) * block_size, @cores.size) {
+    if @busy_from[offset] < until {
+      edit each = @cores[offset]
+      each.advance(setup, until, edit @outbox) catch found { @fault = found.or_earlier(@fault) }
+      @busy_from[offset] = each.next_busy_cycle()
+    }
+
+    earliest = min(earliest, @busy_from[offset])
+  }
+
+  @block_busy_from[block] = earliest
 }
 
 // Puts what was just sent in the place of the last window's mail, which every group has collected.

@@ -25,6 +25,15 @@ test "a random experiment agrees with the plain machine" (seed: u32, cores: Core
   for threads in 1..=cores + 1 { expect outcome(experiment, limit, threads) == expected }
 }
 
+test "a thousand cores agree with the plain machine" {
+  set_time_limit(120s)
+  for seed in 0..8 {
+    experiment = Experiment.random(seed, 1000)
+    expected = plain_outcome(experiment, 250)
+    for threads in [1, 7, 1000] { expect outcome(experiment, 250, threads) == expected }
+  }
+}
+
 // This is about the harm, so it looks only at the report, and not at the plain machine.
 fn expect_fair_starts(report: Report, delays: [List<Int>]) {
   sent = report.cores.size + report.cores.sum(core => core.messages_sent)
