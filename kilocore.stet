@@ -34,8 +34,8 @@ pub type MemorySize = Int where 0 <= it <= 1 << 32
 pub type ThreadCount = Int where it >= 1
 
 pub data Options {
-  // How many groups the cores are divided into, and so the most host threads that are used. It
-  // changes how long a run takes on the host, and nothing in its report.
+  // The most host threads to use, each of which advances a group of cores. It changes how long a
+  // run takes on the host, and nothing in its report.
   threads: ThreadCount = 1,
   // The bytes of memory that each core has.
   memory_size: MemorySize = 4096,

@@ -15,12 +15,15 @@ pub const most_cycles = 1 << 62
 
 pub type CycleCount = Int where 0 <= it <= most_cycles
 
+// The runtime starts no more threads than this, and each pair of groups costs time in every window.
+const most_groups = 256
+
 pub fn run(setup: Setup, memory_size: Size, max_cycles: CycleCount, threads: Int) -> Report
     fails Fault {
   require threads >= 1
 
   core_count = setup.links.core_count()
-  layout = Layout(core_count, min(threads, core_count))
+  layout = Layout(core_count, min(min(threads, most_groups), core_count))
   var groups = List.filled_by(layout.group_count, index => Group(index, layout, setup, memory_size))
   var posted = List.filled(layout.group_count, layout.empty_mail())
   var start = 0
