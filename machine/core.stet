@@ -200,6 +200,9 @@ fn compose(
   step: Instruction,
   registers: [u32; register_count],
 ) -> Message {
+  // No message reaches another core sooner than a window's length after it was sent.
+  claim result.receiver == sender or result.arrival >= now + links.shortest_delay
+
   receiver = u16(registers[step.a])
   Message {
     arrival: now + links.rows[sender][receiver] + registers[step.c],

@@ -15,6 +15,13 @@ pub type Links {
   // The shortest delay between two different cores, or `max_delay` if there's only one core.
   pub readonly shortest_delay: Delay,
 }
+  claim is_lower_bound(@shortest_delay, @rows)
+
+pub spec fn is_lower_bound(bound: Int, rows: [List<Delay>]) -> Bool {
+  every sender in 0..rows.size {
+    every receiver in 0..rows[sender].size { sender == receiver or bound <= rows[sender][receiver] }
+  }
+}
 
 // Why delays were refused.
 pub type BadLinks =
@@ -79,6 +86,8 @@ fn to_delay(cycles: Int) -> Delay? { Delay.of(try u32.of(cycles)) }
 
 // A core's delay to itself doesn't count, since those messages go straight into its own inbox.
 fn shortest_between_cores(rows: [List<Delay>]) -> Delay {
+  claim is_lower_bound(result, rows)
+
   var shortest: Delay = max_delay
   for sender, row in rows {
     for receiver, delay in row {

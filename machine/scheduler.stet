@@ -52,6 +52,7 @@ pub fn run(setup: Setup, memory_size: Size, max_cycles: CycleCount, threads: Int
 // The cycle after the last one of the window that begins at `start`.
 fn window_end(start: Int, shortest_delay: Delay, max_cycles: CycleCount) -> Int {
   require start < max_cycles
+  claim start < result <= max_cycles and result - start <= shortest_delay
 
   min(start + shortest_delay, max_cycles)
 }
