@@ -113,3 +113,13 @@ test "bad bytes and data that doesn't fit are refused" {
   expect run(bytes, network, Options { memory_size: 7 }) fails MemoryTooSmall { needed: 8 }
   expect run(bytes, network, Options { memory_size: 8 }) succeeds
 }
+
+test "failures say what went wrong, and where" {
+  fault = Fault { cycle: 9, core: 4, position: 2, cause: :no_such_core(1000) }
+  expect "{fault}" == "in cycle 9, at instruction 2, core 4 sent to core 1000, which doesn't exist"
+  expect "{BadLinks.bad_delay(1, 2)}"
+    == "the delay from core 1 to core 2 isn't from 1 to 4294967295 cycles"
+  expect "{BadProgram.bad_instruction(3, :writes_r0)}"
+    == "instruction 3 writes r0, which is always 0"
+  expect "{MemoryTooSmall { needed: 8 }}" == "the program's data needs a memory_size of at least 8"
+}
