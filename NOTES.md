@@ -12,4 +12,9 @@
 3. Urgent messages go first. Within a priority the earliest arrival goes first, and equal arrivals are ordered by sender and then by sending order.
 4. No core runs past a cycle in which a message that it hasn't been given could still arrive.
 5. No message is lost or handled twice, and only a core's own handlers change its memory.
-6. No program bytes crash the host: bad bytes are refused, and a core's mistake is reported.
+6. Bad program bytes are refused, and a core's mistake is reported as a fault. Neither crashes the host.
+
+## Other rules
+- MACHINE.md is the contract with partners. A change to it changes their results, so it needs a new magic number in the program bytes.
+- The message that starts each core counts in `handler_counts`, but not in `messages_sent`.
+- Asking for more threads than there are cores, or than 256, is allowed, and uses no more than that.
