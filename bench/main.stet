@@ -1,90 +1,92 @@
-// Times four kinds of work on a thousand cores, on several numbers of host threads.
+// Times a batch of experiments on a thousand cores, from making the links to getting the report.
+// Arguments narrow the batch by program, machine and threads, as in `storm chips 4`.
 
-import kilocore { Links, Options }
+import kilocore { CycleCount, Links, Options, Report }
 
-// Every core computes, and none sends.
-const compute = """
-  handler boot
-    core r1
-  again:
-    mul r1, r1, 1664525
-    add r1, r1, 1013904223
-    shr r2, r1, 24
-    load r3, r2
-    xor r3, r3, r1
-    store r3, r2
-    jump again
-  """
+const relaxation: Str = embed "relaxation.asm"
+const primes: Str = embed "../demo/primes.asm"
+const storm: Str = embed "storm.asm"
+const hotspot: Str = embed "hotspot.asm"
+const ring: Str = embed "ring.asm"
+const compute: Str = embed "compute.asm"
 
-// Every core starts four messages, which hop to random cores. A quarter of the hops are urgent.
-const storm = """
-  handler boot
-    core r6
-    mul r1, r6, 4
-    add r7, r1, 4
-  launch:
-    send r6, hop
-    add r1, r1, 1
-    bne r1, r7, launch
-    end
-  handler hop
-    mul r1, r1, 1664525
-    add r1, r1, 1013904223
-    store r1, 0
-    shr r6, r1, 8
-    cores r7
-    rem r6, r6, r7
-    shr r7, r1, 30
-    beq r7, r0, hurry
-    send r6, hop
-    end
-  hurry:
-    urgent r6, hop
-    end
-  """
+data Load { name: Str, source: Text, max_cycles: CycleCount, repeats: Int = 1 }
 
-// One message goes around all the cores, so nearly all of them are idle.
-const ring = """
-  handler boot
-    core r6
-    beq r6, r0, pass
-    end
-  handler pass
-    core r6
-    add r6, r6, 1
-    cores r7
-    rem r6, r6, r7
-    send r6, pass
-    end
-  """
+type Machine = slow_mesh | fast_mesh | chips
 
-// Every core keeps asking core 0 for a reply, so its queue stays long.
-const hotspot = """
-  handler ask
-    send r0, reply
-    end
-  handler reply
-    send r5, ask
-    end
-  """
-
-fn time(name: Str, source: Str, links: Links, max_cycles: kilocore.CycleCount) {
-  program = kilocore.assemble(source)
-  for threads in [1, 2, 4] {
-    start = Clock.monotonic()
-    report = kilocore.run(program, links, Options { threads, max_cycles })
-    elapsed = Clock.monotonic() - start
-    work = "{report.busy_cycles().with_commas()} instructions"
-    handlers = "{report.handler_counts.sum().with_commas()} handlers"
-    Console.print("{name.pad_end(20)} threads: {threads}  {elapsed.ms()} ms  {work}, {handlers}")
+fn Machine.links(self) -> Links {
+  match self {
+    :slow_mesh => Links.mesh(40, 25, base: 20, per_hop: 2)
+    :fast_mesh => Links.mesh(40, 25, base: 2, per_hop: 1)
+    :chips => Links.from_function(1000, (from, to) => if from / 50 == to / 50 { 4 } else { 100 })
   }
 }
 
+// Every core is at a different instruction of one long loop.
+fn scattered() -> Text {
+  body = "add r1, r1, r6\nstore r1, 8\nxor r2, r2, r1\nload r3, 4\n".repeat(250)
+  "handler boot\ncore r6\nadd r7, r6, 3\nret r7\nagain:\n{body}jump again"
+}
+
+// The last two are unlike the partner's five, and show what tuning for those costs other programs.
+fn loads() -> List<Load> {
+  [
+    Load { name: "relaxation", source: relaxation, max_cycles: 1_000_000 },
+    Load { name: "primes", source: primes, max_cycles: 1_000_000, repeats: 3 },
+    Load { name: "storm", source: storm, max_cycles: 400_000 },
+    Load { name: "hotspot", source: hotspot, max_cycles: 30_000_000 },
+    Load { name: "ring", source: ring, max_cycles: 400_000_000 },
+    Load { name: "compute", source: compute, max_cycles: 300_000 },
+    Load { name: "scattered", source: scattered(), max_cycles: 200_000 },
+  ]
+}
+
+// A number that tells whether two builds gave the same report.
+fn fingerprint(report: Report) -> u32 {
+  var numbers: List<Int> = [report.cycles, report.messages_pending]
+  for core in report.cores {
+    numbers.extend([core.normal_cycles, core.urgent_cycles, core.messages_sent])
+    numbers.extend(core.handler_counts)
+    numbers.push(mix(core.memory.map(byte => Int(byte))))
+  }
+
+  mix(numbers)
+}
+
+fn mix(numbers: [Int]) -> u32 {
+  var hash: u32 = 0
+  for number in numbers {
+    hash = (hash.rotate_left(5) ^ u32.wrap(number)) *% 0x9e37_79b1
+  }
+
+  hash
+}
+
+fn time(load: Load, machine: Machine, threads: Int) {
+  program = kilocore.assemble(load.source)
+  options = Options { threads, max_cycles: load.max_cycles }
+  var elapsed = 0s, summary = ""
+  for _ in 0..load.repeats {
+    start = Clock.monotonic()
+    report = kilocore.run(program, machine.links(), options)
+    elapsed += Clock.monotonic() - start
+    work = "{report.busy_cycles()} instructions, {report.handler_counts.sum()} handlers"
+    summary = "{load.repeats} x ({work}), report {fingerprint(report).hex(8)}"
+  }
+
+  name = "{load.name} {machine} {threads}"
+  Console.print("{name.pad_end(24)}{"{elapsed.ms()}".pad_start(6)} ms  {summary}")
+}
+
 fn main() {
-  mesh = Links.mesh(40, 25, base: 20, per_hop: 2)
-  time("compute", compute, mesh, 500_000)
-  time("compute, delay 1", compute, Links.uniform(1000, 1), 100_000)
-  time("storm", storm, mesh, 200_000)
-  time("ring", ring, mesh, 30_000_000)
-  time("hotspot", hotspot, mesh, 5_000_000)
+  wanted = Env.args()
+  for load in loads() {
+    for machine in Machine.all {
+      for threads in [1, 4] {
+        if wanted.all(word => word == load.name or word == machine.name or word == "{threads}") {
+          time(load, machine, threads)
+        }
+      }
+    }
+  }
 }
