@@ -46,9 +46,9 @@ pub fn Links.from_function(core_count: Int, delay: fn(Int, Int) -> Int) -> Links
   if not (1 <= core_count <= max_cores) { fail :bad_core_count }
   var rows = List<List<Delay>>()
   for sender in 0..core_count {
-    var row = List<Delay>()
-    for receiver in 0..core_count {
-      row.push(to_delay(delay(sender, receiver)) else fail :bad_delay(sender, receiver))
+    var row = List<Delay>.filled(core_count, 1)
+    for receiver, edit cycles in row {
+      cycles = to_delay(delay(sender, receiver)) else fail :bad_delay(sender, receiver)
     }
 
     rows.push(row)
@@ -71,11 +71,12 @@ pub fn Links.uniform(core_count: Int, delay: Int) -> Links fails BadLinks {
 // A grid whose cores are numbered row by row. A message takes `base` cycles, and `per_hop` more for
 // each step along a row or a column.
 pub fn Links.mesh(width: u16, height: u16, base: u32, per_hop: u32) -> Links fails BadLinks {
-  if width == 0 { fail :bad_core_count }
-  columns = Int(width)
-  Links.from_function(columns * height, (sender, receiver) => {
-    across = (sender % columns - receiver % columns).abs()
-    down = (sender / columns - receiver / columns).abs()
+  core_count: Int = width * height
+  if not (1 <= core_count <= max_cores) { fail :bad_core_count }
+  places = List.filled_by(core_count, id => (u16(id % width), u16(id / width)))
+  Links.from_function(core_count, (sender, receiver) => {
+    across = (Int(places[sender].0) - places[receiver].0).abs()
+    down = (Int(places[sender].1) - places[receiver].1).abs()
     (across + down) * per_hop + base
   })
 }
@@ -90,10 +91,23 @@ fn shortest_between_cores(rows: [List<Delay>]) -> Delay {
 
   var shortest: Delay = max_delay
   for sender, row in rows {
-    for receiver, delay in row {
-      if sender != receiver and delay < shortest { shortest = delay }
-    }
+    shortest = min(shortest, shortest_outside(row, sender, sender + 1))
   }
 
+  shortest
+}
+
+// The shortest delay in a sender's row, leaving out the receivers in `first..end`.
+pub fn shortest_outside(row: [Delay], first: Size, end: Size) -> Delay {
+  claim every receiver in 0..row.size { first <= receiver < end or result <= row[receiver] }
+
+  min(shortest_of(row[..first]), shortest_of(row[end..]))
+}
+
+simd fn shortest_of(delays: [Delay]) -> Delay {
+  claim every delay in delays { result <= delay }
+
+  var shortest: Delay = max_delay
+  for delay in delays { shortest = min(shortest, delay) }
   shortest
 }
