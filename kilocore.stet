@@ -64,6 +64,6 @@ pub fn run(program_bytes: [u8], network: Links, options: Options = Options {}) -
   needed = decoded.initial_data.size
   if needed > options.memory_size { fail MemoryTooSmall { needed } }
 
-  setup = Setup { program: decoded, links: network, records_starts: options.records_starts }
-  scheduler.run(setup, options.memory_size, options.max_cycles, options.threads)
+  setup = Setup(decoded, network, options.memory_size, options.records_starts)
+  scheduler.run(setup, options.max_cycles, options.threads)
 }

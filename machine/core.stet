@@ -1,39 +1,48 @@
-// One simulated core: it starts handlers and interprets their instructions.
+// The state of the simulated cores, and what it means to start a handler or send a message.
 
-import ./inbox { Inbox, Message, Priority }
+import ./calendar { Cycle, end_of_time }
+import ./delays { Delays }
+import ./inbox { Context, Inboxes, Message, Priority, context_of, core_of }
 import ./instruction { Instruction, register_count }
 import ./links { Links }
+import ./memory { Memories }
 import ./program { Program }
 import ./report { Cause, CoreReport, Fault, HandlerStart }
 
 // What all cores read, and none changes.
-pub data Setup { program: Program, links: read Links, records_starts: Bool }
-
-// A handler that has started.
-type Frame { registers: [u32; register_count] = [0; register_count], position: u32 = 0 }
-
-pub type Core {
-  id: u16,
-  // The cycle after the last instruction that this core ran. It stands still while the core is
-  // idle.
-  pub readonly clock: Int = 0,
-  running: Priority? = none,
-  // Only meaningful while a handler is running.
-  frame: Frame = Frame {},
-  // The normal handler that an urgent one interrupted.
-  suspended: Frame? = none,
-  inbox: Inbox,
-  report: CoreReport,
+pub data Setup {
+  program: Program,
+  delays: Delays,
+  core_count: u32,
+  memory_size: Size,
+  records_starts: Bool,
 }
 
-pub fn Core.new(id: u16, program: Program, memory_size: Size) -> Core {
-  require program.initial_data.size <= memory_size
+pub fn Setup.new(
+  take program: Program,
+  network: read Links,
+  memory_size: Size,
+  records_starts: Bool,
+) -> Setup {
+  core_count = u32(network.core_count())
+  Setup { program, delays: Delays.of(network), core_count, memory_size, records_starts }
+}
 
-  var memory = List<u8>.filled(memory_size, 0)
-  memory[..program.initial_data.size].copy_from(program.initial_data)
-  report = CoreReport { memory, handler_counts: List.filled(program.entries.size, 0) }
-  var core = Core { id, inbox: Inbox(), report }
-  core.receive(Message {
+// A handler that has started.
+pub data Frame { registers: [u32; register_count] = [0; register_count], position: u32 = 0 }
+
+// One core by itself, as it is before and after a run, and on its way from one group to another.
+pub data Core {
+  // The memory here may leave out zeros at its end.
+  report: CoreReport,
+  // The handler that it has of each priority.
+  frames: [Frame?; 2] = [none, none],
+  // Including those that are still on their way.
+  messages: List<Message>,
+}
+
+pub fn Core.new(id: u16, program: Program) -> Core {
+  boot = Message {
     arrival: 0,
     sent: 0,
     words: [0; 4],
@@ -41,180 +50,178 @@ pub fn Core.new(id: u16, program: Program, memory_size: Size) -> Core {
     receiver: id,
     handler: 0,
     priority: :normal,
-  })
+  }
 
-  core
+  handler_counts = List.filled(program.entries.size, 0)
+  Core { report: CoreReport { memory: program.initial_data, handler_counts }, messages: [boot] }
 }
 
-pub fn Core.into_report(take self) -> CoreReport { take @report }
-
-pub fn Core.messages_pending(self) -> Int { @inbox.size() }
-
-pub fn Core.receive(edit self, message: Message) {
-  // Otherwise this core was advanced too far, and may have missed the message's cycle.
-  require message.arrival >= @clock
-
-  @inbox.add(message)
+pub fn Core.has_work(self) -> Bool {
+  not @messages.is_empty() or @frames.any(frame => frame is not none)
 }
 
-// The next cycle in which this core has something to do, as far as it knows.
-pub fn Core.next_busy_cycle(self) -> Int {
-  if @running is none { max(@clock, @inbox.next_start(none)) } else { @clock }
+pub data Activity {
+  // Whether a handler has started and not ended, even if it has been interrupted.
+  has_handler: Bool = false,
+  cycles: Int = 0,
+  messages_sent: Int = 0,
 }
 
-// Runs every cycle before `until`. The core has to have been given each message that arrives in
-// them. What it sends to other cores is added to `outbox`.
-pub fn Core.advance(edit self, setup: Setup, until: Int, edit outbox: List<Message>) fails Fault {
-  loop {
-    now = @next_busy_cycle()
-    if now >= until { return }
+// Consecutive cores, arranged for one thread to run.
+pub data Cores {
+  first: u16,
+  inboxes: Inboxes,
+  memories: Memories,
+  // These two have an item for each context.
+  activities: List<Activity>,
+  frames: List<Frame>,
+  // The counts of one core, and then those of the next.
+  handler_counts: List<Int>,
+  starts: List<List<HandlerStart>>,
+  // A message that arrives before this cycle can only be for one of these cores. Later ones go in
+  // `outbox`, to be sorted by group.
+  outbox_from: Cycle = end_of_time,
+  outbox: List<Message> = [],
+  // The cycle after the last one in which any of them ran an instruction.
+  busy_until: Cycle = 0,
+  // The earliest fault that they've had.
+  fault: Fault? = none,
+}
 
-    @clock = now
-    if @inbox.dispatch(now, @running) is some(message) { @start(setup, message) }
-    is_urgent = @running == :urgent
-    @interpret(setup, min(until, @inbox.next_start(@running)), edit outbox)
-    if is_urgent {
-      @report.urgent_cycles += @clock - now
-    } else {
-      @report.normal_cycles += @clock - now
+// Takes cores that have run every cycle before `now`.
+pub fn Cores.new(first: u16, take members: List<Core>, setup: Setup, now: Cycle) -> Cores {
+  var prefixes = List<List<u8>>(), starts = List<List<HandlerStart>>()
+  for edit member in members {
+    prefixes.push(member.report.memory.take())
+    starts.push(member.report.starts.take())
+  }
+
+  handler_count = setup.program.entries.size
+  var cores = Cores {
+    first,
+    inboxes: Inboxes(first, members.size, now),
+    memories: Memories(prefixes, setup.memory_size),
+    activities: List.filled(2 * members.size, Activity {}),
+    frames: List.filled(2 * members.size, Frame {}),
+    handler_counts: List.filled(members.size * handler_count, 0),
+    starts,
+  }
+
+  for core, member in take members {
+    CoreReport { handler_counts, normal_cycles, urgent_cycles, messages_sent, .. } = member.report
+    copy_counts(handler_counts, edit cores.handler_counts.chunk(core, handler_count))
+    cores.activities[context_of(u32(core), :normal)] = Activity {
+      cycles: normal_cycles,
+      messages_sent,
     }
+
+    cores.activities[context_of(u32(core), :urgent)] = Activity { cycles: urgent_cycles }
+    for priority in Priority.all {
+      context = context_of(u32(core), priority)
+      cores.frames[context] = member.frames[Int(priority)] else continue
+      cores.activities[context].has_handler = true
+    }
+
+    for message in member.messages { cores.inboxes.add_directly(message) }
+  }
+
+  cores
+}
+
+pub fn Cores.count(self) -> Size { @starts.size }
+
+pub fn Cores.into_members(take self) -> List<Core> {
+  var inboxes = take @inboxes, starts = take @starts, members = List<Core>()
+  handler_count = @handler_counts.size / starts.size
+  inboxes.deliver(end_of_time, (_, _) => {})
+  members.reserve_exact(starts.size)
+  for core, memory in take (take @memories).into_prefixes() {
+    normal = @activities[context_of(u32(core), :normal)]
+    urgent = @activities[context_of(u32(core), :urgent)]
+    report = CoreReport {
+      memory,
+      handler_counts: List.filled(handler_count, 0),
+      normal_cycles: normal.cycles,
+      urgent_cycles: urgent.cycles,
+      messages_sent: normal.messages_sent + urgent.messages_sent,
+      starts: starts[core].take(),
+    }
+
+    var member = Core { report, messages: [] }
+    copy_counts(@handler_counts.chunk(core, handler_count), edit member.report.handler_counts)
+    for priority in Priority.all {
+      context = context_of(u32(core), priority)
+      if @activities[context].has_handler { member.frames[Int(priority)] = @frames[context] }
+      while inboxes.has_queued(context) { member.messages.push(inboxes.take_first(context)) }
+    }
+
+    members.push(member)
+  }
+
+  members
+}
+
+// Zeros aren't written, so that thousands of handlers that never ran take none of the host's pages.
+fn copy_counts(from: [Int], edit zeros: [Int]) {
+  for handler, count in from {
+    if count != 0 { zeros[handler] = count }
   }
 }
 
-fn Core.start(edit self, setup: Setup, message: Message) {
-  if @running is not none { @suspended = @frame }
-  @running = message.priority
-  @frame = Frame { position: setup.program.entries[message.handler] }
-  @frame.registers[1..5].copy_from(message.words)
-  @frame.registers[5] = message.sender
-
-  @report.handler_counts[message.handler] += 1
+// Notes that this message's handler starts in the cycle `now`.
+pub inline fn Cores.count_start(
+  edit self,
+  setup: Setup,
+  context: Context,
+  message: Message,
+  now: Cycle,
+) {
+  Message { handler, priority, sender, sent, arrival, .. } = message
+  @activities[context].has_handler = true
+  @handler_counts[core_of(context) * setup.program.entries.size + handler] += 1
   if setup.records_starts {
-    Message { handler, priority, sender, sent, arrival, .. } = message
-    @report.starts.push(HandlerStart { cycle: @clock, handler, priority, sender, sent, arrival })
+    @starts[core_of(context)].push(HandlerStart {
+      cycle: now,
+      handler,
+      priority,
+      sender,
+      sent,
+      arrival,
+    })
   }
 }
 
-fn Core.finish_handler(edit self) {
-  if @suspended.take() is some(frame) {
-    @frame = frame
-    @running = :normal
-  } else {
-    @running = none
-  }
+pub inline fn Cores.id_of(self, context: Context) -> u16 { u16(core_of(context) + @first) }
+
+// Sends a message that doesn't arrive before `inboxes.delivered_until`.
+pub inline fn Cores.post(edit self, message: Message) {
+  if message.arrival < @outbox_from { @inboxes.add(message) } else { @outbox.push(message) }
 }
 
-// Runs the current handler up to the cycle `stop`, without looking at the inbox. It returns sooner
-// if the handler ends, or sends to its own core, since that message may interrupt it.
-fn Core.interpret(edit self, setup: Setup, stop: Int, edit outbox: List<Message>) fails Fault {
-  code = setup.program.code[..]
-  edit registers = @frame.registers
-  edit memory = @report.memory[..]
-  var now = @clock, next = Int(@frame.position)
-  while now < stop {
-    position = next
-    step = code[position]
-    (a, b) = (registers[step.a], registers[step.b])
-    x = registers[step.c] +% step.number
-    next += 1
-    match step.operation {
-      :end => {
-        @clock = now + 1
-        @finish_handler()
-        return
-      }
-      :set => registers[step.a] = x
-      :add => registers[step.a] = b +% x
-      :subtract => registers[step.a] = b -% x
-      :multiply => registers[step.a] = b *% x
-      :divide | :remainder => {
-        if x == 0 { fail fault(now, @id, position, :division_by_zero) }
-        registers[step.a] = if step.operation == :divide { b / x } else { b % x }
-      }
-      :bit_and => registers[step.a] = b & x
-      :bit_or => registers[step.a] = b | x
-      :bit_xor => registers[step.a] = b ^ x
-      :shift_left => registers[step.a] = b <<% (x % 32)
-      :shift_right => registers[step.a] = b >> (x % 32)
-      :shift_right_signed => registers[step.a] = u32.wrap(i32.wrap(b) >> (x % 32))
-      :load_word => {
-        if x > memory.size - 4 { fail fault(now, @id, position, :bad_address(x)) }
-        registers[step.a] = memory.load_le32(x)
-      }
-      :load_byte => {
-        if x >= memory.size { fail fault(now, @id, position, :bad_address(x)) }
-        registers[step.a] = memory[x]
-      }
-      :store_word => {
-        if x > memory.size - 4 { fail fault(now, @id, position, :bad_address(x)) }
-        memory.store_le32(x, a)
-      }
-      :store_byte => {
-        if x >= memory.size { fail fault(now, @id, position, :bad_address(x)) }
-        memory[x] = u8.wrap(a)
-      }
-      :jump => next = step.number
-      :if_equal => if a == b { next = step.number }
-      :if_unequal => if a != b { next = step.number }
-      :if_less => if i32.wrap(a) < i32.wrap(b) { next = step.number }
-      :if_at_least => if i32.wrap(a) >= i32.wrap(b) { next = step.number }
-      :if_less_unsigned => if a < b { next = step.number }
-      :if_at_least_unsigned => if a >= b { next = step.number }
-      :call => {
-        registers[step.a] = u32(next)
-        next = step.number
-      }
-      :return_to => {
-        if a >= code.size { fail fault(now, @id, position, :bad_return(a)) }
-        next = a
-      }
-      :send | :send_urgent => {
-        if a >= setup.links.core_count() { fail fault(now, @id, position, :no_such_core(a)) }
-        message = compose(setup.links, @id, now, step, registers)
-        @report.messages_sent += 1
-        if message.receiver == @id {
-          @inbox.add(message)
-          now += 1
-          break
-        }
-
-        outbox.push(message)
-      }
-      :read_core => registers[step.a] = @id
-      :read_core_count => registers[step.a] = u32(setup.links.core_count())
-      :read_cycle => registers[step.a] = u32.wrap(now)
-    }
-
-    now += 1
-  }
-
-  @clock = now
-  @frame.position = u32(next)
+pub fn Cores.note_fault(edit self, cycle: Cycle, context: Context, position: Int, cause: Cause) {
+  @fault = Fault { cycle, core: @id_of(context), position, cause }.or_earlier(@fault)
 }
 
 // The message that a send instruction makes in the cycle `now`.
-fn compose(
-  links: Links,
-  sender: u16,
-  now: Int,
+pub inline fn compose(
+  setup: Setup,
   step: Instruction,
-  registers: [u32; register_count],
+  now: Cycle,
+  sender: u16,
+  receiver: u16,
+  hold: u32,
+  words: [u32; 4],
 ) -> Message {
-  // No message reaches another core sooner than a window's length after it was sent.
-  claim result.receiver == sender or result.arrival >= now + links.shortest_delay
+  // No message arrives sooner than its link's delay after it was sent.
+  claim result.arrival >= now + setup.delays.between(sender, receiver)
 
-  receiver = u16(registers[step.a])
   Message {
-    arrival: now + links.rows[sender][receiver] + registers[step.c],
+    arrival: now + (Int(setup.delays.between(sender, receiver)) + hold),
     sent: now,
-    words: [registers[1], registers[2], registers[3], registers[4]],
+    words,
     sender,
     receiver,
     handler: u16(step.number),
     priority: if step.operation == :send_urgent { :urgent } else { :normal },
   }
-}
-
-fn fault(cycle: Int, core: u16, position: Int, cause: Cause) -> Fault {
-  Fault { cycle, core, position, cause }
 }

@@ -5,7 +5,7 @@
 
 import ./links { Delay, Links }
 
-pub type Delays { links: read Links, pattern: Pattern? }
+pub type Delays { pub readonly links: read Links, pattern: Pattern? }
 
 type Pattern { sender_keys: List<u32>, receiver_keys: List<u32>, delays: List<Delay> }
 

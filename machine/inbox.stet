@@ -1,14 +1,16 @@
-// A core's messages, and the rule for which one it handles next.
+// The messages that a group's cores haven't handled yet, and the order in which they will be.
+//
+// A message waits in the calendar until it's delivered, and then in one of its core's two queues.
+// The calendar gives messages out in order of arrival, so nearly all go at the back of their queue.
+
+import ./calendar { Calendar, Cycle, end_of_time, no_message }
 
 pub type Priority = normal | urgent
 
-// Later than any message can arrive.
-pub const end_of_time = Int.max_value()
-
 pub data Message {
-  arrival: Int,
+  arrival: Cycle,
   // The cycle of the send. A core sends at most once in a cycle, so this is also its sending order.
-  sent: Int,
+  sent: Cycle,
   words: [u32; 4],
   sender: u16,
   receiver: u16,
@@ -16,89 +18,186 @@ pub data Message {
   priority: Priority,
 }
 
-// The order of the messages of one priority. It uses only what's in them, so it doesn't matter in
-// which order the host delivers them.
-fn comes_before(a: Message, b: Message) -> Bool {
-  if a.arrival != b.arrival { return a.arrival < b.arrival }
-  if a.sender != b.sender { return a.sender < b.sender }
-  a.sent < b.sent
+// A core has a context for each priority, which has its own queue and runs one handler at a time.
+// Contexts, and the cores that they're made from, are numbered from 0 in each group.
+pub type Context = u32
+
+pub inline fn context_of(core: u32, priority: Priority) -> Context { 2 * core + u32(Int(priority)) }
+pub inline fn core_of(context: Context) -> u32 { context / 2 }
+
+pub inline fn priority_of(context: Context) -> Priority {
+  if context % 2 == 0 { :normal } else { :urgent }
 }
 
-// The messages that a core hasn't handled yet, including those that are still on their way.
-pub type Inbox { urgent: Heap<Message>, normal: Heap<Message> }
-  claim is_heap(@urgent.items(), comes_before) and is_heap(@normal.items(), comes_before)
-  claim every message in @urgent.items() { message.priority == :urgent }
-  claim every message in @normal.items() { message.priority == :normal }
+// A message's place in a chain of the calendar, or in a queue. In the calendar, `previous` holds
+// the context that it's going to.
+type Link { arrival: Cycle, next: u32, previous: u32 }
 
-spec fn Inbox.messages(self) -> [Message] { @urgent.items() + @normal.items() }
+// The rest of a message, which delivery seldom has to look at.
+type Contents { sent: Cycle, words: [u32; 4], sender: u16, handler: u16 }
 
-// Whether a core that's running a handler of this priority, or none, may start the message's.
-spec fn may_start(message: Message, running: Priority?) -> Bool {
-  running is none or (running == :normal and message.priority == :urgent)
+// A message that has yet to be queued, and the one in its queue that arrives in the same cycle.
+type Tie { id: u32, queued: u32 }
+
+pub type Inboxes {
+  first_core: u16,
+  calendar: Calendar,
+  // Each queue is a ring, which begins and ends at the link that has its context's number. That
+  // link has no message, and arrives at `end_of_time`.
+  links: List<Link>,
+  contents: List<Contents>,
+  // A chain of the links that aren't in use.
+  unused: u32 = no_message,
+  // This is empty between deliveries.
+  ties: List<Tie> = [],
 }
 
-// A message's place in line, in the spec's words.
-spec fn rank(message: Message) -> (Int, Int, u16, Int) {
-  (if message.priority == :urgent { 0 } else { 1 }, message.arrival, message.sender, message.sent)
+const no_contents = Contents { sent: 0, words: [0; 4], sender: 0, handler: 0 }
+
+pub fn Inboxes.new(first_core: u16, core_count: Size, today: Cycle) -> Inboxes {
+  links = List.filled_by(2 * core_count, context => {
+    Link { arrival: end_of_time, next: u32(context), previous: u32(context) }
+  })
+
+  contents = List.filled(links.size, no_contents)
+  Inboxes { first_core, calendar: Calendar(today), links, contents }
 }
 
-pub fn Inbox.new() -> Inbox { Inbox { urgent: Heap(), normal: Heap() } }
+// The queues have every message that arrives before this cycle, so cores may run up to it.
+pub fn Inboxes.delivered_until(self) -> Cycle { @calendar.today }
 
-pub fn Inbox.size(self) -> Int { @urgent.size + @normal.size }
+// When the first message that hasn't been delivered arrives, or `end_of_time` if there's none.
+pub inline fn Inboxes.next_delivery(self) -> Cycle { @calendar.next_arrival() }
 
-pub fn Inbox.add(edit self, message: Message) {
-  claim is_permutation(@messages(), (old self).messages() + [message])
+// The most messages that have been here at once.
+pub fn Inboxes.peak_size(self) -> Size { @links.size }
 
-  match message.priority {
-    :urgent => @urgent.push(message, comes_before)
-    :normal => @normal.push(message, comes_before)
-  }
+pub inline fn Inboxes.context_for(self, message: Message) -> Context {
+  context_of(message.receiver - @first_core, message.priority)
 }
 
-// Returns the first cycle in which one of these messages could start on a core that's running a
-// handler of this priority, or `end_of_time` if none could.
-pub fn Inbox.next_start(self, running: Priority?) -> Int {
-  claim every message in @messages() {
-    if may_start(message, running) { result <= message.arrival }
-  }
-
-  claim result == end_of_time
-    or any message in @messages() { may_start(message, running) and message.arrival == result }
-
-  match running {
-    none => min(first_arrival(@urgent), first_arrival(@normal))
-    some(:normal) => first_arrival(@urgent)
-    some(:urgent) => end_of_time
-  }
+// Adds a message, which mustn't arrive before `delivered_until`.
+pub inline fn Inboxes.add(edit self, message: Message) {
+  id = @keep(message)
+  next = @calendar.add(id, message.arrival)
+  @links[id] = Link { arrival: message.arrival, next, previous: @context_for(message) }
 }
 
-// Removes the message whose handler starts in this cycle, if there is one.
-pub fn Inbox.dispatch(edit self, now: Int, running: Priority?) -> Message? {
-  require now < end_of_time
-
-  spec before = (old self).messages()
-
-  // No message is handled early, and none that could start is kept waiting.
-  claim if result is some(chosen) { chosen.arrival <= now and may_start(chosen, running) }
-  claim if result is none {
-    every message in before { message.arrival > now or not may_start(message, running) }
+// Adds a message that may be due already, to a core that hasn't missed its chance to start it.
+pub fn Inboxes.add_directly(edit self, message: Message) {
+  if message.arrival >= @calendar.today { return @add(message) }
+  id = @keep(message)
+  @links[id].arrival = message.arrival
+  context = @context_for(message)
+  var before = @links[context].previous
+  while before != context and comes_before(@links, @contents, id, before) {
+    before = @links[before].previous
   }
 
-  // None that has arrived is passed over for one that's behind it.
-  claim if result is some(chosen) {
-    every message in before { message.arrival > now or rank(chosen) <= rank(message) }
-  }
-
-  // None is lost, or left to be handled again.
-  claim if result is some(chosen) {
-    is_permutation(@messages() + [chosen], before)
-  } else {
-    @messages() == before
-  }
-
-  if running != :urgent and first_arrival(@urgent) <= now { return @urgent.pop(comes_before) }
-  if running is none and first_arrival(@normal) <= now { return @normal.pop(comes_before) }
-  none
+  link_between(edit @links, before, id, @links[before].next)
 }
 
-fn first_arrival(queue: Heap<Message>) -> Int { queue.peek()?.arrival else end_of_time }
+// Queues the messages that arrive before `until`. Calls `notify(context, was_empty)` at least once
+// for each queue that gets any.
+pub inline fn Inboxes.deliver(edit self, until: Cycle, notify: fn(Context, Bool)) {
+  edit links = @links[..]
+  edit ties = @ties
+  @calendar.give_out(until, (arrival, chain) => {
+    var id = chain
+    while id != no_message {
+      (following, context) = (links[id].next, links[id].previous)
+      last = links[context].previous
+      if links[last].arrival == arrival {
+        ties.push(Tie { id, queued: last })
+      } else {
+        link_between(edit links, last, id, context)
+        notify(context, last == context)
+      }
+
+      id = following
+    }
+  })
+
+  if not @ties.is_empty() { @settle_ties() }
+}
+
+// When the first message in this queue arrives, or `end_of_time` if it's empty.
+pub inline fn Inboxes.first_arrival(self, context: Context) -> Cycle {
+  @links[@links[context].next].arrival
+}
+
+pub inline fn Inboxes.has_queued(self, context: Context) -> Bool { @links[context].next != context }
+
+pub inline fn Inboxes.take_first(edit self, context: Context) -> Message {
+  edit links = @links[..]
+  id = links[context].next
+  if id == context {
+    panic("a handler is only started from a queue that has a message")
+  }
+
+  Link { arrival, next, .. } = links[id]
+  links[context].next = next
+  links[next].previous = context
+  links[id].next = replace(edit @unused, id)
+
+  Contents { sent, words, sender, handler } = @contents[id]
+  receiver = u16(core_of(context) + @first_core)
+  Message { arrival, sent, words, sender, receiver, handler, priority: priority_of(context) }
+}
+
+// Stores a message's contents, and returns the number of a link for it.
+inline fn Inboxes.keep(edit self, message: Message) -> u32 {
+  if @unused == no_message { @grow() }
+  id = @unused
+  @unused = @links[id].next
+  Message { sent, words, sender, handler, .. } = message
+  @contents[id] = Contents { sent, words, sender, handler }
+  id
+}
+
+fn Inboxes.grow(edit self) {
+  @unused = u32(@links.size)
+  @links.push(Link { arrival: 0, next: no_message, previous: 0 })
+  @contents.push(no_contents)
+}
+
+// Puts each tie on its side of the message that it arrived with, working from the outside in.
+fn Inboxes.settle_ties(edit self) {
+  edit links = @links[..]
+  contents = @contents[..]
+  if @ties.size > 1 {
+    @ties.sort_with((a, b) => comes_before(links, contents, a.id, b.id))
+  }
+
+  for tie in @ties {
+    if comes_before(links, contents, tie.id, tie.queued) {
+      link_between(edit links, links[tie.queued].previous, tie.id, tie.queued)
+    }
+  }
+
+  for tie in reverse @ties {
+    if not comes_before(links, contents, tie.id, tie.queued) {
+      link_between(edit links, tie.queued, tie.id, links[tie.queued].next)
+    }
+  }
+
+  @ties.clear()
+}
+
+inline fn link_between(edit links: [Link], previous: u32, id: u32, next: u32) {
+  (links[id].previous, links[id].next) = (previous, next)
+  links[previous].next = id
+  links[next].previous = id
+}
+
+// The order of the messages in a queue. It uses only what's in them, so it doesn't matter in which
+// order the host adds them.
+inline fn comes_before(links: [Link], contents: [Contents], a: u32, b: u32) -> Bool {
+  claim result
+    == ((links[a].arrival, contents[a].sender, contents[a].sent)
+      < (links[b].arrival, contents[b].sender, contents[b].sent))
+
+  if links[a].arrival != links[b].arrival { return links[a].arrival < links[b].arrival }
+  if contents[a].sender != contents[b].sender { return contents[a].sender < contents[b].sender }
+  contents[a].sent < contents[b].sent
+}

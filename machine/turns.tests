@@ -1,14 +1,25 @@
 import ./assembler { assemble }
+import ./core { Core }
+import ./inbox { Message }
+import ./links { Links }
+import ./program { Program }
+import ./report { Cause, CoreReport, Fault }
 
 // Runs core 1 of 2 by itself, with 16 bytes of memory and delays of 3 cycles. In `source`, a slash
 // separates lines. Returns the core's report, and what it sent to others.
 fn run_alone(source: Str, window: Int = 100) -> (CoreReport, List<Message>) {
   links = Links.uniform(2, 3)
   program = Program.decode(assemble("handler boot\n{source.replace("/", "\n")}"))
-  setup = Setup { program, links, records_starts: true }
-  var core = Core(1, setup.program, 16), outbox = List<Message>()
-  for count in 1..=100 / window { core.advance(setup, count * window, edit outbox) }
-  (core.into_report(), outbox)
+  setup = Setup(program, links, 16, true)
+  var cores = Cores(1, [Core(1, setup.program)], setup, 0), turns = Turns(cores)
+  cores.outbox_from = 0
+  for count in 0..100 / window {
+    turns.advance(edit cores, setup, count * window, (count + 1) * window)
+  }
+
+  if cores.fault is some(fault) { fail fault }
+  outbox = cores.outbox.take()
+  (cores.into_members()[0].report, outbox)
 }
 
 fn r1_after(source: Str) -> u32 {
@@ -101,4 +112,22 @@ test "an urgent handler interrupts a normal one, which then goes on with its own
   expect [0, 4, 8].map(address => result.memory.load_le32(address)) == [5, 1, 0]
   expect (result.normal_cycles, result.urgent_cycles) == (15, 4)
   expect result.handler_counts == [1, 1] and result.messages_sent == 1
+}
+
+test "an urgent message that's still on its way doesn't hold up a normal one" {
+  expect next_stretch(3, normal_ready: 3, urgent_ready: 4)
+    == Stretch { priority: :normal, from: 3, until: 4 }
+}
+
+test "only an urgent message interrupts, and only a normal handler" {
+  // The messages arrive in cycles 4, 5 and 6, while `boot` and then `slow` are running.
+  source = """
+    core r6 / send r6, quick / urgent r6, slow / urgent r6, quick / set r1, 0 / set r1, 0 / end
+    handler slow / set r1, 0 / set r1, 0 / end
+    handler quick / end
+    """
+
+  (result, _) = run_alone(source, window: each(1, 2, 5, 100))
+  expect result.starts.map(start => (start.cycle, start.priority))
+    == [(0, :normal), (5, :urgent), (8, :urgent), (11, :normal)]
 }
