@@ -4,6 +4,7 @@
 // The calendar gives messages out in order of arrival, so nearly all go at the back of their queue.
 
 import ./calendar { Calendar, Cycle, end_of_time, no_message }
+import ./links { max_cores }
 
 pub type Priority = normal | urgent
 
@@ -20,7 +21,7 @@ pub data Message {
 
 // A core has a context for each priority, which has its own queue and runs one handler at a time.
 // Contexts, and the cores that they're made from, are numbered from 0 in each group.
-pub type Context = u32
+pub type Context = u32 where it < 2 * max_cores
 
 pub inline fn context_of(core: u32, priority: Priority) -> Context { 2 * core + u32(Int(priority)) }
 pub inline fn core_of(context: Context) -> u32 { context / 2 }

@@ -10,12 +10,14 @@ const strides: [u32] = [16, 64, 192, 320, 576, 1088, 2112, most_packed]
 
 const most_packed = 4160
 
+pub type Stride = u32 where it <= most_packed
+
 pub type Memories {
   // The bytes that each core has.
   size: Size,
-  // Addresses below `reach` are at `packed[core * stride + address]`.
-  pub readonly reach: u32 = 0,
-  pub readonly stride: u32 = 0,
+  // Addresses below `reach` are at `packed[core * stride + address]`. It ends with a spare word.
+  pub readonly reach: Stride = 0,
+  pub readonly stride: Stride = 0,
   pub packed: List<u8> = [],
   // A core that has reached beyond `most_packed` has a whole memory here, for those addresses.
   whole: List<List<u8>>,
@@ -108,7 +110,7 @@ inline fn Memories.make_room(edit self, core: Size, address: Size, width: Size) 
 
 fn Memories.spread(edit self, reach: Size) {
   stride = strides[strides.partition_point(each => each < reach)]
-  var packed = List<u8>.filled(@whole.size * stride, 0)
+  var packed = List<u8>.filled(@whole.size * stride + 4, 0)
   for core in 0..@whole.size {
     packed[core * stride..][..@reach].copy_from(@packed[core * @stride..][..@reach])
   }

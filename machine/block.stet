@@ -1,0 +1,193 @@
+// Runs one instruction for many handlers at once, each in a lane of the host's vectors.
+//
+// The handlers fill the first `size` lanes of a list of blocks. The rest of the last block is
+// vacant, and whatever is computed there is ignored.
+
+import masks
+import ./inbox { Context, core_of }
+import ./instruction { Instruction, Register, register_count }
+import ./memory { Memories, load_at, store_at }
+
+pub const lane_count = 16
+
+pub type Row = [u32; lane_count]
+
+pub data Block {
+  registers: [Row; register_count] = [[0; lane_count]; register_count],
+  contexts: [Context; lane_count] = [0; lane_count],
+}
+
+// The instruction's `x`, in one lane.
+pub inline fn Block.value(self, step: Instruction, lane: Int) -> u32 {
+  @registers[step.c][lane] +% step.number
+}
+
+// Sets register a to `operation(b, x)`.
+pub inline fn compute(edit blocks: [Block], step: Instruction, operation: fn(u32, u32) -> u32) {
+  for edit block in blocks { block.compute(step, operation) }
+}
+
+inline fn Block.compute(edit self, step: Instruction, operation: fn(u32, u32) -> u32) {
+  var row: Row = [0; lane_count]
+  for lane in 0..lane_count {
+    row[lane] = operation(@registers[step.b][lane], @value(step, lane))
+  }
+
+  @registers[step.a] = row
+}
+
+pub inline fn read_core(edit blocks: [Block], output: Register, first_core: u16) {
+  for edit block in blocks {
+    var row: Row = [0; lane_count]
+    for lane in 0..lane_count { row[lane] = core_of(block.contexts[lane]) + first_core }
+    block.registers[output] = row
+  }
+}
+
+// Sets a bit of `passed` for each handler whose `condition(a, b)` holds, and returns their count.
+pub inline fn compare(
+  blocks: [Block],
+  size: Size,
+  step: Instruction,
+  edit passed: [u16],
+  condition: fn(u32, u32) -> Bool,
+) -> Int {
+  var count = 0
+  for index, block in blocks {
+    (left, right) = (block.registers[step.a], block.registers[step.b])
+    lanes = masks.bitmask_x16(lane => condition(left[lane], right[lane])) & occupied(size, index)
+    passed[index] = lanes
+    count += lanes.count_ones()
+  }
+
+  count
+}
+
+// A bit for each lane of this block that has a handler.
+pub inline fn occupied(size: Size, block: Size) -> u16 {
+  u16((1 << min(size - block * lane_count, lane_count)) - 1)
+}
+
+// Sets register a to `finish(b, x, b / x)`. Calls `on_zero` for each handler that divides by zero.
+pub inline fn divide(
+  edit blocks: [Block],
+  size: Size,
+  step: Instruction,
+  finish: fn(u32, u32, u32) -> u32,
+  on_zero: fn(Context),
+) {
+  for index, edit block in blocks {
+    left = block.registers[step.b]
+    awkward =
+      masks.bitmask_x16(lane => (left[lane] | (block.value(step, lane) -% 1)) >= small_limit)
+    if awkward & occupied(size, index) == 0 {
+      block.compute(step, (b, x) => finish(b, x, small_quotient(b, x)))
+      continue
+    }
+
+    zeros = masks.bitmask_x16(lane => block.value(step, lane) == 0) & occupied(size, index)
+    each_lane(zeros, lane => on_zero(block.contexts[lane]))
+    block.compute(step, (b, x) => finish(b, x, quotient(b, x)))
+  }
+}
+
+// Vectors can only divide floats. A quotient that isn't whole falls short of the next whole number
+// by at least 1 / x, and rounding moves it by less than that if b is below 2^24 in an F32, or 2^53
+// in an F64. So the whole part is exact.
+const small_limit = 1 << 24
+
+inline fn small_quotient(b: u32, x: u32) -> u32 {
+  u32((F32(i32.wrap(b)) / F32(i32.wrap(x))).to_int_clamped(0, small_limit))
+}
+
+inline fn quotient(b: u32, x: u32) -> u32 {
+  // Adding 2^52 puts a whole number in the low bits of the float.
+  u32.wrap(((F64(b) / F64(x)).floor() + F64(1 << 52)).bits())
+}
+
+pub inline fn each_lane(lanes: u16, visit: fn(Int)) {
+  var rest = lanes
+  while rest != 0 {
+    visit(rest.trailing_zeros())
+    rest &= rest - 1
+  }
+}
+
+// Loads register a from address x. Calls `on_fault` for each handler that reaches outside its
+// memory.
+pub inline fn load(
+  edit blocks: [Block],
+  size: Size,
+  step: Instruction,
+  width: Size,
+  edit memories: Memories,
+  on_fault: fn(Context, u32),
+) {
+  for index, edit block in blocks {
+    lanes = occupied(size, index)
+    if block.unpacked(step, width, memories) & lanes == 0 {
+      packed = memories.packed[..]
+      places = block.places(step, size - index * lane_count, memories)
+      edit row = block.registers[step.a]
+      for lane in 0..lane_count { row[lane] = load_at(packed, places[lane], width) }
+      continue
+    }
+
+    each_lane(lanes, lane => {
+      (context, address) = (block.contexts[lane], block.value(step, lane))
+      if memories.load(core_of(context), address, width) is some(value) {
+        block.registers[step.a][lane] = value
+      } else {
+        on_fault(context, address)
+      }
+    })
+  }
+}
+
+// Stores register a at address x. Calls `on_fault` as `load` does.
+pub inline fn store(
+  blocks: [Block],
+  size: Size,
+  step: Instruction,
+  width: Size,
+  edit memories: Memories,
+  on_fault: fn(Context, u32),
+) {
+  for index, block in blocks {
+    lanes = occupied(size, index)
+    if block.unpacked(step, width, memories) & lanes == 0 {
+      places = block.places(step, size - index * lane_count, memories)
+      edit packed = memories.packed[..]
+      for lane in 0..lane_count {
+        store_at(edit packed, places[lane], width, block.registers[step.a][lane])
+      }
+
+      continue
+    }
+
+    each_lane(lanes, lane => {
+      (context, address) = (block.contexts[lane], block.value(step, lane))
+      if not memories.store(core_of(context), address, width, block.registers[step.a][lane]) {
+        on_fault(context, address)
+      }
+    })
+  }
+}
+
+// A bit for each lane whose address reaches beyond the packed part of its memory.
+inline fn Block.unpacked(self, step: Instruction, width: Size, memories: Memories) -> u16 {
+  limit = u32(max(Int(memories.reach) - width + 1, 0))
+  masks.bitmask_x16(lane => @value(step, lane) >= limit)
+}
+
+// Where each lane's address is in the packed memories. Vacant lanes get the spare word at the end.
+inline fn Block.places(self, step: Instruction, size: Size, memories: Memories) -> Row {
+  (spare, count) = (u32(memories.packed.size - 4), u32(size))
+  var places: Row = [0; lane_count]
+  for lane in 0..lane_count {
+    place = core_of(@contexts[lane]) * memories.stride +% @value(step, lane)
+    places[lane] = min(if u32(lane) < count { place } else { u32.max_value() }, spare)
+  }
+
+  places
+}
