@@ -7,6 +7,7 @@ import masks
 import ./inbox { Context, core_of }
 import ./instruction { Instruction, Register, register_count }
 import ./memory { Memories, load_at, store_at }
+import ./report { Cause }
 
 pub const lane_count = 16
 
@@ -16,6 +17,9 @@ pub data Block {
   registers: [Row; register_count] = [[0; lane_count]; register_count],
   contexts: [Context; lane_count] = [0; lane_count],
 }
+
+// The handlers that couldn't carry out an instruction.
+pub type Faults = List<(Context, Cause)>
 
 // The instruction's `x`, in one lane.
 pub inline fn Block.value(self, step: Instruction, lane: Int) -> u32 {
@@ -68,13 +72,13 @@ pub inline fn occupied(size: Size, block: Size) -> u16 {
   u16((1 << min(size - block * lane_count, lane_count)) - 1)
 }
 
-// Sets register a to `finish(b, x, b / x)`. Calls `on_zero` for each handler that divides by zero.
+// Sets register a to `finish(b, x, b / x)`.
 pub inline fn divide(
   edit blocks: [Block],
   size: Size,
   step: Instruction,
   finish: fn(u32, u32, u32) -> u32,
-  on_zero: fn(Context),
+  edit faults: Faults,
 ) {
   for index, edit block in blocks {
     left = block.registers[step.b]
@@ -86,7 +90,7 @@ pub inline fn divide(
     }
 
     zeros = masks.bitmask_x16(lane => block.value(step, lane) == 0) & occupied(size, index)
-    each_lane(zeros, lane => on_zero(block.contexts[lane]))
+    each_lane(zeros, lane => faults.push((block.contexts[lane], :division_by_zero)))
     block.compute(step, (b, x) => finish(b, x, quotient(b, x)))
   }
 }
@@ -113,15 +117,14 @@ pub inline fn each_lane(lanes: u16, visit: fn(Int)) {
   }
 }
 
-// Loads register a from address x. Calls `on_fault` for each handler that reaches outside its
-// memory.
+// Loads register a from address x.
 pub inline fn load(
   edit blocks: [Block],
   size: Size,
   step: Instruction,
   width: Size,
   edit memories: Memories,
-  on_fault: fn(Context, u32),
+  edit faults: Faults,
 ) {
   for index, edit block in blocks {
     lanes = occupied(size, index)
@@ -138,20 +141,20 @@ pub inline fn load(
       if memories.load(core_of(context), address, width) is some(value) {
         block.registers[step.a][lane] = value
       } else {
-        on_fault(context, address)
+        faults.push((context, :bad_address(address)))
       }
     })
   }
 }
 
-// Stores register a at address x. Calls `on_fault` as `load` does.
+// Stores register a at address x.
 pub inline fn store(
   blocks: [Block],
   size: Size,
   step: Instruction,
   width: Size,
   edit memories: Memories,
-  on_fault: fn(Context, u32),
+  edit faults: Faults,
 ) {
   for index, block in blocks {
     lanes = occupied(size, index)
@@ -168,7 +171,7 @@ pub inline fn store(
     each_lane(lanes, lane => {
       (context, address) = (block.contexts[lane], block.value(step, lane))
       if not memories.store(core_of(context), address, width, block.registers[step.a][lane]) {
-        on_fault(context, address)
+        faults.push((context, :bad_address(address)))
       }
     })
   }

@@ -24,25 +24,25 @@ fn counting_block(first: u32) -> Block {
 
 test "only a lane that has a handler can branch or divide by zero" {
   size = each(3, 4, 16)
-  var blocks = [counting_block(u32.wrap(-3))], passed = [u16(0)], zeros = List<Context>()
+  var blocks = [counting_block(u32.wrap(-3))], passed = [u16(0)], faults = Faults()
   branch = Instruction { operation: :if_equal, a: 1 }
   expect compare(blocks, size, branch, edit passed, (a, b) => a == b) == Int(size > 3)
 
   step = Instruction { operation: :divide, a: 2, b: 1, c: 1 }
-  divide(edit blocks, size, step, (_, _, whole) => whole, context => zeros.push(context))
-  expect zeros.size == Int(size > 3) and zeros.all(context => context == 6)
+  divide(edit blocks, size, step, (_, _, whole) => whole, edit faults)
+  expect faults.size == Int(size > 3) and faults.all(fault => fault == (6, :division_by_zero))
   expect blocks[0].registers[2][..3] == [1, 1, 1]
 }
 
 test "each lane reaches only its own memory, and a vacant one reaches none" {
   var blocks = [counting_block(1)], memories = Memories(List.filled(16, []), 8)
-  var faults = List<(Context, u32)>()
+  var faults = Faults()
   size = each(4, 5)
   step = Instruction { operation: :store_word, a: 1, c: 1 }
-  store(blocks, size, step, 4, edit memories, (context, address) => faults.push((context, address)))
-  expect faults.size == size - 4 and faults.all(fault => fault == (8, 5))
+  store(blocks, size, step, 4, edit memories, edit faults)
+  expect faults.size == size - 4 and faults.all(fault => fault == (8, :bad_address(5)))
 
-  load(edit blocks, 4, Instruction { ..step, a: 2 }, each(1, 4), edit memories, (_, _) => {})
+  load(edit blocks, 4, Instruction { ..step, a: 2 }, each(1, 4), edit memories, edit faults)
   expect blocks[0].registers[2][..4] == [1, 2, 3, 4]
   for core, bytes in memories.into_prefixes() {
     for address, byte in bytes {

@@ -5,13 +5,16 @@ import ./delays { Delays }
 import ./inbox { Context, Inboxes, Message, Priority, context_of, core_of }
 import ./instruction { Instruction, register_count }
 import ./links { Links }
+import ./liveness { RegisterSet, live_registers }
 import ./memory { Memories }
 import ./program { Program }
 import ./report { Cause, CoreReport, Fault, HandlerStart }
+import ./tally { Tally }
 
 // What all cores read, and none changes.
 pub data Setup {
   program: Program,
+  live: List<RegisterSet>,
   delays: Delays,
   core_count: u32,
   memory_size: Size,
@@ -25,7 +28,8 @@ pub fn Setup.new(
   records_starts: Bool,
 ) -> Setup {
   core_count = u32(network.core_count())
-  Setup { program, delays: Delays.of(network), core_count, memory_size, records_starts }
+  live = live_registers(program)
+  Setup { program, live, delays: Delays.of(network), core_count, memory_size, records_starts }
 }
 
 // A handler that has started.
@@ -63,6 +67,8 @@ pub fn Core.has_work(self) -> Bool {
 pub data Activity {
   // Whether a handler has started and not ended, even if it has been interrupted.
   has_handler: Bool = false,
+  // Whether that handler is running in lockstep, so that its frame is out of date.
+  is_in_cohort: Bool = false,
   cycles: Int = 0,
   messages_sent: Int = 0,
 }
@@ -86,6 +92,7 @@ pub data Cores {
   busy_until: Cycle = 0,
   // The earliest fault that they've had.
   fault: Fault? = none,
+  tally: Tally = Tally {},
 }
 
 // Takes cores that have run every cycle before `now`.
@@ -189,6 +196,10 @@ pub inline fn Cores.count_start(
       arrival,
     })
   }
+}
+
+pub inline fn Cores.has_work(self, context: Context) -> Bool {
+  @activities[context].has_handler | @inboxes.has_queued(context)
 }
 
 pub inline fn Cores.id_of(self, context: Context) -> u16 { u16(core_of(context) + @first) }

@@ -3,9 +3,10 @@
 import ./calendar { Cycle, end_of_time }
 import ./core { Core, Cores, Setup }
 import ./inbox { Message }
-import ./links { Delay }
+import ./lockstep { Lockstep }
 import ./report { Fault }
-import ./turns { Turns }
+import ./tally { Tally }
+import ./turns { Turns, turn_length }
 
 // What one group sent in one window, with a list for each group that it's going to.
 pub type Mail = List<List<Message>>
@@ -26,14 +27,16 @@ pub fn Layout.first_core(self, group: Int) -> Int {
   @group_of.partition_point(each => each < group)
 }
 
-// A turn is no longer than this, even if every delay is. That bounds the search for the place of a
-// message that a core sends itself.
-const longest_turn = 128
+const most_patience = 256
+
+type Engine = turns(Turns) | lockstep(Lockstep)
 
 pub type Group {
   index: Size,
   cores: Cores,
-  turns: Turns,
+  engine: Engine,
+  // Lockstep is tried less often each time that it turns out to be slower.
+  patience: Int = 1,
   // Its cores have run every cycle before this one.
   clock: Cycle,
   outgoing: Mail,
@@ -49,11 +52,14 @@ pub fn Group.new(
   now: Cycle,
 ) -> Group {
   cores = Cores(u16(layout.first_core(index)), members, setup, now)
-  turns = Turns(cores)
-  Group { index, cores, turns, clock: now, outgoing: layout.empty_mail(), next_event: now }
+  engine = Engine.turns(Turns(cores))
+  Group { index, cores, engine, clock: now, outgoing: layout.empty_mail(), next_event: now }
 }
 
-pub fn Group.into_members(take self) -> List<Core> { (take @cores).into_members() }
+pub fn Group.into_members(take self) -> List<Core> {
+  if edit @engine is :lockstep(lockstep) { lockstep.finish(edit @cores, @clock) }
+  (take @cores).into_members()
+}
 
 pub fn Group.fault(self) -> Fault? { @cores.fault }
 
@@ -70,14 +76,9 @@ pub fn Group.collect(edit self, posted: [Mail]) {
 // cycle, so that the fault which is reported doesn't depend on which ran first.
 pub fn Group.advance(edit self, setup: Setup, layout: Layout, until: Cycle) {
   if layout.group_count > 1 { @cores.outbox_from = until }
-  turn = min(setup.delays.links.shortest_delay, longest_turn)
-  var now = @next_busy_cycle()
-  while now < until and @cores.fault is none {
-    @clock = window_end(now, turn, until)
-    @turns.advance(edit @cores, setup, now, @clock)
-    now = @next_busy_cycle()
-  }
+  while @next_busy_cycle() < until and @cores.fault is none { @run_stint(setup, until) }
 
+  var now = @next_busy_cycle()
   for message in @cores.outbox {
     now = min(now, message.arrival)
     @outgoing[layout.group_of[message.receiver]].push(message)
@@ -87,20 +88,51 @@ pub fn Group.advance(edit self, setup: Setup, layout: Layout, until: Cycle) {
   @next_event = now
 }
 
-inline fn Group.next_busy_cycle(self) -> Cycle {
-  if @turns.is_idle() { @cores.inboxes.next_delivery() } else { @clock }
+// Runs up to `until`, or for long enough to judge the engine and to pay for changing it.
+fn Group.run_stint(edit self, setup: Setup, until: Cycle) {
+  patience = if @engine is :turns(_) { @patience } else { 1 }
+  effort = 200 * patience * (@cores.count() + setup.program.code.size)
+  @clock = match edit @engine {
+    :turns(turns) => turns.run(edit @cores, setup, @clock, until, effort)
+    :lockstep(lockstep) => lockstep.run(edit @cores, setup, @clock, until, effort)
+  }
+
+  if @cores.tally.effort() >= effort and @cores.fault is none { @choose_engine(setup) }
+}
+
+fn Group.choose_engine(edit self, setup: Setup) {
+  tally = replace(edit @cores.tally, Tally {})
+  if edit @engine is :lockstep(lockstep) and tally.beats_turns(turn_length(setup)) {
+    lockstep.trim()
+    @patience = 1
+  } else if @engine is :lockstep(_) {
+    @patience = min(2 * @patience, most_patience)
+    @change_engine(setup)
+  } else if tally.is_crowded() {
+    @change_engine(setup)
+  }
+}
+
+pub fn Group.change_engine(edit self, setup: Setup) {
+  if edit @engine is :lockstep(lockstep) {
+    lockstep.finish(edit @cores, @clock)
+    @engine = :turns(Turns(@cores))
+  } else {
+    @engine = :lockstep(Lockstep(edit @cores, setup, @clock))
+  }
+}
+
+fn Group.next_busy_cycle(self) -> Cycle {
+  is_idle = match @engine {
+    :turns(turns) => turns.is_idle()
+    :lockstep(lockstep) => lockstep.is_idle()
+  }
+
+  if is_idle { @cores.inboxes.next_delivery() } else { @clock }
 }
 
 // Puts what was just sent in the place of the last window's mail, which every group has collected.
 pub fn Group.post(edit self, edit slot: Mail) {
   swap(edit @outgoing, edit slot)
   for edit collected in @outgoing { collected.clear() }
-}
-
-// The cycle after the last one of the window that begins at `start`.
-pub fn window_end(start: Cycle, shortest_delay: Delay, limit: Cycle) -> Cycle {
-  require start < limit
-  claim start < result <= limit and result - start <= shortest_delay
-
-  min(start + shortest_delay, limit)
 }

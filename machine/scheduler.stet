@@ -6,9 +6,10 @@
 
 import ./calendar { Cycle, end_of_time }
 import ./core { Core, Setup }
-import ./group { Group, Layout, window_end }
+import ./group { Group, Layout }
 import ./memory
 import ./report { Fault, Report }
+import ./turns { window_end }
 
 // This leaves room in an Int for the arrival of a message that's sent in the last cycle.
 pub const most_cycles = 1 << 62

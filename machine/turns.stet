@@ -5,6 +5,25 @@ import ./calendar { Cycle, end_of_time }
 import ./core { Cores, Setup }
 import ./inbox { Priority, context_of, core_of }
 import ./interpreter
+import ./links { Delay }
+
+// A turn is no longer than this, even if every delay is. That bounds the search for the place of a
+// message that a core sends itself.
+const longest_turn = 128
+
+pub fn turn_length(setup: Setup) -> Delay {
+  claim result <= setup.delays.links.shortest_delay
+
+  min(setup.delays.links.shortest_delay, longest_turn)
+}
+
+// The cycle after the last one of the window that begins at `start`.
+pub fn window_end(start: Cycle, shortest_delay: Delay, limit: Cycle) -> Cycle {
+  require start < limit
+  claim start < result <= limit and result - start <= shortest_delay
+
+  min(start + shortest_delay, limit)
+}
 
 pub type Turns {
   // The first `awake_count` of these include every core that has a handler or a queued message.
@@ -21,8 +40,32 @@ pub fn Turns.new(cores: Cores) -> Turns {
 
 pub fn Turns.is_idle(self) -> Bool { @awake_count == 0 }
 
+// Runs from the cycle `from` until `until`, a fault, or the tally reaches `effort`. Returns the
+// first cycle that's left to run, or an earlier one if the cores have been idle since then.
+pub fn Turns.run(
+  edit self,
+  edit cores: Cores,
+  setup: Setup,
+  from: Cycle,
+  until: Cycle,
+  effort: Int,
+) -> Cycle {
+  turn = turn_length(setup)
+  var clock = from
+  while cores.tally.effort() < effort and cores.fault is none {
+    start = if @is_idle() { cores.inboxes.next_delivery() } else { clock }
+    if start >= until { break }
+
+    clock = window_end(start, turn, until)
+    @advance(edit cores, setup, start, clock)
+    cores.tally.cycles += clock - start
+  }
+
+  clock
+}
+
 // Runs the cycles in `from..until`, which are too few for a message to pass between two cores.
-pub inline fn Turns.advance(edit self, edit cores: Cores, setup: Setup, from: Cycle, until: Cycle) {
+inline fn Turns.advance(edit self, edit cores: Cores, setup: Setup, from: Cycle, until: Cycle) {
   edit awake = @awake[..]
   edit is_awake = @is_awake[..]
   var count = @awake_count
@@ -41,6 +84,7 @@ pub inline fn Turns.advance(edit self, edit cores: Cores, setup: Setup, from: Cy
   }
 
   @awake_count = kept
+  cores.tally.turns += count
 }
 
 // A stretch of cycles in which a core runs its handler of one priority.
@@ -92,6 +136,7 @@ inline fn take_turn(edit cores: Cores, setup: Setup, core: u32, from: Cycle, unt
       message.arrival
     })
 
+    cores.tally.turn_instructions += now - stretch.from
     cores.busy_until = max(cores.busy_until, now)
   }
 }

@@ -1,0 +1,298 @@
+// Advances a group's cores together, a cycle at a time, and runs each instruction once for all the
+// cores that are at it. This suits a machine in which many cores are busy with the same code.
+
+import ./block { Block, compare, compute, lane_count }
+import ./calendar { Cycle }
+import ./cohorts { Cohort, Cohorts }
+import ./core { Cores, Setup, compose }
+import ./inbox { Context, Priority, context_of, core_of, priority_of }
+import ./liveness { each_register }
+
+pub type Lockstep {
+  // Every handler that's running. One that has been interrupted is in its context's frame.
+  //
+  // While a handler is here, the cycle in which it came is subtracted from its context's `cycles`.
+  cohorts: Cohorts,
+  // The first `ready_count` of these may start or resume a handler in the next cycle.
+  ready: List<Context>,
+  ready_count: Size = 0,
+  // Scratch space for one cycle.
+  running: List<u32> = [],
+  lanes: List<u16>,
+  faults: block.Faults = [],
+}
+
+// Takes over cores that have run every cycle before `now`, and been given no later message.
+pub fn Lockstep.new(edit cores: Cores, setup: Setup, now: Cycle) -> Lockstep {
+  require cores.inboxes.delivered_until() == now
+
+  // The spare item of `ready` lets a context be added without a branch.
+  context_count = cores.activities.size
+  var lockstep = Lockstep {
+    cohorts: Cohorts(context_count, setup.live),
+    ready: List.filled(context_count + 1, 0),
+    lanes: List.filled(cores.count().ceil_div(lane_count), 0),
+  }
+
+  for core in 0..u32(cores.count()) {
+    var is_interrupted = false
+    for priority in [Priority.urgent, :normal] {
+      context = context_of(core, priority)
+      if cores.activities[context].has_handler {
+        if not is_interrupted { lockstep.resume(edit cores, context, now) }
+        is_interrupted = true
+      } else if cores.inboxes.has_queued(context) {
+        lockstep.ready[lockstep.ready_count] = context
+        lockstep.ready_count += 1
+      }
+    }
+  }
+
+  lockstep
+}
+
+// Puts every handler back in its context's frame.
+pub fn Lockstep.finish(edit self, edit cores: Cores, now: Cycle) {
+  for context in 0..u32(cores.activities.size) {
+    if cores.activities[context].is_in_cohort { @suspend(edit cores, context, now) }
+  }
+}
+
+pub fn Lockstep.is_idle(self) -> Bool { @cohorts.waiting.is_empty() and @ready_count == 0 }
+
+pub fn Lockstep.trim(edit self) { @cohorts.trim() }
+
+// Runs as `Turns.run` does.
+pub fn Lockstep.run(
+  edit self,
+  edit cores: Cores,
+  setup: Setup,
+  from: Cycle,
+  until: Cycle,
+  effort: Int,
+) -> Cycle {
+  var clock = from
+  while cores.tally.effort() < effort and cores.fault is none {
+    now = if @is_idle() { cores.inboxes.next_delivery() } else { clock }
+    if now >= until { break }
+
+    @deliver(edit cores, now)
+    if @ready_count > 0 { @dispatch(edit cores, setup, now) }
+    @run_cohorts(edit cores, setup, now)
+    clock = now + 1
+    cores.busy_until = clock
+    cores.tally.cycles += 1
+    cores.tally.moves += replace(edit @cohorts.moves, 0)
+  }
+
+  clock
+}
+
+fn Lockstep.deliver(edit self, edit cores: Cores, now: Cycle) {
+  edit ready = @ready[..]
+  activities = cores.activities[..]
+  var count = @ready_count
+  cores.inboxes.deliver(now + 1, (context, was_empty) => {
+    ready[count] = context
+    count += Int(was_empty & (not activities[context].has_handler))
+  })
+
+  @ready_count = count
+}
+
+// A normal context that has to wait for the urgent one is made ready again when that one is done.
+fn Lockstep.dispatch(edit self, edit cores: Cores, setup: Setup, now: Cycle) {
+  cores.tally.dispatches += @ready_count
+  for index in 0..replace(edit @ready_count, 0) {
+    context = @ready[index]
+    other = context ^ 1
+    if priority_of(context) == :urgent {
+      if cores.activities[other].is_in_cohort { @suspend(edit cores, other, now) }
+    } else if cores.has_work(other) {
+      continue
+    } else if cores.activities[context].has_handler {
+      @resume(edit cores, context, now)
+      continue
+    }
+
+    @start(edit cores, setup, context, now)
+  }
+}
+
+inline fn Lockstep.start(edit self, edit cores: Cores, setup: Setup, context: Context, now: Cycle) {
+  message = cores.inboxes.take_first(context)
+  cores.count_start(setup, context, message, now)
+  cores.activities[context].cycles -= now
+  cores.activities[context].is_in_cohort = true
+  @cohorts.add(context, setup.program.entries[message.handler], (edit joined, lane, live) => {
+    for index in 0..4 { joined.registers[index + 1][lane] = message.words[index] }
+    joined.registers[5][lane] = message.sender
+    each_register(live & ~0b11_1111, register => { joined.registers[register][lane] = 0 })
+  })
+}
+
+fn Lockstep.resume(edit self, edit cores: Cores, context: Context, now: Cycle) {
+  cores.activities[context].cycles -= now
+  cores.activities[context].is_in_cohort = true
+  @cohorts.add_frame(context, cores.frames[context])
+}
+
+fn Lockstep.suspend(edit self, edit cores: Cores, context: Context, now: Cycle) {
+  cores.activities[context].cycles += now
+  cores.activities[context].is_in_cohort = false
+  @cohorts.remove(context, edit cores.frames[context])
+}
+
+simd fn Lockstep.run_cohorts(edit self, edit cores: Cores, setup: Setup, now: Cycle) {
+  @cohorts.begin_round(edit @running)
+  cores.tally.steps += @running.size
+  for index in 0..@running.size {
+    id = @running[index]
+    if @run_cohort(edit cores, setup, id, now) is some(next) {
+      @cohorts.send_on(id, next)
+    } else {
+      @cohorts.disband(id)
+    }
+  }
+}
+
+// Returns where the handlers that are still in the cohort go next, or none if there are none.
+inline fn Lockstep.run_cohort(
+  edit self,
+  edit cores: Cores,
+  setup: Setup,
+  id: u32,
+  now: Cycle,
+) -> Size? {
+  edit cohort = @cohorts.all[id]
+  (position, size) = (cohort.position, cohort.size)
+  if size == 0 { return none }
+
+  cores.tally.lane_instructions += size
+  edit blocks = cohort.in_use()
+  step = setup.program.code[position]
+  var taken = 0
+  match step.operation {
+    :end => {
+      @ready_count = end(edit cores, cohort, now, edit @ready, @ready_count)
+      return none
+    }
+    :set => compute(edit blocks, step, (_, x) => x)
+    :add => compute(edit blocks, step, (b, x) => b +% x)
+    :subtract => compute(edit blocks, step, (b, x) => b -% x)
+    :multiply => compute(edit blocks, step, (b, x) => b *% x)
+    :divide => block.divide(edit blocks, size, step, (_, _, whole) => whole, edit @faults)
+    :remainder =>
+      block.divide(edit blocks, size, step, (b, x, whole) => b -% whole *% x, edit @faults)
+    :bit_and => compute(edit blocks, step, (b, x) => b & x)
+    :bit_or => compute(edit blocks, step, (b, x) => b | x)
+    :bit_xor => compute(edit blocks, step, (b, x) => b ^ x)
+    :shift_left => compute(edit blocks, step, (b, x) => b <<% (x % 32))
+    :shift_right => compute(edit blocks, step, (b, x) => b >> (x % 32))
+    :shift_right_signed => compute(edit blocks, step, (b, x) => u32.wrap(i32.wrap(b) >> (x % 32)))
+    :load_word => block.load(edit blocks, size, step, 4, edit cores.memories, edit @faults)
+    :load_byte => block.load(edit blocks, size, step, 1, edit cores.memories, edit @faults)
+    :store_word => block.store(blocks, size, step, 4, edit cores.memories, edit @faults)
+    :store_byte => block.store(blocks, size, step, 1, edit cores.memories, edit @faults)
+    :jump => return step.number
+    :if_equal => taken = compare(blocks, size, step, edit @lanes, (a, b) => a == b)
+    :if_unequal => taken = compare(blocks, size, step, edit @lanes, (a, b) => a != b)
+    :if_less =>
+      taken = compare(blocks, size, step, edit @lanes, (a, b) => i32.wrap(a) < i32.wrap(b))
+    :if_at_least =>
+      taken = compare(blocks, size, step, edit @lanes, (a, b) => i32.wrap(a) >= i32.wrap(b))
+    :if_less_unsigned => taken = compare(blocks, size, step, edit @lanes, (a, b) => a < b)
+    :if_at_least_unsigned => taken = compare(blocks, size, step, edit @lanes, (a, b) => a >= b)
+    :call => {
+      compute(edit blocks, step, (_, _) => u32(position + 1))
+      return step.number
+    }
+    :return_to => return @return_each(edit cores, setup, id, now)
+    :send | :send_urgent => send(edit cores, setup, cohort, now)
+    :read_core => block.read_core(edit blocks, step.a, cores.first)
+    :read_core_count => compute(edit blocks, step, (_, _) => setup.core_count)
+    :read_cycle => compute(edit blocks, step, (_, _) => u32.wrap(now))
+  }
+
+  while @faults.pop() is some((context, cause)) { cores.note_fault(now, context, position, cause) }
+  if taken == 0 { return position + 1 }
+  if taken == size { return step.number }
+  @part_ways(id, taken, step.number)
+}
+
+// At a branch that only some take, the fewer handlers leave. Returns where the others go.
+fn Lockstep.part_ways(edit self, id: u32, taken: Int, target: Size) -> Size {
+  Cohort { position, size, .. } = @cohorts.all[id]
+  edit lanes = @lanes[..size.ceil_div(lane_count)]
+  if 2 * taken <= size {
+    @cohorts.split_off(id, lanes, target)
+    return position + 1
+  }
+
+  for number, edit leaving in lanes { leaving ^= block.occupied(size, number) }
+  @cohorts.split_off(id, lanes, position + 1)
+  target
+}
+
+// The cohort goes where its first handler returns to, and those that return elsewhere leave it.
+fn Lockstep.return_each(edit self, edit cores: Cores, setup: Setup, id: u32, now: Cycle) -> Size? {
+  Cohort { position, size, .. } = @cohorts.all[id]
+  code = setup.program.code[..]
+  register = code[position].a
+  common = @cohorts.all[id].blocks[0].registers[register][0]
+  for index in reverse 0..size {
+    (number, lane) = (index / lane_count, index % lane_count)
+    target = @cohorts.all[id].blocks[number].registers[register][lane]
+    if target >= code.size {
+      context = @cohorts.all[id].blocks[number].contexts[lane]
+      cores.note_fault(now, context, position, :bad_return(target))
+    } else if target != common {
+      @cohorts.move_one(id, index, target)
+    }
+  }
+
+  if common < code.size { common } else { none }
+}
+
+inline fn each_handler(cohort: Cohort, visit: fn(Block, Int)) {
+  for index in 0..cohort.size { visit(cohort.blocks[index / lane_count], index % lane_count) }
+}
+
+// Adds the context that each core goes on with, if it has one, after the first `count` of `ready`.
+// Returns the new count.
+fn end(edit cores: Cores, cohort: Cohort, now: Cycle, edit ready: [Context], count: Size) -> Size {
+  var total = count
+  each_handler(cohort, (ended, lane) => {
+    context = ended.contexts[lane]
+    edit activity = cores.activities[context]
+    activity.cycles += now + 1
+    (activity.has_handler, activity.is_in_cohort) = (false, false)
+
+    normal = context_of(core_of(context), :normal)
+    has_urgent = cores.inboxes.has_queued(normal + 1)
+    ready[total] = normal + u32(Int(has_urgent))
+    total += Int(has_urgent | cores.has_work(normal))
+  })
+
+  total
+}
+
+fn send(edit cores: Cores, setup: Setup, cohort: Cohort, now: Cycle) {
+  step = setup.program.code[cohort.position]
+  each_handler(cohort, (from, lane) => {
+    (context, receiver) = (from.contexts[lane], from.registers[step.a][lane])
+    if receiver >= setup.core_count {
+      return cores.note_fault(now, context, cohort.position, :no_such_core(receiver))
+    }
+
+    words = [
+      from.registers[1][lane],
+      from.registers[2][lane],
+      from.registers[3][lane],
+      from.registers[4][lane],
+    ]
+    hold = from.registers[step.c][lane]
+    cores.activities[context].messages_sent += 1
+    cores.post(compose(setup, step, now, cores.id_of(context), u16(receiver), hold, words))
+  })
+}
