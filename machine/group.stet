@@ -3,29 +3,16 @@
 import ./calendar { Cycle, end_of_time }
 import ./core { Core, Cores, Setup }
 import ./inbox { Message }
+import ./layout { Layout }
 import ./lockstep { Lockstep }
 import ./report { Fault }
-import ./tally { Tally }
+import ./tally { Tally, Workload }
 import ./turns { Turns, turn_length }
 
 // What one group sent in one window, with a list for each group that it's going to.
 pub type Mail = List<List<Message>>
 
-// How the cores are divided: into runs of consecutive numbers, whose sizes differ by at most one.
-pub type Layout { pub readonly group_count: Size, group_of: List<u8> }
-
-pub fn Layout.new(core_count: Size, group_count: Size) -> Layout {
-  require 1 <= group_count <= core_count
-
-  group_of = List.filled_by(core_count, id => u8(id * group_count / core_count))
-  Layout { group_count, group_of }
-}
-
-pub fn Layout.empty_mail(self) -> Mail { List.filled(@group_count, []) }
-
-pub fn Layout.first_core(self, group: Int) -> Int {
-  @group_of.partition_point(each => each < group)
-}
+pub fn empty_mail(layout: Layout) -> Mail { List.filled(layout.group_count, []) }
 
 const most_patience = 256
 
@@ -40,6 +27,8 @@ pub type Group {
   // Its cores have run every cycle before this one.
   clock: Cycle,
   outgoing: Mail,
+  // What it has done since this was last cleared.
+  pub workload: Workload = Workload {},
   // The first cycle in which one of these cores is busy, or a message that they just sent arrives.
   pub readonly next_event: Cycle,
 }
@@ -53,7 +42,7 @@ pub fn Group.new(
 ) -> Group {
   cores = Cores(u16(layout.first_core(index)), members, setup, now)
   engine = Engine.turns(Turns(cores))
-  Group { index, cores, engine, clock: now, outgoing: layout.empty_mail(), next_event: now }
+  Group { index, cores, engine, clock: now, outgoing: empty_mail(layout), next_event: now }
 }
 
 pub fn Group.into_members(take self) -> List<Core> {
@@ -65,6 +54,14 @@ pub fn Group.fault(self) -> Fault? { @cores.fault }
 
 pub fn Group.busy_until(self) -> Cycle { @cores.busy_until }
 
+// Roughly the bytes that would be copied if these cores were put in other groups.
+pub fn Group.footprint(self) -> Int {
+  200 * @cores.count()
+    + 40 * @cores.inboxes.peak_size()
+    + @cores.memories.packed.size
+    + 8 * @cores.handler_counts.size
+}
+
 // Gives these cores their share of what every group sent in the last window.
 pub fn Group.collect(edit self, posted: [Mail]) {
   for mail in posted {
@@ -75,28 +72,30 @@ pub fn Group.collect(edit self, posted: [Mail]) {
 // Runs these cores through every cycle before `until`. After a fault they all still run through its
 // cycle, so that the fault which is reported doesn't depend on which ran first.
 pub fn Group.advance(edit self, setup: Setup, layout: Layout, until: Cycle) {
-  if layout.group_count > 1 { @cores.outbox_from = until }
-  while @next_busy_cycle() < until and @cores.fault is none { @run_stint(setup, until) }
-
-  var now = @next_busy_cycle()
+  @cores.outbox_from = until
+  @next_event = @next_busy_cycle()
+  while @next_event < until and @cores.fault is none { @run_stint(setup, until) }
   for message in @cores.outbox {
-    now = min(now, message.arrival)
+    @next_event = min(@next_event, message.arrival)
     @outgoing[layout.group_of[message.receiver]].push(message)
   }
 
   @cores.outbox.clear()
-  @next_event = now
 }
 
 // Runs up to `until`, or for long enough to judge the engine and to pay for changing it.
-fn Group.run_stint(edit self, setup: Setup, until: Cycle) {
+pub fn Group.run_stint(edit self, setup: Setup, until: Cycle) {
   patience = if @engine is :turns(_) { @patience } else { 1 }
   effort = 200 * patience * (@cores.count() + setup.program.code.size)
+  before = @cores.tally
   @clock = match edit @engine {
     :turns(turns) => turns.run(edit @cores, setup, @clock, until, effort)
     :lockstep(lockstep) => lockstep.run(edit @cores, setup, @clock, until, effort)
   }
 
+  @next_event = @next_busy_cycle()
+  @workload.effort += @cores.tally.divisible_effort() - before.divisible_effort()
+  @workload.busy_cycles += @cores.tally.cycles - before.cycles
   if @cores.tally.effort() >= effort and @cores.fault is none { @choose_engine(setup) }
 }
 

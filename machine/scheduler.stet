@@ -1,79 +1,74 @@
-// Advances groups of cores on the host's threads, one window of cycles at a time.
+// Runs a whole machine, on as many threads as its work is worth.
 //
-// A window starts at the first cycle in which any core is busy, and is as long as the shortest
-// delay between two cores. So nothing that one core sends another in a window can arrive in it, and
-// the cores can run through it in any order. Messages change hands between windows.
+// Threads meet after every window, which takes longer than the window does if few cores are busy.
+// So a run begins with one group, and its cores are divided again as their work grows and shrinks.
 
-import ./calendar { Cycle, end_of_time }
+import ./calendar { Cycle }
 import ./core { Core, Setup }
-import ./group { Group, Layout }
+import ./crew { Crew }
+import ./layout { Layout, most_groups }
 import ./memory
 import ./report { Fault, Report }
-import ./turns { window_end }
+import ./tally { Workload }
 
 // This leaves room in an Int for the arrival of a message that's sent in the last cycle.
 pub const most_cycles = 1 << 62
 
 pub type CycleCount = Int where 0 <= it <= most_cycles
 
-// The runtime starts no more threads than this, and each pair of groups costs time in every window.
-const most_groups = 256
+// However a program's work varies, regrouping soon takes no more than one part in this many.
+const most_patience = 32
 
 pub fn run(setup: Setup, max_cycles: CycleCount, threads: Int) -> Report fails Fault {
   require threads >= 1
 
-  layout = Layout(setup.core_count, min(min(threads, most_groups), setup.core_count))
-  var groups = List.filled_by(layout.group_count, index => {
-    first = layout.first_core(index)
-    size = layout.first_core(index + 1) - first
-    members = List.filled_by(size, offset => Core(u16(first + offset), setup.program))
-    Group(index, layout, members, setup, 0)
-  })
+  most = min(min(threads, most_groups), setup.core_count)
+  cores = List.filled_by(setup.core_count, id => Core(u16(id), setup.program))
+  var team = Crew(cores, Layout(setup.delays.links, 1), setup, 0)
+  var layouts = Map<Int, Layout>(), patience = 1
+  loop {
+    work = run_for(edit team, setup, max_cycles, patience * regrouping_effort(team))
+    now = team.next_event
+    if now >= max_cycles { break }
 
-  var posted = List.filled(layout.group_count, layout.empty_mail())
-  var start = 0
-  while start < max_cycles {
-    // A group that has all the cores keeps to its windows by itself.
-    until = if layout.group_count == 1 {
-      max_cycles
-    } else {
-      window_end(start, setup.delays.links.shortest_delay, max_cycles)
-    }
-
-    groups.parallel_each((_, edit group) => {
-      group.collect(posted)
-      group.advance(setup, layout, until)
-    })
-
-    if first_fault(groups) is some(fault) { fail fault }
-    start = end_of_time
-    for index, edit group in groups {
-      group.post(edit posted[index])
-      start = min(start, group.next_event)
+    best = best_layout(edit layouts, setup, work, most)
+    if best.group_count != team.layout.group_count {
+      team = Crew(team.into_cores(), best, setup, now)
+      patience = min(2 * patience, most_patience)
     }
   }
 
-  // If the run was stopped, the last window's mail is still pending.
-  for edit group in groups { group.collect(posted) }
-  var cores = List<Core>(), busy_until = 0
-  for group in take groups {
-    busy_until = max(busy_until, group.busy_until())
-    cores.append(group.into_members())
-  }
-
-  summarize(cores, setup, busy_until, max_cycles)
+  summarize(team, setup, max_cycles)
 }
 
-fn first_fault(groups: [Group]) -> Fault? {
-  var first: Fault? = none
-  for group in groups {
-    if group.fault() is some(found) { first = found.or_earlier(first) }
+// Stops sooner if the run finishes or reaches `max_cycles`.
+fn run_for(edit team: Crew, setup: Setup, max_cycles: Cycle, effort: Int) -> Workload fails Fault {
+  start = team.next_event
+  var work = Workload {}
+  while team.next_event < max_cycles and work.effort < effort {
+    team.advance(setup, max_cycles)
+    for edit group in team.groups { work.add(replace(edit group.workload, Workload {})) }
   }
 
-  first
+  Workload { ..work, elapsed_cycles: team.next_event - start }
 }
 
-fn summarize(take cores: List<Core>, setup: Setup, busy_until: Cycle, max_cycles: Int) -> Report {
+fn regrouping_effort(team: Crew) -> Int { 100_000 + team.groups.sum(group => group.footprint()) }
+
+// `known` keeps the layouts that have been worked out, since each takes a pass over the delays.
+fn best_layout(edit known: Map<Int, Layout>, setup: Setup, work: Workload, most: Size) -> Layout {
+  var count = most
+  loop {
+    candidate = known.get_or_insert_by(count, () => Layout(setup.delays.links, count))
+    if count == 1 or work.is_worth(count, candidate.window) { return candidate }
+    count /= 2
+  }
+}
+
+// Reports on a run that has finished or reached `max_cycles`.
+pub fn summarize(take team: Crew, setup: Setup, max_cycles: Cycle) -> Report {
+  busy_until = team.busy_until()
+  cores = team.into_cores()
   has_work = cores.any(each => each.has_work())
   var summary = Report {
     ending: if has_work { :cycle_limit } else { :finished },

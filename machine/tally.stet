@@ -32,3 +32,24 @@ pub fn Tally.beats_turns(self, turn: Int) -> Bool {
   turns = @lane_instructions / turn + 2 * @dispatches
   @effort() < Tally { turns, turn_instructions: @lane_instructions }.effort()
 }
+
+// What a machine did over a stretch of cycles.
+pub data Workload {
+  // The part of the effort that threads would share.
+  effort: Int = 0,
+  // The cycles that weren't skipped, which each group counts for itself.
+  busy_cycles: Int = 0,
+  elapsed_cycles: Int = 0,
+}
+
+pub fn Workload.add(edit self, more: Workload) {
+  @effort += more.effort
+  @busy_cycles += more.busy_cycles
+}
+
+// Whether a window of this work would keep this many threads busy for longer than they take to
+// meet.
+pub fn Workload.is_worth(self, threads: Int, window: Int) -> Bool {
+  windows = 1 + min(@elapsed_cycles / window, @busy_cycles)
+  @effort / windows >= 2000 + 500 * threads + 50 * threads * threads
+}

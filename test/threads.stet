@@ -3,8 +3,7 @@
 
 import kilocore { Fault, Links, Options, Report }
 import ../tests/experiments { Experiment, memory_size }
-
-type Outcome = ran(Report) | faulted(Fault)
+import ../tests/restless { Outcome, run_restlessly }
 
 fn outcome(bytes: [u8], links: Links, threads: Int) -> Outcome {
   options = Options { threads, memory_size, max_cycles: 1000, records_starts: true }
@@ -17,7 +16,8 @@ fn main() -> u8 {
     links = Links.from_table(experiment.delays)
     expected = outcome(experiment.bytes, links, 1)
     for threads in [2, 3, 4, 7, 64] {
-      if outcome(experiment.bytes, links, threads) != expected {
+      if outcome(experiment.bytes, links, threads) != expected
+          or run_restlessly(experiment, 1000, threads, seed) != expected {
         Log.line("experiment {seed} came out differently on {threads} threads")
         return 1
       }

@@ -1,8 +1,8 @@
 import kilocore { Fault, Links, Options, Report }
 import ./experiments { Experiment, memory_size }
 import ./model { run_plainly }
+import ./restless { Outcome, run_restlessly }
 
-type Outcome = ran(Report) | faulted(Fault)
 type CoreCount = Int where 1 <= it <= 9
 
 fn plain_outcome(experiment: Experiment, max_cycles: Int) -> Outcome {
@@ -22,7 +22,10 @@ fn outcome(experiment: Experiment, max_cycles: Int, threads: Int) -> Outcome {
 test "a random experiment agrees with the plain machine" (seed: u32, cores: CoreCount, limit: u8) {
   experiment = Experiment.random(seed, cores)
   expected = plain_outcome(experiment, limit)
-  for threads in 1..=cores + 1 { expect outcome(experiment, limit, threads) == expected }
+  for threads in 1..=cores + 1 {
+    expect outcome(experiment, limit, threads) == expected
+    expect run_restlessly(experiment, limit, threads, seed) == expected
+  }
 }
 
 test "a thousand cores agree with the plain machine" {
@@ -31,6 +34,9 @@ test "a thousand cores agree with the plain machine" {
     experiment = Experiment.random(seed, 1000)
     expected = plain_outcome(experiment, 250)
     for threads in [1, 7, 1000] { expect outcome(experiment, 250, threads) == expected }
+    for groups in [1, 7, 256] {
+      expect run_restlessly(experiment, 250, groups, seed) == expected
+    }
   }
 }
 
@@ -67,6 +73,7 @@ test "longer experiments agree too, handle each message in its turn, and reach t
     experiment = Experiment.random(seed, 1 + seed % 9)
     result = outcome(experiment, 600, threads: 1 + seed % 5)
     expect result == plain_outcome(experiment, 600)
+    expect result == run_restlessly(experiment, 600, 1 + seed % 5, seed)
     :ran(report) = result else {
       faulted += 1
       continue

@@ -1,0 +1,45 @@
+// How the cores are divided into groups: runs of consecutive numbers, whose sizes differ by at most
+// one.
+
+import ./links { Delay, Links, max_delay, shortest_outside }
+
+// The runtime starts no more threads than this, and each pair of groups costs time in every window.
+pub const most_groups = 256
+
+pub type Layout {
+  pub readonly group_count: Size,
+  pub readonly group_of: List<u8>,
+  // The shortest delay between two cores in different groups.
+  pub readonly window: Delay,
+}
+
+pub fn Layout.new(network: Links, group_count: Size) -> Layout {
+  require 1 <= group_count <= min(network.core_count(), most_groups)
+
+  core_count = network.core_count()
+  group_of = List.filled_by(core_count, id => u8(id * group_count / core_count))
+  Layout { group_count, window: shortest_between_groups(network.rows, group_of), group_of }
+}
+
+pub fn Layout.first_core(self, group: Int) -> Int {
+  @group_of.partition_point(each => each < group)
+}
+
+fn shortest_between_groups(rows: [List<Delay>], group_of: [u8]) -> Delay {
+  require group_of.size == rows.size
+  tested claim every sender in 0..rows.size {
+    every receiver in 0..min(rows[sender].size, rows.size) {
+      group_of[sender] == group_of[receiver] or result <= rows[sender][receiver]
+    }
+  }
+
+  // The sender's group is `first..end`.
+  var shortest: Delay = max_delay, first = 0, end = 0
+  for sender, row in rows {
+    if sender == end { first = sender }
+    while end < group_of.size and group_of[end] == group_of[sender] { end += 1 }
+    shortest = min(shortest, shortest_outside(row, first, end))
+  }
+
+  shortest
+}
