@@ -43,7 +43,7 @@ inline fn Block.compute(edit self, step: Instruction, operation: fn(u32, u32) ->
 pub inline fn read_core(edit blocks: [Block], output: Register, first_core: u16) {
   for edit block in blocks {
     var row: Row = [0; lane_count]
-    for lane in 0..lane_count { row[lane] = core_of(block.contexts[lane]) + first_core }
+    for lane in 0..lane_count { row[lane] = block.contexts[lane] / 2 + first_core }
     block.registers[output] = row
   }
 }
@@ -188,7 +188,7 @@ inline fn Block.places(self, step: Instruction, size: Size, memories: Memories) 
   (spare, count) = (u32(memories.packed.size - 4), u32(size))
   var places: Row = [0; lane_count]
   for lane in 0..lane_count {
-    place = core_of(@contexts[lane]) * memories.stride +% @value(step, lane)
+    place = @contexts[lane] / 2 * memories.stride +% @value(step, lane)
     places[lane] = min(if u32(lane) < count { place } else { u32.max_value() }, spare)
   }
 

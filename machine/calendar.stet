@@ -38,7 +38,7 @@ pub inline fn Calendar.add(edit self, message: u32, arrival: Cycle) -> u32 {
     return no_message
   }
 
-  slot = arrival % slot_count
+  slot = slot_of(arrival)
   @occupied[slot / 64] |= u64(1) << (slot % 64)
   replace(edit @newest[slot], message)
 }
@@ -71,18 +71,18 @@ pub inline fn Calendar.give_out(edit self, until: Cycle, deliver: fn(Cycle, u32)
 // Returns the first arrival in the slots, which have none before `from`. If that's at or after
 // `until`, it may return `end_of_time`.
 inline fn Calendar.next_in_slots(self, from: Cycle, until: Cycle) -> Cycle {
-  var cycle = from
+  var cycle: Cycle = from
   while cycle < until {
-    later = @occupied[cycle % slot_count / 64] >> (cycle % 64)
+    later = @occupied[slot_of(cycle) / 64] >> (slot_of(cycle) % 64)
     if later != 0 { return cycle + later.trailing_zeros() }
-    cycle += 64 - cycle % 64
+    cycle += 64 - slot_of(cycle) % 64
   }
 
   end_of_time
 }
 
 inline fn Calendar.take_slot(edit self, arrival: Cycle) -> u32 {
-  slot = arrival % slot_count
+  slot = slot_of(arrival)
   @occupied[slot / 64] &= ~(u64(1) << (slot % 64))
   replace(edit @newest[slot], no_message)
 }
@@ -90,5 +90,7 @@ inline fn Calendar.take_slot(edit self, arrival: Cycle) -> u32 {
 fn Calendar.next_distant(self) -> Cycle { @distant.peek()?.arrival else end_of_time }
 
 fn Calendar.take_distant(edit self) -> u32 { @distant.pop(is_sooner)?.message else no_message }
+
+inline fn slot_of(cycle: Cycle) -> Int { cycle & (slot_count - 1) }
 
 fn is_sooner(a: Distant, b: Distant) -> Bool { a.arrival < b.arrival }

@@ -4,7 +4,7 @@
 
 import ./block { Block, lane_count }
 import ./core { Frame }
-import ./inbox { Context }
+import ./inbox { Context, core_of }
 import ./liveness { RegisterSet, each_register }
 
 pub data Cohort { position: Size, size: Size = 0, blocks: List<Block> = [] }
@@ -26,14 +26,14 @@ pub type Cohorts {
   pub readonly waiting: List<u32> = [],
   round: Int = 0,
   stops: List<Stop>,
-  // For each context whose handler is in a cohort.
+  // For each core whose handler is in a cohort.
   seats: List<Seat>,
   // How many times a handler has changed cohorts.
   pub moves: Int = 0,
 }
 
-pub fn Cohorts.new(context_count: Size, live: [RegisterSet]) -> Cohorts {
-  Cohorts { stops: live.map(set => Stop { live: set }), seats: List.filled(context_count, Seat {}) }
+pub fn Cohorts.new(core_count: Size, live: [RegisterSet]) -> Cohorts {
+  Cohorts { stops: live.map(set => Stop { live: set }), seats: List.filled(core_count, Seat {}) }
 }
 
 // Replaces `running` with the cohorts that were waiting. Each has to be sent on or disbanded.
@@ -56,7 +56,7 @@ pub inline fn Cohorts.add(
   edit block = cohort.blocks[index / lane_count]
   block.contexts[index % lane_count] = context
   fill(edit block, index % lane_count, @stops[position].live)
-  @seats[context] = Seat { cohort: id, index: u32(index) }
+  @seats[core_of(context)] = Seat { cohort: id, index: u32(index) }
 }
 
 pub fn Cohorts.add_frame(edit self, context: Context, frame: Frame) {
@@ -67,7 +67,7 @@ pub fn Cohorts.add_frame(edit self, context: Context, frame: Frame) {
 
 // Takes a handler out between rounds, and leaves its position and live registers in `frame`.
 pub fn Cohorts.remove(edit self, context: Context, edit frame: Frame) {
-  seat = @seats[context]
+  seat = @seats[core_of(context)]
   edit cohort = @all[seat.cohort]
   live = @stops[cohort.position].live
   block = cohort.blocks[seat.index / lane_count]
@@ -166,7 +166,7 @@ fn Cohorts.found(edit self, position: Size) {
 
 // Frees the blocks that aren't in use, if there are many more than all the handlers would fill.
 pub fn Cohorts.trim(edit self) {
-  if @all.sum(cohort => cohort.blocks.size) <= @all.size + @seats.size / 4 { return }
+  if @all.sum(cohort => cohort.blocks.size) <= @all.size + @seats.size / 2 { return }
   for edit cohort in @all {
     cohort.blocks.truncate(cohort.in_use().size)
     cohort.blocks.shrink_to_fit()
@@ -196,7 +196,7 @@ inline fn Cohort.copy_in(
   })
 
   to.contexts[index % lane_count] = from.contexts[lane]
-  seats[from.contexts[lane]] = Seat { cohort: id, index: u32(index) }
+  seats[core_of(from.contexts[lane])] = Seat { cohort: id, index: u32(index) }
 }
 
 // Puts the last handler in the place of one that has left.
@@ -208,7 +208,7 @@ inline fn Cohort.close_gap(edit self, gap: Size, live: RegisterSet, edit seats: 
   edit blocks = @blocks[..]
   context = blocks[last / lane_count].contexts[last % lane_count]
   blocks[gap / lane_count].contexts[gap % lane_count] = context
-  seats[context].index = u32(gap)
+  seats[core_of(context)].index = u32(gap)
   each_register(live, register => {
     value = blocks[last / lane_count].registers[register][last % lane_count]
     blocks[gap / lane_count].registers[register][gap % lane_count] = value

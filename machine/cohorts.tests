@@ -5,9 +5,9 @@ const live: [RegisterSet] = [0x8002, 0x8006, 0x800a, 0xfffe]
 
 test "each handler keeps its registers and its path, however cohorts part and meet" (seed: u32) {
   var rng = random.new(seed), cohorts = Cohorts(50, live), running = List<u32>()
-  var positions = List<u32?>.filled(50, none)
+  var positions = List<u32?>.filled(100, none)
   for _ in 0..8 {
-    for context in 0..u32(50) {
+    for context in 0..u32(100) by 2 {
       var frame = Frame { position: u32(rng.below(2)) }
       if positions[context] is none {
         (frame.registers[1], frame.registers[15]) = (context, ~context)

@@ -1,22 +1,30 @@
 // The state of the simulated cores, and what it means to start a handler or send a message.
 
-import ./calendar { Cycle, end_of_time }
+import hint
+import ./calendar { Calendar, Cycle, end_of_time, no_message }
 import ./delays { Delays }
-import ./inbox { Context, Inboxes, Message, Priority, context_of, core_of }
+import ./inbox { Context, Inboxes, Message, Priority, Queue, context_of, core_of }
 import ./instruction { Instruction, register_count }
-import ./links { Links }
+import ./links { Links, max_cores }
 import ./liveness { RegisterSet, live_registers }
 import ./memory { Memories }
 import ./program { Program }
 import ./report { Cause, CoreReport, Fault, HandlerStart }
 import ./tally { Tally }
 
+// How a handler starts. `to_clear` is the registers that it expects to be 0.
+pub data Entry { position: u32, to_clear: RegisterSet }
+
+// The registers that a handler is given its message in.
+const given: RegisterSet = 0b11_1110
+
 // What all cores read, and none changes.
 pub data Setup {
   program: Program,
+  entries: List<Entry>,
   live: List<RegisterSet>,
   delays: Delays,
-  core_count: u32,
+  core_count: u32 where it <= max_cores,
   memory_size: Size,
   records_starts: Bool,
 }
@@ -29,7 +37,16 @@ pub fn Setup.new(
 ) -> Setup {
   core_count = u32(network.core_count())
   live = live_registers(program)
-  Setup { program, live, delays: Delays.of(network), core_count, memory_size, records_starts }
+  entries = program.entries.map(position => Entry { position, to_clear: live[position] & ~given })
+  Setup {
+    program,
+    entries,
+    live,
+    delays: Delays.of(network),
+    core_count,
+    memory_size,
+    records_starts,
+  }
 }
 
 // A handler that has started.
@@ -64,24 +81,44 @@ pub fn Core.has_work(self) -> Bool {
   not @messages.is_empty() or @frames.any(frame => frame is not none)
 }
 
-pub data Activity {
+// What nearly every message needs of its core. It's the size of one of the host's cache lines.
+// Each array has an item for each priority.
+pub data State {
+  queues: [Queue; 2] = [Queue(), Queue()],
+  cycles: [Int; 2],
+  messages_sent: Int,
+  // Where its counts begin in `handler_counts`.
+  counts_at: u32,
+  // Its number in the machine, and in its group.
+  id: u16,
+  index: u16,
   // Whether a handler has started and not ended, even if it has been interrupted.
-  has_handler: Bool = false,
+  has_handler: [Bool; 2],
   // Whether that handler is running in lockstep, so that its frame is out of date.
-  is_in_cohort: Bool = false,
-  cycles: Int = 0,
-  messages_sent: Int = 0,
+  is_in_cohort: [Bool; 2] = [false, false],
+  // Whether it's waiting for a turn.
+  is_awake: Bool = false,
+  padding: Int = 0,
+}
+
+pub inline fn State.has_work(self, priority: Priority) -> Bool {
+  @has_handler[Int(priority)] | (not @queues[Int(priority)].is_empty())
 }
 
 // Consecutive cores, arranged for one thread to run.
 pub data Cores {
-  first: u16,
+  states: List<State>,
+  // One for each context. Only the registers that are live mean anything.
+  frames: List<Frame>,
+  common: Shared,
+}
+
+// What those cores keep in common.
+pub data Shared {
+  first_core: u16,
+  calendar: Calendar,
   inboxes: Inboxes,
   memories: Memories,
-  // These two have an item for each context.
-  activities: List<Activity>,
-  frames: List<Frame>,
-  // The counts of one core, and then those of the next.
   handler_counts: List<Int>,
   starts: List<List<HandlerStart>>,
   // A message that arrives before this cycle can only be for one of these cores. Later ones go in
@@ -96,70 +133,79 @@ pub data Cores {
 }
 
 // Takes cores that have run every cycle before `now`.
-pub fn Cores.new(first: u16, take members: List<Core>, setup: Setup, now: Cycle) -> Cores {
-  var prefixes = List<List<u8>>(), starts = List<List<HandlerStart>>()
-  for edit member in members {
-    prefixes.push(member.report.memory.take())
-    starts.push(member.report.starts.take())
+pub fn Cores.new(first_core: u16, take members: List<Core>, setup: Setup, now: Cycle) -> Cores {
+  var prefixes = List<List<u8>>.filled(members.size, [])
+  var starts = List<List<HandlerStart>>.filled(members.size, [])
+  for index, edit member in members {
+    prefixes[index] = member.report.memory.take()
+    starts[index] = member.report.starts.take()
   }
 
-  handler_count = setup.program.entries.size
-  var cores = Cores {
-    first,
-    inboxes: Inboxes(first, members.size, now),
+  handler_count = setup.entries.size
+  var common = Shared {
+    first_core,
+    calendar: Calendar(now),
+    inboxes: Inboxes(),
     memories: Memories(prefixes, setup.memory_size),
-    activities: List.filled(2 * members.size, Activity {}),
-    frames: List.filled(2 * members.size, Frame {}),
     handler_counts: List.filled(members.size * handler_count, 0),
     starts,
   }
 
-  for core, member in take members {
-    CoreReport { handler_counts, normal_cycles, urgent_cycles, messages_sent, .. } = member.report
-    copy_counts(handler_counts, edit cores.handler_counts.chunk(core, handler_count))
-    cores.activities[context_of(u32(core), :normal)] = Activity {
-      cycles: normal_cycles,
-      messages_sent,
+  var states = List<State>(), frames = List<Frame>()
+  states.reserve_exact(members.size)
+  frames.reserve_exact(2 * members.size)
+  for index, member in take members {
+    var state = State {
+      cycles: [member.report.normal_cycles, member.report.urgent_cycles],
+      messages_sent: member.report.messages_sent,
+      counts_at: u32(index * handler_count),
+      id: u16(index + first_core),
+      index: u16(index),
+      has_handler: [member.frames[0] is not none, member.frames[1] is not none],
     }
 
-    cores.activities[context_of(u32(core), :urgent)] = Activity { cycles: urgent_cycles }
-    for priority in Priority.all {
-      context = context_of(u32(core), priority)
-      cores.frames[context] = member.frames[Int(priority)] else continue
-      cores.activities[context].has_handler = true
-    }
-
-    for message in member.messages { cores.inboxes.add_directly(message) }
+    copy_counts(
+      member.report.handler_counts,
+      edit common.handler_counts.chunk(index, handler_count),
+    )
+    for frame in member.frames { frames.push(frame else Frame {}) }
+    for message in member.messages { common.hand_over(edit state, message) }
+    states.push(state)
   }
 
-  cores
+  Cores { states, frames, common }
 }
 
-pub fn Cores.count(self) -> Size { @starts.size }
-
 pub fn Cores.into_members(take self) -> List<Core> {
-  var inboxes = take @inboxes, starts = take @starts, members = List<Core>()
-  handler_count = @handler_counts.size / starts.size
-  inboxes.deliver(end_of_time, (_, _) => {})
-  members.reserve_exact(starts.size)
-  for core, memory in take (take @memories).into_prefixes() {
-    normal = @activities[context_of(u32(core), :normal)]
-    urgent = @activities[context_of(u32(core), :urgent)]
+  @deliver(end_of_time, (_, _, _) => {})
+  Cores { states, frames, common } = take self
+  var inboxes = take common.inboxes, starts = take common.starts, members = List<Core>()
+  handler_count = common.handler_counts.size / states.size
+  members.reserve_exact(states.size)
+  for index, memory in take (take common.memories).into_prefixes() {
+    var state = copy states[index]
     report = CoreReport {
       memory,
       handler_counts: List.filled(handler_count, 0),
-      normal_cycles: normal.cycles,
-      urgent_cycles: urgent.cycles,
-      messages_sent: normal.messages_sent + urgent.messages_sent,
-      starts: starts[core].take(),
+      normal_cycles: state.cycles[Int(Priority.normal)],
+      urgent_cycles: state.cycles[Int(Priority.urgent)],
+      messages_sent: state.messages_sent,
+      starts: starts[index].take(),
     }
 
     var member = Core { report, messages: [] }
-    copy_counts(@handler_counts.chunk(core, handler_count), edit member.report.handler_counts)
-    for priority in Priority.all {
-      context = context_of(u32(core), priority)
-      if @activities[context].has_handler { member.frames[Int(priority)] = @frames[context] }
-      while inboxes.has_queued(context) { member.messages.push(inboxes.take_first(context)) }
+    copy_counts(
+      common.handler_counts.chunk(index, handler_count),
+      edit member.report.handler_counts,
+    )
+    for level, priority in Priority.all {
+      if state.has_handler[level] {
+        member.frames[level] = frames[context_of(state.index, priority)]
+      }
+
+      while not state.queues[level].is_empty() {
+        member.messages.push(inboxes.take_first(edit state.queues[level], state.id, priority))
+      }
     }
 
     members.push(member)
@@ -175,42 +221,83 @@ fn copy_counts(from: [Int], edit zeros: [Int]) {
   }
 }
 
-// Notes that this message's handler starts in the cycle `now`.
-pub inline fn Cores.count_start(
+// Queues the messages that arrive before `until`, so that cores may run up to it. For each, it
+// calls `notify(state, context, was_empty)`.
+pub inline fn Cores.deliver(edit self, until: Cycle, notify: fn(edit State, Context, Bool)) {
+  edit states = @states[..]
+  edit inboxes = @common.inboxes
+  @common.calendar.give_out(until, (_, chain) => {
+    var id = chain
+    while id != no_message {
+      (context, following) = inboxes.label(id)
+      edit state = states[core_of(context)]
+      was_empty = state.queues[context % 2].is_empty()
+      inboxes.deliver(edit state.queues[context % 2], context, id)
+      notify(edit state, context, was_empty)
+      id = following
+    }
+  })
+
+  inboxes.settle_ties()
+}
+
+// Takes a core's first message of this priority, whose handler starts in the cycle `now`.
+pub inline fn Shared.start_first(
   edit self,
+  edit state: State,
   setup: Setup,
-  context: Context,
+  priority: Priority,
+  now: Cycle,
+) -> Message {
+  message = @inboxes.take_first(edit state.queues[Int(priority)], state.id, priority)
+  @note_start(edit state, setup, message, now)
+  message
+}
+
+pub inline fn Shared.note_start(
+  edit self,
+  edit state: State,
+  setup: Setup,
   message: Message,
   now: Cycle,
 ) {
+  // A message is never handled before its arrival cycle.
+  require message.arrival <= now
+
   Message { handler, priority, sender, sent, arrival, .. } = message
-  @activities[context].has_handler = true
-  @handler_counts[core_of(context) * setup.program.entries.size + handler] += 1
+  state.has_handler[Int(priority)] = true
+  @handler_counts[Int(state.counts_at) + handler] += 1
   if setup.records_starts {
-    @starts[core_of(context)].push(HandlerStart {
-      cycle: now,
-      handler,
-      priority,
-      sender,
-      sent,
-      arrival,
-    })
+    @record(state.index, HandlerStart { cycle: now, handler, priority, sender, sent, arrival })
   }
 }
 
-pub inline fn Cores.has_work(self, context: Context) -> Bool {
-  @activities[context].has_handler | @inboxes.has_queued(context)
+fn Shared.record(edit self, core: u16, start: HandlerStart) {
+  hint.no_inline()
+  @starts[core].push(start)
 }
 
-pub inline fn Cores.id_of(self, context: Context) -> u16 { u16(core_of(context) + @first) }
-
-// Sends a message that doesn't arrive before `inboxes.delivered_until`.
-pub inline fn Cores.post(edit self, message: Message) {
-  if message.arrival < @outbox_from { @inboxes.add(message) } else { @outbox.push(message) }
+// Sends a message that doesn't arrive before the calendar's `today`.
+pub inline fn Shared.post(edit self, message: Message) {
+  if message.arrival < @outbox_from { @receive(message) } else { @outbox.push(message) }
 }
 
-pub fn Cores.note_fault(edit self, cycle: Cycle, context: Context, position: Int, cause: Cause) {
-  @fault = Fault { cycle, core: @id_of(context), position, cause }.or_earlier(@fault)
+// The same, for a message to one of these cores.
+pub inline fn Shared.receive(edit self, message: Message) {
+  context = context_of(message.receiver - @first_core, message.priority)
+  @inboxes.file(edit @calendar, context, message)
+}
+
+// Gives a core a message that may be due already, if it hasn't missed its chance to start it.
+pub fn Shared.hand_over(edit self, edit state: State, message: Message) {
+  hint.no_inline()
+  if message.arrival >= @calendar.today { return @receive(message) }
+  @inboxes.insert(edit state.queues[Int(message.priority)], message)
+}
+
+pub fn Shared.note_fault(edit self, cycle: Cycle, core: u16, position: Int, cause: Cause) {
+  hint.no_inline()
+  @fault = Fault { cycle, core, position, cause }.or_earlier(@fault)
 }
 
 // The message that a send instruction makes in the cycle `now`.

@@ -40,8 +40,8 @@ pub fn Group.new(
   setup: Setup,
   now: Cycle,
 ) -> Group {
-  cores = Cores(u16(layout.first_core(index)), members, setup, now)
-  engine = Engine.turns(Turns(cores))
+  var cores = Cores(u16(layout.first_core(index)), members, setup, now)
+  engine = Engine.turns(Turns(edit cores))
   Group { index, cores, engine, clock: now, outgoing: empty_mail(layout), next_event: now }
 }
 
@@ -50,57 +50,59 @@ pub fn Group.into_members(take self) -> List<Core> {
   (take @cores).into_members()
 }
 
-pub fn Group.fault(self) -> Fault? { @cores.fault }
+pub fn Group.fault(self) -> Fault? { @cores.common.fault }
 
-pub fn Group.busy_until(self) -> Cycle { @cores.busy_until }
+pub fn Group.busy_until(self) -> Cycle { @cores.common.busy_until }
 
 // Roughly the bytes that would be copied if these cores were put in other groups.
 pub fn Group.footprint(self) -> Int {
-  200 * @cores.count()
-    + 40 * @cores.inboxes.peak_size()
-    + @cores.memories.packed.size
-    + 8 * @cores.handler_counts.size
+  200 * @cores.states.size
+    + 40 * @cores.common.inboxes.peak_size()
+    + @cores.common.memories.packed.size
+    + 8 * @cores.common.handler_counts.size
 }
 
 // Gives these cores their share of what every group sent in the last window.
 pub fn Group.collect(edit self, posted: [Mail]) {
   for mail in posted {
-    for message in mail[@index] { @cores.inboxes.add(message) }
+    for message in mail[@index] { @cores.common.receive(message) }
   }
 }
 
 // Runs these cores through every cycle before `until`. After a fault they all still run through its
 // cycle, so that the fault which is reported doesn't depend on which ran first.
 pub fn Group.advance(edit self, setup: Setup, layout: Layout, until: Cycle) {
-  @cores.outbox_from = until
+  @cores.common.outbox_from = until
   @next_event = @next_busy_cycle()
-  while @next_event < until and @cores.fault is none { @run_stint(setup, until) }
-  for message in @cores.outbox {
+  while @next_event < until and @cores.common.fault is none { @run_stint(setup, until) }
+  for message in @cores.common.outbox {
     @next_event = min(@next_event, message.arrival)
     @outgoing[layout.group_of[message.receiver]].push(message)
   }
 
-  @cores.outbox.clear()
+  @cores.common.outbox.clear()
 }
 
 // Runs up to `until`, or for long enough to judge the engine and to pay for changing it.
 pub fn Group.run_stint(edit self, setup: Setup, until: Cycle) {
   patience = if @engine is :turns(_) { @patience } else { 1 }
-  effort = 200 * patience * (@cores.count() + setup.program.code.size)
-  before = @cores.tally
+  effort = 200 * patience * (@cores.states.size + setup.program.code.size)
+  before = @cores.common.tally
   @clock = match edit @engine {
     :turns(turns) => turns.run(edit @cores, setup, @clock, until, effort)
     :lockstep(lockstep) => lockstep.run(edit @cores, setup, @clock, until, effort)
   }
 
   @next_event = @next_busy_cycle()
-  @workload.effort += @cores.tally.divisible_effort() - before.divisible_effort()
-  @workload.busy_cycles += @cores.tally.cycles - before.cycles
-  if @cores.tally.effort() >= effort and @cores.fault is none { @choose_engine(setup) }
+  @workload.effort += @cores.common.tally.divisible_effort() - before.divisible_effort()
+  @workload.busy_cycles += @cores.common.tally.cycles - before.cycles
+  if @cores.common.tally.effort() >= effort and @cores.common.fault is none {
+    @choose_engine(setup)
+  }
 }
 
 fn Group.choose_engine(edit self, setup: Setup) {
-  tally = replace(edit @cores.tally, Tally {})
+  tally = replace(edit @cores.common.tally, Tally {})
   if edit @engine is :lockstep(lockstep) and tally.beats_turns(turn_length(setup)) {
     lockstep.trim()
     @patience = 1
@@ -115,7 +117,7 @@ fn Group.choose_engine(edit self, setup: Setup) {
 pub fn Group.change_engine(edit self, setup: Setup) {
   if edit @engine is :lockstep(lockstep) {
     lockstep.finish(edit @cores, @clock)
-    @engine = :turns(Turns(@cores))
+    @engine = :turns(Turns(edit @cores))
   } else {
     @engine = :lockstep(Lockstep(edit @cores, setup, @clock))
   }
@@ -127,7 +129,7 @@ fn Group.next_busy_cycle(self) -> Cycle {
     :lockstep(lockstep) => lockstep.is_idle()
   }
 
-  if is_idle { @cores.inboxes.next_delivery() } else { @clock }
+  if is_idle { @cores.common.calendar.next_arrival() } else { @clock }
 }
 
 // Puts what was just sent in the place of the last window's mail, which every group has collected.

@@ -1,5 +1,40 @@
 import random
 
+// The messages of two cores.
+type Post { calendar: Calendar, inboxes: Inboxes, queues: [Queue; 4] }
+
+fn Post.new(today: Cycle) -> Post {
+  Post { calendar: Calendar(today), inboxes: Inboxes(), queues: [Queue(); 4] }
+}
+
+fn Post.add(edit self, added: Message) {
+  context = context_of(added.receiver, added.priority)
+  if added.arrival >= @calendar.today {
+    @inboxes.file(edit @calendar, context, added)
+  } else {
+    @inboxes.insert(edit @queues[context], added)
+  }
+}
+
+fn Post.deliver(edit self, until: Cycle) {
+  edit inboxes = @inboxes
+  edit queues = @queues
+  @calendar.give_out(until, (_, chain) => {
+    var id = chain
+    while id != no_message {
+      (context, following) = inboxes.label(id)
+      inboxes.deliver(edit queues[context], context, replace(edit id, following))
+    }
+  })
+
+  inboxes.settle_ties()
+}
+
+fn Post.take_first(edit self, core: u16, priority: Priority) -> Message? {
+  edit queue = @queues[context_of(core, priority)]
+  if queue.is_empty() { none } else { @inboxes.take_first(edit queue, core, priority) }
+}
+
 fn message(priority: Priority, arrival: Int, sender: u16 = 0, sent: Int = 0) -> Message {
   Message { arrival, sent, words: [0; 4], sender, receiver: 0, handler: 0, priority }
 }
@@ -7,14 +42,14 @@ fn message(priority: Priority, arrival: Int, sender: u16 = 0, sent: Int = 0) -> 
 test "a message waits for its arrival cycle" {
   waiting = message(each(Priority.all), arrival: 7)
   context = context_of(0, waiting.priority)
-  var inboxes = Inboxes(0, 1, 0)
-  inboxes.add(waiting)
-  expect inboxes.next_delivery() == 7
-  inboxes.deliver(7, (_, _) => {})
-  expect not inboxes.has_queued(context)
-  inboxes.deliver(8, (_, _) => {})
-  expect inboxes.first_arrival(context) == 7 and inboxes.take_first(context) == waiting
-  expect inboxes.first_arrival(context) == end_of_time and inboxes.next_delivery() == end_of_time
+  var post = Post(0)
+  post.add(waiting)
+  post.deliver(7)
+  expect post.take_first(0, waiting.priority) is none
+  post.deliver(8)
+  expect post.inboxes.first_arrival(post.queues[context]) == 7
+  expect post.take_first(0, waiting.priority) == waiting
+  expect post.inboxes.first_arrival(post.queues[context]) == end_of_time
 }
 
 test "a queue's order is by arrival, sender and send, however the messages were added" {
@@ -29,43 +64,51 @@ test "a queue's order is by arrival, sender and send, however the messages were 
   ]
 
   (first, stride) = (each(0..7), each(1..7))
-  var inboxes = Inboxes(0, 1, each(0, 7, 10))
-  for count in 0..7 { inboxes.add_directly(ordered[(first + count * stride) % 7]) }
-  inboxes.deliver(10, (_, _) => {})
-  for next in ordered {
-    expect inboxes.take_first(context_of(0, next.priority)) == next
-  }
+  var post = Post(each(0, 7, 10))
+  for count in 0..7 { post.add(ordered[(first + count * stride) % 7]) }
+  post.deliver(10)
+  for next in ordered { expect post.take_first(0, next.priority) == next }
 }
 
 test "each queue gives out its first delivered message, and none is lost or repeated" (seed: u32) {
-  var rng = random.new(seed), inboxes = Inboxes(10, 2, 0), plain = List<Message>()
-  spread = [2, 20, 3000][rng.below(3)]
+  var rng = random.new(seed), post = Post(0), plain = List<Message>()
+  (spread, deliveries) = ([2, 20, 3000][rng.below(3)], [8, 100][rng.below(2)])
   for sent in 0..200 {
-    today = inboxes.delivered_until()
-    (core, priority) = (u16(rng.below(2)), Priority.all[rng.below(2)])
-    match rng.below(8) {
-      0 => inboxes.deliver(today + rng.below(spread), (_, _) => {})
-      1..=4 => {
-        arrival = max(0, today - 1 + rng.below(4) * rng.below(spread))
-        blank = message(priority, arrival, u16(rng.below(4)), sent)
-        added = Message { ..blank, receiver: 10 + core, words: [u32(sent), 1, 2, 3], handler: 7 }
-        inboxes.add_directly(added)
-        plain.push(added)
-        plain.sort_by(each => (each.arrival, each.sender, each.sent))
-      }
-      else => {
-        first = plain.find_where(each => {
-          (each.receiver, each.priority) == (10 + core, priority) and each.arrival < today
-        })
+    if rng.below(deliveries) == 0 { post.deliver(post.calendar.today + rng.below(spread + 1)) }
 
-        context = context_of(core, priority)
-        expect inboxes.has_queued(context) == (first is not none)
-        if first is some(index) { expect inboxes.take_first(context) == plain.remove(index) }
-      }
+    today = post.calendar.today
+    (core, priority) = (u16(rng.below(2)), Priority.all[rng.below(2)])
+    if rng.below(3) > 0 {
+      arrival = max(0, today + rng.below(3) * rng.below(spread) - rng.below(8) / 6)
+      blank = message(priority, arrival, u16(rng.below(20)), sent)
+      added = Message { ..blank, receiver: core, words: [u32(sent), 1, 2, 3], handler: 7 }
+      post.add(added)
+      plain.push(added)
+      plain.sort_by(each => (each.arrival, each.sender, each.sent))
+    } else {
+      first = plain.find_where(each => {
+        (each.receiver, each.priority) == (core, priority) and each.arrival < today
+      })
+
+      expect post.take_first(core, priority) == first.map(index => plain.remove(index))
     }
   }
 
-  inboxes.deliver(end_of_time, (_, _) => {})
-  for left in plain { expect inboxes.take_first(inboxes.context_for(left)) == left }
-  for context in 0..4 { expect not inboxes.has_queued(u32(context)) }
+  post.deliver(end_of_time)
+  for left in plain { expect post.take_first(left.receiver, left.priority) == left }
+  expect post.queues.all(queue => queue.is_empty())
+}
+
+test "a long tie is sorted, and leaves the messages around it in their places" {
+  var post = Post(0)
+  post.add(message(:normal, arrival: 1, sender: 99))
+  for count in 0..100 {
+    post.add(message(:normal, 2 + count % 2, u16(count * 37 % 100)))
+  }
+
+  post.deliver(4)
+  found =
+    List.filled_by(101, _ => post.take_first(0, :normal).map(each => (each.arrival, each.sender)))
+  expect Set.of(found).size == 101 and found.filter_map(each => each).is_sorted()
+  expect not found.has(none)
 }

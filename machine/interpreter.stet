@@ -1,156 +1,183 @@
 // Runs one core's handler, an instruction at a time.
 
+import hint
 import ./calendar { Cycle }
-import ./core { Cores, Setup, compose }
-import ./inbox { Context, Message, core_of }
-import ./instruction { register_count }
+import ./core { Frame, Setup, State, Shared, compose }
+import ./inbox { Message, Priority }
+import ./instruction { Instruction, register_count }
+import ./liveness { each_register }
 import ./report { Cause }
 
-pub inline fn start(
-  edit cores: Cores,
-  setup: Setup,
-  context: Context,
-  message: Message,
-  now: Cycle,
-) {
-  cores.count_start(setup, context, message, now)
-  edit frame = cores.frames[context]
-  frame.position = setup.program.entries[message.handler]
-  frame.registers = [0; register_count]
+pub inline fn start(edit frame: Frame, setup: Setup, message: Message) {
+  entry = setup.entries[message.handler]
+  frame.position = entry.position
   for index in 0..4 { frame.registers[index + 1] = message.words[index] }
   frame.registers[5] = message.sender
+  each_register(entry.to_clear, register => { frame.registers[register] = 0 })
 }
 
-// Runs a context's handler from the cycle `from`, until it ends, has a fault or reaches `until`.
+// Runs a core's handler from the cycle `from`, until it ends, has a fault or reaches `until`.
 // Returns the cycle after the last one that it ran. `send` takes each message, and returns a cycle
 // that the handler mustn't run past either.
 pub inline fn run(
-  edit cores: Cores,
+  edit common: Shared,
+  edit state: State,
+  edit frame: Frame,
   setup: Setup,
-  context: Context,
+  priority: Priority,
   from: Cycle,
   until: Cycle,
-  send: fn(edit Cores, Message) -> Cycle,
+  send: fn(edit Shared, edit State, Message) -> Cycle,
 ) -> Cycle {
   code = setup.program.code[..]
-  var now = from, stop = until, next = Int(cores.frames[context].position)
-  while now < stop {
-    edit registers = cores.frames[context].registers
+  edit registers = frame.registers
+  var now = from, stop = until, position = Int(frame.position)
+  loop {
     var pause: Pause = :out_of_time
+
+    // This loop calls nothing, so that its variables stay in the host's registers.
+    edit memories = common.memories
     while now < stop {
-      step = code[next]
-      next += 1
-      now += 1
-      (a, b) = (registers[step.a], registers[step.b])
-      x = registers[step.c] +% step.number
+      step = code[position]
+      var next = position + 1
+      pause = :unusual
       match step.operation {
         :end => {
-          pause = :ended
+          pause = :ending
           break
-        }
-        :set => registers[step.a] = x
-        :add => registers[step.a] = b +% x
-        :subtract => registers[step.a] = b -% x
-        :multiply => registers[step.a] = b *% x
-        :divide => {
-          if x == 0 {
-            pause = :fault(:division_by_zero)
-            break
-          }
-
-          registers[step.a] = b / x
-        }
-        :remainder => {
-          if x == 0 {
-            pause = :fault(:division_by_zero)
-            break
-          }
-
-          registers[step.a] = b % x
-        }
-        :bit_and => registers[step.a] = b & x
-        :bit_or => registers[step.a] = b | x
-        :bit_xor => registers[step.a] = b ^ x
-        :shift_left => registers[step.a] = b <<% (x % 32)
-        :shift_right => registers[step.a] = b >> (x % 32)
-        :shift_right_signed => registers[step.a] = u32.wrap(i32.wrap(b) >> (x % 32))
-        :load_word => registers[step.a] = cores.memories.load(core_of(context), x, 4) else {
-          pause = :fault(:bad_address(x))
-          break
-        }
-        :load_byte => registers[step.a] = cores.memories.load(core_of(context), x, 1) else {
-          pause = :fault(:bad_address(x))
-          break
-        }
-        :store_word => if not cores.memories.store(core_of(context), x, 4, a) {
-          pause = :fault(:bad_address(x))
-          break
-        }
-        :store_byte => if not cores.memories.store(core_of(context), x, 1, a) {
-          pause = :fault(:bad_address(x))
-          break
-        }
-        :jump => next = step.number
-        :if_equal => if a == b { next = step.number }
-        :if_unequal => if a != b { next = step.number }
-        :if_less => if i32.wrap(a) < i32.wrap(b) { next = step.number }
-        :if_at_least => if i32.wrap(a) >= i32.wrap(b) { next = step.number }
-        :if_less_unsigned => if a < b { next = step.number }
-        :if_at_least_unsigned => if a >= b { next = step.number }
-        :call => {
-          registers[step.a] = u32(next)
-          next = step.number
-        }
-        :return_to => {
-          if a >= code.size {
-            pause = :fault(:bad_return(a))
-            break
-          }
-
-          next = a
         }
         :send | :send_urgent => {
           pause = :sending
           break
         }
-        :read_core => registers[step.a] = core_of(context) + cores.first
-        :read_core_count => registers[step.a] = setup.core_count
-        :read_cycle => registers[step.a] = u32.wrap(now - 1)
-      }
-    }
-
-    match pause {
-      :out_of_time => break
-      :ended => {
-        cores.activities[context].has_handler = false
-        break
-      }
-      :fault(cause) => {
-        cores.note_fault(now - 1, context, next - 1, cause)
-        cores.activities[context].has_handler = false
-        break
-      }
-      :sending => {
-        step = code[next - 1]
-        receiver = registers[step.a]
-        if receiver >= setup.core_count {
-          cores.note_fault(now - 1, context, next - 1, :no_such_core(receiver))
-          cores.activities[context].has_handler = false
+        :set => registers[step.a] = value(registers, step)
+        :add => registers[step.a] = registers[step.b] +% value(registers, step)
+        :subtract => registers[step.a] = registers[step.b] -% value(registers, step)
+        :multiply => registers[step.a] = registers[step.b] *% value(registers, step)
+        :divide =>
+          registers[step.a] = registers[step.b].checked_div(value(registers, step)) else break
+        :remainder => {
+          if value(registers, step) == 0 { break }
+          registers[step.a] = registers[step.b] % value(registers, step)
+        }
+        :bit_and => registers[step.a] = registers[step.b] & value(registers, step)
+        :bit_or => registers[step.a] = registers[step.b] | value(registers, step)
+        :bit_xor => registers[step.a] = registers[step.b] ^ value(registers, step)
+        :shift_left => registers[step.a] = registers[step.b] <<% (value(registers, step) % 32)
+        :shift_right => registers[step.a] = registers[step.b] >> (value(registers, step) % 32)
+        :shift_right_signed =>
+          registers[step.a] = u32.wrap(i32.wrap(registers[step.b]) >> (value(registers, step) % 32))
+        :load_word => registers[step.a] =
+          memories.load_packed(state.index, value(registers, step), 4) else break
+        :load_byte => registers[step.a] =
+          memories.load_packed(state.index, value(registers, step), 1) else break
+        :store_word => if not memories.store_packed(
+          state.index,
+          value(registers, step),
+          4,
+          registers[step.a],
+        ) {
           break
         }
-
-        words = [registers[1], registers[2], registers[3], registers[4]]
-        hold = registers[step.c]
-        message = compose(setup, step, now - 1, cores.id_of(context), u16(receiver), hold, words)
-        cores.activities[context].messages_sent += 1
-        stop = min(stop, send(edit cores, message))
+        :store_byte => if not memories.store_packed(
+          state.index,
+          value(registers, step),
+          1,
+          registers[step.a],
+        ) {
+          break
+        }
+        :jump => next = step.number
+        :if_equal => if registers[step.a] == registers[step.b] { next = step.number }
+        :if_unequal => if registers[step.a] != registers[step.b] { next = step.number }
+        :if_less => if i32.wrap(registers[step.a]) < i32.wrap(registers[step.b]) {
+          next = step.number
+        }
+        :if_at_least => if i32.wrap(registers[step.a]) >= i32.wrap(registers[step.b]) {
+          next = step.number
+        }
+        :if_less_unsigned => if registers[step.a] < registers[step.b] { next = step.number }
+        :if_at_least_unsigned => if registers[step.a] >= registers[step.b] { next = step.number }
+        :call => {
+          registers[step.a] = u32(next)
+          next = step.number
+        }
+        :return_to => {
+          if registers[step.a] >= code.size { break }
+          next = registers[step.a]
+        }
+        :read_core => registers[step.a] = state.id
+        :read_core_count => registers[step.a] = setup.core_count
+        :read_cycle => registers[step.a] = u32.wrap(now)
       }
+
+      (position, pause) = (next, :out_of_time)
+      now += 1
     }
+
+    if pause == :out_of_time { break }
+
+    step = code[position]
+    now += 1
+    if pause == :sending and registers[step.a] < setup.core_count {
+      words = [registers[1], registers[2], registers[3], registers[4]]
+      message =
+        compose(setup, step, now - 1, state.id, u16(registers[step.a]), registers[step.c], words)
+      state.messages_sent += 1
+      stop = min(stop, send(edit common, edit state, message))
+    } else if pause == :ending
+        or not run_unusual(edit common, state, edit registers, step, position, now - 1) {
+      state.has_handler[Int(priority)] = false
+      break
+    }
+
+    position += 1
   }
 
-  cores.frames[context].position = u32(next)
-  cores.activities[context].cycles += now - from
+  frame.position = u32(position)
+  state.cycles[Int(priority)] += now - from
   now
 }
 
-type Pause = out_of_time | ended | sending | fault(Cause)
+// Why the interpreter left its inner loop, before it ran the instruction that it's at.
+type Pause = out_of_time | ending | sending | unusual
+
+type Registers = [u32; register_count]
+
+// The instruction's `x`.
+inline fn value(registers: Registers, step: Instruction) -> u32 { registers[step.c] +% step.number }
+
+// Runs an instruction that reaches beyond the packed memory, or notes its fault and returns false.
+fn run_unusual(
+  edit common: Shared,
+  state: State,
+  edit registers: Registers,
+  step: Instruction,
+  position: Int,
+  now: Cycle,
+) -> Bool {
+  hint.no_inline()
+  (a, x) = (registers[step.a], value(registers, step))
+  width = if step.operation is :load_word | :store_word { 4 } else { 1 }
+  cause: Cause = match step.operation {
+    :load_word | :load_byte => {
+      if common.memories.load(state.index, x, width) is some(loaded) {
+        registers[step.a] = loaded
+        return true
+      }
+
+      :bad_address(x)
+    }
+    :store_word | :store_byte => {
+      if common.memories.store(state.index, x, width, a) { return true }
+      :bad_address(x)
+    }
+    :divide | :remainder => :division_by_zero
+    :return_to => :bad_return(a)
+    :send | :send_urgent => :no_such_core(a)
+    else => panic("no other instruction can have a fault")
+  }
+
+  common.note_fault(now, state.id, position, cause)
+  false
+}

@@ -1,10 +1,11 @@
 // Advances a group's cores together, a cycle at a time, and runs each instruction once for all the
 // cores that are at it. This suits a machine in which many cores are busy with the same code.
 
+import hint
 import ./block { Block, compare, compute, lane_count }
 import ./calendar { Cycle }
 import ./cohorts { Cohort, Cohorts }
-import ./core { Cores, Setup, compose }
+import ./core { Cores, Frame, Setup, Shared, State, compose }
 import ./inbox { Context, Priority, context_of, core_of, priority_of }
 import ./liveness { each_register }
 
@@ -24,25 +25,23 @@ pub type Lockstep {
 
 // Takes over cores that have run every cycle before `now`, and been given no later message.
 pub fn Lockstep.new(edit cores: Cores, setup: Setup, now: Cycle) -> Lockstep {
-  require cores.inboxes.delivered_until() == now
+  require cores.common.calendar.today == now
 
   // The spare item of `ready` lets a context be added without a branch.
-  context_count = cores.activities.size
   var lockstep = Lockstep {
-    cohorts: Cohorts(context_count, setup.live),
-    ready: List.filled(context_count + 1, 0),
-    lanes: List.filled(cores.count().ceil_div(lane_count), 0),
+    cohorts: Cohorts(cores.states.size, setup.live),
+    ready: List.filled(cores.frames.size + 1, 0),
+    lanes: List.filled(cores.states.size.ceil_div(lane_count), 0),
   }
 
-  for core in 0..u32(cores.count()) {
+  for edit state in cores.states {
     var is_interrupted = false
     for priority in [Priority.urgent, :normal] {
-      context = context_of(core, priority)
-      if cores.activities[context].has_handler {
-        if not is_interrupted { lockstep.resume(edit cores, context, now) }
+      if state.has_handler[Int(priority)] {
+        if not is_interrupted { lockstep.resume(edit state, cores.frames, priority, now) }
         is_interrupted = true
-      } else if cores.inboxes.has_queued(context) {
-        lockstep.ready[lockstep.ready_count] = context
+      } else if state.has_work(priority) {
+        lockstep.ready[lockstep.ready_count] = context_of(state.index, priority)
         lockstep.ready_count += 1
       }
     }
@@ -53,8 +52,12 @@ pub fn Lockstep.new(edit cores: Cores, setup: Setup, now: Cycle) -> Lockstep {
 
 // Puts every handler back in its context's frame.
 pub fn Lockstep.finish(edit self, edit cores: Cores, now: Cycle) {
-  for context in 0..u32(cores.activities.size) {
-    if cores.activities[context].is_in_cohort { @suspend(edit cores, context, now) }
+  for edit state in cores.states {
+    for priority in Priority.all {
+      if state.is_in_cohort[Int(priority)] {
+        @suspend(edit state, edit cores.frames, priority, now)
+      }
+    }
   }
 }
 
@@ -72,29 +75,29 @@ pub fn Lockstep.run(
   effort: Int,
 ) -> Cycle {
   var clock = from
-  while cores.tally.effort() < effort and cores.fault is none {
-    now = if @is_idle() { cores.inboxes.next_delivery() } else { clock }
+  while cores.common.tally.effort() < effort and cores.common.fault is none {
+    now = if @is_idle() { cores.common.calendar.next_arrival() } else { clock }
     if now >= until { break }
 
     @deliver(edit cores, now)
     if @ready_count > 0 { @dispatch(edit cores, setup, now) }
     @run_cohorts(edit cores, setup, now)
     clock = now + 1
-    cores.busy_until = clock
-    cores.tally.cycles += 1
-    cores.tally.moves += replace(edit @cohorts.moves, 0)
+    cores.common.busy_until = clock
+    cores.common.tally.cycles += 1
+    cores.common.tally.moves += replace(edit @cohorts.moves, 0)
   }
 
   clock
 }
 
 fn Lockstep.deliver(edit self, edit cores: Cores, now: Cycle) {
+  hint.no_inline()
   edit ready = @ready[..]
-  activities = cores.activities[..]
   var count = @ready_count
-  cores.inboxes.deliver(now + 1, (context, was_empty) => {
+  cores.deliver(now + 1, (edit state, context, was_empty) => {
     ready[count] = context
-    count += Int(was_empty & (not activities[context].has_handler))
+    count += Int(was_empty & (not state.has_handler[context % 2]))
   })
 
   @ready_count = count
@@ -102,50 +105,69 @@ fn Lockstep.deliver(edit self, edit cores: Cores, now: Cycle) {
 
 // A normal context that has to wait for the urgent one is made ready again when that one is done.
 fn Lockstep.dispatch(edit self, edit cores: Cores, setup: Setup, now: Cycle) {
-  cores.tally.dispatches += @ready_count
+  hint.no_inline()
+  cores.common.tally.dispatches += @ready_count
   for index in 0..replace(edit @ready_count, 0) {
     context = @ready[index]
-    other = context ^ 1
+    edit state = cores.states[core_of(context)]
     if priority_of(context) == :urgent {
-      if cores.activities[other].is_in_cohort { @suspend(edit cores, other, now) }
-    } else if cores.has_work(other) {
-      continue
-    } else if cores.activities[context].has_handler {
-      @resume(edit cores, context, now)
-      continue
-    }
+      if state.is_in_cohort[Int(Priority.normal)] {
+        @suspend(edit state, edit cores.frames, :normal, now)
+      }
 
-    @start(edit cores, setup, context, now)
+      @start(edit cores.common, edit state, setup, :urgent, now)
+    } else if state.has_work(:urgent) {
+      continue
+    } else if state.has_handler[Int(Priority.normal)] {
+      @resume(edit state, cores.frames, :normal, now)
+    } else {
+      @start(edit cores.common, edit state, setup, :normal, now)
+    }
   }
 }
 
-inline fn Lockstep.start(edit self, edit cores: Cores, setup: Setup, context: Context, now: Cycle) {
-  message = cores.inboxes.take_first(context)
-  cores.count_start(setup, context, message, now)
-  cores.activities[context].cycles -= now
-  cores.activities[context].is_in_cohort = true
-  @cohorts.add(context, setup.program.entries[message.handler], (edit joined, lane, live) => {
+inline fn Lockstep.start(
+  edit self,
+  edit common: Shared,
+  edit state: State,
+  setup: Setup,
+  priority: Priority,
+  now: Cycle,
+) {
+  message = common.start_first(edit state, setup, priority, now)
+  state.cycles[Int(priority)] -= now
+  state.is_in_cohort[Int(priority)] = true
+  entry = setup.entries[message.handler]
+  @cohorts.add(context_of(state.index, priority), entry.position, (edit joined, lane, _) => {
     for index in 0..4 { joined.registers[index + 1][lane] = message.words[index] }
     joined.registers[5][lane] = message.sender
-    each_register(live & ~0b11_1111, register => { joined.registers[register][lane] = 0 })
+    each_register(entry.to_clear, register => { joined.registers[register][lane] = 0 })
   })
 }
 
-fn Lockstep.resume(edit self, edit cores: Cores, context: Context, now: Cycle) {
-  cores.activities[context].cycles -= now
-  cores.activities[context].is_in_cohort = true
-  @cohorts.add_frame(context, cores.frames[context])
+fn Lockstep.resume(edit self, edit state: State, frames: [Frame], priority: Priority, now: Cycle) {
+  context = context_of(state.index, priority)
+  state.cycles[Int(priority)] -= now
+  state.is_in_cohort[Int(priority)] = true
+  @cohorts.add_frame(context, frames[context])
 }
 
-fn Lockstep.suspend(edit self, edit cores: Cores, context: Context, now: Cycle) {
-  cores.activities[context].cycles += now
-  cores.activities[context].is_in_cohort = false
-  @cohorts.remove(context, edit cores.frames[context])
+fn Lockstep.suspend(
+  edit self,
+  edit state: State,
+  edit frames: [Frame],
+  priority: Priority,
+  now: Cycle,
+) {
+  context = context_of(state.index, priority)
+  state.cycles[Int(priority)] += now
+  state.is_in_cohort[Int(priority)] = false
+  @cohorts.remove(context, edit frames[context])
 }
 
 simd fn Lockstep.run_cohorts(edit self, edit cores: Cores, setup: Setup, now: Cycle) {
   @cohorts.begin_round(edit @running)
-  cores.tally.steps += @running.size
+  cores.common.tally.steps += @running.size
   for index in 0..@running.size {
     id = @running[index]
     if @run_cohort(edit cores, setup, id, now) is some(next) {
@@ -168,7 +190,7 @@ inline fn Lockstep.run_cohort(
   (position, size) = (cohort.position, cohort.size)
   if size == 0 { return none }
 
-  cores.tally.lane_instructions += size
+  cores.common.tally.lane_instructions += size
   edit blocks = cohort.in_use()
   step = setup.program.code[position]
   var taken = 0
@@ -190,10 +212,10 @@ inline fn Lockstep.run_cohort(
     :shift_left => compute(edit blocks, step, (b, x) => b <<% (x % 32))
     :shift_right => compute(edit blocks, step, (b, x) => b >> (x % 32))
     :shift_right_signed => compute(edit blocks, step, (b, x) => u32.wrap(i32.wrap(b) >> (x % 32)))
-    :load_word => block.load(edit blocks, size, step, 4, edit cores.memories, edit @faults)
-    :load_byte => block.load(edit blocks, size, step, 1, edit cores.memories, edit @faults)
-    :store_word => block.store(blocks, size, step, 4, edit cores.memories, edit @faults)
-    :store_byte => block.store(blocks, size, step, 1, edit cores.memories, edit @faults)
+    :load_word => block.load(edit blocks, size, step, 4, edit cores.common.memories, edit @faults)
+    :load_byte => block.load(edit blocks, size, step, 1, edit cores.common.memories, edit @faults)
+    :store_word => block.store(blocks, size, step, 4, edit cores.common.memories, edit @faults)
+    :store_byte => block.store(blocks, size, step, 1, edit cores.common.memories, edit @faults)
     :jump => return step.number
     :if_equal => taken = compare(blocks, size, step, edit @lanes, (a, b) => a == b)
     :if_unequal => taken = compare(blocks, size, step, edit @lanes, (a, b) => a != b)
@@ -209,12 +231,15 @@ inline fn Lockstep.run_cohort(
     }
     :return_to => return @return_each(edit cores, setup, id, now)
     :send | :send_urgent => send(edit cores, setup, cohort, now)
-    :read_core => block.read_core(edit blocks, step.a, cores.first)
+    :read_core => block.read_core(edit blocks, step.a, cores.common.first_core)
     :read_core_count => compute(edit blocks, step, (_, _) => setup.core_count)
     :read_cycle => compute(edit blocks, step, (_, _) => u32.wrap(now))
   }
 
-  while @faults.pop() is some((context, cause)) { cores.note_fault(now, context, position, cause) }
+  while @faults.pop() is some((context, cause)) {
+    cores.common.note_fault(now, cores.states[core_of(context)].id, position, cause)
+  }
+
   if taken == 0 { return position + 1 }
   if taken == size { return step.number }
   @part_ways(id, taken, step.number)
@@ -245,7 +270,7 @@ fn Lockstep.return_each(edit self, edit cores: Cores, setup: Setup, id: u32, now
     target = @cohorts.all[id].blocks[number].registers[register][lane]
     if target >= code.size {
       context = @cohorts.all[id].blocks[number].contexts[lane]
-      cores.note_fault(now, context, position, :bad_return(target))
+      cores.common.note_fault(now, cores.states[core_of(context)].id, position, :bad_return(target))
     } else if target != common {
       @cohorts.move_one(id, index, target)
     }
@@ -261,17 +286,17 @@ inline fn each_handler(cohort: Cohort, visit: fn(Block, Int)) {
 // Adds the context that each core goes on with, if it has one, after the first `count` of `ready`.
 // Returns the new count.
 fn end(edit cores: Cores, cohort: Cohort, now: Cycle, edit ready: [Context], count: Size) -> Size {
+  hint.no_inline()
   var total = count
   each_handler(cohort, (ended, lane) => {
     context = ended.contexts[lane]
-    edit activity = cores.activities[context]
-    activity.cycles += now + 1
-    (activity.has_handler, activity.is_in_cohort) = (false, false)
+    edit state = cores.states[core_of(context)]
+    state.cycles[context % 2] += now + 1
+    (state.has_handler[context % 2], state.is_in_cohort[context % 2]) = (false, false)
 
-    normal = context_of(core_of(context), :normal)
-    has_urgent = cores.inboxes.has_queued(normal + 1)
-    ready[total] = normal + u32(Int(has_urgent))
-    total += Int(has_urgent | cores.has_work(normal))
+    has_urgent = not state.queues[Int(Priority.urgent)].is_empty()
+    ready[total] = context_of(state.index, if has_urgent { :urgent } else { :normal })
+    total += Int(has_urgent | state.has_work(:normal))
   })
 
   total
@@ -282,7 +307,12 @@ fn send(edit cores: Cores, setup: Setup, cohort: Cohort, now: Cycle) {
   each_handler(cohort, (from, lane) => {
     (context, receiver) = (from.contexts[lane], from.registers[step.a][lane])
     if receiver >= setup.core_count {
-      return cores.note_fault(now, context, cohort.position, :no_such_core(receiver))
+      return cores.common.note_fault(
+        now,
+        cores.states[core_of(context)].id,
+        cohort.position,
+        :no_such_core(receiver),
+      )
     }
 
     words = [
@@ -292,7 +322,8 @@ fn send(edit cores: Cores, setup: Setup, cohort: Cohort, now: Cycle) {
       from.registers[4][lane],
     ]
     hold = from.registers[step.c][lane]
-    cores.activities[context].messages_sent += 1
-    cores.post(compose(setup, step, now, cores.id_of(context), u16(receiver), hold, words))
+    edit state = cores.states[core_of(context)]
+    state.messages_sent += 1
+    cores.common.post(compose(setup, step, now, state.id, u16(receiver), hold, words))
   })
 }

@@ -56,14 +56,29 @@ pub fn pad(take prefix: List<u8>, size: Size) -> List<u8> {
 
 // Returns the little-endian number in `width` bytes, which is 1 or 4, or none if one of them is
 // outside the memory.
-pub inline fn Memories.load(edit self, core: u32, address: u32, width: Size) -> u32? {
-  if address + width > @reach { return @load_further(core, address, width) }
-  load_at(@packed, Int(core) * @stride + address, width)
+pub inline fn Memories.load(edit self, core: u16, address: u32, width: Size) -> u32? {
+  @load_packed(core, address, width) else @load_further(core, address, width)
 }
 
 // Returns false, and stores nothing, if one of the bytes is outside the memory.
-pub inline fn Memories.store(edit self, core: u32, address: u32, width: Size, value: u32) -> Bool {
-  if address + width > @reach { return @store_further(core, address, width, value) }
+pub inline fn Memories.store(edit self, core: u16, address: u32, width: Size, value: u32) -> Bool {
+  @store_packed(core, address, width, value) or @store_further(core, address, width, value)
+}
+
+// These two also give up if one of the bytes is beyond `reach`.
+pub inline fn Memories.load_packed(self, core: u16, address: u32, width: Size) -> u32? {
+  if address + width > @reach { return none }
+  load_at(@packed, Int(core) * @stride + address, width)
+}
+
+pub inline fn Memories.store_packed(
+  edit self,
+  core: u16,
+  address: u32,
+  width: Size,
+  value: u32,
+) -> Bool {
+  if address + width > @reach { return false }
   store_at(edit @packed, Int(core) * @stride + address, width, value)
   true
 }

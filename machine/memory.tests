@@ -13,7 +13,7 @@ test "memories behave as plain lists of bytes, however they're packed" (seed: u3
   var plain = prefixes.map(prefix => prefix + List<u8>.filled(size - prefix.size, 0))
   var memories = Memories(prefixes, size)
   for _ in 0..40 {
-    (core, width) = (u32(rng.below(3)), [1, 4][rng.below(2)])
+    (core, width) = (u16(rng.below(3)), [1, 4][rng.below(2)])
     address = awkward_address(edit rng, size)
     fits = address + width <= size
     match rng.below(9) {

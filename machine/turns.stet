@@ -2,7 +2,7 @@
 // machine whose busy cores are few, or are all at different instructions.
 
 import ./calendar { Cycle, end_of_time }
-import ./core { Cores, Setup }
+import ./core { Cores, Frame, Setup, Shared, State }
 import ./inbox { Priority, context_of, core_of }
 import ./interpreter
 import ./links { Delay }
@@ -27,15 +27,15 @@ pub fn window_end(start: Cycle, shortest_delay: Delay, limit: Cycle) -> Cycle {
 
 pub type Turns {
   // The first `awake_count` of these include every core that has a handler or a queued message.
-  awake: List<u32>,
+  awake: List<u16>,
   awake_count: Size,
-  is_awake: List<Bool>,
 }
 
-pub fn Turns.new(cores: Cores) -> Turns {
+pub fn Turns.new(edit cores: Cores) -> Turns {
   // The spare item lets a core be added without a branch.
-  awake = List.filled_by(cores.count() + 1, core => u32(core))
-  Turns { awake, awake_count: cores.count(), is_awake: List.filled(cores.count(), true) }
+  var awake = List<u16>.filled(cores.states.size + 1, 0)
+  for index, edit state in cores.states { (awake[index], state.is_awake) = (state.index, true) }
+  Turns { awake, awake_count: cores.states.size }
 }
 
 pub fn Turns.is_idle(self) -> Bool { @awake_count == 0 }
@@ -52,13 +52,13 @@ pub fn Turns.run(
 ) -> Cycle {
   turn = turn_length(setup)
   var clock = from
-  while cores.tally.effort() < effort and cores.fault is none {
-    start = if @is_idle() { cores.inboxes.next_delivery() } else { clock }
+  while cores.common.tally.effort() < effort and cores.common.fault is none {
+    start = if @is_idle() { cores.common.calendar.next_arrival() } else { clock }
     if start >= until { break }
 
     clock = window_end(start, turn, until)
     @advance(edit cores, setup, start, clock)
-    cores.tally.cycles += clock - start
+    cores.common.tally.cycles += clock - start
   }
 
   clock
@@ -67,24 +67,22 @@ pub fn Turns.run(
 // Runs the cycles in `from..until`, which are too few for a message to pass between two cores.
 inline fn Turns.advance(edit self, edit cores: Cores, setup: Setup, from: Cycle, until: Cycle) {
   edit awake = @awake[..]
-  edit is_awake = @is_awake[..]
   var count = @awake_count
-  cores.inboxes.deliver(until, (context, _) => {
-    awake[count] = core_of(context)
-    count += Int(not replace(edit is_awake[core_of(context)], true))
+  cores.deliver(until, (edit state, _, _) => {
+    awake[count] = state.index
+    count += Int(not replace(edit state.is_awake, true))
   })
 
   var kept = 0
   for index in 0..count {
-    core = awake[index]
-    has_work = take_turn(edit cores, setup, core, from, until)
-    is_awake[core] = has_work
-    awake[kept] = core
-    kept += Int(has_work)
+    edit state = cores.states[awake[index]]
+    state.is_awake = take_turn(edit cores.common, edit state, edit cores.frames, setup, from, until)
+    awake[kept] = state.index
+    kept += Int(state.is_awake)
   }
 
   @awake_count = kept
-  cores.tally.turns += count
+  cores.common.tally.turns += count
 }
 
 // A stretch of cycles in which a core runs its handler of one priority.
@@ -113,35 +111,61 @@ inline fn next_stretch(now: Cycle, normal_ready: Cycle, urgent_ready: Cycle) -> 
 }
 
 // Returns whether the core still has a handler or a queued message.
-inline fn take_turn(edit cores: Cores, setup: Setup, core: u32, from: Cycle, until: Cycle) -> Bool {
+inline fn take_turn(
+  edit common: Shared,
+  edit state: State,
+  edit frames: [Frame],
+  setup: Setup,
+  from: Cycle,
+  until: Cycle,
+) -> Bool {
   var now = from
   loop {
-    stretch = next_stretch(now, ready_from(cores, core, :normal), ready_from(cores, core, :urgent))
+    stretch =
+      next_stretch(now, ready_from(common, state, :normal), ready_from(common, state, :urgent))
     if stretch.from >= until { return stretch.from != end_of_time }
 
-    context = context_of(core, stretch.priority)
-    if not cores.activities[context].has_handler {
-      interpreter.start(edit cores, setup, context, cores.inboxes.take_first(context), stretch.from)
+    priority = stretch.priority
+    edit frame = frames[context_of(state.index, priority)]
+    if not state.has_handler[Int(priority)] {
+      interpreter.start(
+        edit frame,
+        setup,
+        common.start_first(edit state, setup, priority, stretch.from),
+      )
     }
 
     stop = min(stretch.until, until)
-    now = interpreter.run(edit cores, setup, context, stretch.from, stop, (edit group, message) => {
-      // A core's message to itself may arrive inside this window, and interrupt it.
-      if message.receiver == message.sender {
-        group.inboxes.add_directly(message)
-      } else {
-        group.post(message)
-      }
+    now = interpreter.run(
+      edit common,
+      edit state,
+      edit frame,
+      setup,
+      priority,
+      stretch.from,
+      stop,
+      (edit group, edit sender, message) => {
+        // A core's message to itself may arrive inside this window, and interrupt it.
+        if message.receiver == message.sender {
+          group.hand_over(edit sender, message)
+        } else {
+          group.post(message)
+        }
 
-      message.arrival
-    })
+        message.arrival
+      },
+    )
 
-    cores.tally.turn_instructions += now - stretch.from
-    cores.busy_until = max(cores.busy_until, now)
+    common.tally.turn_instructions += now - stretch.from
+    common.busy_until = max(common.busy_until, now)
+    if now == until and state.has_handler[Int(priority)] { return true }
   }
 }
 
-inline fn ready_from(cores: Cores, core: u32, priority: Priority) -> Cycle {
-  context = context_of(core, priority)
-  if cores.activities[context].has_handler { 0 } else { cores.inboxes.first_arrival(context) }
+inline fn ready_from(common: Shared, state: State, priority: Priority) -> Cycle {
+  if state.has_handler[Int(priority)] {
+    0
+  } else {
+    common.inboxes.first_arrival(state.queues[Int(priority)])
+  }
 }

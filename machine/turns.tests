@@ -11,14 +11,14 @@ fn run_alone(source: Str, window: Int = 100) -> (CoreReport, List<Message>) {
   links = Links.uniform(2, 3)
   program = Program.decode(assemble("handler boot\n{source.replace("/", "\n")}"))
   setup = Setup(program, links, 16, true)
-  var cores = Cores(1, [Core(1, setup.program)], setup, 0), turns = Turns(cores)
-  cores.outbox_from = 0
+  var cores = Cores(1, [Core(1, setup.program)], setup, 0), turns = Turns(edit cores)
+  cores.common.outbox_from = 0
   for count in 0..100 / window {
     turns.advance(edit cores, setup, count * window, (count + 1) * window)
   }
 
-  if cores.fault is some(fault) { fail fault }
-  outbox = cores.outbox.take()
+  if cores.common.fault is some(fault) { fail fault }
+  outbox = cores.common.outbox.take()
   (cores.into_members()[0].report, outbox)
 }
 
