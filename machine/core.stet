@@ -277,6 +277,11 @@ fn Shared.record(edit self, core: u16, start: HandlerStart) {
   @starts[core].push(start)
 }
 
+// A core's message to itself may arrive inside the window in which it's sent.
+pub inline fn Shared.send(edit self, edit sender: State, message: Message) {
+  if message.receiver == message.sender { @hand_over(edit sender, message) } else { @post(message) }
+}
+
 // Sends a message that doesn't arrive before the calendar's `today`.
 pub inline fn Shared.post(edit self, message: Message) {
   if message.arrival < @outbox_from { @receive(message) } else { @outbox.push(message) }

@@ -41,6 +41,8 @@ pub fn Queue.new() -> Queue { Queue {} }
 
 pub inline fn Queue.is_empty(self) -> Bool { @last == no_message }
 
+pub inline fn Queue.has_just_one(self) -> Bool { @first == @last and not @is_empty() }
+
 // A message's place in a chain of the calendar, or in a queue. In the calendar, `previous` holds
 // the context that it's going to, and at the front of a queue it means nothing.
 type Link { arrival: Cycle, next: u32, previous: u32 }

@@ -6,10 +6,14 @@ import ./core { Cores, Frame, Setup, Shared, State }
 import ./inbox { Priority, context_of, core_of }
 import ./interpreter
 import ./links { Delay }
+import ./solo
 
 // A turn is no longer than this, even if every delay is. That bounds the search for the place of a
 // message that a core sends itself.
 const longest_turn = 128
+
+// Following a lone handler for fewer cycles than this saves no time.
+const shortest_solo = 8
 
 pub fn turn_length(setup: Setup) -> Delay {
   claim result <= setup.delays.links.shortest_delay
@@ -57,15 +61,17 @@ pub fn Turns.run(
     if start >= until { break }
 
     clock = window_end(start, turn, until)
-    @advance(edit cores, setup, start, clock)
     cores.common.tally.cycles += clock - start
+    @deliver(edit cores, clock)
+    reached = if @awake_count == 1 { @try_solo(edit cores, setup, start, until) } else { start }
+    clock = max(clock, reached)
+    @advance(edit cores, setup, reached, clock)
   }
 
   clock
 }
 
-// Runs the cycles in `from..until`, which are too few for a message to pass between two cores.
-inline fn Turns.advance(edit self, edit cores: Cores, setup: Setup, from: Cycle, until: Cycle) {
+inline fn Turns.deliver(edit self, edit cores: Cores, until: Cycle) {
   edit awake = @awake[..]
   var count = @awake_count
   cores.deliver(until, (edit state, _, _) => {
@@ -73,6 +79,35 @@ inline fn Turns.advance(edit self, edit cores: Cores, setup: Setup, from: Cycle,
     count += Int(not replace(edit state.is_awake, true))
   })
 
+  @awake_count = count
+}
+
+// Follows the one core that's awake, if it has just one thing to do and nothing else is due soon.
+// Returns the cycle that was reached.
+inline fn Turns.try_solo(
+  edit self,
+  edit cores: Cores,
+  setup: Setup,
+  from: Cycle,
+  until: Cycle,
+) -> Cycle {
+  first = @awake[0]
+  priority = solo.only_task(cores.states[first]) else return from
+  due = min(cores.common.calendar.next_arrival(), until)
+  if due - cores.common.calendar.today < shortest_solo { return from }
+
+  cores.states[first].is_awake = false
+  (last, reached) = solo.follow(edit cores, setup, first, priority, from, due)
+  @awake[0] = last
+  reached
+}
+
+// Runs the cycles in `from..until`, which are too few for a message to pass between two cores.
+inline fn Turns.advance(edit self, edit cores: Cores, setup: Setup, from: Cycle, until: Cycle) {
+  require until <= cores.common.calendar.today
+
+  edit awake = @awake[..]
+  count = @awake_count
   var kept = 0
   for index in 0..count {
     edit state = cores.states[awake[index]]
@@ -145,13 +180,7 @@ inline fn take_turn(
       stretch.from,
       stop,
       (edit group, edit sender, message) => {
-        // A core's message to itself may arrive inside this window, and interrupt it.
-        if message.receiver == message.sender {
-          group.hand_over(edit sender, message)
-        } else {
-          group.post(message)
-        }
-
+        group.send(edit sender, message)
         message.arrival
       },
     )

@@ -14,6 +14,7 @@ fn run_alone(source: Str, window: Int = 100) -> (CoreReport, List<Message>) {
   var cores = Cores(1, [Core(1, setup.program)], setup, 0), turns = Turns(edit cores)
   cores.common.outbox_from = 0
   for count in 0..100 / window {
+    turns.deliver(edit cores, (count + 1) * window)
     turns.advance(edit cores, setup, count * window, (count + 1) * window)
   }
 

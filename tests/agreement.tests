@@ -28,6 +28,16 @@ test "a random experiment agrees with the plain machine" (seed: u32, cores: Core
   }
 }
 
+test "a message among idle cores agrees with the plain machine" (seed: u32, cores: CoreCount) {
+  experiment = Experiment.relay(seed, cores)
+  limit = 300 + seed % 1200
+  expected = plain_outcome(experiment, limit)
+  expect outcome(experiment, limit, 1) == expected
+  for groups in [1, 2] {
+    expect run_restlessly(experiment, limit, groups, seed) == expected
+  }
+}
+
 test "a thousand cores agree with the plain machine" {
   set_time_limit(120s)
   for seed in 0..8 {

@@ -32,13 +32,36 @@ pub fn Experiment.random(seed: Int, core_count: Size) -> Experiment {
 
   source.add("double:\nadd r1, r1, r1\nret r14\n")
 
-  // A core's delay to itself may be shorter than a window.
+  Experiment { bytes: kilocore.assemble(source), delays: random_delays(edit rng, core_count) }
+}
+
+// One message wanders among idle cores. Its handlers work for uneven times before and after they
+// pass it on, and now and then send a second one, which may be held for long.
+pub fn Experiment.relay(seed: Int, core_count: Size) -> Experiment {
+  var rng = random.new(seed)
+  source = """
+    handler boot / core r6 / set r1, {rng.below(1 << 32)} / beq r6, r0, hop / end
+    handler hop / mul r1, r1, 1664525 / add r1, r1, r9 + 1 / cycle r9 / store r9, 0
+    shr r7, r1, 29 / before: / sub r7, r7, 1 / bge r7, r0, before
+    shr r6, r1, 8 / cores r7 / rem r6, r6, r7 / and r7, r1, 0x30000 / beq r7, r0, hurry
+    send r6, hop / jump sent / hurry: / urgent r6, hop / sent:
+    and r7, r1, {pick(edit rng, "0x700000 0x1f00000")} / bne r7, r0, linger
+    and r7, r1, {pick(edit rng, "0 63 2047")} / {pick(edit rng, "send urgent")} r5, note, r7
+    linger: / and r7, r1, {pick(edit rng, "0 3 15")} / after: / sub r7, r7, 1 / bge r7, r0, after
+    and r7, r1, {pick(edit rng, "-1 -1 0xf000")} / div r7, r9, r7 / store r7, 4 / end
+    handler note / load r7, 0 / store r7, 8 / end
+    """
+
+  bytes = kilocore.assemble(source.replace("/", "\n"))
+  Experiment { bytes, delays: random_delays(edit rng, core_count) }
+}
+
+// A core's delay to itself may be shorter than a window.
+fn random_delays(edit rng: Rng, core_count: Size) -> List<List<Int>> {
   (shortest, spread) = (1 + rng.below(20), 1 + rng.below(6))
-  delays = List.filled_by(core_count, sender => List.filled_by(core_count, receiver => {
+  List.filled_by(core_count, sender => List.filled_by(core_count, receiver => {
     rng.below(spread) + if sender == receiver { 1 } else { shortest }
   }))
-
-  Experiment { bytes: kilocore.assemble(source), delays }
 }
 
 fn pick(edit rng: Rng, words: Str) -> Text {
