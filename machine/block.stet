@@ -3,6 +3,7 @@
 // The handlers fill the first `size` lanes of a list of blocks. The rest of the last block is
 // vacant, and whatever is computed there is ignored.
 
+import hint
 import masks
 import ./inbox { Context, core_of }
 import ./instruction { Instruction, Register, register_count }
@@ -117,33 +118,20 @@ pub inline fn each_lane(lanes: u16, visit: fn(Int)) {
   }
 }
 
-// Loads register a from address x.
+// Loads register a from address x. `places` is scratch space, with a row for each block.
 pub inline fn load(
   edit blocks: [Block],
   size: Size,
   step: Instruction,
   width: Size,
   edit memories: Memories,
+  edit places: [Row],
   edit faults: Faults,
 ) {
-  for index, edit block in blocks {
-    lanes = occupied(size, index)
-    if block.unpacked(step, width, memories) & lanes == 0 {
-      packed = memories.packed[..]
-      places = block.places(step, size - index * lane_count, memories)
-      edit row = block.registers[step.a]
-      for lane in 0..lane_count { row[lane] = load_at(packed, places[lane], width) }
-      continue
-    }
-
-    each_lane(lanes, lane => {
-      (context, address) = (block.contexts[lane], block.value(step, lane))
-      if memories.load(core_of(context), address, width) is some(value) {
-        block.registers[step.a][lane] = value
-      } else {
-        faults.push((context, :bad_address(address)))
-      }
-    })
+  if locate(blocks, size, step, width, memories, edit places) {
+    gather(edit blocks, step.a, width, memories.packed, places)
+  } else {
+    load_each(edit blocks, size, step, width, edit memories, edit faults)
   }
 }
 
@@ -154,43 +142,114 @@ pub inline fn store(
   step: Instruction,
   width: Size,
   edit memories: Memories,
+  edit places: [Row],
   edit faults: Faults,
 ) {
-  for index, block in blocks {
-    lanes = occupied(size, index)
-    if block.unpacked(step, width, memories) & lanes == 0 {
-      places = block.places(step, size - index * lane_count, memories)
-      edit packed = memories.packed[..]
-      for lane in 0..lane_count {
-        store_at(edit packed, places[lane], width, block.registers[step.a][lane])
-      }
+  if locate(blocks, size, step, width, memories, edit places) {
+    scatter(blocks, step.a, width, edit memories.packed, places)
+  } else {
+    store_each(blocks, size, step, width, edit memories, edit faults)
+  }
+}
 
-      continue
+// Finds each lane's address in the packed memories, and returns false if any is beyond them. Vacant
+// lanes get the spare word at the end.
+inline fn locate(
+  blocks: [Block],
+  size: Size,
+  step: Instruction,
+  width: Size,
+  memories: Memories,
+  edit places: [Row],
+) -> Bool {
+  (limit, spare) = (u32(max(Int(memories.reach) - width + 1, 0)), u32(memories.packed.size - 4))
+  var beyond: u16 = 0
+  for index, block in blocks {
+    count = u32(size - index * lane_count)
+    beyond |= masks.bitmask_x16(lane => (block.value(step, lane) >= limit) & (u32(lane) < count))
+    var row: Row = [0; lane_count]
+    for lane in 0..lane_count {
+      place = block.contexts[lane] / 2 * memories.stride +% block.value(step, lane)
+      row[lane] = if u32(lane) < count { place } else { spare }
     }
 
-    each_lane(lanes, lane => {
+    places[index] = row
+  }
+
+  beyond == 0
+}
+
+fn gather(edit blocks: [Block], register: Register, width: Size, packed: [u8], places: [Row]) {
+  hint.no_inline()
+  for index, edit block in blocks {
+    edit row = block.registers[register]
+    from = places[index]
+    if width == 4 {
+      every_lane(lane => { row[lane] = load_at(packed, from[lane], 4) })
+    } else {
+      every_lane(lane => { row[lane] = load_at(packed, from[lane], 1) })
+    }
+  }
+}
+
+fn scatter(blocks: [Block], register: Register, width: Size, edit packed: [u8], places: [Row]) {
+  hint.no_inline()
+  for index, block in blocks {
+    (row, to) = (block.registers[register], places[index])
+    if width == 4 {
+      every_lane(lane => store_at(edit packed, to[lane], 4, row[lane]))
+    } else {
+      every_lane(lane => store_at(edit packed, to[lane], 1, row[lane]))
+    }
+  }
+}
+
+// The compiler doesn't unroll a loop that has a guard in it.
+inline fn every_lane(visit: fn(masks.Lane16)) {
+  for lane in 0..lane_count by 4 {
+    visit(lane)
+    visit(lane + 1)
+    visit(lane + 2)
+    visit(lane + 3)
+  }
+}
+
+fn load_each(
+  edit blocks: [Block],
+  size: Size,
+  step: Instruction,
+  width: Size,
+  edit memories: Memories,
+  edit faults: Faults,
+) {
+  hint.no_inline()
+  for index, edit block in blocks {
+    each_lane(occupied(size, index), lane => {
       (context, address) = (block.contexts[lane], block.value(step, lane))
-      if not memories.store(core_of(context), address, width, block.registers[step.a][lane]) {
+      if memories.load(core_of(context), address, width) is some(value) {
+        block.registers[step.a][lane] = value
+      } else {
         faults.push((context, :bad_address(address)))
       }
     })
   }
 }
 
-// A bit for each lane whose address reaches beyond the packed part of its memory.
-inline fn Block.unpacked(self, step: Instruction, width: Size, memories: Memories) -> u16 {
-  limit = u32(max(Int(memories.reach) - width + 1, 0))
-  masks.bitmask_x16(lane => @value(step, lane) >= limit)
-}
-
-// Where each lane's address is in the packed memories. Vacant lanes get the spare word at the end.
-inline fn Block.places(self, step: Instruction, size: Size, memories: Memories) -> Row {
-  (spare, count) = (u32(memories.packed.size - 4), u32(size))
-  var places: Row = [0; lane_count]
-  for lane in 0..lane_count {
-    place = @contexts[lane] / 2 * memories.stride +% @value(step, lane)
-    places[lane] = min(if u32(lane) < count { place } else { u32.max_value() }, spare)
+fn store_each(
+  blocks: [Block],
+  size: Size,
+  step: Instruction,
+  width: Size,
+  edit memories: Memories,
+  edit faults: Faults,
+) {
+  hint.no_inline()
+  for index, block in blocks {
+    each_lane(occupied(size, index), lane => {
+      (context, address) = (block.contexts[lane], block.value(step, lane))
+      if not memories.store(core_of(context), address, width, block.registers[step.a][lane]) {
+        faults.push((context, :bad_address(address)))
+      }
+    })
   }
-
-  places
 }

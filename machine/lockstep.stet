@@ -20,6 +20,7 @@ pub type Lockstep {
   // Scratch space for one cycle.
   running: List<u32> = [],
   lanes: List<u16>,
+  places: List<block.Row>,
   faults: block.Faults = [],
 }
 
@@ -27,11 +28,14 @@ pub type Lockstep {
 pub fn Lockstep.new(edit cores: Cores, setup: Setup, now: Cycle) -> Lockstep {
   require cores.common.calendar.today == now
 
+  block_count = cores.states.size.ceil_div(lane_count)
+
   // The spare item of `ready` lets a context be added without a branch.
   var lockstep = Lockstep {
     cohorts: Cohorts(cores.states.size, setup.live),
     ready: List.filled(cores.frames.size + 1, 0),
-    lanes: List.filled(cores.states.size.ceil_div(lane_count), 0),
+    lanes: List.filled(block_count, 0),
+    places: List.filled(block_count, [0; lane_count]),
   }
 
   for edit state in cores.states {
@@ -212,10 +216,14 @@ inline fn Lockstep.run_cohort(
     :shift_left => compute(edit blocks, step, (b, x) => b <<% (x % 32))
     :shift_right => compute(edit blocks, step, (b, x) => b >> (x % 32))
     :shift_right_signed => compute(edit blocks, step, (b, x) => u32.wrap(i32.wrap(b) >> (x % 32)))
-    :load_word => block.load(edit blocks, size, step, 4, edit cores.common.memories, edit @faults)
-    :load_byte => block.load(edit blocks, size, step, 1, edit cores.common.memories, edit @faults)
-    :store_word => block.store(blocks, size, step, 4, edit cores.common.memories, edit @faults)
-    :store_byte => block.store(blocks, size, step, 1, edit cores.common.memories, edit @faults)
+    :load_word =>
+      block.load(edit blocks, size, step, 4, edit cores.common.memories, edit @places, edit @faults)
+    :load_byte =>
+      block.load(edit blocks, size, step, 1, edit cores.common.memories, edit @places, edit @faults)
+    :store_word =>
+      block.store(blocks, size, step, 4, edit cores.common.memories, edit @places, edit @faults)
+    :store_byte =>
+      block.store(blocks, size, step, 1, edit cores.common.memories, edit @places, edit @faults)
     :jump => return step.number
     :if_equal => taken = compare(blocks, size, step, edit @lanes, (a, b) => a == b)
     :if_unequal => taken = compare(blocks, size, step, edit @lanes, (a, b) => a != b)
