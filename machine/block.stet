@@ -22,6 +22,14 @@ pub data Block {
 // The handlers that couldn't carry out an instruction.
 pub type Faults = List<(Context, Cause)>
 
+// What an instruction leaves for its caller, or needs for itself. The first two are by block.
+pub data Scratch { lanes: List<u16>, places: List<Row>, faults: Faults = [] }
+
+pub fn Scratch.new(most_handlers: Size) -> Scratch {
+  block_count = most_handlers.ceil_div(lane_count)
+  Scratch { lanes: List.filled(block_count, 0), places: List.filled(block_count, [0; lane_count]) }
+}
+
 // The instruction's `x`, in one lane.
 pub inline fn Block.value(self, step: Instruction, lane: Int) -> u32 {
   @registers[step.c][lane] +% step.number
@@ -118,20 +126,19 @@ pub inline fn each_lane(lanes: u16, visit: fn(Int)) {
   }
 }
 
-// Loads register a from address x. `places` is scratch space, with a row for each block.
+// Loads register a from address x.
 pub inline fn load(
   edit blocks: [Block],
   size: Size,
   step: Instruction,
   width: Size,
   edit memories: Memories,
-  edit places: [Row],
-  edit faults: Faults,
+  edit scratch: Scratch,
 ) {
-  if locate(blocks, size, step, width, memories, edit places) {
-    gather(edit blocks, step.a, width, memories.packed, places)
+  if locate(blocks, size, step, width, memories, edit scratch.places) {
+    gather(edit blocks, step.a, width, memories.packed, scratch.places)
   } else {
-    load_each(edit blocks, size, step, width, edit memories, edit faults)
+    load_each(edit blocks, size, step, width, edit memories, edit scratch.faults)
   }
 }
 
@@ -142,13 +149,12 @@ pub inline fn store(
   step: Instruction,
   width: Size,
   edit memories: Memories,
-  edit places: [Row],
-  edit faults: Faults,
+  edit scratch: Scratch,
 ) {
-  if locate(blocks, size, step, width, memories, edit places) {
-    scatter(blocks, step.a, width, edit memories.packed, places)
+  if locate(blocks, size, step, width, memories, edit scratch.places) {
+    scatter(blocks, step.a, width, edit memories.packed, scratch.places)
   } else {
-    store_each(blocks, size, step, width, edit memories, edit faults)
+    store_each(blocks, size, step, width, edit memories, edit scratch.faults)
   }
 }
 

@@ -36,21 +36,14 @@ test "only a lane that has a handler can branch or divide by zero" {
 
 test "each lane reaches only its own memory, and a vacant one reaches none" {
   var blocks = [counting_block(1)], memories = Memories(List.filled(16, []), 8)
-  var faults = Faults(), places = [[u32(0); lane_count]]
+  var scratch = Scratch(lane_count)
   size = each(4, 5)
   step = Instruction { operation: :store_word, a: 1, c: 1 }
-  store(blocks, size, step, 4, edit memories, edit places, edit faults)
-  expect faults.size == size - 4 and faults.all(fault => fault == (8, :bad_address(5)))
+  store(blocks, size, step, 4, edit memories, edit scratch)
+  expect scratch.faults.size == size - 4
+    and scratch.faults.all(fault => fault == (8, :bad_address(5)))
 
-  load(
-    edit blocks,
-    4,
-    Instruction { ..step, a: 2 },
-    each(1, 4),
-    edit memories,
-    edit places,
-    edit faults,
-  )
+  load(edit blocks, 4, Instruction { ..step, a: 2 }, each(1, 4), edit memories, edit scratch)
   expect blocks[0].registers[2][..4] == [1, 2, 3, 4]
   for core, bytes in memories.into_prefixes() {
     for address, byte in bytes {

@@ -2,29 +2,34 @@
 // with their registers side by side. It goes from one instruction to the next without any copying,
 // and handlers are only moved where their paths part or meet.
 
+import hint
 import ./block { Block, lane_count }
+import ./calendar { Cycle }
 import ./core { Frame }
 import ./inbox { Context, core_of }
 import ./liveness { RegisterSet, each_register }
 
-pub data Cohort { position: Size, size: Size = 0, blocks: List<Block> = [] }
+// A cohort may be due up to this many cycles after the one that's being run.
+pub const longest_wait = 15
+
+pub data Cohort { position: u32 = 0, size: u32 = 0, blocks: List<Block> = [] }
 
 // The blocks that have any handlers.
-pub inline fn Cohort.in_use(self) -> edit [Block] { @blocks[..@size.ceil_div(lane_count)] }
+pub inline fn Cohort.in_use(self) -> edit [Block] {
+  @blocks[..(Int(@size) + lane_count - 1) / lane_count]
+}
 
 // Where a handler is.
 type Seat { cohort: u32 = 0, index: u32 = 0 }
 
-// The cohort that last came to an instruction, which is only still there if `round` is this one.
-// `place` is its index in `waiting`.
-type Stop { round: Int = -1, cohort: u32 = 0, place: u32 = 0, live: RegisterSet }
+// The cohort that was last gathered at an instruction, and the cycle in which it was.
+type Stop { cycle: Int = -1, cohort: u32 = 0, live: RegisterSet }
 
 pub type Cohorts {
   pub all: List<Cohort> = [],
   unused: List<u32> = [],
-  // The cohorts that will run in the next round, no two of which are at the same instruction.
-  pub readonly waiting: List<u32> = [],
-  round: Int = 0,
+  // The cohorts that are due in each of the next cycles.
+  due: List<List<u32>>,
   stops: List<Stop>,
   // For each core whose handler is in a cohort.
   seats: List<Seat>,
@@ -33,39 +38,81 @@ pub type Cohorts {
 }
 
 pub fn Cohorts.new(core_count: Size, live: [RegisterSet]) -> Cohorts {
-  Cohorts { stops: live.map(set => Stop { live: set }), seats: List.filled(core_count, Seat {}) }
+  Cohorts {
+    due: List.filled(longest_wait + 1, []),
+    stops: live.map(set => Stop { live: set }),
+    seats: List.filled(core_count, Seat {}),
+  }
 }
 
-// Replaces `running` with the cohorts that were waiting. Each has to be sent on or disbanded.
-pub inline fn Cohorts.begin_round(edit self, edit running: List<u32>) {
-  swap(edit running, edit @waiting)
-  @waiting.clear()
-  @round += 1
+pub fn Cohorts.is_empty(self) -> Bool { @unused.size == @all.size }
+
+inline fn Cohorts.due_in(self, cycle: Cycle) -> edit List<u32> { @due[cycle & longest_wait] }
+
+// Has a cohort run the instruction at `position` in this cycle.
+pub inline fn Cohorts.schedule(edit self, id: u32, position: u32, cycle: Cycle) {
+  @all[id].position = position
+  @due_in(cycle).push(id)
 }
 
-// Adds a handler for the next round. `fill(block, lane, live)` has to set its live registers.
-pub inline fn Cohorts.add(
-  edit self,
-  context: Context,
-  position: Size,
-  fill: fn(edit Block, Int, RegisterSet),
-) {
-  id = @waiting_at(position)
+// Merges the cohorts that are due now at one instruction. Handlers may then be added and removed.
+pub inline fn Cohorts.gather(edit self, now: Cycle) {
+  for index in 0..@due_in(now).size {
+    id = @due_in(now)[index]
+    edit stop = @stops[@all[id].position]
+    if stop.cycle == now and stop.cohort != id {
+      @merge(id)
+    } else {
+      (stop.cycle, stop.cohort) = (now, id)
+    }
+  }
+}
+
+// Replaces `running` with the cohorts that are due now. Each has to be scheduled again or
+// disbanded, and may be empty.
+pub inline fn Cohorts.take_due(edit self, now: Cycle, edit running: List<u32>) {
+  running.clear()
+  swap(edit running, edit @due_in(now))
+}
+
+// Returns the cohort that's due now at `position`, which is a new one if there was none.
+pub inline fn Cohorts.at(edit self, position: u32, now: Cycle) -> u32 {
+  if @stops[position].cycle != now { @found(position, now) }
+  @stops[position].cohort
+}
+
+fn Cohorts.found(edit self, position: u32, now: Cycle) {
+  hint.no_inline()
+  id = @new_cohort()
+  @schedule(id, position, now)
+  (@stops[position].cycle, @stops[position].cohort) = (now, id)
+}
+
+inline fn Cohorts.new_cohort(edit self) -> u32 {
+  @unused.pop() else {
+    @all.push(Cohort {})
+    u32(@all.size - 1)
+  }
+}
+
+// Adds a handler to a cohort. `fill(block, lane)` has to set its live registers.
+pub inline fn Cohorts.add(edit self, id: u32, context: Context, fill: fn(edit Block, Int)) {
   edit cohort = @all[id]
   index = cohort.add_lane()
   edit block = cohort.blocks[index / lane_count]
   block.contexts[index % lane_count] = context
-  fill(edit block, index % lane_count, @stops[position].live)
-  @seats[core_of(context)] = Seat { cohort: id, index: u32(index) }
+  fill(edit block, index % lane_count)
+  @seats[core_of(context)] = Seat { cohort: id, index }
 }
 
-pub fn Cohorts.add_frame(edit self, context: Context, frame: Frame) {
-  @add(context, frame.position, (edit block, lane, live) => {
+pub fn Cohorts.add_frame(edit self, context: Context, frame: Frame, now: Cycle) {
+  (id, live) = (@at(frame.position, now), @stops[frame.position].live)
+  @add(id, context, (edit block, lane) => {
     each_register(live, register => { block.registers[register][lane] = frame.registers[register] })
   })
 }
 
-// Takes a handler out between rounds, and leaves its position and live registers in `frame`.
+// Takes a handler out, and leaves its position and live registers in `frame`.
 pub fn Cohorts.remove(edit self, context: Context, edit frame: Frame) {
   seat = @seats[core_of(context)]
   edit cohort = @all[seat.cohort]
@@ -75,7 +122,7 @@ pub fn Cohorts.remove(edit self, context: Context, edit frame: Frame) {
     frame.registers[register] = block.registers[register][seat.index % lane_count]
   })
 
-  frame.position = u32(cohort.position)
+  frame.position = cohort.position
   cohort.close_gap(seat.index, live, edit @seats)
 }
 
@@ -84,23 +131,12 @@ pub inline fn Cohorts.disband(edit self, id: u32) {
   @unused.push(id)
 }
 
-// Has a running cohort wait at `position` for the next round, along with any that's there already.
-pub inline fn Cohorts.send_on(edit self, id: u32, position: Size) {
-  @all[id].position = position
-  edit stop = @stops[position]
-  if stop.round == @round { return @merge(id, position) }
-  (stop.round, stop.cohort, stop.place) = (@round, id, u32(@waiting.size))
-  @waiting.push(id)
-}
-
-// Moves some handlers of a running cohort to `position`. `lanes` has a bit for each, by block.
-pub fn Cohorts.split_off(edit self, id: u32, lanes: [u16], position: Size) {
-  to = @waiting_at(position)
-  (live, live_here) = (@stops[position].live, @stops[@all[id].position].live)
+// Moves some handlers of a cohort at `position` to a new one, and returns it. `lanes` has a bit for
+// each of them, by block.
+pub inline fn Cohorts.split_off(edit self, id: u32, position: u32, lanes: [u16]) -> u32 {
+  (to, live) = (@new_cohort(), @stops[position].live)
   edit seats = @seats[..]
-  @moves += @all.edit_two(id, to, (edit source, edit target) => {
-    before = source.size
-
+  @all.edit_two(id, to, (edit source, edit target) => {
     // Going backward, each gap is filled by a handler that stays.
     for number, leaving in reverse lanes {
       var rest = leaving
@@ -108,60 +144,27 @@ pub fn Cohorts.split_off(edit self, id: u32, lanes: [u16], position: Size) {
         lane = rest.bit_width() - 1
         rest ^= u16(1) << lane
         target.copy_in(to, source.blocks[number], lane, live, edit seats)
-        source.close_gap(number * lane_count + lane, live_here, edit seats)
+        source.close_gap(u32(number * lane_count + lane), live, edit seats)
       }
     }
-
-    before - source.size
   })
+
+  @moves += @all[to].size
+  to
 }
 
-// Moves one handler of a running cohort to `position`, and puts the last one in its place.
-pub fn Cohorts.move_one(edit self, id: u32, index: Size, position: Size) {
-  to = @waiting_at(position)
-  (live, live_here) = (@stops[position].live, @stops[@all[id].position].live)
-  edit seats = @seats[..]
-  @moves += 1
-  @all.edit_two(id, to, (edit source, edit target) => {
-    target.copy_in(to, source.blocks[index / lane_count], index % lane_count, live, edit seats)
-    source.close_gap(index, live_here, edit seats)
-  })
-}
-
-// Moves the handlers of the smaller cohort into the larger.
-fn Cohorts.merge(edit self, id: u32, position: Size) {
-  edit stop = @stops[position]
-  var from = id
-  if @all[id].size > @all[stop.cohort].size {
-    from = replace(edit stop.cohort, id)
-    @waiting[stop.place] = id
-  }
-
+// Moves the handlers of this cohort, or of the one that's at its stop, into the larger of the two.
+fn Cohorts.merge(edit self, id: u32) {
+  edit stop = @stops[@all[id].position]
+  from = if @all[id].size > @all[stop.cohort].size { replace(edit stop.cohort, id) } else { id }
   (to, live) = (stop.cohort, stop.live)
   edit seats = @seats[..]
   @moves += @all[from].size
   @all.edit_two(from, to, (edit source, edit target) => {
-    for index in 0..source.size {
+    for index in 0..replace(edit source.size, 0) {
       target.copy_in(to, source.blocks[index / lane_count], index % lane_count, live, edit seats)
     }
   })
-
-  @disband(from)
-}
-
-// Returns the cohort that's waiting at `position`, which is a new one if there was none.
-inline fn Cohorts.waiting_at(edit self, position: Size) -> u32 {
-  if @stops[position].round != @round { @found(position) }
-  @stops[position].cohort
-}
-
-fn Cohorts.found(edit self, position: Size) {
-  id = @unused.pop() else {
-    @all.push(Cohort { position })
-    u32(@all.size - 1)
-  }
-
-  @send_on(id, position)
 }
 
 // Frees the blocks that aren't in use, if there are many more than all the handlers would fill.
@@ -173,13 +176,16 @@ pub fn Cohorts.trim(edit self) {
   }
 }
 
-inline fn Cohort.add_lane(edit self) -> Size {
+inline fn Cohort.add_lane(edit self) -> u32 {
   if @size / lane_count >= @blocks.size { @add_block() }
   @size += 1
   @size - 1
 }
 
-fn Cohort.add_block(edit self) { @blocks.push(Block {}) }
+fn Cohort.add_block(edit self) {
+  hint.no_inline()
+  @blocks.push(Block {})
+}
 
 inline fn Cohort.copy_in(
   edit self,
@@ -196,11 +202,11 @@ inline fn Cohort.copy_in(
   })
 
   to.contexts[index % lane_count] = from.contexts[lane]
-  seats[core_of(from.contexts[lane])] = Seat { cohort: id, index: u32(index) }
+  seats[core_of(from.contexts[lane])] = Seat { cohort: id, index }
 }
 
 // Puts the last handler in the place of one that has left.
-inline fn Cohort.close_gap(edit self, gap: Size, live: RegisterSet, edit seats: [Seat]) {
+inline fn Cohort.close_gap(edit self, gap: u32, live: RegisterSet, edit seats: [Seat]) {
   @size -= 1
   last = @size
   if gap == last { return }
@@ -208,7 +214,7 @@ inline fn Cohort.close_gap(edit self, gap: Size, live: RegisterSet, edit seats: 
   edit blocks = @blocks[..]
   context = blocks[last / lane_count].contexts[last % lane_count]
   blocks[gap / lane_count].contexts[gap % lane_count] = context
-  seats[core_of(context)].index = u32(gap)
+  seats[core_of(context)].index = gap
   each_register(live, register => {
     value = blocks[last / lane_count].registers[register][last % lane_count]
     blocks[gap / lane_count].registers[register][gap % lane_count] = value

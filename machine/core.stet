@@ -118,6 +118,8 @@ pub data Shared {
   first_core: u16,
   calendar: Calendar,
   inboxes: Inboxes,
+  // No urgent message in the calendar arrives after this.
+  last_urgent_arrival: Cycle = 0,
   memories: Memories,
   handler_counts: List<Int>,
   starts: List<List<HandlerStart>>,
@@ -290,6 +292,10 @@ pub inline fn Shared.post(edit self, message: Message) {
 // The same, for a message to one of these cores.
 pub inline fn Shared.receive(edit self, message: Message) {
   context = context_of(message.receiver - @first_core, message.priority)
+  if message.priority == :urgent {
+    @last_urgent_arrival = max(@last_urgent_arrival, message.arrival)
+  }
+
   @inboxes.file(edit @calendar, context, message)
 }
 

@@ -4,10 +4,13 @@
 import hint
 import ./block { Block, compare, compute, lane_count }
 import ./calendar { Cycle }
-import ./cohorts { Cohort, Cohorts }
+import ./cohorts { Cohort, Cohorts, longest_wait }
 import ./core { Cores, Frame, Setup, Shared, State, compose }
 import ./inbox { Context, Priority, context_of, core_of, priority_of }
+import ./instruction { Instruction }
 import ./liveness { each_register }
+import ./program { Program }
+import ./turns { window_end }
 
 pub type Lockstep {
   // Every handler that's running. One that has been interrupted is in its context's frame.
@@ -17,25 +20,23 @@ pub type Lockstep {
   // The first `ready_count` of these may start or resume a handler in the next cycle.
   ready: List<Context>,
   ready_count: Size = 0,
+  // Whether each instruction can be reached in more ways than from the one before it.
+  is_meeting_place: List<Bool>,
   // Scratch space for one cycle.
   running: List<u32> = [],
-  lanes: List<u16>,
-  places: List<block.Row>,
-  faults: block.Faults = [],
+  scratch: block.Scratch,
 }
 
 // Takes over cores that have run every cycle before `now`, and been given no later message.
 pub fn Lockstep.new(edit cores: Cores, setup: Setup, now: Cycle) -> Lockstep {
   require cores.common.calendar.today == now
 
-  block_count = cores.states.size.ceil_div(lane_count)
-
   // The spare item of `ready` lets a context be added without a branch.
   var lockstep = Lockstep {
     cohorts: Cohorts(cores.states.size, setup.live),
     ready: List.filled(cores.frames.size + 1, 0),
-    lanes: List.filled(block_count, 0),
-    places: List.filled(block_count, [0; lane_count]),
+    is_meeting_place: meeting_places(setup.program),
+    scratch: block.Scratch(cores.states.size),
   }
 
   for edit state in cores.states {
@@ -54,6 +55,16 @@ pub fn Lockstep.new(edit cores: Cores, setup: Setup, now: Cycle) -> Lockstep {
   lockstep
 }
 
+fn meeting_places(program: Program) -> List<Bool> {
+  var places = List.filled(program.code.size, false)
+  for entry in program.entries { places[entry] = true }
+  for step in program.code {
+    if step.has(:target) { places[step.number] = true }
+  }
+
+  places
+}
+
 // Puts every handler back in its context's frame.
 pub fn Lockstep.finish(edit self, edit cores: Cores, now: Cycle) {
   for edit state in cores.states {
@@ -65,7 +76,7 @@ pub fn Lockstep.finish(edit self, edit cores: Cores, now: Cycle) {
   }
 }
 
-pub fn Lockstep.is_idle(self) -> Bool { @cohorts.waiting.is_empty() and @ready_count == 0 }
+pub fn Lockstep.is_idle(self) -> Bool { @cohorts.is_empty() and @ready_count == 0 }
 
 pub fn Lockstep.trim(edit self) { @cohorts.trim() }
 
@@ -78,21 +89,28 @@ pub fn Lockstep.run(
   until: Cycle,
   effort: Int,
 ) -> Cycle {
-  var clock = from
-  while cores.common.tally.effort() < effort and cores.common.fault is none {
+  stride = min(setup.delays.links.shortest_delay, longest_wait)
+  var clock = from, last = until
+  loop {
     now = if @is_idle() { cores.common.calendar.next_arrival() } else { clock }
-    if now >= until { break }
+    if now >= last { return clock }
 
+    @cohorts.gather(now)
     @deliver(edit cores, now)
     if @ready_count > 0 { @dispatch(edit cores, setup, now) }
-    @run_cohorts(edit cores, setup, now)
+
+    // A cohort may go on through a window, unless one of its handlers might be interrupted in it.
+    horizon = window_end(now, if cores.common.last_urgent_arrival > now { 1 } else { stride }, last)
+    @run_cohorts(edit cores, setup, now, horizon)
     clock = now + 1
-    cores.common.busy_until = clock
     cores.common.tally.cycles += 1
     cores.common.tally.moves += replace(edit @cohorts.moves, 0)
-  }
 
-  clock
+    // Before it stops, the cohorts that are behind catch up with those that went on.
+    if cores.common.tally.effort() >= effort or cores.common.fault is not none {
+      last = min(last, now + stride)
+    }
+  }
 }
 
 fn Lockstep.deliver(edit self, edit cores: Cores, now: Cycle) {
@@ -142,7 +160,8 @@ inline fn Lockstep.start(
   state.cycles[Int(priority)] -= now
   state.is_in_cohort[Int(priority)] = true
   entry = setup.entries[message.handler]
-  @cohorts.add(context_of(state.index, priority), entry.position, (edit joined, lane, _) => {
+  id = @cohorts.at(entry.position, now)
+  @cohorts.add(id, context_of(state.index, priority), (edit joined, lane) => {
     for index in 0..4 { joined.registers[index + 1][lane] = message.words[index] }
     joined.registers[5][lane] = message.sender
     each_register(entry.to_clear, register => { joined.registers[register][lane] = 0 })
@@ -153,7 +172,7 @@ fn Lockstep.resume(edit self, edit state: State, frames: [Frame], priority: Prio
   context = context_of(state.index, priority)
   state.cycles[Int(priority)] -= now
   state.is_in_cohort[Int(priority)] = true
-  @cohorts.add_frame(context, frames[context])
+  @cohorts.add_frame(context, frames[context], now)
 }
 
 fn Lockstep.suspend(
@@ -169,134 +188,174 @@ fn Lockstep.suspend(
   @cohorts.remove(context, edit frames[context])
 }
 
-simd fn Lockstep.run_cohorts(edit self, edit cores: Cores, setup: Setup, now: Cycle) {
-  @cohorts.begin_round(edit @running)
+simd fn Lockstep.run_cohorts(
+  edit self,
+  edit cores: Cores,
+  setup: Setup,
+  now: Cycle,
+  horizon: Cycle,
+) {
+  @cohorts.take_due(now, edit @running)
   cores.common.tally.steps += @running.size
   for index in 0..@running.size {
-    id = @running[index]
-    if @run_cohort(edit cores, setup, id, now) is some(next) {
-      @cohorts.send_on(id, next)
-    } else {
-      @cohorts.disband(id)
-    }
+    @run_cohort(edit cores, setup, @running[index], now, horizon)
   }
 }
 
-// Returns where the handlers that are still in the cohort go next, or none if there are none.
+// Runs a cohort from the cycle `from` until it parts, may meet another, or reaches `horizon`.
 inline fn Lockstep.run_cohort(
   edit self,
   edit cores: Cores,
   setup: Setup,
   id: u32,
-  now: Cycle,
-) -> Size? {
+  from: Cycle,
+  horizon: Cycle,
+) {
   edit cohort = @cohorts.all[id]
-  (position, size) = (cohort.position, cohort.size)
-  if size == 0 { return none }
+  size = Int(cohort.size)
+  if size == 0 { return @cohorts.disband(id) }
 
-  cores.common.tally.lane_instructions += size
   edit blocks = cohort.in_use()
-  step = setup.program.code[position]
-  var taken = 0
-  match step.operation {
-    :end => {
-      @ready_count = end(edit cores, cohort, now, edit @ready, @ready_count)
-      return none
+  edit scratch = @scratch
+  var position = cohort.position, now = from
+  loop {
+    step = setup.program.code[position]
+    var next = position + 1, taken = 0
+    match step.operation {
+      :end => {
+        // The core's next handler isn't known until this cycle's messages are in.
+        if now > from { break }
+        @ready_count = end(edit cores, blocks, size, now, edit @ready, @ready_count)
+        return @cohorts.disband(id)
+      }
+      :set => compute(edit blocks, step, (_, x) => x)
+      :add => compute(edit blocks, step, (b, x) => b +% x)
+      :subtract => compute(edit blocks, step, (b, x) => b -% x)
+      :multiply => compute(edit blocks, step, (b, x) => b *% x)
+      :divide => block.divide(edit blocks, size, step, (_, _, whole) => whole, edit scratch.faults)
+      :remainder =>
+        block.divide(edit blocks, size, step, (b, x, whole) => b -% whole *% x, edit scratch.faults)
+      :bit_and => compute(edit blocks, step, (b, x) => b & x)
+      :bit_or => compute(edit blocks, step, (b, x) => b | x)
+      :bit_xor => compute(edit blocks, step, (b, x) => b ^ x)
+      :shift_left => compute(edit blocks, step, (b, x) => b <<% (x % 32))
+      :shift_right => compute(edit blocks, step, (b, x) => b >> (x % 32))
+      :shift_right_signed => compute(edit blocks, step, (b, x) => u32.wrap(i32.wrap(b) >> (x % 32)))
+      :load_word => block.load(edit blocks, size, step, 4, edit cores.common.memories, edit scratch)
+      :load_byte => block.load(edit blocks, size, step, 1, edit cores.common.memories, edit scratch)
+      :store_word => block.store(blocks, size, step, 4, edit cores.common.memories, edit scratch)
+      :store_byte => block.store(blocks, size, step, 1, edit cores.common.memories, edit scratch)
+      :jump => next = step.number
+      :if_equal => taken = compare(blocks, size, step, edit scratch.lanes, (a, b) => a == b)
+      :if_unequal => taken = compare(blocks, size, step, edit scratch.lanes, (a, b) => a != b)
+      :if_less =>
+        taken = compare(blocks, size, step, edit scratch.lanes, (a, b) => i32.wrap(a) < i32.wrap(b))
+      :if_at_least => taken =
+        compare(blocks, size, step, edit scratch.lanes, (a, b) => i32.wrap(a) >= i32.wrap(b))
+      :if_less_unsigned => taken = compare(blocks, size, step, edit scratch.lanes, (a, b) => a < b)
+      :if_at_least_unsigned =>
+        taken = compare(blocks, size, step, edit scratch.lanes, (a, b) => a >= b)
+      :call => {
+        compute(edit blocks, step, (_, _) => position + 1)
+        next = step.number
+      }
+      :return_to => return @return_each(edit cores, setup, id, position, now)
+      :send | :send_urgent => send(edit cores, setup, blocks, size, step, now, edit scratch.faults)
+      :read_core => block.read_core(edit blocks, step.a, cores.common.first_core)
+      :read_core_count => compute(edit blocks, step, (_, _) => setup.core_count)
+      :read_cycle => compute(edit blocks, step, (_, _) => u32.wrap(now))
     }
-    :set => compute(edit blocks, step, (_, x) => x)
-    :add => compute(edit blocks, step, (b, x) => b +% x)
-    :subtract => compute(edit blocks, step, (b, x) => b -% x)
-    :multiply => compute(edit blocks, step, (b, x) => b *% x)
-    :divide => block.divide(edit blocks, size, step, (_, _, whole) => whole, edit @faults)
-    :remainder =>
-      block.divide(edit blocks, size, step, (b, x, whole) => b -% whole *% x, edit @faults)
-    :bit_and => compute(edit blocks, step, (b, x) => b & x)
-    :bit_or => compute(edit blocks, step, (b, x) => b | x)
-    :bit_xor => compute(edit blocks, step, (b, x) => b ^ x)
-    :shift_left => compute(edit blocks, step, (b, x) => b <<% (x % 32))
-    :shift_right => compute(edit blocks, step, (b, x) => b >> (x % 32))
-    :shift_right_signed => compute(edit blocks, step, (b, x) => u32.wrap(i32.wrap(b) >> (x % 32)))
-    :load_word =>
-      block.load(edit blocks, size, step, 4, edit cores.common.memories, edit @places, edit @faults)
-    :load_byte =>
-      block.load(edit blocks, size, step, 1, edit cores.common.memories, edit @places, edit @faults)
-    :store_word =>
-      block.store(blocks, size, step, 4, edit cores.common.memories, edit @places, edit @faults)
-    :store_byte =>
-      block.store(blocks, size, step, 1, edit cores.common.memories, edit @places, edit @faults)
-    :jump => return step.number
-    :if_equal => taken = compare(blocks, size, step, edit @lanes, (a, b) => a == b)
-    :if_unequal => taken = compare(blocks, size, step, edit @lanes, (a, b) => a != b)
-    :if_less =>
-      taken = compare(blocks, size, step, edit @lanes, (a, b) => i32.wrap(a) < i32.wrap(b))
-    :if_at_least =>
-      taken = compare(blocks, size, step, edit @lanes, (a, b) => i32.wrap(a) >= i32.wrap(b))
-    :if_less_unsigned => taken = compare(blocks, size, step, edit @lanes, (a, b) => a < b)
-    :if_at_least_unsigned => taken = compare(blocks, size, step, edit @lanes, (a, b) => a >= b)
-    :call => {
-      compute(edit blocks, step, (_, _) => u32(position + 1))
-      return step.number
+
+    cores.common.tally.steps += 1
+    cores.common.tally.lane_instructions += size
+    if not scratch.faults.is_empty() { note_faults(edit cores, edit scratch.faults, position, now) }
+    if taken == size {
+      next = step.number
+    } else if taken != 0 {
+      return @part_ways(id, position, taken, step.number, now + 1)
     }
-    :return_to => return @return_each(edit cores, setup, id, now)
-    :send | :send_urgent => send(edit cores, setup, cohort, now)
-    :read_core => block.read_core(edit blocks, step.a, cores.common.first_core)
-    :read_core_count => compute(edit blocks, step, (_, _) => setup.core_count)
-    :read_cycle => compute(edit blocks, step, (_, _) => u32.wrap(now))
+
+    // A core may have sent an urgent message to itself, which can arrive inside the window.
+    (position, now) = (next, now + 1)
+    if now == horizon or @is_meeting_place[position] or step.operation == :send_urgent { break }
   }
 
-  while @faults.pop() is some((context, cause)) {
+  @cohorts.schedule(id, position, now)
+}
+
+fn note_faults(edit cores: Cores, edit faults: block.Faults, position: u32, now: Cycle) {
+  hint.no_inline()
+  for (context, cause) in faults.take() {
     cores.common.note_fault(now, cores.states[core_of(context)].id, position, cause)
   }
-
-  if taken == 0 { return position + 1 }
-  if taken == size { return step.number }
-  @part_ways(id, taken, step.number)
 }
 
-// At a branch that only some take, the fewer handlers leave. Returns where the others go.
-fn Lockstep.part_ways(edit self, id: u32, taken: Int, target: Size) -> Size {
-  Cohort { position, size, .. } = @cohorts.all[id]
-  edit lanes = @lanes[..size.ceil_div(lane_count)]
-  if 2 * taken <= size {
-    @cohorts.split_off(id, lanes, target)
-    return position + 1
+// At a branch that only some handlers take, the fewer leave. Both parts go on in the cycle `then`.
+fn Lockstep.part_ways(edit self, id: u32, position: u32, taken: Int, target: u32, then: Cycle) {
+  size = Int(@cohorts.all[id].size)
+  edit lanes = @scratch.lanes[..size.ceil_div(lane_count)]
+  var (staying, leaving) = (position + 1, target)
+  if 2 * taken > size {
+    swap(edit staying, edit leaving)
+    for edit each in lanes { each = ~each }
+    lanes[lanes.size - 1] &= block.occupied(size, lanes.size - 1)
   }
 
-  for number, edit leaving in lanes { leaving ^= block.occupied(size, number) }
-  @cohorts.split_off(id, lanes, position + 1)
-  target
+  @cohorts.schedule(@cohorts.split_off(id, position, lanes), leaving, then)
+  @cohorts.schedule(id, staying, then)
 }
 
-// The cohort goes where its first handler returns to, and those that return elsewhere leave it.
-fn Lockstep.return_each(edit self, edit cores: Cores, setup: Setup, id: u32, now: Cycle) -> Size? {
-  Cohort { position, size, .. } = @cohorts.all[id]
-  code = setup.program.code[..]
-  register = code[position].a
-  common = @cohorts.all[id].blocks[0].registers[register][0]
-  for index in reverse 0..size {
-    (number, lane) = (index / lane_count, index % lane_count)
-    target = @cohorts.all[id].blocks[number].registers[register][lane]
-    if target >= code.size {
-      context = @cohorts.all[id].blocks[number].contexts[lane]
-      cores.common.note_fault(now, cores.states[core_of(context)].id, position, :bad_return(target))
-    } else if target != common {
-      @cohorts.move_one(id, index, target)
+// The handlers that return where the first one does leave, until all that are left do.
+simd fn Lockstep.return_each(
+  edit self,
+  edit cores: Cores,
+  setup: Setup,
+  id: u32,
+  position: u32,
+  now: Cycle,
+) {
+  hint.no_inline()
+  step = setup.program.code[position]
+  loop {
+    (blocks, size) = (@cohorts.all[id].in_use(), @cohorts.all[id].size)
+    edit lanes = @scratch.lanes[..blocks.size]
+    target = blocks[0].registers[step.a][0]
+    is_all = compare(blocks, size, step, edit lanes, (a, _) => a == target) == size
+    part = if is_all { id } else { @cohorts.split_off(id, position, lanes) }
+    if target < setup.program.code.size {
+      @cohorts.schedule(part, target, now + 1)
+    } else {
+      edit faults = @scratch.faults
+      each_handler(@cohorts.all[part].in_use(), @cohorts.all[part].size, (lost, lane) => {
+        faults.push((lost.contexts[lane], :bad_return(target)))
+      })
+
+      note_faults(edit cores, edit faults, position, now)
+      @cohorts.schedule(part, position, now + 1)
     }
-  }
 
-  if common < code.size { common } else { none }
+    if is_all { return }
+  }
 }
 
-inline fn each_handler(cohort: Cohort, visit: fn(Block, Int)) {
-  for index in 0..cohort.size { visit(cohort.blocks[index / lane_count], index % lane_count) }
+inline fn each_handler(blocks: [Block], size: Size, visit: fn(Block, Int)) {
+  for index in 0..size { visit(blocks[index / lane_count], index % lane_count) }
 }
 
 // Adds the context that each core goes on with, if it has one, after the first `count` of `ready`.
 // Returns the new count.
-fn end(edit cores: Cores, cohort: Cohort, now: Cycle, edit ready: [Context], count: Size) -> Size {
+fn end(
+  edit cores: Cores,
+  blocks: [Block],
+  size: Size,
+  now: Cycle,
+  edit ready: [Context],
+  count: Size,
+) -> Size {
   hint.no_inline()
+  cores.common.busy_until = now + 1
   var total = count
-  each_handler(cohort, (ended, lane) => {
+  each_handler(blocks, size, (ended, lane) => {
     context = ended.contexts[lane]
     edit state = cores.states[core_of(context)]
     state.cycles[context % 2] += now + 1
@@ -310,18 +369,19 @@ fn end(edit cores: Cores, cohort: Cohort, now: Cycle, edit ready: [Context], cou
   total
 }
 
-fn send(edit cores: Cores, setup: Setup, cohort: Cohort, now: Cycle) {
-  step = setup.program.code[cohort.position]
-  each_handler(cohort, (from, lane) => {
+fn send(
+  edit cores: Cores,
+  setup: Setup,
+  blocks: [Block],
+  size: Size,
+  step: Instruction,
+  now: Cycle,
+  edit faults: block.Faults,
+) {
+  hint.no_inline()
+  each_handler(blocks, size, (from, lane) => {
     (context, receiver) = (from.contexts[lane], from.registers[step.a][lane])
-    if receiver >= setup.core_count {
-      return cores.common.note_fault(
-        now,
-        cores.states[core_of(context)].id,
-        cohort.position,
-        :no_such_core(receiver),
-      )
-    }
+    if receiver >= setup.core_count { return faults.push((context, :no_such_core(receiver))) }
 
     words = [
       from.registers[1][lane],

@@ -10,14 +10,14 @@ pub data Tally {
   // While cores take turns.
   turns: Int = 0,
   turn_instructions: Int = 0,
-  // While they're in lockstep. A step is one instruction of a whole cohort.
+  // While they're in lockstep. A step is taking up a cohort, or running one of its instructions.
   steps: Int = 0,
   lane_instructions: Int = 0,
   moves: Int = 0,
   dispatches: Int = 0,
 }
 
-pub fn Tally.effort(self) -> Int { @divisible_effort() + 20 * @steps }
+pub fn Tally.effort(self) -> Int { @divisible_effort() + 10 * @steps }
 
 // The part that threads would share. Each of them would have a cohort at nearly every instruction.
 pub fn Tally.divisible_effort(self) -> Int {
