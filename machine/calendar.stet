@@ -49,42 +49,42 @@ fn Calendar.add_distant(edit self, message: u32, arrival: Cycle) {
 
 // Returns `end_of_time` if nothing is filed.
 pub inline fn Calendar.next_arrival(self) -> Cycle {
-  min(@next_in_slots(@today, @today + slot_count), @next_distant())
+  var cycle: Cycle = @today
+  while cycle - @today < slot_count {
+    slot = slot_of(cycle)
+    later = @occupied[slot / 64] >> (slot % 64)
+    if later != 0 { return min(cycle + later.trailing_zeros(), @next_distant()) }
+    cycle += 64 - slot % 64
+  }
+
+  @next_distant()
 }
 
-// Calls `deliver(arrival, chain)` for the chains that arrive before `until`, earliest first.
-pub inline fn Calendar.give_out(edit self, until: Cycle, deliver: fn(Cycle, u32)) {
-  slots_end = min(until, @today + slot_count)
-  var from = @today
+// Calls `deliver` with each chain that arrives before `until`, earliest first.
+pub inline fn Calendar.give_out(edit self, until: Cycle, deliver: fn(u32)) {
+  require until >= @today
+
   loop {
-    near = @next_in_slots(from, slots_end)
-    arrival = min(near, @next_distant())
-    if arrival >= until { break }
-
-    deliver(arrival, if arrival == near { @take_slot(near) } else { @take_distant() })
-    from = arrival
+    @give_out_slots(min(until, @next_distant()), deliver)
+    if @today == until { return }
+    deliver(@take_distant())
   }
-
-  @today = max(@today, until)
 }
 
-// Returns the first arrival in the slots, which have none before `from`. If that's at or after
-// `until`, it may return `end_of_time`.
-inline fn Calendar.next_in_slots(self, from: Cycle, until: Cycle) -> Cycle {
-  var cycle: Cycle = from
-  while cycle < until {
-    later = @occupied[slot_of(cycle) / 64] >> (slot_of(cycle) % 64)
-    if later != 0 { return cycle + later.trailing_zeros() }
-    cycle += 64 - slot_of(cycle) % 64
+inline fn Calendar.give_out_slots(edit self, until: Cycle, deliver: fn(u32)) {
+  var slot = slot_of(@today), left = min(until - @today, slot_count)
+  @today = until
+  while left > 0 {
+    (word, count) = (slot / 64, min(left, 64 - slot % 64))
+    var due = @occupied[word] & ((u64.max_value() >> (64 - count)) <<% (slot % 64))
+    @occupied[word] ^= due
+    while due != 0 {
+      deliver(replace(edit @newest[word * 64 + due.trailing_zeros()], no_message))
+      due &= due - 1
+    }
+
+    (slot, left) = (slot_of(slot + count), left - count)
   }
-
-  end_of_time
-}
-
-inline fn Calendar.take_slot(edit self, arrival: Cycle) -> u32 {
-  slot = slot_of(arrival)
-  @occupied[slot / 64] &= ~(u64(1) << (slot % 64))
-  replace(edit @newest[slot], no_message)
 }
 
 fn Calendar.next_distant(self) -> Cycle { @distant.peek()?.arrival else end_of_time }

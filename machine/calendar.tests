@@ -15,10 +15,10 @@ fn follow(steps: [Step]) {
       :pass(wait) => {
         until = calendar.today + wait
         var given = List<(Int, u32)>()
-        calendar.give_out(until, (arrival, chain) => {
+        calendar.give_out(until, chain => {
           var message = chain
           while message != no_message {
-            given.push((arrival, message))
+            given.push(filed.first_where(each => each.1 == message) else panic("it was filed"))
             message = links[message]
           }
         })

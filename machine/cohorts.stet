@@ -75,12 +75,6 @@ pub inline fn Cohorts.take_due(edit self, now: Cycle, edit running: List<u32>) {
   swap(edit running, edit @due_in(now))
 }
 
-// Returns the cohort that's due now at `position`, which is a new one if there was none.
-pub inline fn Cohorts.at(edit self, position: u32, now: Cycle) -> u32 {
-  if @stops[position].cycle != now { @found(position, now) }
-  @stops[position].cohort
-}
-
 fn Cohorts.found(edit self, position: u32, now: Cycle) {
   hint.no_inline()
   id = @new_cohort()
@@ -95,20 +89,49 @@ inline fn Cohorts.new_cohort(edit self) -> u32 {
   }
 }
 
-// Adds a handler to a cohort. `fill(block, lane)` has to set its live registers.
-pub inline fn Cohorts.add(edit self, id: u32, context: Context, fill: fn(edit Block, Int)) {
+// Adds handlers at `position`, until `fill(context, block, lane)` returns false. Otherwise that has
+// to set the handler's live registers. Returns how many were added.
+pub inline fn Cohorts.add(
+  edit self,
+  position: u32,
+  now: Cycle,
+  contexts: [Context],
+  fill: fn(Context, edit Block, Int) -> Bool,
+) -> Size {
+  if @stops[position].cycle != now { @found(position, now) }
+  id = @stops[position].cohort
   edit cohort = @all[id]
-  index = cohort.add_lane()
-  edit block = cohort.blocks[index / lane_count]
-  block.contexts[index % lane_count] = context
-  fill(edit block, index % lane_count)
-  @seats[core_of(context)] = Seat { cohort: id, index }
+  var count = 0
+  while count < contexts.size {
+    cohort.make_room()
+    (size, before) = (cohort.size, count)
+    edit block = cohort.blocks[size / lane_count]
+    for lane in Int(size % lane_count)..lane_count {
+      if count == contexts.size or not fill(contexts[count], edit block, lane) {
+        cohort.size += u32(count - before)
+        return count
+      }
+
+      block.contexts[lane] = contexts[count]
+      @seats[core_of(contexts[count])] = Seat {
+        cohort: id,
+        index: (size & ~u32(lane_count - 1)) | u32(lane),
+      }
+
+      count += 1
+    }
+
+    cohort.size += u32(count - before)
+  }
+
+  count
 }
 
 pub fn Cohorts.add_frame(edit self, context: Context, frame: Frame, now: Cycle) {
-  (id, live) = (@at(frame.position, now), @stops[frame.position].live)
-  @add(id, context, (edit block, lane) => {
+  live = @stops[frame.position].live
+  _ = @add(frame.position, now, [context], (_, edit block, lane) => {
     each_register(live, register => { block.registers[register][lane] = frame.registers[register] })
+    true
   })
 }
 
@@ -176,10 +199,8 @@ pub fn Cohorts.trim(edit self) {
   }
 }
 
-inline fn Cohort.add_lane(edit self) -> u32 {
+inline fn Cohort.make_room(edit self) {
   if @size / lane_count >= @blocks.size { @add_block() }
-  @size += 1
-  @size - 1
 }
 
 fn Cohort.add_block(edit self) {
@@ -195,7 +216,9 @@ inline fn Cohort.copy_in(
   live: RegisterSet,
   edit seats: [Seat],
 ) {
-  index = @add_lane()
+  @make_room()
+  index = @size
+  @size += 1
   edit to = @blocks[index / lane_count]
   each_register(live, register => {
     to.registers[register][index % lane_count] = from.registers[register][lane]

@@ -228,7 +228,7 @@ fn copy_counts(from: [Int], edit zeros: [Int]) {
 pub inline fn Cores.deliver(edit self, until: Cycle, notify: fn(edit State, Context, Bool)) {
   edit states = @states[..]
   edit inboxes = @common.inboxes
-  @common.calendar.give_out(until, (_, chain) => {
+  @common.calendar.give_out(until, chain => {
     var id = chain
     while id != no_message {
       (context, following) = inboxes.label(id)
@@ -313,19 +313,19 @@ pub fn Shared.note_fault(edit self, cycle: Cycle, core: u16, position: Int, caus
 
 // The message that a send instruction makes in the cycle `now`.
 pub inline fn compose(
-  setup: Setup,
   step: Instruction,
   now: Cycle,
   sender: u16,
   receiver: u16,
+  delay: u32,
   hold: u32,
   words: [u32; 4],
 ) -> Message {
   // No message arrives sooner than its link's delay after it was sent.
-  claim result.arrival >= now + setup.delays.between(sender, receiver)
+  claim result.arrival >= now + delay
 
   Message {
-    arrival: now + (Int(setup.delays.between(sender, receiver)) + hold),
+    arrival: now + (Int(delay) + hold),
     sent: now,
     words,
     sender,

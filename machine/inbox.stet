@@ -108,6 +108,8 @@ pub inline fn Inboxes.settle_ties(edit self) {
 // When the first message in this queue arrives, or `end_of_time` if it's empty.
 pub inline fn Inboxes.first_arrival(self, queue: Queue) -> Cycle { @links[queue.first].arrival }
 
+pub inline fn Inboxes.first_handler(self, queue: Queue) -> u16 { @contents[queue.first].handler }
+
 // `receiver` and `priority` are the queue's.
 pub inline fn Inboxes.take_first(
   edit self,

@@ -19,7 +19,7 @@ fn Post.add(edit self, added: Message) {
 fn Post.deliver(edit self, until: Cycle) {
   edit inboxes = @inboxes
   edit queues = @queues
-  @calendar.give_out(until, (_, chain) => {
+  @calendar.give_out(until, chain => {
     var id = chain
     while id != no_message {
       (context, following) = inboxes.label(id)

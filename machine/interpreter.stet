@@ -121,8 +121,9 @@ pub inline fn run(
     now += 1
     if pause == :sending and registers[step.a] < setup.core_count {
       words = [registers[1], registers[2], registers[3], registers[4]]
-      message =
-        compose(setup, step, now - 1, state.id, u16(registers[step.a]), registers[step.c], words)
+      receiver = u16(registers[step.a])
+      delay = setup.delays.between(state.id, receiver)
+      message = compose(step, now - 1, state.id, receiver, delay, registers[step.c], words)
       state.messages_sent += 1
       stop = min(stop, send(edit common, edit state, message))
     } else if pause == :ending

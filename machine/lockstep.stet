@@ -24,6 +24,7 @@ pub type Lockstep {
   is_meeting_place: List<Bool>,
   // Scratch space for one cycle.
   running: List<u32> = [],
+  switches: List<Context>,
   scratch: block.Scratch,
 }
 
@@ -36,6 +37,7 @@ pub fn Lockstep.new(edit cores: Cores, setup: Setup, now: Cycle) -> Lockstep {
     cohorts: Cohorts(cores.states.size, setup.live),
     ready: List.filled(cores.frames.size + 1, 0),
     is_meeting_place: meeting_places(setup.program),
+    switches: List.filled(cores.frames.size + 1, 0),
     scratch: block.Scratch(cores.states.size),
   }
 
@@ -129,43 +131,62 @@ fn Lockstep.deliver(edit self, edit cores: Cores, now: Cycle) {
 fn Lockstep.dispatch(edit self, edit cores: Cores, setup: Setup, now: Cycle) {
   hint.no_inline()
   cores.common.tally.dispatches += @ready_count
-  for index in 0..replace(edit @ready_count, 0) {
-    context = @ready[index]
+  edit ready = @ready[..replace(edit @ready_count, 0)]
+  edit switches = @switches[..]
+
+  // Which way each context goes is hard to predict, so they're sorted without a branch.
+  var start_count = 0, switch_count = 0
+  for index in 0..ready.size {
+    context = ready[index]
+    state = cores.states[core_of(context)]
+    is_urgent = priority_of(context) == :urgent
+    is_free = not (is_urgent | state.has_work(:urgent))
+    has_normal = state.has_handler[Int(Priority.normal)]
+    (ready[start_count], switches[switch_count]) = (context, context)
+    start_count += Int(is_urgent | (is_free & (not has_normal)))
+    switch_count += Int(state.is_in_cohort[Int(Priority.normal)] | (is_free & has_normal))
+  }
+
+  for index in 0..switch_count {
+    context = @switches[index]
     edit state = cores.states[core_of(context)]
     if priority_of(context) == :urgent {
-      if state.is_in_cohort[Int(Priority.normal)] {
-        @suspend(edit state, edit cores.frames, :normal, now)
-      }
-
-      @start(edit cores.common, edit state, setup, :urgent, now)
-    } else if state.has_work(:urgent) {
-      continue
-    } else if state.has_handler[Int(Priority.normal)] {
-      @resume(edit state, cores.frames, :normal, now)
+      @suspend(edit state, edit cores.frames, :normal, now)
     } else {
-      @start(edit cores.common, edit state, setup, :normal, now)
+      @resume(edit state, cores.frames, :normal, now)
     }
   }
+
+  start_all(edit @cohorts, edit cores, setup, @ready[..start_count], now)
 }
 
-inline fn Lockstep.start(
-  edit self,
-  edit common: Shared,
-  edit state: State,
+// Handlers that start together are usually the same one, so each run of them is added at once.
+fn start_all(
+  edit running: Cohorts,
+  edit cores: Cores,
   setup: Setup,
-  priority: Priority,
+  contexts: [Context],
   now: Cycle,
 ) {
-  message = common.start_first(edit state, setup, priority, now)
-  state.cycles[Int(priority)] -= now
-  state.is_in_cohort[Int(priority)] = true
-  entry = setup.entries[message.handler]
-  id = @cohorts.at(entry.position, now)
-  @cohorts.add(id, context_of(state.index, priority), (edit joined, lane) => {
-    for index in 0..4 { joined.registers[index + 1][lane] = message.words[index] }
-    joined.registers[5][lane] = message.sender
-    each_register(entry.to_clear, register => { joined.registers[register][lane] = 0 })
-  })
+  hint.no_inline()
+  var done = 0
+  while done < contexts.size {
+    first = contexts[done]
+    handler = cores.common.inboxes.first_handler(cores.states[core_of(first)].queues[first % 2])
+    entry = setup.entries[handler]
+    done += running.add(entry.position, now, contexts[done..], (context, edit joined, lane) => {
+      edit state = cores.states[core_of(context)]
+      if cores.common.inboxes.first_handler(state.queues[context % 2]) != handler { return false }
+
+      message = cores.common.start_first(edit state, setup, priority_of(context), now)
+      state.cycles[context % 2] -= now
+      state.is_in_cohort[context % 2] = true
+      for index in 0..4 { joined.registers[index + 1][lane] = message.words[index] }
+      joined.registers[5][lane] = message.sender
+      each_register(entry.to_clear, register => { joined.registers[register][lane] = 0 })
+      true
+    })
+  }
 }
 
 fn Lockstep.resume(edit self, edit state: State, frames: [Frame], priority: Priority, now: Cycle) {
@@ -369,7 +390,7 @@ fn end(
   total
 }
 
-fn send(
+simd fn send(
   edit cores: Cores,
   setup: Setup,
   blocks: [Block],
@@ -379,19 +400,34 @@ fn send(
   edit faults: block.Faults,
 ) {
   hint.no_inline()
-  each_handler(blocks, size, (from, lane) => {
-    (context, receiver) = (from.contexts[lane], from.registers[step.a][lane])
-    if receiver >= setup.core_count { return faults.push((context, :no_such_core(receiver))) }
+  for number, from in blocks {
+    count = min(size - number * lane_count, lane_count)
+    (receivers, holds) = (from.registers[step.a], from.registers[step.c])
 
-    words = [
-      from.registers[1][lane],
-      from.registers[2][lane],
-      from.registers[3][lane],
-      from.registers[4][lane],
-    ]
-    hold = from.registers[step.c][lane]
-    edit state = cores.states[core_of(context)]
-    state.messages_sent += 1
-    cores.common.post(compose(setup, step, now, state.id, u16(receiver), hold, words))
-  })
+    // The delays are looked up first, so that the host can wait for several at once.
+    var delays = [u32(0); lane_count]
+    for lane in 0..count {
+      if receivers[lane] >= setup.core_count { continue }
+      edit state = cores.states[core_of(from.contexts[lane])]
+      state.messages_sent += 1
+      delays[lane] = setup.delays.between(state.id, u16(receivers[lane]))
+    }
+
+    for lane in 0..count {
+      (context, receiver) = (from.contexts[lane], receivers[lane])
+      if receiver >= setup.core_count {
+        faults.push((context, :no_such_core(receiver)))
+        continue
+      }
+
+      words = [
+        from.registers[1][lane],
+        from.registers[2][lane],
+        from.registers[3][lane],
+        from.registers[4][lane],
+      ]
+      sender = core_of(context) + cores.common.first_core
+      cores.common.post(compose(step, now, sender, u16(receiver), delays[lane], holds[lane], words))
+    }
+  }
 }

@@ -72,7 +72,10 @@ pub fn follow(
   cores.common.busy_until = now
 
   // Nothing is due, so this only brings the calendar up to date.
-  cores.deliver(now, (_, _, _) => panic("a lone handler ran past a message's arrival"))
+  cores.deliver(
+    max(now, cores.common.calendar.today),
+    (_, _, _) => panic("a lone handler ran past a message's arrival"),
+  )
   for unsent in [sent, second] {
     if unsent is some(message) { cores.common.send(edit cores.states[core], message) }
   }

@@ -17,7 +17,7 @@ pub data Tally {
   dispatches: Int = 0,
 }
 
-pub fn Tally.effort(self) -> Int { @divisible_effort() + 10 * @steps }
+pub inline fn Tally.effort(self) -> Int { @divisible_effort() + 10 * @steps }
 
 // The part that threads would share. Each of them would have a cohort at nearly every instruction.
 pub fn Tally.divisible_effort(self) -> Int {

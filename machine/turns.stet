@@ -156,45 +156,66 @@ inline fn take_turn(
 ) -> Bool {
   var now = from
   loop {
-    stretch =
-      next_stretch(now, ready_from(common, state, :normal), ready_from(common, state, :urgent))
-    if stretch.from >= until { return stretch.from != end_of_time }
+    normal_ready = ready_from(common, state, :normal)
 
-    priority = stretch.priority
-    edit frame = frames[context_of(state.index, priority)]
-    if not state.has_handler[Int(priority)] {
-      interpreter.start(
-        edit frame,
+    // The usual case is written apart, so that it's compiled for one priority.
+    if not state.has_work(:urgent) {
+      stretch = next_stretch(now, normal_ready, end_of_time)
+      if stretch.from >= until { return stretch.from != end_of_time }
+      now = run_stretch(edit common, edit state, edit frames, setup, :normal, stretch.from, until)
+    } else {
+      stretch = next_stretch(now, normal_ready, ready_from(common, state, :urgent))
+      if stretch.from >= until { return true }
+      stop = min(stretch.until, until)
+      now = run_stretch(
+        edit common,
+        edit state,
+        edit frames,
         setup,
-        common.start_first(edit state, setup, priority, stretch.from),
+        stretch.priority,
+        stretch.from,
+        stop,
       )
     }
-
-    stop = min(stretch.until, until)
-    now = interpreter.run(
-      edit common,
-      edit state,
-      edit frame,
-      setup,
-      priority,
-      stretch.from,
-      stop,
-      (edit group, edit sender, message) => {
-        group.send(edit sender, message)
-        message.arrival
-      },
-    )
-
-    common.tally.turn_instructions += now - stretch.from
-    common.busy_until = max(common.busy_until, now)
-    if now == until and state.has_handler[Int(priority)] { return true }
   }
 }
 
-inline fn ready_from(common: Shared, state: State, priority: Priority) -> Cycle {
-  if state.has_handler[Int(priority)] {
-    0
-  } else {
-    common.inboxes.first_arrival(state.queues[Int(priority)])
+// Starts a handler if there's none of this priority, and runs it. Returns the cycle that it
+// reached.
+inline fn run_stretch(
+  edit common: Shared,
+  edit state: State,
+  edit frames: [Frame],
+  setup: Setup,
+  priority: Priority,
+  from: Cycle,
+  until: Cycle,
+) -> Cycle {
+  edit frame = frames[context_of(state.index, priority)]
+  if not state.has_handler[Int(priority)] {
+    interpreter.start(edit frame, setup, common.start_first(edit state, setup, priority, from))
   }
+
+  now = interpreter.run(
+    edit common,
+    edit state,
+    edit frame,
+    setup,
+    priority,
+    from,
+    until,
+    (edit group, edit sender, message) => {
+      group.send(edit sender, message)
+      message.arrival
+    },
+  )
+
+  common.tally.turn_instructions += now - from
+  common.busy_until = max(common.busy_until, now)
+  now
+}
+
+inline fn ready_from(common: Shared, state: State, priority: Priority) -> Cycle {
+  if state.has_handler[Int(priority)] { return 0 }
+  common.inboxes.first_arrival(state.queues[Int(priority)])
 }
