@@ -37,7 +37,12 @@ pub inline fn Block.value(self, step: Instruction, lane: Int) -> u32 {
 
 // Sets register a to `operation(b, x)`.
 pub inline fn compute(edit blocks: [Block], step: Instruction, operation: fn(u32, u32) -> u32) {
-  for edit block in blocks { block.compute(step, operation) }
+  var index = blocks.size
+  loop {
+    index -= 1
+    blocks[index].compute(step, operation)
+    if index == 0 { break }
+  }
 }
 
 inline fn Block.compute(edit self, step: Instruction, operation: fn(u32, u32) -> u32) {
@@ -65,15 +70,16 @@ pub inline fn compare(
   edit passed: [u16],
   condition: fn(u32, u32) -> Bool,
 ) -> Int {
-  var count = 0
-  for index, block in blocks {
-    (left, right) = (block.registers[step.a], block.registers[step.b])
-    lanes = masks.bitmask_x16(lane => condition(left[lane], right[lane])) & occupied(size, index)
+  var count = 0, index = blocks.size, present = occupied(size, blocks.size - 1)
+  loop {
+    index -= 1
+    (left, right) = (blocks[index].registers[step.a], blocks[index].registers[step.b])
+    lanes = masks.bitmask_x16(lane => condition(left[lane], right[lane])) & present
     passed[index] = lanes
     count += lanes.count_ones()
+    if index == 0 { return count }
+    present = 0xffff
   }
-
-  count
 }
 
 // A bit for each lane of this block that has a handler.

@@ -60,6 +60,16 @@ pub inline fn Calendar.next_arrival(self) -> Cycle {
   @next_distant()
 }
 
+// A quick `give_out` of one cycle, if it's today and nothing arrives in it.
+pub inline fn Calendar.pass_if_empty(edit self, cycle: Cycle) -> Bool {
+  if cycle != @today or @newest[slot_of(cycle)] != no_message or @next_distant() == cycle {
+    return false
+  }
+
+  @today += 1
+  true
+}
+
 // Calls `deliver` with each chain that arrives before `until`, earliest first.
 pub inline fn Calendar.give_out(edit self, until: Cycle, deliver: fn(u32)) {
   require until >= @today

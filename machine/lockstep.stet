@@ -98,7 +98,7 @@ pub fn Lockstep.run(
     if now >= last { return clock }
 
     @cohorts.gather(now)
-    @deliver(edit cores, now)
+    if not cores.common.calendar.pass_if_empty(now) { @deliver(edit cores, now) }
     if @ready_count > 0 { @dispatch(edit cores, setup, now) }
 
     // A cohort may go on through a window, unless one of its handlers might be interrupted in it.

@@ -20,7 +20,7 @@ pub data Tally {
 pub inline fn Tally.effort(self) -> Int { @divisible_effort() + 10 * @steps }
 
 // The part that threads would share. Each of them would have a cohort at nearly every instruction.
-pub fn Tally.divisible_effort(self) -> Int {
+pub inline fn Tally.divisible_effort(self) -> Int {
   25 * @turns + 2 * @turn_instructions + @lane_instructions / 2 + 20 * @moves + 40 * @dispatches
 }
 
