@@ -67,11 +67,11 @@ pub inline fn run(
         :shift_right => registers[step.a] = registers[step.b] >> (value(registers, step) % 32)
         :shift_right_signed =>
           registers[step.a] = u32.wrap(i32.wrap(registers[step.b]) >> (value(registers, step) % 32))
-        :load_word => registers[step.a] =
-          memories.load_packed(state.index, value(registers, step), 4) else break
-        :load_byte => registers[step.a] =
-          memories.load_packed(state.index, value(registers, step), 1) else break
-        :store_word => if not memories.store_packed(
+        :load_word =>
+          registers[step.a] = memories.try_load(state.index, value(registers, step), 4) else break
+        :load_byte =>
+          registers[step.a] = memories.try_load(state.index, value(registers, step), 1) else break
+        :store_word => if not memories.try_store(
           state.index,
           value(registers, step),
           4,
@@ -79,7 +79,7 @@ pub inline fn run(
         ) {
           break
         }
-        :store_byte => if not memories.store_packed(
+        :store_byte => if not memories.try_store(
           state.index,
           value(registers, step),
           1,
@@ -148,7 +148,7 @@ type Registers = [u32; register_count]
 // The instruction's `x`.
 inline fn value(registers: Registers, step: Instruction) -> u32 { registers[step.c] +% step.number }
 
-// Runs an instruction that reaches beyond the packed memory, or notes its fault and returns false.
+// Runs an instruction that needs more room in memory, or notes its fault and returns false.
 fn run_unusual(
   edit common: Shared,
   state: State,

@@ -57,30 +57,44 @@ pub fn pad(take prefix: List<u8>, size: Size) -> List<u8> {
 // Returns the little-endian number in `width` bytes, which is 1 or 4, or none if one of them is
 // outside the memory.
 pub inline fn Memories.load(edit self, core: u16, address: u32, width: Size) -> u32? {
-  @load_packed(core, address, width) else @load_further(core, address, width)
+  @try_load(core, address, width) else @load_further(core, address, width)
 }
 
 // Returns false, and stores nothing, if one of the bytes is outside the memory.
 pub inline fn Memories.store(edit self, core: u16, address: u32, width: Size, value: u32) -> Bool {
-  @store_packed(core, address, width, value) or @store_further(core, address, width, value)
+  @try_store(core, address, width, value) or @store_further(core, address, width, value)
 }
 
-// These two also give up if one of the bytes is beyond `reach`.
-pub inline fn Memories.load_packed(self, core: u16, address: u32, width: Size) -> u32? {
-  if address + width > @reach { return none }
-  load_at(@packed, Int(core) * @stride + address, width)
+// These two call nothing. They also give up if there's no room for the bytes yet, or if only some
+// of them are packed.
+pub inline fn Memories.try_load(self, core: u16, address: u32, width: Size) -> u32? {
+  if address + width <= @reach {
+    return load_at(@packed, Int(core) * @stride + address, width)
+  }
+
+  if @is_in_whole(core, address, width) { load_at(@whole[core], address, width) } else { none }
 }
 
-pub inline fn Memories.store_packed(
+pub inline fn Memories.try_store(
   edit self,
   core: u16,
   address: u32,
   width: Size,
   value: u32,
 ) -> Bool {
-  if address + width > @reach { return false }
-  store_at(edit @packed, Int(core) * @stride + address, width, value)
+  if address + width <= @reach {
+    store_at(edit @packed, Int(core) * @stride + address, width, value)
+  } else if @is_in_whole(core, address, width) {
+    store_at(edit @whole[core], address, width, value)
+  } else {
+    return false
+  }
+
   true
+}
+
+inline fn Memories.is_in_whole(self, core: u16, address: u32, width: Size) -> Bool {
+  address >= most_packed and address + width <= @whole[core].size
 }
 
 pub inline fn load_at(bytes: [u8], at: Int, width: Size) -> u32 {
@@ -94,8 +108,6 @@ pub inline fn store_at(edit bytes: [u8], at: Int, width: Size, value: u32) {
 fn Memories.load_further(edit self, core: Size, address: Size, width: Size) -> u32? {
   if address + width > @size { return none }
   @make_room(core, address, width)
-  if address >= most_packed { return load_at(@whole[core], address, width) }
-
   var bytes = [u8(0); 4]
   for offset in 0..width { bytes[offset] = @byte(core, address + offset) }
   bytes.load_le32(0)
@@ -104,12 +116,7 @@ fn Memories.load_further(edit self, core: Size, address: Size, width: Size) -> u
 fn Memories.store_further(edit self, core: Size, address: Size, width: Size, value: u32) -> Bool {
   if address + width > @size { return false }
   @make_room(core, address, width)
-  if address >= most_packed {
-    store_at(edit @whole[core], address, width, value)
-  } else {
-    for offset in 0..width { @byte(core, address + offset) = value.le_bytes()[offset] }
-  }
-
+  for offset in 0..width { @byte(core, address + offset) = value.le_bytes()[offset] }
   true
 }
 
