@@ -180,40 +180,44 @@ pub fn Cores.new(first_core: u16, take members: List<Core>, setup: Setup, now: C
 
 pub fn Cores.into_members(take self) -> List<Core> {
   @deliver(end_of_time, (_, _, _) => {})
-  Cores { states, frames, common } = take self
-  var inboxes = take common.inboxes, starts = take common.starts, members = List<Core>()
-  handler_count = common.handler_counts.size / states.size
-  members.reserve_exact(states.size)
-  for index, memory in take (take common.memories).into_prefixes() {
-    var state = copy states[index]
-    report = CoreReport {
-      memory,
-      handler_counts: List.filled(handler_count, 0),
-      normal_cycles: state.cycles[Int(Priority.normal)],
-      urgent_cycles: state.cycles[Int(Priority.urgent)],
-      messages_sent: state.messages_sent,
-      starts: starts[index].take(),
-    }
-
-    var member = Core { report, messages: [] }
-    copy_counts(
-      common.handler_counts.chunk(index, handler_count),
-      edit member.report.handler_counts,
-    )
+  blank = Core { report: CoreReport { memory: [], handler_counts: [] }, messages: [] }
+  var members = List.filled(@states.size, blank)
+  for edit state in @states {
+    edit member = members[state.index]
     for level, priority in Priority.all {
       if state.has_handler[level] {
-        member.frames[level] = frames[context_of(state.index, priority)]
+        member.frames[level] = @frames[context_of(state.index, priority)]
       }
 
       while not state.queues[level].is_empty() {
-        member.messages.push(inboxes.take_first(edit state.queues[level], state.id, priority))
+        member.messages.push(
+          @common.inboxes.take_first(edit state.queues[level], state.id, priority)
+        )
       }
     }
-
-    members.push(member)
   }
 
+  for index, report in take @into_reports() { members[index].report = report }
   members
+}
+
+// A memory here may leave out zeros at its end.
+pub fn Cores.into_reports(take self) -> List<CoreReport> {
+  Cores { states, common, .. } = take self
+  var starts = take common.starts, prefixes = (take common.memories).into_prefixes()
+  handler_count = common.handler_counts.size / states.size
+  states.map(state => {
+    var handler_counts = List.filled(handler_count, 0)
+    copy_counts(common.handler_counts.chunk(state.index, handler_count), edit handler_counts)
+    CoreReport {
+      memory: prefixes[state.index].take(),
+      handler_counts,
+      normal_cycles: state.cycles[Int(Priority.normal)],
+      urgent_cycles: state.cycles[Int(Priority.urgent)],
+      messages_sent: state.messages_sent,
+      starts: starts[state.index].take(),
+    }
+  })
 }
 
 // Zeros aren't written, so that thousands of handlers that never ran take none of the host's pages.

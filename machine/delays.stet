@@ -18,10 +18,13 @@ pub inline fn Delays.between(self, sender: u16, receiver: u16) -> Delay {
   pattern.delays[Int(pattern.sender_keys[sender]) + pattern.receiver_keys[receiver]]
 }
 
+// More rows than this wouldn't fit in a cache either.
+const most_clusters = 128
+
 // Finds runs of senders whose rows are the same, as the cores of a chip have.
 fn find_clusters(rows: [List<Delay>]) -> Pattern? {
   firsts = List.filled_by(rows.size, sender => sender == 0 or rows[sender] != rows[sender - 1])
-  if firsts.count(is_first => is_first) > rows.size / 8 { return none }
+  if firsts.count(is_first => is_first) > min(rows.size / 8, most_clusters) { return none }
 
   var sender_keys = List<u32>(), delays = List<Delay>()
   for sender, row in rows {

@@ -45,14 +45,12 @@ pub fn Group.new(
   Group { index, cores, engine, clock: now, outgoing: empty_mail(layout), next_event: now }
 }
 
-pub fn Group.into_members(take self) -> List<Core> {
+pub fn Group.into_cores(take self) -> Cores {
   if edit @engine is :lockstep(lockstep) { lockstep.finish(edit @cores, @clock) }
-  (take @cores).into_members()
+  take @cores
 }
 
 pub fn Group.fault(self) -> Fault? { @cores.common.fault }
-
-pub fn Group.busy_until(self) -> Cycle { @cores.common.busy_until }
 
 // Roughly the bytes that would be copied if these cores were put in other groups.
 pub fn Group.footprint(self) -> Int {

@@ -71,6 +71,13 @@ pub fn Inboxes.new() -> Inboxes { Inboxes { unsorted: Map() } }
 // The most messages that have been here at once.
 pub fn Inboxes.peak_size(self) -> Size { @links.size - 1 }
 
+// How many messages are filed or queued.
+pub fn Inboxes.size(self) -> Int {
+  var count = @peak_size(), id = @unused
+  while id != no_message { (count, id) = (count - 1, @links[id].next) }
+  count
+}
+
 // Keeps a message until its day comes, which mustn't have passed.
 pub inline fn Inboxes.file(edit self, edit calendar: Calendar, context: Context, message: Message) {
   id = @keep(message)

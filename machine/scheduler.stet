@@ -4,10 +4,9 @@
 // So a run begins with one group, and its cores are divided again as their work grows and shrinks.
 
 import ./calendar { Cycle }
-import ./core { Core, Setup }
+import ./core { Setup }
 import ./crew { Crew }
 import ./layout { Layout, most_groups }
-import ./memory
 import ./report { Fault, Report }
 import ./tally { Workload }
 
@@ -23,22 +22,20 @@ pub fn run(setup: Setup, max_cycles: CycleCount, threads: Int) -> Report fails F
   require threads >= 1
 
   most = min(min(threads, most_groups), setup.core_count)
-  cores = List.filled_by(setup.core_count, id => Core(u16(id), setup.program))
-  var team = Crew(cores, Layout(setup.delays.links, 1), setup, 0)
+  var team = Crew(Layout(setup.delays.links, 1), setup)
   var layouts = Map<Int, Layout>(), patience = 1
   loop {
     work = run_for(edit team, setup, max_cycles, patience * regrouping_effort(team))
-    now = team.next_event
-    if now >= max_cycles { break }
+    if team.next_event >= max_cycles { break }
 
     best = best_layout(edit layouts, setup, work, most)
     if best.group_count != team.layout.group_count {
-      team = Crew(team.into_cores(), best, setup, now)
+      team = team.regroup(best, setup)
       patience = min(2 * patience, most_patience)
     }
   }
 
-  summarize(team, setup, max_cycles)
+  team.into_report(setup, max_cycles)
 }
 
 // Stops sooner if the run finishes or reaches `max_cycles`.
@@ -63,27 +60,4 @@ fn best_layout(edit known: Map<Int, Layout>, setup: Setup, work: Workload, most:
     if count == 1 or work.is_worth(count, candidate.window) { return candidate }
     count /= 2
   }
-}
-
-// Reports on a run that has finished or reached `max_cycles`.
-pub fn summarize(take team: Crew, setup: Setup, max_cycles: Cycle) -> Report {
-  busy_until = team.busy_until()
-  cores = team.into_cores()
-  has_work = cores.any(each => each.has_work())
-  var summary = Report {
-    ending: if has_work { :cycle_limit } else { :finished },
-    cycles: if has_work { max_cycles } else { busy_until },
-    handler_counts: List.filled(setup.program.entries.size, 0),
-    messages_pending: cores.sum(each => each.messages.size),
-    cores: [],
-  }
-
-  for each in take cores {
-    var result = take each.report
-    result.memory = memory.pad(result.memory.take(), setup.memory_size)
-    for handler, count in result.handler_counts { summary.handler_counts[handler] += count }
-    summary.cores.push(result)
-  }
-
-  summary
 }

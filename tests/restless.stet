@@ -8,7 +8,6 @@ import ../machine/layout { Layout }
 import ../machine/links { Links }
 import ../machine/program { Program }
 import ../machine/report { Fault, Report }
-import ../machine/scheduler
 import ./experiments { Experiment, memory_size }
 
 pub type Outcome = ran(Report) | faulted(Fault)
@@ -24,12 +23,11 @@ pub fn run_restlessly(
   network = Links.from_table(experiment.delays)
   setup = Setup(Program.decode(experiment.bytes), network, memory_size, true)
   most = min(groups, network.core_count())
-  cores = List.filled_by(network.core_count(), id => Core(u16(id), setup.program))
-  var team = Crew(cores, Layout(network, most), setup, 0)
+  var team = Crew(Layout(network, most), setup)
   while team.next_event < max_cycles {
     now = team.next_event
     if now > 0 and rng.below(10) == 0 {
-      team = Crew(team.into_cores(), Layout(network, 1 + rng.below(most)), setup, now)
+      team = team.regroup(Layout(network, 1 + rng.below(most)), setup)
     }
 
     for edit group in team.groups {
@@ -40,5 +38,5 @@ pub fn run_restlessly(
     team.advance(setup, limit) catch fault { return :faulted(fault) }
   }
 
-  :ran(scheduler.summarize(team, setup, max_cycles))
+  :ran(team.into_report(setup, max_cycles))
 }
