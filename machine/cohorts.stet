@@ -136,10 +136,14 @@ pub fn Cohorts.add_frame(edit self, context: Context, frame: Frame, now: Cycle) 
 }
 
 // Takes a handler out, and leaves its position and live registers in `frame`.
-pub fn Cohorts.remove(edit self, context: Context, edit frame: Frame) {
+pub fn Cohorts.remove(edit self, context: Context, edit frame: Frame, now: Cycle) {
   seat = @seats[core_of(context)]
   edit cohort = @all[seat.cohort]
-  live = @stops[cohort.position].live
+  Stop { cycle, cohort: gathered, live } = @stops[cohort.position]
+  if (cycle, gathered) != (now, seat.cohort) {
+    panic("a handler ran past the cycle in which it had to stop")
+  }
+
   block = cohort.blocks[seat.index / lane_count]
   each_register(live, register => {
     frame.registers[register] = block.registers[register][seat.index % lane_count]

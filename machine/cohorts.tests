@@ -15,7 +15,7 @@ test "each handler keeps its registers and its path, however cohorts part and me
         cohorts.add_frame(context, frame, now)
         positions[context] = frame.position
       } else if rng.below(4) == 0 {
-        cohorts.remove(context, edit frame)
+        cohorts.remove(context, edit frame, now)
         expect positions[context].take() == frame.position
         expect (frame.registers[1], frame.registers[15]) == (context, ~context)
       }

@@ -69,6 +69,7 @@ fn meeting_places(program: Program) -> List<Bool> {
 
 // Puts every handler back in its context's frame.
 pub fn Lockstep.finish(edit self, edit cores: Cores, now: Cycle) {
+  @cohorts.gather(now)
   for edit state in cores.states {
     for priority in Priority.all {
       if state.is_in_cohort[Int(priority)] {
@@ -206,7 +207,7 @@ fn Lockstep.suspend(
   context = context_of(state.index, priority)
   state.cycles[Int(priority)] += now
   state.is_in_cohort[Int(priority)] = false
-  @cohorts.remove(context, edit frames[context])
+  @cohorts.remove(context, edit frames[context], now)
 }
 
 simd fn Lockstep.run_cohorts(
