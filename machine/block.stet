@@ -1,6 +1,6 @@
 // Runs one instruction for many handlers at once, each in a lane of the host's vectors.
 //
-// The handlers fill the first `size` lanes of a list of blocks. The rest of the last block is
+// The handlers fill the first `size` lanes of one or more blocks. The rest of the last block is
 // vacant, and whatever is computed there is ignored.
 
 import hint
@@ -35,7 +35,8 @@ pub inline fn Block.value(self, step: Instruction, lane: Int) -> u32 {
   @registers[step.c][lane] +% step.number
 }
 
-// Sets register a to `operation(b, x)`.
+// Sets register a to `operation(b, x)`. Here and in `compare` a `for` would be unrolled, which
+// costs more than it saves on a few blocks.
 pub inline fn compute(edit blocks: [Block], step: Instruction, operation: fn(u32, u32) -> u32) {
   var index = blocks.size
   loop {

@@ -3,7 +3,7 @@
 import hint
 import ./calendar { Calendar, Cycle, end_of_time, no_message }
 import ./delays { Delays }
-import ./inbox { Context, Inboxes, Message, Priority, Queue, context_of, core_of }
+import ./inbox { Context, Inboxes, Message, Priority, Queue, context_of, core_of, level_of }
 import ./instruction { Instruction, register_count }
 import ./links { Links, max_cores }
 import ./liveness { RegisterSet, live_registers }
@@ -77,12 +77,7 @@ pub fn Core.new(id: u16, program: Program) -> Core {
   Core { report: CoreReport { memory: program.initial_data, handler_counts }, messages: [boot] }
 }
 
-pub fn Core.has_work(self) -> Bool {
-  not @messages.is_empty() or @frames.any(frame => frame is not none)
-}
-
-// What nearly every message needs of its core. It's the size of one of the host's cache lines.
-// Each array has an item for each priority.
+// What nearly every message needs of its core. Each array has an item for each priority.
 pub data State {
   queues: [Queue; 2] = [Queue(), Queue()],
   cycles: [Int; 2],
@@ -98,6 +93,7 @@ pub data State {
   is_in_cohort: [Bool; 2] = [false, false],
   // Whether it's waiting for a turn.
   is_awake: Bool = false,
+  // This makes it the size of one of the host's cache lines.
   padding: Int = 0,
 }
 
@@ -110,11 +106,11 @@ pub data Cores {
   states: List<State>,
   // One for each context. Only the registers that are live mean anything.
   frames: List<Frame>,
-  common: Shared,
+  common: Common,
 }
 
 // What those cores keep in common.
-pub data Shared {
+pub data Common {
   first_core: u16,
   calendar: Calendar,
   inboxes: Inboxes,
@@ -144,7 +140,7 @@ pub fn Cores.new(first_core: u16, take members: List<Core>, setup: Setup, now: C
   }
 
   handler_count = setup.entries.size
-  var common = Shared {
+  var common = Common {
     first_core,
     calendar: Calendar(now),
     inboxes: Inboxes(),
@@ -237,8 +233,8 @@ pub inline fn Cores.deliver(edit self, until: Cycle, notify: fn(edit State, Cont
     while id != no_message {
       (context, following) = inboxes.label(id)
       edit state = states[core_of(context)]
-      was_empty = state.queues[context % 2].is_empty()
-      inboxes.deliver(edit state.queues[context % 2], context, id)
+      was_empty = state.queues[level_of(context)].is_empty()
+      inboxes.deliver(edit state.queues[level_of(context)], context, id)
       notify(edit state, context, was_empty)
       id = following
     }
@@ -248,7 +244,7 @@ pub inline fn Cores.deliver(edit self, until: Cycle, notify: fn(edit State, Cont
 }
 
 // Takes a core's first message of this priority, whose handler starts in the cycle `now`.
-pub inline fn Shared.start_first(
+pub inline fn Common.start_first(
   edit self,
   edit state: State,
   setup: Setup,
@@ -260,7 +256,7 @@ pub inline fn Shared.start_first(
   message
 }
 
-pub inline fn Shared.note_start(
+pub inline fn Common.note_start(
   edit self,
   edit state: State,
   setup: Setup,
@@ -278,23 +274,23 @@ pub inline fn Shared.note_start(
   }
 }
 
-fn Shared.record(edit self, core: u16, start: HandlerStart) {
+fn Common.record(edit self, core: u16, start: HandlerStart) {
   hint.no_inline()
   @starts[core].push(start)
 }
 
 // A core's message to itself may arrive inside the window in which it's sent.
-pub inline fn Shared.send(edit self, edit sender: State, message: Message) {
+pub inline fn Common.send(edit self, edit sender: State, message: Message) {
   if message.receiver == message.sender { @hand_over(edit sender, message) } else { @post(message) }
 }
 
 // Sends a message that doesn't arrive before the calendar's `today`.
-pub inline fn Shared.post(edit self, message: Message) {
+pub inline fn Common.post(edit self, message: Message) {
   if message.arrival < @outbox_from { @receive(message) } else { @outbox.push(message) }
 }
 
 // The same, for a message to one of these cores.
-pub inline fn Shared.receive(edit self, message: Message) {
+pub inline fn Common.receive(edit self, message: Message) {
   context = context_of(message.receiver - @first_core, message.priority)
   if message.priority == :urgent {
     @last_urgent_arrival = max(@last_urgent_arrival, message.arrival)
@@ -304,13 +300,13 @@ pub inline fn Shared.receive(edit self, message: Message) {
 }
 
 // Gives a core a message that may be due already, if it hasn't missed its chance to start it.
-pub fn Shared.hand_over(edit self, edit state: State, message: Message) {
+pub fn Common.hand_over(edit self, edit state: State, message: Message) {
   hint.no_inline()
   if message.arrival >= @calendar.today { return @receive(message) }
   @inboxes.insert(edit state.queues[Int(message.priority)], message)
 }
 
-pub fn Shared.note_fault(edit self, cycle: Cycle, core: u16, position: Int, cause: Cause) {
+pub fn Common.note_fault(edit self, cycle: Cycle, core: u16, position: Int, cause: Cause) {
   hint.no_inline()
   @fault = Fault { cycle, core, position, cause }.or_earlier(@fault)
 }

@@ -30,8 +30,11 @@ pub inline fn context_of(core: u16, priority: Priority) -> Context {
 
 pub inline fn core_of(context: Context) -> u16 { u16(context / 2) }
 
+// Its priority, as an index.
+pub inline fn level_of(context: Context) -> u32 { context % 2 }
+
 pub inline fn priority_of(context: Context) -> Priority {
-  if context % 2 == 0 { :normal } else { :urgent }
+  if level_of(context) == 0 { :normal } else { :urgent }
 }
 
 // Delivered messages of one context, in order. They're stored in its group's Inboxes.
@@ -78,7 +81,7 @@ pub fn Inboxes.size(self) -> Int {
   count
 }
 
-// Keeps a message until its day comes, which mustn't have passed.
+// Keeps a message until the cycle of its arrival, which mustn't have been given out.
 pub inline fn Inboxes.file(edit self, edit calendar: Calendar, context: Context, message: Message) {
   id = @keep(message)
   @links[id] = Link {

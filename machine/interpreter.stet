@@ -2,7 +2,7 @@
 
 import hint
 import ./calendar { Cycle }
-import ./core { Frame, Setup, State, Shared, compose }
+import ./core { Frame, Setup, State, Common, compose }
 import ./inbox { Message, Priority }
 import ./instruction { Instruction, register_count }
 import ./liveness { each_register }
@@ -20,14 +20,14 @@ pub inline fn start(edit frame: Frame, setup: Setup, message: Message) {
 // Returns the cycle after the last one that it ran. `send` takes each message, and returns a cycle
 // that the handler mustn't run past either.
 pub inline fn run(
-  edit common: Shared,
+  edit common: Common,
   edit state: State,
   edit frame: Frame,
   setup: Setup,
   priority: Priority,
   from: Cycle,
   until: Cycle,
-  send: fn(edit Shared, edit State, Message) -> Cycle,
+  send: fn(edit Common, edit State, Message) -> Cycle,
 ) -> Cycle {
   code = setup.program.code[..]
   edit registers = frame.registers
@@ -150,7 +150,7 @@ inline fn value(registers: Registers, step: Instruction) -> u32 { registers[step
 
 // Runs an instruction that needs more room in memory, or notes its fault and returns false.
 fn run_unusual(
-  edit common: Shared,
+  edit common: Common,
   state: State,
   edit registers: Registers,
   step: Instruction,

@@ -2,7 +2,7 @@
 // machine whose busy cores are few, or are all at different instructions.
 
 import ./calendar { Cycle, end_of_time }
-import ./core { Cores, Frame, Setup, Shared, State }
+import ./core { Cores, Frame, Setup, Common, State }
 import ./inbox { Priority, context_of, core_of }
 import ./interpreter
 import ./links { Delay }
@@ -147,7 +147,7 @@ inline fn next_stretch(now: Cycle, normal_ready: Cycle, urgent_ready: Cycle) -> 
 
 // Returns whether the core still has a handler or a queued message.
 inline fn take_turn(
-  edit common: Shared,
+  edit common: Common,
   edit state: State,
   edit frames: [Frame],
   setup: Setup,
@@ -183,7 +183,7 @@ inline fn take_turn(
 // Starts a handler if there's none of this priority, and runs it. Returns the cycle that it
 // reached.
 inline fn run_stretch(
-  edit common: Shared,
+  edit common: Common,
   edit state: State,
   edit frames: [Frame],
   setup: Setup,
@@ -215,7 +215,7 @@ inline fn run_stretch(
   now
 }
 
-inline fn ready_from(common: Shared, state: State, priority: Priority) -> Cycle {
+inline fn ready_from(common: Common, state: State, priority: Priority) -> Cycle {
   if state.has_handler[Int(priority)] { return 0 }
   common.inboxes.first_arrival(state.queues[Int(priority)])
 }
