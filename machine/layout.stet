@@ -13,8 +13,17 @@ pub type Layout {
   pub readonly window: Delay,
 }
 
+spec fn is_safe(window: Int, row: [Delay], group: u8, group_of: [u8]) -> Bool {
+  every receiver in 0..min(row.size, group_of.size) {
+    group_of[receiver] == group or window <= row[receiver]
+  }
+}
+
 pub fn Layout.new(network: Links, group_count: Size) -> Layout {
   require 1 <= group_count <= min(network.core_count(), most_groups)
+  claim every sender in 0..network.rows.size {
+    is_safe(result.window, network.rows[sender], result.group_of[sender], result.group_of)
+  }
 
   core_count = network.core_count()
   group_of = List.filled_by(core_count, id => u8(id * group_count / core_count))
@@ -27,15 +36,15 @@ pub fn Layout.first_core(self, group: Int) -> Int {
 
 fn shortest_between_groups(rows: [List<Delay>], group_of: [u8]) -> Delay {
   require group_of.size == rows.size
-  tested claim every sender in 0..rows.size {
-    every receiver in 0..min(rows[sender].size, rows.size) {
-      group_of[sender] == group_of[receiver] or result <= rows[sender][receiver]
-    }
-  }
+  claim every sender in 0..rows.size { is_safe(result, rows[sender], group_of[sender], group_of) }
 
   // The sender's group is `first..end`.
   var shortest: Delay = max_delay, first = 0, end = 0
   for sender, row in rows {
+    invariant 0 <= first <= sender <= end <= group_of.size
+    invariant every other in first..end { group_of[other] == group_of[first] }
+    invariant every done in 0..sender { is_safe(shortest, rows[done], group_of[done], group_of) }
+
     if sender == end { first = sender }
     while end < group_of.size and group_of[end] == group_of[sender] { end += 1 }
     shortest = min(shortest, shortest_outside(row, first, end))
