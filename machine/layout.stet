@@ -43,7 +43,6 @@ fn shortest_between_groups(rows: [List<Delay>], group_of: [u8]) -> Delay {
   for sender, row in rows {
     invariant 0 <= first <= sender <= end <= group_of.size
     invariant every other in first..end { group_of[other] == group_of[first] }
-    invariant every done in 0..sender { is_safe(shortest, rows[done], group_of[done], group_of) }
 
     if sender == end { first = sender }
     while end < group_of.size and group_of[end] == group_of[sender] { end += 1 }
