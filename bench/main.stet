@@ -1,26 +1,12 @@
 // Times a batch of experiments on a thousand cores, from making the links to getting the report.
 // Arguments narrow the batch by program, machine and threads, as in `storm chips 4`.
 
-import kilocore { CycleCount, Links, Options, Report }
+import kilocore { CycleCount, Options }
+import ./batch { Machine, fingerprint, hotspot, primes, relaxation, ring, storm }
 
-const relaxation: Str = embed "relaxation.asm"
-const primes: Str = embed "../demo/primes.asm"
-const storm: Str = embed "storm.asm"
-const hotspot: Str = embed "hotspot.asm"
-const ring: Str = embed "ring.asm"
 const compute: Str = embed "compute.asm"
 
 data Load { name: Str, source: Text, max_cycles: CycleCount, repeats: Int = 1 }
-
-type Machine = slow_mesh | fast_mesh | chips
-
-fn Machine.links(self) -> Links {
-  match self {
-    :slow_mesh => Links.mesh(40, 25, base: 20, per_hop: 2)
-    :fast_mesh => Links.mesh(40, 25, base: 2, per_hop: 1)
-    :chips => Links.from_function(1000, (from, to) => if from / 50 == to / 50 { 4 } else { 100 })
-  }
-}
 
 // Every core is at a different instruction of one long loop.
 fn scattered() -> Text {
@@ -39,27 +25,6 @@ fn loads() -> List<Load> {
     Load { name: "compute", source: compute, max_cycles: 300_000 },
     Load { name: "scattered", source: scattered(), max_cycles: 200_000 },
   ]
-}
-
-// A number that tells whether two builds gave the same report.
-fn fingerprint(report: Report) -> u32 {
-  var numbers: List<Int> = [report.cycles, report.messages_pending]
-  for core in report.cores {
-    numbers.extend([core.normal_cycles, core.urgent_cycles, core.messages_sent])
-    numbers.extend(core.handler_counts)
-    numbers.push(mix(core.memory.map(byte => Int(byte))))
-  }
-
-  mix(numbers)
-}
-
-fn mix(numbers: [Int]) -> u32 {
-  var hash: u32 = 0
-  for number in numbers {
-    hash = (hash.rotate_left(5) ^ u32.wrap(number)) *% 0x9e37_79b1
-  }
-
-  hash
 }
 
 fn time(load: Load, machine: Machine, threads: Int) {

@@ -1,4 +1,5 @@
 import kilocore { Fault, Links, Options, Report }
+import ../bench/batch
 import ./experiments { Experiment, memory_size }
 import ./model { run_plainly }
 import ./restless { Outcome, run_restlessly }
@@ -36,6 +37,25 @@ test "a message among idle cores agrees with the plain machine" (seed: u32, core
   for groups in [1, 2] {
     expect run_restlessly(experiment, limit, groups, seed) == expected
   }
+}
+
+test "a tangled program agrees with the plain machine" (seed: u32, limit: u8) {
+  experiment = Experiment.tangle(seed, 1 + seed % 40)
+  expected = plain_outcome(experiment, limit)
+  for groups in [1, 2] {
+    expect run_restlessly(experiment, limit, groups, seed) == expected
+  }
+}
+
+test "the partner's programs agree with the plain machine" {
+  set_time_limit(120s)
+  source = each(batch.relaxation, batch.primes, batch.storm, batch.hotspot, batch.ring)
+  delays =
+    Links.mesh(8, 6, base: each(2, 20), per_hop: 1).rows.map(row => row.map(delay => Int(delay)))
+  bytes = kilocore.assemble(source)
+  options = Options { memory_size: 272, max_cycles: 1500, records_starts: true }
+  expect kilocore.run(bytes, Links.from_table(delays), options)
+    == run_plainly(bytes, delays, options.memory_size, options.max_cycles)
 }
 
 test "a thousand cores agree with the plain machine" {

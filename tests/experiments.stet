@@ -56,6 +56,21 @@ pub fn Experiment.relay(seed: Int, core_count: Size) -> Experiment {
   Experiment { bytes, delays: random_delays(edit rng, core_count) }
 }
 
+// Branches go anywhere, handlers run on into each other, and registers are read before they're set.
+pub fn Experiment.tangle(seed: Int, core_count: Size) -> Experiment {
+  var rng = random.new(seed), source = ""
+  part_count = 6 * handler_count
+  for part in 0..part_count {
+    if part % 6 == 0 { source.add("handler h{part / 6}\ncores r15\ncore r8\n") }
+    branch = "{pick(edit rng, "beq bne bltu bgeu")} r{rng.below(14)}, r{rng.below(14)}"
+    source.add("p{part}:\n{random_lines(edit rng, "l{part}", false)}\n")
+    if rng.below(4) == 0 { source.add("{branch}, p{rng.below(part_count)}\n") }
+  }
+
+  source.add("end\ndouble:\nadd r1, r1, r8\nret r14\n")
+  Experiment { bytes: kilocore.assemble(source), delays: random_delays(edit rng, core_count) }
+}
+
 // A core's delay to itself may be shorter than a window.
 fn random_delays(edit rng: Rng, core_count: Size) -> List<List<Int>> {
   (shortest, spread) = (1 + rng.below(20), 1 + rng.below(6))
