@@ -3,7 +3,6 @@
 // The handlers fill the first `size` lanes of one or more blocks. The rest of the last block is
 // vacant, and whatever is computed there is ignored.
 
-import hint
 import masks
 import ./inbox { Context, core_of }
 import ./instruction { Instruction, Register, register_count }
@@ -193,7 +192,6 @@ inline fn locate(
 }
 
 fn gather(edit blocks: [Block], register: Register, width: Size, packed: [u8], places: [Row]) {
-  hint.no_inline()
   for index, edit block in blocks {
     edit row = block.registers[register]
     from = places[index]
@@ -206,7 +204,6 @@ fn gather(edit blocks: [Block], register: Register, width: Size, packed: [u8], p
 }
 
 fn scatter(blocks: [Block], register: Register, width: Size, edit packed: [u8], places: [Row]) {
-  hint.no_inline()
   for index, block in blocks {
     (row, to) = (block.registers[register], places[index])
     if width == 4 {
@@ -235,7 +232,6 @@ fn load_each(
   edit memories: Memories,
   edit faults: Faults,
 ) {
-  hint.no_inline()
   for index, edit block in blocks {
     each_lane(occupied(size, index), lane => {
       (context, address) = (block.contexts[lane], block.value(step, lane))
@@ -256,7 +252,6 @@ fn store_each(
   edit memories: Memories,
   edit faults: Faults,
 ) {
-  hint.no_inline()
   for index, block in blocks {
     each_lane(occupied(size, index), lane => {
       (context, address) = (block.contexts[lane], block.value(step, lane))

@@ -2,7 +2,6 @@
 // with their registers side by side. It goes from one instruction to the next without any copying,
 // and handlers are only moved where their paths part or meet.
 
-import hint
 import ./block { Block, lane_count }
 import ./calendar { Cycle }
 import ./core { Frame }
@@ -76,7 +75,6 @@ pub inline fn Cohorts.take_due(edit self, now: Cycle, edit running: List<u32>) {
 }
 
 fn Cohorts.found(edit self, position: u32, now: Cycle) {
-  hint.no_inline()
   id = @new_cohort()
   @schedule(id, position, now)
   (@stops[position].cycle, @stops[position].cohort) = (now, id)
@@ -207,10 +205,7 @@ inline fn Cohort.make_room(edit self) {
   if @size / lane_count >= @blocks.size { @add_block() }
 }
 
-fn Cohort.add_block(edit self) {
-  hint.no_inline()
-  @blocks.push(Block {})
-}
+fn Cohort.add_block(edit self) { @blocks.push(Block {}) }
 
 inline fn Cohort.copy_in(
   edit self,

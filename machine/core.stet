@@ -1,6 +1,5 @@
 // The state of the simulated cores, and what it means to start a handler or send a message.
 
-import hint
 import ./calendar { Calendar, Cycle, end_of_time, no_message }
 import ./delays { Delays }
 import ./inbox { Context, Inboxes, Message, Priority, Queue, context_of, core_of, level_of }
@@ -274,10 +273,7 @@ pub inline fn Common.note_start(
   }
 }
 
-fn Common.record(edit self, core: u16, start: HandlerStart) {
-  hint.no_inline()
-  @starts[core].push(start)
-}
+fn Common.record(edit self, core: u16, start: HandlerStart) { @starts[core].push(start) }
 
 // A core's message to itself may arrive inside the window in which it's sent.
 pub inline fn Common.send(edit self, edit sender: State, message: Message) {
@@ -301,13 +297,11 @@ pub inline fn Common.receive(edit self, message: Message) {
 
 // Gives a core a message that may be due already, if it hasn't missed its chance to start it.
 pub fn Common.hand_over(edit self, edit state: State, message: Message) {
-  hint.no_inline()
   if message.arrival >= @calendar.today { return @receive(message) }
   @inboxes.insert(edit state.queues[Int(message.priority)], message)
 }
 
 pub fn Common.note_fault(edit self, cycle: Cycle, core: u16, position: Int, cause: Cause) {
-  hint.no_inline()
   @fault = Fault { cycle, core, position, cause }.or_earlier(@fault)
 }
 

@@ -3,7 +3,6 @@
 // A message waits in a calendar until it's delivered, and then in one of its core's two queues. The
 // calendar gives messages out in order of arrival, so nearly all go at the back of their queue.
 
-import hint
 import ./calendar { Calendar, Cycle, end_of_time, no_message }
 import ./links { max_cores }
 
@@ -150,7 +149,6 @@ inline fn Inboxes.keep(edit self, message: Message) -> u32 {
 }
 
 fn Inboxes.grow(edit self) {
-  hint.no_inline()
   @unused = u32(@links.size)
   @links.push(no_link)
   @contents.push(no_contents)
@@ -165,7 +163,6 @@ inline fn Inboxes.append(edit self, edit queue: Queue, id: u32) {
 }
 
 fn Inboxes.break_tie(edit self, queue: Queue, context: Context) {
-  hint.no_inline()
   if not @move_forward(queue, most_moves) {
     @unsorted[(context, @links[queue.last].arrival)] = queue.last
   }
@@ -187,7 +184,6 @@ fn Inboxes.move_forward(edit self, queue: Queue, limit: Int) -> Bool {
 }
 
 fn Inboxes.sort_ties(edit self) {
-  hint.no_inline()
   for (_, arrival), member in replace(edit @unsorted, Map()) {
     var id = member, tied = List<u32>()
     while @links[@links[id].previous].arrival == arrival { id = @links[id].previous }

@@ -1,6 +1,5 @@
 // Runs one core's handler, an instruction at a time.
 
-import hint
 import ./calendar { Cycle }
 import ./core { Frame, Setup, State, Common, compose }
 import ./inbox { Message, Priority }
@@ -157,7 +156,6 @@ fn run_unusual(
   position: Int,
   now: Cycle,
 ) -> Bool {
-  hint.no_inline()
   (a, x) = (registers[step.a], value(registers, step))
   width = if step.operation is :load_word | :store_word { 4 } else { 1 }
   cause: Cause = match step.operation {

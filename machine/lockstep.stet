@@ -3,7 +3,6 @@
 
 part lockstep_dispatch, lockstep_steps
 
-import hint
 import ./block { Block, compare, compute, lane_count }
 import ./calendar { Cycle }
 import ./cohorts { Cohorts, longest_wait }

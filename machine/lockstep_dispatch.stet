@@ -3,7 +3,6 @@
 part of lockstep
 
 fn Lockstep.deliver(edit self, edit cores: Cores, now: Cycle) {
-  hint.no_inline()
   edit ready = @ready[..]
   var count = @ready_count
   cores.deliver(now + 1, (edit state, context, was_empty) => {
@@ -16,7 +15,6 @@ fn Lockstep.deliver(edit self, edit cores: Cores, now: Cycle) {
 
 // A normal context that has to wait for the urgent one is made ready again when that one is done.
 fn Lockstep.dispatch(edit self, edit cores: Cores, setup: Setup, now: Cycle) {
-  hint.no_inline()
   cores.common.tally.dispatches += @ready_count
   edit ready = @ready[..replace(edit @ready_count, 0)]
   edit switches = @switches[..]
@@ -56,7 +54,6 @@ fn start_all(
   contexts: [Context],
   now: Cycle,
 ) {
-  hint.no_inline()
   var done = 0
   while done < contexts.size {
     first = contexts[done]
@@ -110,7 +107,6 @@ fn end(
   edit ready: [Context],
   count: Size,
 ) -> Size {
-  hint.no_inline()
   cores.common.busy_until = now + 1
   var total = count
   each_handler(blocks, size, (ended, lane) => {

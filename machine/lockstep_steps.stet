@@ -99,7 +99,6 @@ inline fn Lockstep.run_cohort(
 
 // A handler goes on after its fault, until the group stops. Nothing that it does then is reported.
 fn note_faults(edit cores: Cores, edit faults: block.Faults, position: u32, now: Cycle) {
-  hint.no_inline()
   for (context, cause) in faults.take() {
     cores.common.note_fault(now, cores.states[core_of(context)].id, position, cause)
   }
@@ -129,7 +128,6 @@ simd fn Lockstep.return_each(
   position: u32,
   now: Cycle,
 ) {
-  hint.no_inline()
   step = setup.program.code[position]
   loop {
     (blocks, size) = (@cohorts.all[id].in_use(), @cohorts.all[id].size)
@@ -166,7 +164,6 @@ simd fn send(
   now: Cycle,
   edit faults: block.Faults,
 ) {
-  hint.no_inline()
   for number, from in blocks {
     count = min(size - number * lane_count, lane_count)
     (receivers, holds) = (from.registers[step.a], from.registers[step.c])

@@ -3,7 +3,6 @@
 // While nothing else is running or due, the only messages that could arrive are those that this
 // handler sends. So it may run until the first of them does.
 
-import hint
 import ./calendar { Cycle }
 import ./core { Cores, Setup, State }
 import ./inbox { Message, Priority, context_of }
@@ -27,7 +26,6 @@ pub fn follow(
   from: Cycle,
   until: Cycle,
 ) -> (u16, Cycle) {
-  hint.no_inline()
   var core = first, priority = first_priority, now = from
   var frame = copy cores.frames[context_of(core, priority)]
   if not cores.states[core].has_handler[Int(priority)] {
