@@ -56,7 +56,7 @@ const no_link = Link { arrival: end_of_time, next: no_message, previous: no_mess
 const no_contents = Contents { words: [0; 4], sent: 0, sender: 0, handler: 0 }
 
 // A delivered message is moved past at most this many that it ties with. More are sorted instead.
-const most_moves = 8
+const most_moves = 32
 
 pub type Inboxes {
   // Both are indexed by a message's number. `no_message` arrives at `end_of_time`.
@@ -169,18 +169,21 @@ fn Inboxes.break_tie(edit self, queue: Queue, context: Context) {
 }
 
 // Moves a queue's last message toward its place, and returns whether it got there.
-fn Inboxes.move_forward(edit self, queue: Queue, limit: Int) -> Bool {
-  var id = queue.last
-  for _ in 0..limit {
-    previous = @links[id].previous
-    if id == queue.first or not @comes_before(id, previous) { return true }
+inline fn Inboxes.move_forward(edit self, queue: Queue, limit: Int) -> Bool {
+  edit links = @links[..]
+  edit contents = @contents[..]
+  var id = queue.last, moves = 0
+  (arrival, moving) = (links[id].arrival, contents[id])
+  while id != queue.first and moves < limit {
+    previous = links[id].previous
+    if not comes_before(arrival, moving, links[previous].arrival, contents[previous]) { break }
 
-    (@links[id].arrival, @links[previous].arrival) = (@links[previous].arrival, @links[id].arrival)
-    @contents.swap(id, previous)
-    id = previous
+    (links[id].arrival, contents[id]) = (links[previous].arrival, contents[previous])
+    (id, moves) = (previous, moves + 1)
   }
 
-  false
+  (links[id].arrival, contents[id]) = (arrival, moving)
+  moves < limit
 }
 
 fn Inboxes.sort_ties(edit self) {
@@ -192,23 +195,18 @@ fn Inboxes.sort_ties(edit self) {
       id = @links[id].next
     }
 
-    var order = copy tied
-    order.sort_with((a, b) => @comes_before(a, b))
-    for index, sorted in order.map(each => @contents[each]) { @contents[tied[index]] = sorted }
+    var order = tied.map(each => @contents[each])
+    order.sort_with((a, b) => comes_before(arrival, a, arrival, b))
+    for index, sorted in order { @contents[tied[index]] = sorted }
   }
 }
 
-// A message's place in its queue, in the spec's words.
-spec fn Inboxes.rank(self, id: u32) -> (Int, u16, Int) {
-  (@links[id].arrival, @contents[id].sender, @contents[id].sent)
-}
+// The order of a queue. It uses only what's in the messages, so it doesn't matter in which order
+// the host adds them.
+inline fn comes_before(a_arrival: Cycle, a: Contents, b_arrival: Cycle, b: Contents) -> Bool {
+  claim result == ((a_arrival, a.sender, a.sent) < (b_arrival, b.sender, b.sent))
 
-// This uses only what's in the messages, so it doesn't matter in which order the host adds them.
-inline fn Inboxes.comes_before(self, a: u32, b: u32) -> Bool {
-  claim result == (@rank(a) < @rank(b))
-
-  (first, second) = (@contents[a], @contents[b])
-  if @links[a].arrival != @links[b].arrival { return @links[a].arrival < @links[b].arrival }
-  if first.sender != second.sender { return first.sender < second.sender }
-  first.sent < second.sent
+  if a_arrival != b_arrival { return a_arrival < b_arrival }
+  if a.sender != b.sender { return a.sender < b.sender }
+  a.sent < b.sent
 }
