@@ -5,6 +5,7 @@
 - **Is a link's delay for one hop or for the whole trip?** Here the caller gives one delay for each ordered pair of cores. There's no routing and no contention, and queues never fill.
 - **How can two messages from one sender arrive together?** With a fixed delay and one send in a cycle they couldn't, though the spec orders them. Here a send may hold its message for extra cycles, which also gives programs timers.
 - **What should a core's mistake do,** such as a store outside its memory? Here the whole run fails with the earliest one, so that nobody takes a broken experiment for a result.
+- **May a busy handler run past the arrival of normal messages that it hasn't been given?** They can't interrupt it, so no result would change, and long computations such as the primes could then make real use of threads. Here it may not, since the spec ties how far cores advance to the shortest delay (rule 4).
 
 ## Rules that must always hold
 1. The same program and delays give the same memories, counts and cycles, on any number of host threads.
@@ -17,4 +18,4 @@
 ## Other rules
 - MACHINE.md is the contract with partners. A change to it changes their results, so it needs a new magic number in the program bytes.
 - The message that starts each core counts in `handler_counts`, but not in `messages_sent`.
-- Asking for more threads than there are cores, or than 256, is allowed, and uses no more than that.
+- Asking for more threads than there are cores, or than 256, is allowed, and uses no more than that. A run uses fewer, or just one, while its windows have too little work to share.
