@@ -1,24 +1,11 @@
-import kilocore { Fault, Links, Options, Report }
+import kilocore { Links, Options, Report }
 import ../bench/batch
-import ./experiments { Experiment, memory_size }
+import ./experiments { Experiment }
 import ./model { run_plainly }
-import ./restless { Outcome, run_restlessly }
+import ./outcomes { Outcome, outcome, plain_outcome }
+import ./restless { run_restlessly }
 
 type CoreCount = Int where 1 <= it <= 9
-
-fn plain_outcome(experiment: Experiment, max_cycles: Int) -> Outcome {
-  :ran(
-    run_plainly(experiment.bytes, experiment.delays, memory_size, max_cycles) catch Fault(fault) {
-      return :faulted(fault)
-    }
-  )
-}
-
-fn outcome(experiment: Experiment, max_cycles: Int, threads: Int) -> Outcome {
-  options = Options { threads, memory_size, max_cycles, records_starts: true }
-  links = Links.from_table(experiment.delays)
-  :ran(kilocore.run(experiment.bytes, links, options) catch Fault(fault) { return :faulted(fault) })
-}
 
 test "a random experiment agrees with the plain machine" (seed: u32, cores: CoreCount, limit: u8) {
   experiment = Experiment.random(seed, cores)
@@ -45,6 +32,65 @@ test "a tangled program agrees with the plain machine" (seed: u32, limit: u8) {
   for groups in [1, 2] {
     expect run_restlessly(experiment, limit, groups, seed) == expected
   }
+}
+
+// Tries the scheduler and a restless run, with and without recording starts.
+fn expect_agreement(experiment: Experiment, max_cycles: Size, seed: Int) -> Outcome {
+  expected = plain_outcome(experiment, max_cycles)
+  for records_starts in [true, false] {
+    wanted = if records_starts { expected } else { expected.without_starts() }
+    expect outcome(experiment, max_cycles, 4, records_starts) == wanted
+    for groups in [1, 3] {
+      expect run_restlessly(experiment, max_cycles, groups, seed, records_starts) == wanted
+    }
+  }
+
+  expected
+}
+
+test "a run that doesn't record starts agrees with the plain machine" (
+  seed: u32,
+  cores: CoreCount,
+) {
+  _ = expect_agreement(Experiment.random(seed, cores), 200, seed)
+  _ = expect_agreement(Experiment.tangle(seed, 4 * cores), 100, seed)
+  _ = expect_agreement(Experiment.relay(seed, cores), 500, seed)
+}
+
+test "memories that spread out during a run agree with the plain machine" {
+  set_time_limit(120s)
+  var beyond_packed = 0, faulted = 0
+  for seed in 0..30 {
+    match expect_agreement(Experiment.sprawl(seed, 1 + seed * 7 % 20), 1200, seed) {
+      :ran(report) => beyond_packed += report.cores.count(core => {
+        core.memory.size > 4200 and core.memory[4200..].any(byte => byte != 0)
+      })
+      :faulted(_) => faulted += 1
+    }
+  }
+
+  expect beyond_packed >= 20 and faulted >= 1
+}
+
+test "delays longer than a turn or a lap of the calendar agree with the plain machine" {
+  set_time_limit(120s)
+  var past_a_turn = 0, past_a_lap = 0
+  for seed in 0..60 {
+    program = if seed % 3 == 0 {
+      Experiment.relay(seed, 2 + seed % 5)
+    } else {
+      Experiment.random(seed, 2 + seed % 5)
+    }
+
+    experiment = program.with_long_delays(seed)
+    :ran(report) = expect_agreement(experiment, 5000, seed) else continue
+    for id, core in report.cores {
+      past_a_turn += core.starts.count(start => 128 < experiment.delays[start.sender][id] < 1024)
+      past_a_lap += core.starts.count(start => start.arrival - start.sent > 1024)
+    }
+  }
+
+  expect past_a_turn >= 100 and past_a_lap >= 100
 }
 
 test "the partner's programs agree with the plain machine" {

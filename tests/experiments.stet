@@ -1,14 +1,12 @@
 // Makes random programs and delays for the tests. The programs are full of sends, ties and
 // interruptions, and what they store depends on the order and the cycles of their handlers.
 
-import kilocore
+import kilocore { MemorySize }
 import random { Rng }
-
-pub const memory_size = 32
 
 const handler_count = 4
 
-pub data Experiment { bytes: List<u8>, delays: List<List<Int>> }
+pub data Experiment { bytes: List<u8>, delays: List<List<Int>>, memory_size: MemorySize = 32 }
 
 pub fn Experiment.random(seed: Int, core_count: Size) -> Experiment {
   var rng = random.new(seed)
@@ -69,6 +67,46 @@ pub fn Experiment.tangle(seed: Int, core_count: Size) -> Experiment {
 
   source.add("end\ndouble:\nadd r1, r1, r8\nret r14\n")
   Experiment { bytes: kilocore.assemble(source), delays: random_delays(edit rng, core_count) }
+}
+
+// Cores stay busy in one loop, and interrupt each other, while their addresses creep up past each
+// size at which memories are spread out. They load what was stored earlier, wherever it is now.
+pub fn Experiment.sprawl(seed: Int, core_count: Size) -> Experiment {
+  var rng = random.new(seed)
+  memory_size = [300, 1100, 4096, 4160, 4163, 4300, 9000][rng.below(7)]
+  word_count = min([0, 0, 0, 0, 40, 1042][rng.below(6)], memory_size / 4)
+  words = List.filled_by(word_count, _ => "data {rng.below(1 << 32)}\n").join("")
+
+  // An address is below `span`, and now and then that lets a word overhang the memory's end.
+  span = memory_size - if rng.below(5) == 0 { 2 } else { 3 }
+  source = """
+    handler boot / core r8 / cores r15 / add r1, r8, {rng.below(1 << 32)} / set r14, {span}
+    again: / mul r1, r1, 1664525 / add r1, r1, r2 + 1
+    add r9, r9, {1 + span / (20 + rng.below(60))} / bltu r9, r14, inside / set r9, r14 / inside:
+    shr r7, r1, {pick(edit rng, "8 28")} / rem r7, r7, r9 / sub r7, r9, r7 + 1
+    {pick(edit rng, "store store storeb")} r1, r7 / {pick(edit rng, "load load loadb")} r2, r10
+    shr r10, r7, {pick(edit rng, "0 0 1")} / and r6, r1, 0x70000 / bne r6, r0, again
+    rem r6, r1, r15 / set r3, r7 / urgent r6, peek / jump again
+    handler peek / load r6, r3 / load r7, 0 / add r6, r6, r7 + 1 / store r6, 0 / store r1, r3 / end
+    """
+
+  bytes = kilocore.assemble(words + source.replace("/", "\n"))
+  Experiment { bytes, delays: random_delays(edit rng, core_count), memory_size }
+}
+
+// The same program, with delays around the longest wait of a cohort, the longest turn, and one or
+// more laps of the calendar. Half of these machines also have some very short links.
+pub fn Experiment.with_long_delays(self, seed: Int) -> Experiment {
+  var rng = random.new(seed + 1)
+  (bases, count) = ([14, 126, 500, 1022, 1022, 2046], @delays.size)
+  (near, far) = (bases[rng.below(6)], bases[rng.below(6)])
+  (own, is_mixed) = ([1, 1, near, far][rng.below(4)], rng.below(2) == 0)
+  delays = List.filled_by(count, sender => List.filled_by(count, receiver => {
+    base = if sender / 2 != receiver / 2 { far } else if is_mixed { 1 } else { near }
+    rng.below(4) + if sender == receiver { own } else { base }
+  }))
+
+  Experiment { ..self, delays }
 }
 
 // A core's delay to itself may be shorter than a window.

@@ -7,10 +7,8 @@ import ../machine/crew { Crew }
 import ../machine/layout { Layout }
 import ../machine/links { Links }
 import ../machine/program { Program }
-import ../machine/report { Fault, Report }
-import ./experiments { Experiment, memory_size }
-
-pub type Outcome = ran(Report) | faulted(Fault)
+import ./experiments { Experiment }
+import ./outcomes { Outcome }
 
 // The run begins with `groups` groups, if it has that many cores, and never has more.
 pub fn run_restlessly(
@@ -18,10 +16,11 @@ pub fn run_restlessly(
   max_cycles: Size,
   groups: Size,
   seed: Int,
+  records_starts: Bool = true,
 ) -> Outcome {
   var rng = random.new(seed + groups)
   network = Links.from_table(experiment.delays)
-  setup = Setup(Program.decode(experiment.bytes), network, memory_size, true)
+  setup = Setup(Program.decode(experiment.bytes), network, experiment.memory_size, records_starts)
   most = min(groups, network.core_count())
   var team = Crew(Layout(network, most), setup)
   while team.next_event < max_cycles {
