@@ -1,0 +1,41 @@
+// Compares runs that are too long or too large for the unoptimized tests with the plain machine.
+// They're long enough for the scheduler to change engines and to use real threads by itself.
+
+import kilocore { CycleCount, Links }
+import ../bench/batch
+import ../tests/experiments { Experiment }
+import ../tests/outcomes { outcome, plain_outcome }
+import ../tests/restless { run_restlessly }
+
+// Starts aren't recorded, as by default.
+fn agrees(name: Str, experiment: Experiment, max_cycles: CycleCount, seed: Size) -> Bool {
+  expected = plain_outcome(experiment, max_cycles).without_starts()
+  is_same = [1, 4].all(threads => outcome(experiment, max_cycles, threads, false) == expected)
+    and run_restlessly(experiment, max_cycles, 3, seed, false) == expected
+  if not is_same { Log.line("{name} {seed} differs from the plain machine") }
+  is_same
+}
+
+fn main() -> u8 {
+  var verdicts = List<Bool>()
+  chips = List.filled_by(200, from => {
+    List.filled_by(200, to => if from / 50 == to / 50 { 4 } else { 1100 })
+  })
+
+  mesh = Links.mesh(20, 10, base: 20, per_hop: 2).rows.map(row => row.map(delay => Int(delay)))
+  for index, source in [batch.relaxation, batch.primes, batch.storm, batch.hotspot, batch.ring] {
+    for delays in [mesh, chips] {
+      experiment = Experiment { bytes: kilocore.assemble(source), delays, memory_size: 4096 }
+      verdicts.push(agrees("the partner's program", experiment, 20_000, index))
+    }
+  }
+
+  for seed in 0..12 {
+    sprawl = Experiment.sprawl(seed, 200)
+    verdicts.push(agrees("sprawl", sprawl, 3000, seed))
+    verdicts.push(agrees("slow sprawl", sprawl.with_long_delays(seed), 3000, seed))
+    verdicts.push(agrees("relay", Experiment.relay(seed, 8).with_long_delays(seed), 200_000, seed))
+  }
+
+  if verdicts.has(false) { 1 } else { 0 }
+}
