@@ -19,6 +19,24 @@ pub data Program {
   initial_data: List<u8>,
 }
 
+spec fn Program.is_closed(self) -> Bool {
+  1 <= @entries.size <= max_handlers
+    and every entry in @entries { entry < @code.size }
+    and every position in 0..@code.size { @is_closed_at(position) }
+}
+
+// This goes by MACHINE.md's opcodes, and not by the table of operands that `check` uses.
+spec fn Program.is_closed_at(self, position: Int) -> Bool {
+  require 0 <= position < @code.size
+
+  step = @code[position]
+  opcode = Int(step.operation)
+  (opcode is not 17..=24 or step.number < @code.size)
+    and (opcode is not (26 | 27) or step.number < @entries.size)
+    and (opcode is (0 | 17 | 25) or position + 1 < @code.size)
+    and (opcode is not (1..=14 | 24 | 28..=30) or step.a != 0)
+}
+
 // Why program bytes were refused.
 pub type BadProgram =
   | not_a_program
@@ -48,6 +66,12 @@ BadProgram is Shown {
 }
 
 pub fn Program.decode(bytes: [u8]) -> Program fails BadProgram {
+  claim never panics
+  claim terminates
+
+  // What's accepted can't lead a core to an instruction or a handler that doesn't exist.
+  claim if succeeds { result.is_closed() }
+
   if bytes.size < header_size or not bytes.starts_with(magic) { fail :not_a_program }
   handler_count = Int(bytes.load_le32(4))
   code_size = Int(bytes.load_le32(8))
@@ -74,6 +98,8 @@ pub fn Program.decode(bytes: [u8]) -> Program fails BadProgram {
 
 // Fails unless everything that the program names exists.
 pub fn Program.check(self) fails BadProgram {
+  claim if succeeds { @is_closed() }
+
   if not (1 <= @entries.size <= max_handlers) { fail :bad_handler_count }
   if @entries.find_where(entry => entry >= @code.size) is some(handler) { fail :bad_entry(handler) }
   for position in 0..@code.size {
@@ -83,6 +109,7 @@ pub fn Program.check(self) fails BadProgram {
 
 fn Program.flaw_at(self, position: Size) -> Flaw? {
   require position < @code.size
+  claim (result is none) == @is_closed_at(position)
 
   step = @code[position]
   if step.has(:output) and step.a == 0 { return :writes_r0 }
