@@ -307,6 +307,7 @@ pub fn Common.note_fault(edit self, cycle: Cycle, core: u16, position: Int, caus
 
 // The message that a send instruction makes in the cycle `now`.
 pub inline fn compose(
+  _network: Links,
   step: Instruction,
   now: Cycle,
   sender: u16,
@@ -315,8 +316,12 @@ pub inline fn compose(
   hold: u32,
   words: [u32; 4],
 ) -> Message {
-  // No message arrives sooner than its link's delay after it was sent.
-  claim result.arrival >= now + delay
+  proved require _network.has_delay(sender, receiver, delay)
+  claim (result.sender, result.receiver, result.sent) == (sender, receiver, now)
+  claim result.arrival == now + _network.rows[sender][receiver] + hold
+
+  // No message reaches another core sooner than the shortest delay after it was sent.
+  claim receiver == sender or result.arrival >= now + _network.shortest_delay
 
   Message {
     arrival: now + (Int(delay) + hold),

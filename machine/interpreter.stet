@@ -122,7 +122,16 @@ pub inline fn run(
       words = [registers[1], registers[2], registers[3], registers[4]]
       receiver = u16(registers[step.a])
       delay = setup.delays.between(state.id, receiver)
-      message = compose(step, now - 1, state.id, receiver, delay, registers[step.c], words)
+      message = compose(
+        setup.delays.links,
+        step,
+        now - 1,
+        state.id,
+        receiver,
+        delay,
+        registers[step.c],
+        words,
+      )
       state.messages_sent += 1
       stop = min(stop, send(edit common, edit state, message))
     } else if pause == :ending

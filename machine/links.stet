@@ -15,7 +15,18 @@ pub type Links {
   // The shortest delay between two different cores, or `max_delay` if there's only one core.
   pub readonly shortest_delay: Delay,
 }
+  claim 1 <= @rows.size <= max_cores and is_square(@rows)
   claim is_lower_bound(@shortest_delay, @rows)
+
+pub spec fn Links.has_delay(self, sender: Int, receiver: Int, delay: Int) -> Bool {
+  0 <= sender < @rows.size
+    and 0 <= receiver < @rows[sender].size
+    and @rows[sender][receiver] == delay
+}
+
+pub spec fn is_square(rows: [List<Delay>]) -> Bool {
+  every row in rows { row.size == rows.size }
+}
 
 pub spec fn is_lower_bound(bound: Int, rows: [List<Delay>]) -> Bool {
   every sender in 0..rows.size {
@@ -43,6 +54,13 @@ BadLinks is Shown {
 
 // Asks `delay(sender, receiver)` once for each pair of cores, including a core and itself.
 pub fn Links.from_function(core_count: Int, delay: fn(Int, Int) -> Int) -> Links fails BadLinks {
+  claim if succeeds { result.rows.size == core_count }
+  claim if succeeds {
+    every sender in 0..core_count {
+      every receiver in 0..core_count { result.rows[sender][receiver] == delay(sender, receiver) }
+    }
+  }
+
   if not (1 <= core_count <= max_cores) { fail :bad_core_count }
   var rows = List<List<Delay>>()
   for sender in 0..core_count {
@@ -59,6 +77,12 @@ pub fn Links.from_function(core_count: Int, delay: fn(Int, Int) -> Int) -> Links
 
 // Takes the delay from one core to another from `rows[sender][receiver]`.
 pub fn Links.from_table(rows: [List<Int>]) -> Links fails BadLinks {
+  claim if succeeds {
+    every sender, row in rows {
+      every receiver, delay in row { result.has_delay(sender, receiver, delay) }
+    }
+  }
+
   if rows.find_where(row => row.size != rows.size) is some(row) { fail :not_square(row) }
   Links.from_function(rows.size, (sender, receiver) => rows[sender][receiver])
 }

@@ -171,10 +171,19 @@ simd fn send(
     // The delays are looked up first, so that the host can wait for several at once.
     var delays = [u32(0); lane_count]
     for lane in 0..count {
+      invariant every done in 0..lane {
+        receivers[done] >= setup.core_count
+          or setup.delays.links.has_delay(
+            from.contexts[done] / 2 + cores.common.first_core,
+            receivers[done],
+            delays[done],
+          )
+      }
+
       if receivers[lane] >= setup.core_count { continue }
-      edit state = cores.states[core_of(from.contexts[lane])]
-      state.messages_sent += 1
-      delays[lane] = setup.delays.between(state.id, u16(receivers[lane]))
+      core = core_of(from.contexts[lane])
+      cores.states[core].messages_sent += 1
+      delays[lane] = setup.delays.between(core + cores.common.first_core, u16(receivers[lane]))
     }
 
     for lane in 0..count {
@@ -191,7 +200,18 @@ simd fn send(
         from.registers[4][lane],
       ]
       sender = core_of(context) + cores.common.first_core
-      cores.common.post(compose(step, now, sender, u16(receiver), delays[lane], holds[lane], words))
+      cores.common.post(
+        compose(
+          setup.delays.links,
+          step,
+          now,
+          sender,
+          u16(receiver),
+          delays[lane],
+          holds[lane],
+          words,
+        )
+      )
     }
   }
 }

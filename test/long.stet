@@ -24,7 +24,7 @@ fn main() -> u8 {
 
   mesh = Links.mesh(20, 10, base: 20, per_hop: 2).rows.map(row => row.map(delay => Int(delay)))
   for index, source in [batch.relaxation, batch.primes, batch.storm, batch.hotspot, batch.ring] {
-    for delays in [mesh, chips] {
+    for delays in [copy mesh, copy chips] {
       experiment = Experiment { bytes: kilocore.assemble(source), delays, memory_size: 4096 }
       verdicts.push(agrees("the partner's program", experiment, 20_000, index))
     }
