@@ -15,13 +15,14 @@ fn follow(steps: [Step]) {
       :pass(wait) => {
         until = calendar.today + wait
         var given = List<(Int, u32)>()
-        calendar.give_out(until, chain => {
-          var message = chain
+        loop {
+          var message = calendar.take_next(until)
+          if message == no_message { break }
           while message != no_message {
             given.push(filed.first_where(each => each.1 == message) else panic("it was filed"))
             message = links[message]
           }
-        })
+        }
 
         expect given.is_sorted_by(each => each.0)
         expect given.sorted() == filed.filter(each => each.0 < until).sorted()

@@ -227,8 +227,9 @@ fn copy_counts(from: [Int], edit zeros: [Int]) {
 pub inline fn Cores.deliver(edit self, until: Cycle, notify: fn(edit State, Context, Bool)) {
   edit states = @states[..]
   edit inboxes = @common.inboxes
-  @common.calendar.give_out(until, chain => {
-    var id = chain
+  loop {
+    var id = @common.calendar.take_next(until)
+    if id == no_message { break }
     while id != no_message {
       (context, following) = inboxes.label(id)
       edit state = states[core_of(context)]
@@ -237,7 +238,7 @@ pub inline fn Cores.deliver(edit self, until: Cycle, notify: fn(edit State, Cont
       notify(edit state, context, was_empty)
       id = following
     }
-  })
+  }
 
   inboxes.settle_ties()
 }

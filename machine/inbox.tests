@@ -19,13 +19,14 @@ fn Post.add(edit self, added: Message) {
 fn Post.deliver(edit self, until: Cycle) {
   edit inboxes = @inboxes
   edit queues = @queues
-  @calendar.give_out(until, chain => {
-    var id = chain
+  loop {
+    var id = @calendar.take_next(until)
+    if id == no_message { break }
     while id != no_message {
       (context, following) = inboxes.label(id)
       inboxes.deliver(edit queues[context], context, replace(edit id, following))
     }
-  })
+  }
 
   inboxes.settle_ties()
 }
