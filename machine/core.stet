@@ -1,6 +1,6 @@
 // The state of the simulated cores, and what it means to start a handler or send a message.
 
-import ./calendar { Calendar, Cycle, end_of_time, no_message }
+import ./calendar { Cycle, end_of_time, no_message }
 import ./delays { Delays }
 import ./inbox { Context, Inboxes, Message, Priority, Queue, context_of, core_of, level_of }
 import ./instruction { Instruction, register_count }
@@ -111,7 +111,6 @@ pub data Cores {
 // What those cores keep in common.
 pub data Common {
   first_core: u16,
-  calendar: Calendar,
   inboxes: Inboxes,
   // No urgent message in the calendar arrives after this.
   last_urgent_arrival: Cycle = 0,
@@ -141,8 +140,7 @@ pub fn Cores.new(first_core: u16, take members: List<Core>, setup: Setup, now: C
   handler_count = setup.entries.size
   var common = Common {
     first_core,
-    calendar: Calendar(now),
-    inboxes: Inboxes(),
+    inboxes: Inboxes(now),
     memories: Memories(prefixes, setup.memory_size),
     handler_counts: List.filled(members.size * handler_count, 0),
     starts,
@@ -228,7 +226,7 @@ pub inline fn Cores.deliver(edit self, until: Cycle, notify: fn(edit State, Cont
   edit states = @states[..]
   edit inboxes = @common.inboxes
   loop {
-    var id = @common.calendar.take_next(until)
+    var id = inboxes.next_chain(until)
     if id == no_message { break }
     while id != no_message {
       (context, following) = inboxes.label(id)
@@ -293,12 +291,12 @@ pub inline fn Common.receive(edit self, message: Message) {
     @last_urgent_arrival = max(@last_urgent_arrival, message.arrival)
   }
 
-  @inboxes.file(edit @calendar, context, message)
+  @inboxes.file(context, message)
 }
 
 // Gives a core a message that may be due already, if it hasn't missed its chance to start it.
 pub fn Common.hand_over(edit self, edit state: State, message: Message) {
-  if message.arrival >= @calendar.today { return @receive(message) }
+  if message.arrival >= @inboxes.calendar.today { return @receive(message) }
   @inboxes.insert(edit state.queues[Int(message.priority)], message)
 }
 

@@ -59,16 +59,19 @@ const no_contents = Contents { words: [0; 4], sent: 0, sender: 0, handler: 0 }
 const most_moves = 32
 
 pub type Inboxes {
+  pub readonly calendar: Calendar,
   // Both are indexed by a message's number. `no_message` arrives at `end_of_time`.
   links: List<Link> = [no_link],
   contents: List<Contents> = [no_contents],
   // A chain of the numbers that aren't in use.
   unused: u32 = no_message,
-  // During a delivery, one message from each tie that has yet to be sorted.
+  // During a delivery, the first message of each tie that has yet to be sorted.
   unsorted: Map<(Context, Cycle), u32>,
 }
 
-pub fn Inboxes.new() -> Inboxes { Inboxes { unsorted: Map() } }
+pub fn Inboxes.new(today: Cycle) -> Inboxes {
+  Inboxes { calendar: Calendar(today), unsorted: Map() }
+}
 
 // The most messages that have been here at once.
 pub fn Inboxes.peak_size(self) -> Size { @links.size - 1 }
@@ -81,11 +84,11 @@ pub fn Inboxes.size(self) -> Int {
 }
 
 // Keeps a message until the cycle of its arrival, which mustn't have been given out.
-pub inline fn Inboxes.file(edit self, edit calendar: Calendar, context: Context, message: Message) {
+pub inline fn Inboxes.file(edit self, context: Context, message: Message) {
   id = @keep(message)
   @links[id] = Link {
     arrival: message.arrival,
-    next: calendar.add(id, message.arrival),
+    next: @calendar.add(id, message.arrival),
     previous: context,
   }
 }
@@ -97,6 +100,14 @@ pub fn Inboxes.insert(edit self, edit queue: Queue, message: Message) {
   @append(edit queue, id)
   _ = @move_forward(queue, Int.max_value())
 }
+
+// A quick delivery of one cycle, if it's today and nothing arrives in it.
+pub inline fn Inboxes.pass_if_empty(edit self, cycle: Cycle) -> Bool {
+  @calendar.pass_if_empty(cycle)
+}
+
+// Returns the first message of the next chain that arrives before `until`, or else `no_message`.
+pub inline fn Inboxes.next_chain(edit self, until: Cycle) -> u32 { @calendar.take_next(until) }
 
 // Returns the context that a filed message is for, and the next message in its chain.
 pub inline fn Inboxes.label(self, id: u32) -> (Context, u32) {
@@ -163,9 +174,20 @@ inline fn Inboxes.append(edit self, edit queue: Queue, id: u32) {
 }
 
 fn Inboxes.break_tie(edit self, queue: Queue, context: Context) {
-  if not @move_forward(queue, most_moves) {
-    @unsorted[(context, @links[queue.last].arrival)] = queue.last
+  tie = (context, @links[queue.last].arrival)
+  if not @move_forward(queue, most_moves) and not @unsorted.has(tie) {
+    @unsorted[tie] = @first_of_tie(queue)
   }
+}
+
+// The first message in this queue that arrives together with its last.
+fn Inboxes.first_of_tie(self, queue: Queue) -> u32 {
+  var id = queue.last
+  while id != queue.first and @links[@links[id].previous].arrival == @links[id].arrival {
+    id = @links[id].previous
+  }
+
+  id
 }
 
 // Moves a queue's last message toward its place, and returns whether it got there.
@@ -187,18 +209,28 @@ inline fn Inboxes.move_forward(edit self, queue: Queue, limit: Int) -> Bool {
 }
 
 fn Inboxes.sort_ties(edit self) {
-  for (_, arrival), member in replace(edit @unsorted, Map()) {
-    var id = member, tied = List<u32>()
-    while @links[@links[id].previous].arrival == arrival { id = @links[id].previous }
-    while @links[id].arrival == arrival {
-      tied.push(id)
-      id = @links[id].next
-    }
-
-    var order = tied.map(each => @contents[each])
-    order.sort_with((a, b) => comes_before(arrival, a, arrival, b))
-    for index, sorted in order { @contents[tied[index]] = sorted }
+  while @unsorted.size > 0 {
+    tie = @unsorted.key_at(@unsorted.size - 1)
+    @sort_tie(tie.0, tie.1, @members_from(@unsorted[tie]))
+    @unsorted.swap_remove(tie)
   }
+}
+
+// The messages of the tie that begins with this one.
+fn Inboxes.members_from(self, first: u32) -> List<u32> {
+  var id = first, members = List<u32>()
+  while @links[id].arrival == @links[first].arrival {
+    members.push(id)
+    id = @links[id].next
+  }
+
+  members
+}
+
+fn Inboxes.sort_tie(edit self, _context: Context, arrival: Cycle, members: [u32]) {
+  var order = members.map(each => @contents[each])
+  order.sort_with((a, b) => comes_before(arrival, a, arrival, b))
+  for index, sorted in order { @contents[members[index]] = sorted }
 }
 
 // The order of a queue. It uses only what's in the messages, so it doesn't matter in which order

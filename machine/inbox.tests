@@ -1,16 +1,14 @@
 import random
 
 // The messages of two cores.
-type Post { calendar: Calendar, inboxes: Inboxes, queues: [Queue; 4] }
+type Post { inboxes: Inboxes, queues: [Queue; 4] }
 
-fn Post.new(today: Cycle) -> Post {
-  Post { calendar: Calendar(today), inboxes: Inboxes(), queues: [Queue(); 4] }
-}
+fn Post.new(today: Cycle) -> Post { Post { inboxes: Inboxes(today), queues: [Queue(); 4] } }
 
 fn Post.add(edit self, added: Message) {
   context = context_of(added.receiver, added.priority)
-  if added.arrival >= @calendar.today {
-    @inboxes.file(edit @calendar, context, added)
+  if added.arrival >= @inboxes.calendar.today {
+    @inboxes.file(context, added)
   } else {
     @inboxes.insert(edit @queues[context], added)
   }
@@ -20,7 +18,7 @@ fn Post.deliver(edit self, until: Cycle) {
   edit inboxes = @inboxes
   edit queues = @queues
   loop {
-    var id = @calendar.take_next(until)
+    var id = inboxes.next_chain(until)
     if id == no_message { break }
     while id != no_message {
       (context, following) = inboxes.label(id)
@@ -75,9 +73,11 @@ test "each queue gives out its first delivered message, and none is lost or repe
   var rng = random.new(seed), post = Post(0), plain = List<Message>()
   (spread, deliveries) = ([2, 20, 3000][rng.below(3)], [8, 100][rng.below(2)])
   for sent in 0..200 {
-    if rng.below(deliveries) == 0 { post.deliver(post.calendar.today + rng.below(spread + 1)) }
+    if rng.below(deliveries) == 0 {
+      post.deliver(post.inboxes.calendar.today + rng.below(spread + 1))
+    }
 
-    today = post.calendar.today
+    today = post.inboxes.calendar.today
     (core, priority) = (u16(rng.below(2)), Priority.all[rng.below(2)])
     if rng.below(3) > 0 {
       arrival = max(0, today + rng.below(3) * rng.below(spread) - rng.below(8) / 6)

@@ -31,7 +31,7 @@ pub type Lockstep {
 
 // Takes over cores that have run every cycle before `now`, and been given no later message.
 pub fn Lockstep.new(edit cores: Cores, setup: Setup, now: Cycle) -> Lockstep {
-  require cores.common.calendar.today == now
+  require cores.common.inboxes.calendar.today == now
 
   // The spare item of `ready` lets a context be added without a branch.
   var lockstep = Lockstep {
@@ -96,11 +96,11 @@ pub fn Lockstep.run(
   stride = min(setup.delays.links.shortest_delay, longest_wait)
   var clock = from, last = until
   loop {
-    now = if @is_idle() { cores.common.calendar.next_arrival() } else { clock }
+    now = if @is_idle() { cores.common.inboxes.calendar.next_arrival() } else { clock }
     if now >= last { return clock }
 
     @cohorts.gather(now)
-    if not cores.common.calendar.pass_if_empty(now) { @deliver(edit cores, now) }
+    if not cores.common.inboxes.pass_if_empty(now) { @deliver(edit cores, now) }
     if @ready_count > 0 { @dispatch(edit cores, setup, now) }
 
     // A cohort may go on through a window, unless one of its handlers might be interrupted in it.

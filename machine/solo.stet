@@ -71,7 +71,7 @@ pub fn follow(
 
   // Nothing is due, so this only brings the calendar up to date.
   cores.deliver(
-    max(now, cores.common.calendar.today),
+    max(now, cores.common.inboxes.calendar.today),
     (_, _, _) => panic("a lone handler ran past a message's arrival"),
   )
   for unsent in [sent, second] {

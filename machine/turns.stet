@@ -57,7 +57,7 @@ pub fn Turns.run(
   turn = turn_length(setup)
   var clock = from
   while cores.common.tally.effort() < effort and cores.common.fault is none {
-    start = if @is_idle() { cores.common.calendar.next_arrival() } else { clock }
+    start = if @is_idle() { cores.common.inboxes.calendar.next_arrival() } else { clock }
     if start >= until { break }
 
     clock = window_end(start, turn, until)
@@ -93,8 +93,8 @@ inline fn Turns.try_solo(
 ) -> Cycle {
   first = @awake[0]
   priority = solo.only_task(cores.states[first]) else return from
-  due = min(cores.common.calendar.next_arrival(), until)
-  if due - cores.common.calendar.today < shortest_solo { return from }
+  due = min(cores.common.inboxes.calendar.next_arrival(), until)
+  if due - cores.common.inboxes.calendar.today < shortest_solo { return from }
 
   cores.states[first].is_awake = false
   (last, reached) = solo.follow(edit cores, setup, first, priority, from, due)
@@ -104,7 +104,7 @@ inline fn Turns.try_solo(
 
 // Runs the cycles in `from..until`, which are too few for a message to pass between two cores.
 inline fn Turns.advance(edit self, edit cores: Cores, setup: Setup, from: Cycle, until: Cycle) {
-  require until <= cores.common.calendar.today
+  require until <= cores.common.inboxes.calendar.today
 
   edit awake = @awake[..]
   count = @awake_count
