@@ -97,7 +97,7 @@ pub fn Calendar.new(today: Cycle) -> Calendar {
 pub inline fn Calendar.add(edit self, message: u32, arrival: Cycle) -> u32 {
   // Otherwise a core may have run past the cycle in which it should have started the message.
   require arrival >= @today
-  require message != no_message
+  proved require message != no_message
   claim @today == old @today
   claim result == (old self).chain_at(arrival)
   claim if @is_near(arrival) {

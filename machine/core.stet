@@ -140,7 +140,7 @@ pub fn Cores.new(first_core: u16, take members: List<Core>, setup: Setup, now: C
   handler_count = setup.entries.size
   var common = Common {
     first_core,
-    inboxes: Inboxes(now),
+    inboxes: Inboxes(now, 2 * members.size),
     memories: Memories(prefixes, setup.memory_size),
     handler_counts: List.filled(members.size * handler_count, 0),
     starts,
@@ -184,7 +184,11 @@ pub fn Cores.into_members(take self) -> List<Core> {
 
       while not state.queues[level].is_empty() {
         member.messages.push(
-          @common.inboxes.take_first(edit state.queues[level], state.id, priority)
+          @common.inboxes.take_first(
+            edit state.queues[level],
+            context_of(state.index, priority),
+            state.id,
+          )
         )
       }
     }
@@ -232,7 +236,7 @@ pub inline fn Cores.deliver(edit self, until: Cycle, notify: fn(edit State, Cont
       (context, following) = inboxes.label(id)
       edit state = states[core_of(context)]
       was_empty = state.queues[level_of(context)].is_empty()
-      inboxes.deliver(edit state.queues[level_of(context)], context, id)
+      inboxes.deliver(edit state.queues[level_of(context)], context, id, until)
       notify(edit state, context, was_empty)
       id = following
     }
@@ -249,7 +253,11 @@ pub inline fn Common.start_first(
   priority: Priority,
   now: Cycle,
 ) -> Message {
-  message = @inboxes.take_first(edit state.queues[Int(priority)], state.id, priority)
+  message = @inboxes.take_first(
+    edit state.queues[Int(priority)],
+    context_of(state.index, priority),
+    state.id,
+  )
   @note_start(edit state, setup, message, now)
   message
 }
@@ -297,7 +305,11 @@ pub inline fn Common.receive(edit self, message: Message) {
 // Gives a core a message that may be due already, if it hasn't missed its chance to start it.
 pub fn Common.hand_over(edit self, edit state: State, message: Message) {
   if message.arrival >= @inboxes.calendar.today { return @receive(message) }
-  @inboxes.insert(edit state.queues[Int(message.priority)], message)
+  @inboxes.insert(
+    edit state.queues[Int(message.priority)],
+    context_of(state.index, message.priority),
+    message,
+  )
 }
 
 pub fn Common.note_fault(edit self, cycle: Cycle, core: u16, position: Int, cause: Cause) {

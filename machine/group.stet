@@ -127,7 +127,7 @@ fn Group.next_busy_cycle(self) -> Cycle {
     :lockstep(lockstep) => lockstep.is_idle()
   }
 
-  if is_idle { @cores.common.inboxes.calendar.next_arrival() } else { @clock }
+  if is_idle { @cores.common.inboxes.next_arrival() } else { @clock }
 }
 
 // Puts what was just sent in the place of the last window's mail, which every group has collected.

@@ -3,14 +3,14 @@ import random
 // The messages of two cores.
 type Post { inboxes: Inboxes, queues: [Queue; 4] }
 
-fn Post.new(today: Cycle) -> Post { Post { inboxes: Inboxes(today), queues: [Queue(); 4] } }
+fn Post.new(today: Cycle) -> Post { Post { inboxes: Inboxes(today, 4), queues: [Queue(); 4] } }
 
 fn Post.add(edit self, added: Message) {
   context = context_of(added.receiver, added.priority)
   if added.arrival >= @inboxes.calendar.today {
     @inboxes.file(context, added)
   } else {
-    @inboxes.insert(edit @queues[context], added)
+    @inboxes.insert(edit @queues[context], context, added)
   }
 }
 
@@ -22,7 +22,7 @@ fn Post.deliver(edit self, until: Cycle) {
     if id == no_message { break }
     while id != no_message {
       (context, following) = inboxes.label(id)
-      inboxes.deliver(edit queues[context], context, replace(edit id, following))
+      inboxes.deliver(edit queues[context], context, replace(edit id, following), until)
     }
   }
 
@@ -31,7 +31,11 @@ fn Post.deliver(edit self, until: Cycle) {
 
 fn Post.take_first(edit self, core: u16, priority: Priority) -> Message? {
   edit queue = @queues[context_of(core, priority)]
-  if queue.is_empty() { none } else { @inboxes.take_first(edit queue, core, priority) }
+  if queue.is_empty() {
+    none
+  } else {
+    @inboxes.take_first(edit queue, context_of(core, priority), core)
+  }
 }
 
 fn message(priority: Priority, arrival: Int, sender: u16 = 0, sent: Int = 0) -> Message {

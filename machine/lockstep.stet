@@ -96,7 +96,7 @@ pub fn Lockstep.run(
   stride = min(setup.delays.links.shortest_delay, longest_wait)
   var clock = from, last = until
   loop {
-    now = if @is_idle() { cores.common.inboxes.calendar.next_arrival() } else { clock }
+    now = if @is_idle() { cores.common.inboxes.next_arrival() } else { clock }
     if now >= last { return clock }
 
     @cohorts.gather(now)

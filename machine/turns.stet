@@ -57,7 +57,7 @@ pub fn Turns.run(
   turn = turn_length(setup)
   var clock = from
   while cores.common.tally.effort() < effort and cores.common.fault is none {
-    start = if @is_idle() { cores.common.inboxes.calendar.next_arrival() } else { clock }
+    start = if @is_idle() { cores.common.inboxes.next_arrival() } else { clock }
     if start >= until { break }
 
     clock = window_end(start, turn, until)
@@ -93,7 +93,7 @@ inline fn Turns.try_solo(
 ) -> Cycle {
   first = @awake[0]
   priority = solo.only_task(cores.states[first]) else return from
-  due = min(cores.common.inboxes.calendar.next_arrival(), until)
+  due = min(cores.common.inboxes.next_arrival(), until)
   if due - cores.common.inboxes.calendar.today < shortest_solo { return from }
 
   cores.states[first].is_awake = false
