@@ -211,6 +211,15 @@ pub inline fn Inboxes.pass_if_empty(edit self, cycle: Cycle) -> Bool {
   @calendar.pass_if_empty(cycle)
 }
 
+// Brings the calendar up to a cycle before which nothing arrives.
+pub inline fn Inboxes.skip_to(edit self, cycle: Cycle) {
+  proved require @is_sound()
+  claim @is_sound() and @calendar.today == cycle
+
+  proof unfold @is_sound()
+  if @calendar.take_next(cycle) != no_message { panic("a core ran past a message's arrival") }
+}
+
 pub proof fn begin_delivery(inboxes: Inboxes, until: Cycle) {
   require inboxes.is_sound() and until >= inboxes.calendar.today
   claim inboxes.is_delivering(until) and inboxes.hand == no_message

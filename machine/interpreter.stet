@@ -15,9 +15,10 @@ pub inline fn start(edit frame: Frame, setup: Setup, message: Message) {
   each_register(entry.to_clear, register => { frame.registers[register] = 0 })
 }
 
-// Runs a core's handler from the cycle `from`, until it ends, has a fault or reaches `until`.
-// Returns the cycle after the last one that it ran. `send` takes each message, and returns a cycle
-// that the handler mustn't run past either.
+// Runs a core's handler from the cycle `from`, until it ends, has a fault, or reaches `until` or
+// the arrival of a message that it sent. Returns the cycle after the last one that it ran.
+//
+// A handler that `is_alone` stops after a send instead, and the message is returned and not sent.
 pub inline fn run(
   edit common: Common,
   edit state: State,
@@ -26,11 +27,11 @@ pub inline fn run(
   priority: Priority,
   from: Cycle,
   until: Cycle,
-  send: fn(edit Common, edit State, Message) -> Cycle,
-) -> Cycle {
+  is_alone: Bool,
+) -> (Cycle, Message?) {
   code = setup.program.code[..]
   edit registers = frame.registers
-  var now = from, stop = until, position = Int(frame.position)
+  var now = from, stop = until, position = Int(frame.position), unsent: Message? = none
   loop {
     var pause: Pause = :out_of_time
 
@@ -133,7 +134,13 @@ pub inline fn run(
         words,
       )
       state.messages_sent += 1
-      stop = min(stop, send(edit common, edit state, message))
+      if is_alone {
+        (unsent, position) = (message, position + 1)
+        break
+      }
+
+      common.send(edit state, message)
+      stop = min(stop, message.arrival)
     } else if pause == :ending
         or not run_unusual(edit common, state, edit registers, step, position, now - 1) {
       state.has_handler[Int(priority)] = false
@@ -145,7 +152,7 @@ pub inline fn run(
 
   frame.position = u32(position)
   state.cycles[Int(priority)] += now - from
-  now
+  (now, unsent)
 }
 
 // Why the interpreter left its inner loop, before it ran the instruction that it's at.

@@ -36,44 +36,42 @@ pub fn follow(
 
   var sent: Message? = none, second: Message? = none
   loop {
-    now = interpreter.run(
+    edit state = cores.states[core]
+    (now, sent) = interpreter.run(
       edit cores.common,
-      edit cores.states[core],
+      edit state,
       edit frame,
       setup,
       priority,
       now,
       until,
-      (_, _, message) => {
-        if sent is not none {
-          second = message
-          return message.sent
-        }
-
-        sent = message
-        message.arrival
-      },
+      is_alone: true,
     )
-
     message = sent else break
-    is_done = not cores.states[core].has_handler[Int(priority)] and cores.common.fault is none
+    stop = min(message.arrival, until)
+    (now, second) = interpreter.run(
+      edit cores.common,
+      edit state,
+      edit frame,
+      setup,
+      priority,
+      now,
+      stop,
+      is_alone: true,
+    )
+    is_done = not state.has_handler[Int(priority)] and cores.common.fault is none
     if not is_done or second is not none or message.arrival >= until { break }
 
     (core, priority, now) =
       (message.receiver - cores.common.first_core, message.priority, message.arrival)
     cores.common.note_start(edit cores.states[core], setup, message, now)
     interpreter.start(edit frame, setup, message)
-    sent = none
   }
 
   cores.frames[context_of(core, priority)] = frame
   cores.common.busy_until = now
 
-  // Nothing is due, so this only brings the calendar up to date.
-  cores.deliver(
-    max(now, cores.common.inboxes.calendar.today),
-    (_, _, _) => panic("a lone handler ran past a message's arrival"),
-  )
+  cores.common.inboxes.skip_to(max(now, cores.common.inboxes.calendar.today))
   for unsent in [sent, second] {
     if unsent is some(message) { cores.common.send(edit cores.states[core], message) }
   }

@@ -98,7 +98,7 @@ inline fn Turns.try_solo(
 
   cores.states[first].is_awake = false
   (last, reached) = solo.follow(edit cores, setup, first, priority, from, due)
-  @awake[0] = last
+  (@awake[0], cores.states[last].is_awake) = (last, true)
   reached
 }
 
@@ -196,7 +196,7 @@ inline fn run_stretch(
     interpreter.start(edit frame, setup, common.start_first(edit state, setup, priority, from))
   }
 
-  now = interpreter.run(
+  (now, _) = interpreter.run(
     edit common,
     edit state,
     edit frame,
@@ -204,10 +204,7 @@ inline fn run_stretch(
     priority,
     from,
     until,
-    (edit group, edit sender, message) => {
-      group.send(edit sender, message)
-      message.arrival
-    },
+    is_alone: false,
   )
 
   common.tally.turn_instructions += now - from
