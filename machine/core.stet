@@ -1,8 +1,13 @@
 // The state of the simulated cores, and what it means to start a handler or send a message.
 
+part core_rules
+
 import ./calendar { Cycle, end_of_time, no_message }
 import ./delays { Delays }
-import ./inbox { Context, Inboxes, Message, Priority, Queue, context_of, core_of, level_of }
+import ./inbox {
+  Context, Inboxes, Letter, Message, Priority, Queue, context_of, core_of, letter_of, level_of,
+  priority_of,
+}
 import ./instruction { Instruction, register_count }
 import ./links { Links, max_cores }
 import ./liveness { RegisterSet, live_registers }
@@ -94,10 +99,21 @@ pub data State {
   is_awake: Bool = false,
   // This makes it the size of one of the host's cache lines.
   padding: Int = 0,
+  // The cycle after each priority's last handler ended, or else the one in which it joined its
+  // group.
+  normal_ended: ProofOnly<Int>,
+  urgent_ended: ProofOnly<Int>,
 }
 
 pub inline fn State.has_work(self, priority: Priority) -> Bool {
   @has_handler[Int(priority)] | (not @queues[Int(priority)].is_empty())
+}
+
+// Ends a handler whose last instruction was just before the cycle `then`.
+pub inline fn State.end_handler(edit self, priority: Priority, _then: Cycle) {
+  @has_handler[Int(priority)] = false
+  @normal_ended = proof_only(if priority == :normal { _then } else { @normal_ended })
+  @urgent_ended = proof_only(if priority == :urgent { _then } else { @urgent_ended })
 }
 
 // Consecutive cores, arranged for one thread to run.
@@ -111,6 +127,7 @@ pub data Cores {
 // What those cores keep in common.
 pub data Common {
   first_core: u16,
+  core_count: ProofOnly<Int>,
   inboxes: Inboxes,
   // No urgent message in the calendar arrives after this.
   last_urgent_arrival: Cycle = 0,
@@ -130,6 +147,12 @@ pub data Common {
 
 // Takes cores that have run every cycle before `now`.
 pub fn Cores.new(first_core: u16, take members: List<Core>, setup: Setup, now: Cycle) -> Cores {
+  require members.size <= max_cores
+  claim result.is_at(now)
+    and result.common.outbox == []
+    and result.common.outbox_from == end_of_time
+  claim result.common.first_core == first_core and result.common.core_count == members.size
+
   var prefixes = List<List<u8>>.filled(members.size, [])
   var starts = List<List<HandlerStart>>.filled(members.size, [])
   for index, edit member in members {
@@ -140,6 +163,7 @@ pub fn Cores.new(first_core: u16, take members: List<Core>, setup: Setup, now: C
   handler_count = setup.entries.size
   var common = Common {
     first_core,
+    core_count: proof_only(members.size),
     inboxes: Inboxes(now, 2 * members.size),
     memories: Memories(prefixes, setup.memory_size),
     handler_counts: List.filled(members.size * handler_count, 0),
@@ -150,6 +174,18 @@ pub fn Cores.new(first_core: u16, take members: List<Core>, setup: Setup, now: C
   states.reserve_exact(members.size)
   frames.reserve_exact(2 * members.size)
   for index, member in take members {
+    invariant common.is_sound() and common.today() == now and states.size == index
+    invariant every done, state in states {
+      state.index == done
+        and common.owns(state)
+        and state.normal_ended == now
+        and state.urgent_ended == now
+    }
+
+    invariant every context in 2 * index..2 * common.core_count {
+      common.inboxes.queues[context] == Queue()
+    }
+
     var state = State {
       cycles: [member.report.normal_cycles, member.report.urgent_cycles],
       messages_sent: member.report.messages_sent,
@@ -157,6 +193,8 @@ pub fn Cores.new(first_core: u16, take members: List<Core>, setup: Setup, now: C
       id: u16(index + first_core),
       index: u16(index),
       has_handler: [member.frames[0] is not none, member.frames[1] is not none],
+      normal_ended: proof_only(now),
+      urgent_ended: proof_only(now),
     }
 
     copy_counts(
@@ -164,7 +202,14 @@ pub fn Cores.new(first_core: u16, take members: List<Core>, setup: Setup, now: C
       edit common.handler_counts.chunk(index, handler_count),
     )
     for frame in member.frames { frames.push(frame else Frame {}) }
-    for message in member.messages { common.hand_over(edit state, message) }
+    spec (blank, before) = (state, common)
+    for message in member.messages {
+      invariant common.is_sound() and common.owns(state) and state.has_handlers_of(blank)
+      invariant common.spares_all_but(state.index, before)
+
+      common.hand_over(edit state, message)
+    }
+
     states.push(state)
   }
 
@@ -172,30 +217,48 @@ pub fn Cores.new(first_core: u16, take members: List<Core>, setup: Setup, now: C
 }
 
 pub fn Cores.into_members(take self) -> List<Core> {
-  @deliver(end_of_time, (_, _, _) => {})
+  proved require @is_sound()
+
+  var hand = @begin_delivery(end_of_time)
+  loop {
+    invariant @is_delivering(end_of_time, hand)
+
+    if @deliver_next(edit hand, end_of_time) is none { break }
+  }
+
   blank = Core { report: CoreReport { memory: [], handler_counts: [] }, messages: [] }
   var members = List.filled(@states.size, blank)
-  for edit state in @states {
-    edit member = members[state.index]
+  for index, edit state in @states {
+    invariant @common.inboxes.is_sound()
+    invariant every later in index..@states.size {
+      @states[later].index == later and @common.owns(@states[later])
+    }
+
+    edit member = members[index]
     for level, priority in Priority.all {
       if state.has_handler[level] {
         member.frames[level] = @frames[context_of(state.index, priority)]
       }
-
-      while not state.queues[level].is_empty() {
-        member.messages.push(
-          @common.inboxes.take_first(
-            edit state.queues[level],
-            context_of(state.index, priority),
-            state.id,
-          )
-        )
-      }
     }
+
+    @common.take_all(edit state, :normal, edit member.messages)
+    @common.take_all(edit state, :urgent, edit member.messages)
   }
 
   for index, report in take @into_reports() { members[index].report = report }
   members
+}
+
+fn Common.take_all(edit self, edit state: State, priority: Priority, edit messages: List<Message>) {
+  proved require @inboxes.is_sound() and @owns(state)
+  claim @inboxes.is_sound() and @owns(state) and @spares_all_but(state.index, old self)
+
+  while not state.queues[Int(priority)].is_empty() {
+    invariant @inboxes.is_sound() and @owns(state) and @spares_all_but(state.index, old self)
+
+    context = context_of(state.index, priority)
+    messages.push(@inboxes.take_first(edit state.queues[Int(priority)], context, state.id))
+  }
 }
 
 // A memory here may leave out zeros at its end.
@@ -224,25 +287,41 @@ fn copy_counts(from: [Int], edit zeros: [Int]) {
   }
 }
 
-// Queues the messages that arrive before `until`, so that cores may run up to it. For each, it
-// calls `notify(state, context, was_empty)`.
-pub inline fn Cores.deliver(edit self, until: Cycle, notify: fn(edit State, Context, Bool)) {
-  edit states = @states[..]
+// Begins to queue the messages that arrive before `until`, so that cores may run up to it. Returns
+// the `hand` that `deliver_next` keeps its place in.
+pub inline fn Cores.begin_delivery(self, _until: Cycle) -> u32 {
+  proved require @is_sound() and _until >= @common.today()
+  claim @is_delivering(_until, result)
+
+  proof inbox.begin_delivery(@common.inboxes, _until)
+  no_message
+}
+
+// Queues one message, and returns its context and whether that queue was empty. The delivery isn't
+// over until this has returned none.
+pub inline fn Cores.deliver_next(edit self, edit hand: u32, until: Cycle) -> (Context, Bool)? {
+  proved require @is_delivering(until, hand)
+  claim if result is some((context, was_empty)) {
+    @is_delivering(until, hand) and @has_delivered_to(context, was_empty, old @states)
+  } else {
+    @is_sound() and @common.today() == until and @states == old @states
+  }
+
   edit inboxes = @common.inboxes
-  loop {
-    var id = inboxes.next_chain(until)
-    if id == no_message { break }
-    while id != no_message {
-      (context, following) = inboxes.label(id)
-      edit state = states[core_of(context)]
-      was_empty = state.queues[level_of(context)].is_empty()
-      inboxes.deliver(edit state.queues[level_of(context)], context, id, until)
-      notify(edit state, context, was_empty)
-      id = following
+  if hand == no_message {
+    hand = inboxes.next_chain(until)
+    if hand == no_message {
+      inboxes.settle_ties()
+      return none
     }
   }
 
-  inboxes.settle_ties()
+  (context, following) = inboxes.label(hand)
+  edit queue = @states[core_of(context)].queues[level_of(context)]
+  was_empty = queue.is_empty()
+  inboxes.deliver(edit queue, context, hand, until)
+  hand = following
+  (context, was_empty)
 }
 
 // Takes a core's first message of this priority, whose handler starts in the cycle `now`.
@@ -253,15 +332,27 @@ pub inline fn Common.start_first(
   priority: Priority,
   now: Cycle,
 ) -> Message {
+  proved require @is_sound() and @owns(state) and @is_next(state, priority, now)
+  proved require state.is_on_time(now, @inboxes.waiting) and state.has_ended_by(now)
+  claim @is_sound() and @owns(state) and @spares_all_but(state.index, old self)
+  claim every letter in @inboxes.waiting { (old @inboxes.waiting).has(letter) }
+  claim state.has_started(priority, old state) and state.is_on_time(now, @inboxes.waiting)
+  claim state.queues[1 - Int(priority)] == old state.queues[1 - Int(priority)]
+  claim state.queues[Int(priority)].is_empty() == (old state.queues[Int(priority)]).has_just_one()
+
+  proof queues_show_earliest(self, state)
+  spec before = @inboxes.waiting
   message = @inboxes.take_first(
     edit state.queues[Int(priority)],
     context_of(state.index, priority),
     state.id,
   )
+  prove every letter in @inboxes.waiting { before.has(letter) }
   @note_start(edit state, setup, message, now)
   message
 }
 
+// Every handler starts here, whichever way its core is being run.
 pub inline fn Common.note_start(
   edit self,
   edit state: State,
@@ -271,6 +362,15 @@ pub inline fn Common.note_start(
 ) {
   // A message is never handled before its arrival cycle.
   require message.arrival <= now
+
+  // It starts at its core's first chance, and ahead of no message that should go before it.
+  proved require message.receiver == state.id
+  proved require state.may_start(
+    letter_of(context_of(state.index, message.priority), message),
+    now,
+    @inboxes.waiting,
+  )
+  claim state.has_started(message.priority, old state) and state.queues == old state.queues
 
   Message { handler, priority, sender, sent, arrival, .. } = message
   state.has_handler[Int(priority)] = true
@@ -284,17 +384,40 @@ fn Common.record(edit self, core: u16, start: HandlerStart) { @starts[core].push
 
 // A core's message to itself may arrive inside the window in which it's sent.
 pub inline fn Common.send(edit self, edit sender: State, message: Message) {
+  proved require @is_sound() and @owns(sender) and message.sender == sender.id
+  proved require message.receiver == message.sender or @can_post(message)
+  claim @is_sound() and @owns(sender) and sender.has_handlers_of(old sender)
+  claim @has_posted(message, old self) and @spares_all_but(sender.index, old self)
+
   if message.receiver == message.sender { @hand_over(edit sender, message) } else { @post(message) }
 }
 
 // Sends a message that doesn't arrive before the calendar's `today`.
 pub inline fn Common.post(edit self, message: Message) {
+  proved require @is_sound() and @can_post(message)
+  claim @is_sound() and @has_posted(message, old self) and @today() == (old self).today()
+
   if message.arrival < @outbox_from { @receive(message) } else { @outbox.push(message) }
 }
 
 // The same, for a message to one of these cores.
 pub inline fn Common.receive(edit self, message: Message) {
-  context = context_of(message.receiver - @first_core, message.priority)
+  proved require @is_sound() and @has_core(message.receiver) and message.arrival >= @today()
+  claim @is_sound() and @has_posted(message, old self) and @today() == (old self).today()
+
+  @file(context_of(message.receiver - @first_core, message.priority), message)
+}
+
+inline fn Common.file(edit self, context: Context, message: Message) {
+  proved require @is_sound()
+    and context < 2 * @core_count
+    and priority_of(context) == message.priority
+
+  // Rule 4: no core has been let run through the cycle in which it arrives.
+  proved require message.arrival >= @today()
+  claim @is_sound() and @today() == (old self).today()
+  claim @inboxes.waiting == old @inboxes.waiting + [letter_of(context, message)]
+
   if message.priority == :urgent {
     @last_urgent_arrival = max(@last_urgent_arrival, message.arrival)
   }
@@ -304,12 +427,15 @@ pub inline fn Common.receive(edit self, message: Message) {
 
 // Gives a core a message that may be due already, if it hasn't missed its chance to start it.
 pub fn Common.hand_over(edit self, edit state: State, message: Message) {
-  if message.arrival >= @inboxes.calendar.today { return @receive(message) }
-  @inboxes.insert(
-    edit state.queues[Int(message.priority)],
-    context_of(state.index, message.priority),
-    message,
-  )
+  proved require @is_sound() and @owns(state)
+  claim @is_sound() and @owns(state) and state.has_handlers_of(old state)
+  claim @spares_all_but(state.index, old self)
+  claim @inboxes.waiting
+    == old @inboxes.waiting + [letter_of(context_of(state.index, message.priority), message)]
+
+  context = context_of(state.index, message.priority)
+  if message.arrival >= @inboxes.calendar.today { return @file(context, message) }
+  @inboxes.insert(edit state.queues[Int(message.priority)], context, message)
 }
 
 pub fn Common.note_fault(edit self, cycle: Cycle, core: u16, position: Int, cause: Cause) {

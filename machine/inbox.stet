@@ -214,7 +214,7 @@ pub inline fn Inboxes.pass_if_empty(edit self, cycle: Cycle) -> Bool {
 // Brings the calendar up to a cycle before which nothing arrives.
 pub inline fn Inboxes.skip_to(edit self, cycle: Cycle) {
   proved require @is_sound()
-  claim @is_sound() and @calendar.today == cycle
+  claim @is_sound() and @calendar.today == cycle >= old @calendar.today
 
   proof unfold @is_sound()
   if @calendar.take_next(cycle) != no_message { panic("a core ran past a message's arrival") }
@@ -231,7 +231,7 @@ pub proof fn begin_delivery(inboxes: Inboxes, until: Cycle) {
 // Returns the first message of the next chain that arrives before `until`, or else `no_message`.
 pub inline fn Inboxes.next_chain(edit self, until: Cycle) -> u32 {
   proved require @is_delivering(until) and @hand == no_message
-  claim @is_delivering(until) and @hand == result
+  claim @is_delivering(until) and @hand == result and @calendar.today >= old @calendar.today
   claim result != no_message or @calendar.today == until
 
   proof unfold @is_delivering(until)

@@ -1,7 +1,7 @@
 // Runs one core's handler, an instruction at a time.
 
 import ./calendar { Cycle }
-import ./core { Frame, Setup, State, Common, compose }
+import ./core { Frame, Setup, State, Common, compose, is_sent_by }
 import ./inbox { Message, Priority }
 import ./instruction { Instruction, register_count }
 import ./liveness { each_register }
@@ -29,15 +29,46 @@ pub inline fn run(
   until: Cycle,
   is_alone: Bool,
 ) -> (Cycle, Message?) {
+  proved require from <= until and state.has_handler[Int(priority)]
+  proved require is_alone or common.is_in_turn(state, setup.delays.links, from, until)
+  proved require is_alone or state.is_on_time(until, common.inboxes.waiting)
+  claim from <= result.0 <= until and state.has_run(priority, result.0, old state)
+  claim if is_alone {
+    common.has_mail_of(old common) and state.queues == old state.queues
+  } else {
+    common.is_sound()
+      and common.owns(state)
+      and common.spares_all_but(state.index, old common)
+      and state.is_on_time(result.0, common.inboxes.waiting)
+  }
+
+  claim if result.1 is some(message) {
+    state.has_handler[Int(priority)]
+      and is_sent_by(message, state.id, setup.delays.links, result.0 - 1, result.0)
+      and from < result.0
+  }
+
   code = setup.program.code[..]
   edit registers = frame.registers
   var now = from, stop = until, position = Int(frame.position), unsent: Message? = none
   loop {
+    invariant from <= now <= stop <= until and state.has_handlers_of(old state) and unsent is none
+    invariant if is_alone {
+      common.has_mail_of(old common) and state.queues == old state.queues
+    } else {
+      common.is_sound()
+        and common.owns(state)
+        and common.spares_all_but(state.index, old common)
+        and state.is_on_time(stop, common.inboxes.waiting)
+    }
+
     var pause: Pause = :out_of_time
 
     // This loop calls nothing, so that its variables stay in the host's registers.
     edit memories = common.memories
     while now < stop {
+      invariant from <= now <= stop and pause == :out_of_time
+
       step = code[position]
       var next = position + 1
       pause = :unusual
@@ -143,7 +174,7 @@ pub inline fn run(
       stop = min(stop, message.arrival)
     } else if pause == :ending
         or not run_unusual(edit common, state, edit registers, step, position, now - 1) {
-      state.has_handler[Int(priority)] = false
+      state.end_handler(priority, now)
       break
     }
 

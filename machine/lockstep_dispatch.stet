@@ -4,11 +4,12 @@ part of lockstep
 
 fn Lockstep.deliver(edit self, edit cores: Cores, now: Cycle) {
   edit ready = @ready[..]
-  var count = @ready_count
-  cores.deliver(now + 1, (edit state, context, was_empty) => {
+  var count = @ready_count, hand = cores.begin_delivery(now + 1)
+  loop {
+    (context, was_empty) = cores.deliver_next(edit hand, now + 1) else break
     ready[count] = context
-    count += Int(was_empty & (not state.has_handler[level_of(context)]))
-  })
+    count += Int(was_empty & (not cores.states[core_of(context)].has_handler[level_of(context)]))
+  }
 
   @ready_count = count
 }
@@ -113,7 +114,8 @@ fn end(
     context = ended.contexts[lane]
     edit state = cores.states[core_of(context)]
     state.cycles[level_of(context)] += now + 1
-    (state.has_handler[level_of(context)], state.is_in_cohort[level_of(context)]) = (false, false)
+    state.is_in_cohort[level_of(context)] = false
+    state.end_handler(priority_of(context), now + 1)
 
     has_urgent = not state.queues[Int(Priority.urgent)].is_empty()
     ready[total] = context_of(state.index, if has_urgent { :urgent } else { :normal })

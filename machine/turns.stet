@@ -2,7 +2,7 @@
 // machine whose busy cores are few, or are all at different instructions.
 
 import ./calendar { Cycle, end_of_time }
-import ./core { Cores, Frame, Setup, Common, State }
+import ./core { Cores, Frame, Setup, Common, State, only_blocked_are_due, queues_show_earliest }
 import ./inbox { Priority, context_of, core_of }
 import ./interpreter
 import ./links { Delay }
@@ -35,10 +35,36 @@ pub type Turns {
   awake_count: Size,
 }
 
+// Each core that has work is listed for a turn, and none is listed twice.
+pub spec fn Turns.lists(self, states: [State]) -> Bool {
+  @awake_count <= @awake.size and are_awake(@awake[..@awake_count], states)
+}
+
+spec fn are_awake(listed: [u16], states: [State]) -> Bool {
+  every core in listed { core < states.size } and every state in states {
+    listed.count_of(state.index) == Int(state.is_awake) and (state.is_awake or not state.is_busy())
+  }
+}
+
+pub proof fn idle_wants_no_start(turns: Turns, cores: Cores) {
+  require turns.lists(cores.states) and turns.is_idle()
+  claim cores.wants_no_start()
+}
+
 pub fn Turns.new(edit cores: Cores) -> Turns {
+  proved require cores.is_at(cores.common.today())
+  claim cores.is_like(old cores) and result.lists(cores.states)
+
   // The spare item lets a core be added without a branch.
   var awake = List<u16>.filled(cores.states.size + 1, 0)
-  for index, edit state in cores.states { (awake[index], state.is_awake) = (state.index, true) }
+  for index, edit state in cores.states {
+    invariant cores.is_like(old cores) and awake.size == cores.states.size + 1
+    invariant every done in 0..index { awake[done] == done and cores.states[done].is_awake }
+    invariant every core: u16 { awake[..index].count_of(core) == Int(core < index) }
+
+    (awake[index], state.is_awake) = (state.index, true)
+  }
+
   Turns { awake, awake_count: cores.states.size }
 }
 
@@ -54,12 +80,23 @@ pub fn Turns.run(
   until: Cycle,
   effort: Int,
 ) -> Cycle {
+  proved require cores.may_run(setup.delays.links, from, until) and @lists(cores.states)
+  claim cores.is_at(result) and @lists(cores.states) and from <= result <= max(from, until)
+
   turn = turn_length(setup)
   var clock = from
   while cores.common.tally.effort() < effort and cores.common.fault is none {
+    invariant cores.is_at(clock) and @lists(cores.states) and from <= clock <= max(from, until)
+
+    proof if @is_idle() {
+      idle_wants_no_start(self, cores)
+      only_blocked_are_due(cores)
+    }
+
     start = if @is_idle() { cores.common.inboxes.next_arrival() } else { clock }
     if start >= until { break }
 
+    prove cores.is_on_time(start)
     clock = window_end(start, turn, until)
     cores.common.tally.cycles += clock - start
     @deliver(edit cores, clock)
@@ -72,12 +109,24 @@ pub fn Turns.run(
 }
 
 inline fn Turns.deliver(edit self, edit cores: Cores, until: Cycle) {
+  proved require cores.is_sound() and @lists(cores.states) and until >= cores.common.today()
+  claim cores.is_sound() and @lists(cores.states) and cores.common.today() == until
+  claim cores.has_handlers_of(old cores)
+
   edit awake = @awake[..]
-  var count = @awake_count
-  cores.deliver(until, (edit state, _, _) => {
+  var count = @awake_count, hand = cores.begin_delivery(until)
+  loop {
+    invariant cores.is_delivering(until, hand) and cores.has_handlers_of(old cores)
+    invariant count <= awake.size and are_awake(awake[..count], cores.states)
+
+    (context, _) = cores.deliver_next(edit hand, until) else break
+    edit state = cores.states[core_of(context)]
+    spec listed = awake[..count]
+    spec was_awake = state.is_awake
     awake[count] = state.index
     count += Int(not replace(edit state.is_awake, true))
-  })
+    prove awake[..count] == if was_awake { listed } else { listed + [state.index] }
+  }
 
   @awake_count = count
 }
@@ -91,7 +140,19 @@ inline fn Turns.try_solo(
   from: Cycle,
   until: Cycle,
 ) -> Cycle {
+  proved require cores.is_in_window(setup.delays.links, from)
+    and @lists(cores.states)
+    and @awake_count == 1
+  proved require from < cores.common.today() <= until <= cores.common.outbox_from
+    and until < end_of_time
+  claim cores.is_in_window(setup.delays.links, result)
+    and @lists(cores.states)
+    and from <= result <= until
+  claim cores.common.today() == max(result, (old cores).common.today())
+
   first = @awake[0]
+  prove @awake[..1] == [first]
+  prove every state in cores.states { state.index == first or not state.is_awake }
   priority = solo.only_task(cores.states[first]) else return from
   due = min(cores.common.inboxes.next_arrival(), until)
   if due - cores.common.inboxes.calendar.today < shortest_solo { return from }
@@ -99,21 +160,52 @@ inline fn Turns.try_solo(
   cores.states[first].is_awake = false
   (last, reached) = solo.follow(edit cores, setup, first, priority, from, due)
   (@awake[0], cores.states[last].is_awake) = (last, true)
+  prove @awake[..1] == [last]
   reached
 }
 
 // Runs the cycles in `from..until`, which are too few for a message to pass between two cores.
 inline fn Turns.advance(edit self, edit cores: Cores, setup: Setup, from: Cycle, until: Cycle) {
   require until <= cores.common.inboxes.calendar.today
+  proved require cores.is_in_window(setup.delays.links, from) and @lists(cores.states)
+  proved require until == cores.common.today() < end_of_time
+  claim cores.is_at(until) and @lists(cores.states)
 
   edit awake = @awake[..]
   count = @awake_count
+  spec listed = awake[..count]
+  prove every letter in cores.common.inboxes.waiting {
+    cores.states[core_of(letter.context)].is_awake or letter.arrival >= until
+  } by {
+    queues_show_earliest(cores.common, cores.states[core_of(letter.context)])
+  }
+
   var kept = 0
   for index in 0..count {
+    // A core that has yet to take its turn is still at `from`.
+    invariant cores.is_sound() and cores.common.today() == until
+    invariant 0 <= kept <= index and count <= awake.size and awake[index..count] == listed[index..]
+    invariant every core in awake[..kept] { core < cores.states.size }
+    invariant every state in cores.states {
+      turns_left = listed[index..].count_of(state.index)
+      awake[..kept].count_of(state.index) + turns_left == Int(state.is_awake)
+        and (state.is_awake or not state.is_busy())
+        and state.has_ended_by(if turns_left > 0 { from } else { until })
+    }
+
+    invariant every letter in cores.common.inboxes.waiting {
+      core = core_of(letter.context)
+      cores.states[core].chance_for(letter)
+        >= if listed[index..].count_of(core) > 0 { from } else { until }
+    }
+
+    spec done = awake[..kept]
+    prove listed[index..] == [awake[index]] + listed[index + 1..]
     edit state = cores.states[awake[index]]
     state.is_awake = take_turn(edit cores.common, edit state, edit cores.frames, setup, from, until)
     awake[kept] = state.index
     kept += Int(state.is_awake)
+    prove awake[..kept] == if state.is_awake { done + [state.index] } else { done }
   }
 
   @awake_count = kept
@@ -154,8 +246,22 @@ inline fn take_turn(
   from: Cycle,
   until: Cycle,
 ) -> Bool {
+  proved require common.is_in_turn(state, setup.delays.links, from, until)
+    and from <= until < end_of_time
+  proved require state.is_on_time(from, common.inboxes.waiting) and state.has_ended_by(from)
+  claim common.is_sound() and common.owns(state) and common.spares_all_but(state.index, old common)
+  claim state.is_on_time(until, common.inboxes.waiting) and state.has_ended_by(until)
+  claim state.index == old state.index and (result or not state.is_busy())
+
   var now = from
   loop {
+    invariant common.is_sound()
+      and common.owns(state)
+      and common.spares_all_but(state.index, old common)
+    invariant state.is_on_time(now, common.inboxes.waiting) and state.has_ended_by(now)
+    invariant state.index == old state.index and from <= now <= until
+
+    proof queues_show_earliest(common, state)
     normal_ready = ready_from(common, state, :normal)
 
     // The usual case is written apart, so that it's compiled for one priority.
@@ -191,11 +297,24 @@ inline fn run_stretch(
   from: Cycle,
   until: Cycle,
 ) -> Cycle {
+  proved require common.is_in_turn(state, setup.delays.links, from, until) and from < until
+  proved require state.is_on_time(from, common.inboxes.waiting) and state.has_ended_by(from)
+  proved require state.has_handler[Int(priority)] or common.is_next(state, priority, from)
+
+  // A normal handler stops by the cycle in which an urgent message arrives.
+  proved require priority == :urgent
+    or (not state.has_handler[Int(Priority.urgent)]
+      and until <= common.inboxes.front_of(state.queues[Int(Priority.urgent)]))
+  claim common.is_sound() and common.owns(state) and common.spares_all_but(state.index, old common)
+  claim state.is_on_time(result, common.inboxes.waiting) and state.has_ended_by(result)
+  claim state.index == old state.index and from <= result <= until
+
   edit frame = frames[context_of(state.index, priority)]
   if not state.has_handler[Int(priority)] {
     interpreter.start(edit frame, setup, common.start_first(edit state, setup, priority, from))
   }
 
+  proof queues_show_earliest(common, state)
   (now, _) = interpreter.run(
     edit common,
     edit state,
