@@ -9,9 +9,15 @@ simd fn Lockstep.run_cohorts(
   now: Cycle,
   horizon: Cycle,
 ) {
+  proved require @has_dispatched(cores, setup.delays.links, now)
+  proved require may_run_ahead(cores.common, setup.delays.links, now, horizon)
+  claim @has_dispatched(cores, setup.delays.links, now)
+
   @cohorts.take_due(now, edit @running)
   cores.common.tally.steps += @running.size
   for index in 0..@running.size {
+    invariant @has_dispatched(cores, setup.delays.links, now)
+
     @run_cohort(edit cores, setup, @running[index], now, horizon)
   }
 }
@@ -25,6 +31,12 @@ inline fn Lockstep.run_cohort(
   from: Cycle,
   horizon: Cycle,
 ) {
+  proved require @has_dispatched(cores, setup.delays.links, from) and from < horizon
+  claim @has_dispatched(cores, setup.delays.links, from)
+
+  // Neither the cohort nor any part of it is taken past `horizon`.
+  claim before Cohorts.schedule(cycle: then) { from <= then <= horizon }
+
   edit cohort = @cohorts.all[id]
   size = Int(cohort.size)
   if size == 0 { return @cohorts.disband(id) }
@@ -33,6 +45,8 @@ inline fn Lockstep.run_cohort(
   edit scratch = @scratch
   var position = cohort.position, now = from
   loop {
+    invariant @has_dispatched(cores, setup.delays.links, from) and from <= now < horizon
+
     step = setup.program.code[position]
     var next = position + 1, taken = 0
     match step.operation {
@@ -164,13 +178,27 @@ simd fn send(
   now: Cycle,
   edit faults: block.Faults,
 ) {
+  spec today = (old cores).common.today()
+
+  proved require cores.is_at(today)
+    and today <= now + 1
+    and cores.common.is_sealed(setup.delays.links, now)
+  claim cores.is_at(today) and are_alike(cores.states, old cores.states)
+
   for number, from in blocks {
+    invariant cores.is_at(today) and are_alike(cores.states, old cores.states)
+
     count = min(size - number * lane_count, lane_count)
     (receivers, holds) = (from.registers[step.a], from.registers[step.c])
 
     // The delays are looked up first, so that the host can wait for several at once.
     var delays = [u32(0); lane_count]
     for lane in 0..count {
+      invariant are_alike(cores.states, old cores.states) and cores.is_at(today)
+      invariant every done in 0..lane {
+        receivers[done] >= setup.core_count or from.contexts[done] / 2 < cores.states.size
+      }
+
       invariant every done in 0..lane {
         receivers[done] >= setup.core_count
           or setup.delays.links.has_delay(
@@ -187,6 +215,8 @@ simd fn send(
     }
 
     for lane in 0..count {
+      invariant cores.is_at(today)
+
       (context, receiver) = (from.contexts[lane], receivers[lane])
       if receiver >= setup.core_count {
         faults.push((context, :no_such_core(receiver)))
