@@ -6,8 +6,9 @@
 
 import ./calendar { Cycle, end_of_time }
 import ./core { Core, Cores, Setup }
-import ./group { Group, Mail }
+import ./group { Group, Mail, is_blank, is_in_time }
 import ./layout { Layout }
+import ./links { Links }
 import ./memory
 import ./report { Fault, Report }
 import ./turns { window_end }
@@ -21,15 +22,46 @@ pub type Crew {
   pub readonly next_event: Cycle,
 }
 
+// What holds between windows: no group has run the cycle `next_event`, none has anything to start
+// before it, and no message that has yet to change hands arrives before it.
+spec fn Crew.is_between_windows(self) -> Bool {
+  @groups.size == @layout.group_count
+    and @posted.size == @groups.size
+    and every index, each in @groups {
+      each.fits(@layout, index) and each.waits_for(@next_event) and is_blank(each.mail())
+    }
+    and every mail in @posted {
+      is_in_time(mail, @layout, @next_event) and (@groups.size > 1 or is_blank(mail))
+    }
+}
+
+pub spec fn Crew.is_sound(self, network: Links) -> Bool {
+  @layout.suits(network) and @is_between_windows()
+}
+
 // A machine in its first cycle.
 pub fn Crew.new(take layout: Layout, setup: Setup) -> Crew {
+  proved require layout.suits(setup.delays.links)
+  claim result.is_sound(setup.delays.links)
+
   Crew.of(List.filled_by(setup.core_count, id => Core(u16(id), setup.program)), layout, setup, 0)
 }
 
 // Takes cores that have run every cycle before `now`.
 fn Crew.of(take cores: List<Core>, take layout: Layout, setup: Setup, now: Cycle) -> Crew {
+  require cores.size == layout.group_of.size
+  proved require layout.suits(setup.delays.links)
+  claim result.is_sound(setup.delays.links) and result.next_event == now
+
   var groups = List<Group>()
   for index in reverse 0..layout.group_count {
+    invariant cores.size == layout.first_core(index) and groups.size == layout.group_count - index
+    invariant every done, each in groups {
+      each.fits(layout, layout.group_count - 1 - done)
+        and each.waits_for(now)
+        and is_blank(each.mail())
+    }
+
     members = if index == 0 { cores.take() } else { cores.split_off(layout.first_core(index)) }
     groups.push(Group(index, layout, members, setup, now))
   }
@@ -41,20 +73,58 @@ fn Crew.of(take cores: List<Core>, take layout: Layout, setup: Setup, now: Cycle
 
 // Runs one window. A group that has all the cores needs none, and runs for a while instead.
 pub fn Crew.advance(edit self, setup: Setup, limit: Cycle) fails Fault {
+  proved require @is_sound(setup.delays.links) and @next_event < limit < end_of_time
+  claim if succeeds { @is_sound(setup.delays.links) }
+
   if @groups.size == 1 {
-    @groups[0].run_stint(setup, limit)
+    @groups[0].advance_alone(setup, @layout, limit)
+    @post_mail(@groups[0].next_event)
   } else {
-    (posted, layout) = (@posted[..], @layout)
-    until = window_end(@next_event, layout.window, limit)
-    @groups.parallel_each((_, edit each) => {
-      each.collect(posted)
-      each.advance(setup, layout, until)
+    (posted, layout, from) = (@posted[..], @layout, @next_event)
+    until = window_end(from, layout.window, limit)
+    @groups.parallel_each((index, edit each) => {
+      invariant every done in 0..index { has_run(@groups[done], layout, done, until) }
+      invariant every later in index..@groups.size {
+        identical(@groups[later], (old @groups)[later])
+      }
+
+      each.collect(posted, layout, from)
+      each.advance(setup, layout, from, until)
     })
+
+    @post_mail(until)
   }
+}
+
+// Whether a group has run its share of a window that ends at `until`, or has had a fault in it.
+spec fn has_run(each: Group, layout: Layout, index: Int, until: Int) -> Bool {
+  each.fits(layout, index)
+    and each.has_stopped_by(until)
+    and (each.fault() is not none or each.next_event >= until)
+    and is_in_time(each.mail(), layout, max(until, each.next_event))
+    and (layout.group_count > 1 or is_blank(each.mail()))
+}
+
+// Ends a window, and finds where the next one starts.
+fn Crew.post_mail(edit self, _until: Cycle) fails Fault {
+  proved require @groups.size == @layout.group_count and @posted.size == @groups.size
+  proved require every index, each in @groups { has_run(each, @layout, index, _until) }
+  claim if succeeds { @is_between_windows() }
 
   var first_fault: Fault? = none
   @next_event = end_of_time
   for index, edit each in @groups {
+    invariant @posted.size == @groups.size and (first_fault is not none or @next_event >= _until)
+    invariant every later in index..@groups.size { has_run(@groups[later], @layout, later, _until) }
+    invariant every done in 0..index {
+      @groups[done].fits(@layout, done)
+        and @groups[done].has_stopped_by(_until)
+        and @next_event <= @groups[done].next_event
+        and is_blank(@groups[done].mail())
+        and is_in_time(@posted[done], @layout, @groups[done].next_event)
+        and (@groups.size > 1 or is_blank(@posted[done]))
+    }
+
     each.post(edit @posted[index])
     @next_event = min(@next_event, each.next_event)
     if each.fault() is some(found) { first_fault = found.or_earlier(first_fault) }
@@ -65,15 +135,20 @@ pub fn Crew.advance(edit self, setup: Setup, limit: Cycle) fails Fault {
 
 // Divides the same cores in another way.
 pub fn Crew.regroup(take self, take layout: Layout, setup: Setup) -> Crew {
+  proved require @is_sound(setup.delays.links) and layout.suits(setup.delays.links)
+  claim result.is_sound(setup.delays.links) and result.next_event == @next_event
+
   now = @next_event
   var members = List<Core>()
   members.reserve_exact(setup.core_count)
-  for cores in take @into_cores() { members.append(cores.into_members()) }
+  for cores in take @into_cores(setup) { members.append(cores.into_members()) }
   Crew.of(members, layout, setup, now)
 }
 
 // Reports on a run that has finished or reached `max_cycles`.
 pub fn Crew.into_report(take self, setup: Setup, max_cycles: Cycle) -> Report {
+  proved require @is_sound(setup.delays.links)
+
   var summary = Report {
     ending: :finished,
     cycles: 0,
@@ -82,7 +157,7 @@ pub fn Crew.into_report(take self, setup: Setup, max_cycles: Cycle) -> Report {
     cores: [],
   }
 
-  for cores in take @into_cores() {
+  for cores in take @into_cores(setup) {
     pending = cores.common.inboxes.size()
     if pending > 0 or cores.states.any(state => state.has_handler.has(true)) {
       summary.ending = :cycle_limit
@@ -104,9 +179,18 @@ pub fn Crew.into_report(take self, setup: Setup, max_cycles: Cycle) -> Report {
 }
 
 // The last window's mail is still pending, so each group collects it first.
-fn Crew.into_cores(take self) -> List<Cores> {
+fn Crew.into_cores(take self, _setup: Setup) -> List<Cores> {
+  proved require @is_sound(_setup.delays.links)
+  claim every cores in result { cores.is_sound() }
+
   var groups = take @groups, cores = List<Cores>()
-  for edit each in groups { each.collect(@posted) }
-  for each in take groups { cores.push(each.into_cores()) }
+  for each in take groups {
+    invariant every done in cores { done.is_sound() }
+
+    var last = each
+    last.collect(@posted, @layout, @next_event)
+    cores.push(last.into_cores())
+  }
+
   cores
 }

@@ -1,7 +1,7 @@
 // The cores that one host thread advances. Groups share nothing but the mail between windows.
 
 import ./calendar { Cycle, end_of_time }
-import ./core { Core, Cores, Setup }
+import ./core { Core, Cores, Setup, only_blocked_are_due }
 import ./inbox { Message }
 import ./layout { Layout }
 import ./lockstep { Lockstep }
@@ -13,6 +13,21 @@ import ./turns { Turns, turn_length }
 pub type Mail = List<List<Message>>
 
 pub fn empty_mail(layout: Layout) -> Mail { List.filled(layout.group_count, []) }
+
+pub spec fn is_blank(mail: Mail) -> Bool {
+  every list in mail { list.size == 0 }
+}
+
+// Whether each message is in the list for its receiver's group, and none arrives before this cycle.
+pub spec fn is_in_time(mail: Mail, layout: Layout, cycle: Int) -> Bool {
+  every index, list in mail {
+    every message in list {
+      message.arrival >= cycle
+        and message.receiver < layout.group_of.size
+        and layout.group_of[message.receiver] == index
+    }
+  }
+}
 
 const most_patience = 256
 
@@ -33,6 +48,36 @@ pub type Group {
   pub readonly next_event: Cycle,
 }
 
+spec fn Group.is_sound(self) -> Bool {
+  @cores.is_at(@clock) and match @engine {
+    :turns(turns) => turns.lists(@cores.states)
+    :lockstep(lockstep) => lockstep.lists(@cores.states)
+  }
+}
+
+// Whether it has just the cores that the layout gives the group of this index.
+pub spec fn Group.fits(self, layout: Layout, index: Int) -> Bool {
+  @index == index
+    and every id, group in layout.group_of { @cores.common.has_core(id) == (group == index) }
+    and if layout.group_count == 1 {
+      @cores.common.outbox_from == end_of_time
+    } else {
+      @cores.common.outbox.size == 0
+    }
+}
+
+// Whether it hasn't run this cycle or any later one, and has nothing to start before it.
+pub spec fn Group.waits_for(self, cycle: Int) -> Bool {
+  @is_sound() and @clock <= cycle and @cores.is_on_time(cycle)
+}
+
+// Whether it has run no further than `until`, and has nothing to start before its `next_event`.
+pub spec fn Group.has_stopped_by(self, until: Int) -> Bool {
+  @is_sound() and @clock <= until and @cores.is_on_time(@next_event)
+}
+
+pub spec fn Group.mail(self) -> Mail { @outgoing }
+
 pub fn Group.new(
   index: Size,
   layout: Layout,
@@ -40,12 +85,18 @@ pub fn Group.new(
   setup: Setup,
   now: Cycle,
 ) -> Group {
+  proved require members.size == layout.first_core(index + 1) - layout.first_core(index)
+  claim result.fits(layout, index) and result.waits_for(now) and is_blank(result.mail())
+
   var cores = Cores(u16(layout.first_core(index)), members, setup, now)
   engine = Engine.turns(Turns(edit cores))
   Group { index, cores, engine, clock: now, outgoing: empty_mail(layout), next_event: now }
 }
 
 pub fn Group.into_cores(take self) -> Cores {
+  proved require @is_sound()
+  claim result.is_sound()
+
   if edit @engine is :lockstep(lockstep) { lockstep.finish(edit @cores, @clock) }
   take @cores
 }
@@ -61,19 +112,49 @@ pub fn Group.footprint(self) -> Int {
 }
 
 // Gives these cores their share of what every group sent in the last window.
-pub fn Group.collect(edit self, posted: [Mail]) {
+pub fn Group.collect(edit self, posted: [Mail], _layout: Layout, _now: Cycle) {
+  proved require @fits(_layout, @index) and @waits_for(_now)
+  proved require every mail in posted { is_in_time(mail, _layout, _now) }
+  claim @fits(_layout, @index) and @waits_for(_now)
+
   for mail in posted {
-    for message in mail[@index] { @cores.common.receive(message) }
+    invariant @waits_for(_now) and @cores.common.outbox == old @cores.common.outbox
+
+    for message in mail[@index] {
+      invariant @waits_for(_now) and @cores.common.outbox == old @cores.common.outbox
+
+      @cores.common.receive(message)
+    }
   }
 }
 
-// Runs these cores through every cycle before `until`. After a fault they all still run through its
-// cycle, so that the fault which is reported doesn't depend on which ran first.
-pub fn Group.advance(edit self, setup: Setup, layout: Layout, until: Cycle) {
-  @cores.common.outbox_from = until
+// Runs these cores through the cycles in `from..until`. After a fault they all still run through
+// its cycle, so that the fault which is reported doesn't depend on which ran first.
+pub fn Group.advance(edit self, setup: Setup, layout: Layout, from: Cycle, until: Cycle) {
+  proved require layout.suits(setup.delays.links) and layout.group_count > 1
+  proved require from < until <= from + layout.window and until < end_of_time
+  proved require @fits(layout, @index) and @waits_for(from) and is_blank(@outgoing)
+  claim @fits(layout, @index) and @has_stopped_by(until)
+  claim @fault() is not none or @next_event >= until
+
+  // Rule 4: nothing that it sent to another group arrives in this window.
+  claim is_in_time(@outgoing, layout, max(until, @next_event))
+
+  @cores.common.inboxes.skip_to(from)
+  (@clock, @cores.common.outbox_from) = (from, until)
+  prove @cores.common.is_sealed(setup.delays.links, from)
   @next_event = @next_busy_cycle()
-  while @next_event < until and @cores.common.fault is none { @run_stint(setup, until) }
+  while @next_event < until and @cores.common.fault is none {
+    invariant @has_stopped_by(until) and @clock >= from
+
+    @run_stint(setup, until)
+  }
+
+  spec idle_until = @next_event
   for message in @cores.common.outbox {
+    invariant min(until, idle_until) <= @next_event <= idle_until
+    invariant is_in_time(@outgoing, layout, max(until, @next_event))
+
     @next_event = min(@next_event, message.arrival)
     @outgoing[layout.group_of[message.receiver]].push(message)
   }
@@ -81,8 +162,22 @@ pub fn Group.advance(edit self, setup: Setup, layout: Layout, until: Cycle) {
   @cores.common.outbox.clear()
 }
 
+// Runs a group that has all the cores, and so needs no window, for a while.
+pub fn Group.advance_alone(edit self, setup: Setup, _layout: Layout, limit: Cycle) {
+  proved require _layout.suits(setup.delays.links) and _layout.group_count == 1
+  proved require @fits(_layout, 0) and @is_sound() and @clock <= limit and limit < end_of_time
+  claim @fits(_layout, 0) and @has_stopped_by(min(limit, @next_event))
+
+  @run_stint(setup, limit)
+}
+
 // Runs up to `until`, or for long enough to judge the engine and to pay for changing it.
-pub fn Group.run_stint(edit self, setup: Setup, until: Cycle) {
+fn Group.run_stint(edit self, setup: Setup, until: Cycle) {
+  proved require @is_sound()
+    and @cores.may_run(setup.delays.links, @clock, until)
+    and @clock <= until
+  claim @has_stopped_by(min(until, @next_event)) and @clock >= old @clock
+
   patience = if @engine is :turns(_) { @patience } else { 1 }
   effort = 200 * patience * (@cores.states.size + setup.program.code.size)
   before = @cores.common.tally
@@ -100,6 +195,9 @@ pub fn Group.run_stint(edit self, setup: Setup, until: Cycle) {
 }
 
 fn Group.choose_engine(edit self, setup: Setup) {
+  proved require @is_sound()
+  claim @is_sound() and @cores.is_like(old @cores)
+
   tally = replace(edit @cores.common.tally, Tally {})
   if edit @engine is :lockstep(lockstep) and tally.beats_turns(turn_length(setup)) {
     lockstep.trim()
@@ -113,6 +211,9 @@ fn Group.choose_engine(edit self, setup: Setup) {
 }
 
 pub fn Group.change_engine(edit self, setup: Setup) {
+  proved require @is_sound()
+  claim @is_sound() and @cores.is_like(old @cores)
+
   if edit @engine is :lockstep(lockstep) {
     lockstep.finish(edit @cores, @clock)
     @engine = :turns(Turns(edit @cores))
@@ -122,16 +223,23 @@ pub fn Group.change_engine(edit self, setup: Setup) {
 }
 
 fn Group.next_busy_cycle(self) -> Cycle {
+  proved require @is_sound()
+  claim result >= @clock and @cores.is_on_time(result)
+
   is_idle = match @engine {
     :turns(turns) => turns.is_idle()
     :lockstep(lockstep) => lockstep.is_idle()
   }
 
+  prove if is_idle { @cores.wants_no_start() }
+  proof if is_idle { only_blocked_are_due(@cores) }
   if is_idle { @cores.common.inboxes.next_arrival() } else { @clock }
 }
 
 // Puts what was just sent in the place of the last window's mail, which every group has collected.
 pub fn Group.post(edit self, edit slot: Mail) {
+  claim slot == old @outgoing and is_blank(@outgoing)
+
   swap(edit @outgoing, edit slot)
   for edit collected in @outgoing { collected.clear() }
 }

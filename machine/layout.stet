@@ -12,6 +12,17 @@ pub type Layout {
   // The shortest delay between two cores in different groups.
   pub readonly window: Delay,
 }
+  claim @group_count >= 1 and every group in @group_of { group < @group_count }
+  claim every later in 0..@group_of.size {
+    every id in 0..later { @group_of[id] <= @group_of[later] }
+  }
+
+// Whether its window is no longer than any of this machine's delays between two of its groups.
+pub spec fn Layout.suits(self, network: Links) -> Bool {
+  @group_of.size == network.rows.size and every sender in 0..network.rows.size {
+    is_safe(@window, network.rows[sender], @group_of[sender], @group_of)
+  }
+}
 
 spec fn is_safe(window: Int, row: [Delay], group: u8, group_of: [u8]) -> Bool {
   every receiver in 0..min(row.size, group_of.size) {
@@ -21,16 +32,23 @@ spec fn is_safe(window: Int, row: [Delay], group: u8, group_of: [u8]) -> Bool {
 
 pub fn Layout.new(network: Links, group_count: Size) -> Layout {
   require 1 <= group_count <= min(network.core_count(), most_groups)
-  claim every sender in 0..network.rows.size {
-    is_safe(result.window, network.rows[sender], result.group_of[sender], result.group_of)
-  }
+  claim result.suits(network)
 
   core_count = network.core_count()
   group_of = List.filled_by(core_count, id => u8(id * group_count / core_count))
+  prove every later in 0..core_count {
+    every id in 0..later {
+      id * group_count / core_count <= later * group_count / core_count
+    }
+  }
+
   Layout { group_count, window: shortest_between_groups(network.rows, group_of), group_of }
 }
 
 pub fn Layout.first_core(self, group: Int) -> Int {
+  claim 0 <= result <= @group_of.size
+    and every id, each in @group_of { (each < group) == (id < result) }
+
   @group_of.partition_point(each => each < group)
 }
 

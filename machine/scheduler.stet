@@ -3,7 +3,6 @@
 // Threads meet after every window, which takes longer than the window does if few cores are busy.
 // So a run begins with one group, and its cores are divided again as their work grows and shrinks.
 
-import ./calendar { Cycle }
 import ./core { Setup }
 import ./crew { Crew }
 import ./layout { Layout, most_groups }
@@ -25,6 +24,9 @@ pub fn run(setup: Setup, max_cycles: CycleCount, threads: Int) -> Report fails F
   var team = Crew(Layout(setup.delays.links, 1), setup)
   var layouts = Map<Int, Layout>(), patience = 1
   loop {
+    invariant team.is_sound(setup.delays.links)
+    invariant every _, known in layouts { known.suits(setup.delays.links) }
+
     work = run_for(edit team, setup, max_cycles, patience * regrouping_effort(team))
     if team.next_event >= max_cycles { break }
 
@@ -39,12 +41,22 @@ pub fn run(setup: Setup, max_cycles: CycleCount, threads: Int) -> Report fails F
 }
 
 // Stops sooner if the run finishes or reaches `max_cycles`.
-fn run_for(edit team: Crew, setup: Setup, max_cycles: Cycle, effort: Int) -> Workload fails Fault {
+fn run_for(edit team: Crew, setup: Setup, max_cycles: CycleCount, effort: Int) -> Workload
+    fails Fault {
+  proved require team.is_sound(setup.delays.links)
+  claim if succeeds { team.is_sound(setup.delays.links) }
+
   start = team.next_event
   var work = Workload {}
   while team.next_event < max_cycles and work.effort < effort {
+    invariant team.is_sound(setup.delays.links)
+
     team.advance(setup, max_cycles)
-    for edit group in team.groups { work.add(replace(edit group.workload, Workload {})) }
+    for edit group in team.groups {
+      invariant team.is_sound(setup.delays.links)
+
+      work.add(replace(edit group.workload, Workload {}))
+    }
   }
 
   Workload { ..work, elapsed_cycles: team.next_event - start }
@@ -54,8 +66,14 @@ fn regrouping_effort(team: Crew) -> Int { 100_000 + team.groups.sum(group => gro
 
 // `known` keeps the layouts that have been worked out, since each takes a pass over the delays.
 fn best_layout(edit known: Map<Int, Layout>, setup: Setup, work: Workload, most: Size) -> Layout {
+  proved require every _, each in known { each.suits(setup.delays.links) }
+  claim result.suits(setup.delays.links)
+    and every _, each in known { each.suits(setup.delays.links) }
+
   var count = most
   loop {
+    invariant every _, each in known { each.suits(setup.delays.links) }
+
     candidate = known.get_or_insert_by(count, () => Layout(setup.delays.links, count))
     if count == 1 or work.is_worth(count, candidate.window) { return candidate }
     count /= 2

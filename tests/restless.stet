@@ -22,14 +22,18 @@ pub fn run_restlessly(
   network = Links.from_table(experiment.delays)
   setup = Setup(Program.decode(experiment.bytes), network, experiment.memory_size, records_starts)
   most = min(groups, network.core_count())
-  var team = Crew(Layout(network, most), setup)
+  var team = Crew(Layout(setup.delays.links, most), setup)
   while team.next_event < max_cycles {
+    invariant team.is_sound(setup.delays.links)
+
     now = team.next_event
     if now > 0 and rng.below(10) == 0 {
-      team = team.regroup(Layout(network, 1 + rng.below(most)), setup)
+      team = team.regroup(Layout(setup.delays.links, 1 + rng.below(most)), setup)
     }
 
     for edit group in team.groups {
+      invariant team.is_sound(setup.delays.links)
+
       if rng.below(3) == 0 { group.change_engine(setup) }
     }
 
