@@ -42,3 +42,21 @@ test "each handler keeps its registers and its path, however cohorts part and me
     }
   }
 }
+
+test "trimming frees the blocks that handlers have left, and keeps those that they're in" {
+  var cohorts = Cohorts(200, live), frame = Frame {}
+  for context in 0..u32(400) by 2 {
+    frame.registers[1] = context
+    cohorts.add_frame(context, frame, 0)
+  }
+
+  // A cohort that has shrunk keeps its blocks, so these stand for many that have.
+  cohorts.all[0].blocks.grow_to(200, Block {})
+  for context in 0..u32(366) by 2 { cohorts.remove(context, edit frame, 0) }
+  cohorts.trim()
+  expect cohorts.all[0].blocks.size == 2
+  for context in 366..u32(400) by 2 {
+    cohorts.remove(context, edit frame, 0)
+    expect frame.registers[1] == context
+  }
+}

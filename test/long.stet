@@ -37,5 +37,9 @@ fn main() -> u8 {
     verdicts.push(agrees("relay", Experiment.relay(seed, 8).with_long_delays(seed), 200_000, seed))
   }
 
+  for seed in 0..3000 {
+    verdicts.push(agrees("noise", Experiment.noise(seed, 1 + seed % 40), 300, seed))
+  }
+
   if verdicts.has(false) { 1 } else { 0 }
 }

@@ -57,6 +57,17 @@ test "a run that doesn't record starts agrees with the plain machine" (
   _ = expect_agreement(Experiment.relay(seed, cores), 500, seed)
 }
 
+test "any program that's accepted runs as on the plain machine, or has the same fault" {
+  set_time_limit(120s)
+  var ran = 0, faulted = 0
+  for seed in 0..300 {
+    result = expect_agreement(Experiment.noise(seed, 1 + seed % 19), 120, seed)
+    if result is :ran(_) { ran += 1 } else { faulted += 1 }
+  }
+
+  expect ran >= 50 and faulted >= 50
+}
+
 test "memories that spread out during a run agree with the plain machine" {
   set_time_limit(120s)
   var beyond_packed = 0, faulted = 0

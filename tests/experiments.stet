@@ -94,6 +94,41 @@ pub fn Experiment.sprawl(seed: Int, core_count: Size) -> Experiment {
   Experiment { bytes, delays: random_delays(edit rng, core_count), memory_size }
 }
 
+// Program bytes that no assembler wrote. Any instruction may follow any other, `ret` may go
+// anywhere, and the fields that an instruction doesn't use aren't 0.
+pub fn Experiment.noise(seed: Int, core_count: Size) -> Experiment {
+  var rng = random.new(seed), bytes = copy "KLC1".bytes
+  code_size = 8 + rng.below(40)
+  for count in [handler_count, code_size, 0] { bytes.put_le32(u32(count)) }
+  for handler in 0..handler_count {
+    bytes.put_le32(u32(handler * rng.below(code_size) % code_size))
+  }
+
+  for position in 0..code_size {
+    // Each core first reads its number, so that their paths differ.
+    opcode = if position == 0 { 28 } else if position == code_size - 1 { 0 } else { rng.below(31) }
+    var (a, b, c) = (1 + rng.below(7), rng.below(8), rng.below(8)), number = rng.below(1 << 32)
+
+    // Most addresses, receivers and holds are kept small, so that not every run ends in a fault.
+    is_tame = rng.below(8) > 0
+    match opcode {
+      1..=4 => if is_tame { number %= 3 }
+      13..=16 => if is_tame { (c, number) = (0, number % 29) }
+      17..=24 => number %= code_size
+      26 | 27 => {
+        number %= handler_count
+        if is_tame { (a, c) = (5 * rng.below(2), 0) }
+      }
+      else => {}
+    }
+
+    bytes.extend([u8(opcode), u8(a), u8(b), u8(c)])
+    bytes.put_le32(u32(number))
+  }
+
+  Experiment { bytes, delays: random_delays(edit rng, core_count) }
+}
+
 // The same program, with delays around the longest wait of a cohort, the longest turn, and one or
 // more laps of the calendar. Half of these machines also have some very short links.
 pub fn Experiment.with_long_delays(self, seed: Int) -> Experiment {
