@@ -39,6 +39,8 @@ pub fn Setup.new(
   memory_size: Size,
   records_starts: Bool,
 ) -> Setup {
+  claim result.delays.links == network and result.core_count == network.rows.size
+
   core_count = u32(network.core_count())
   live = live_registers(program)
   entries = program.entries.map(position => Entry { position, to_clear: live[position] & ~given })

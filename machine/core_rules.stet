@@ -317,3 +317,37 @@ pub proof fn only_blocked_are_due(cores: Cores) {
     queues_show_earliest(cores.common, cores.states[core_of(letter.context)])
   }
 }
+
+// The harm that the dispatch rule is there to prevent, in a partner's words. `rival` is any other
+// message that's waiting for the same core.
+pub proof fn no_start_is_unfair(
+  state: State,
+  started: Letter,
+  now: Cycle,
+  waiting: [Letter],
+  rival: Letter,
+) {
+  require state.may_start(started, now, waiting)
+  require waiting.has(rival) and core_of(rival.context) == state.index
+
+  spec is_urgent = priority_of(started.context) == :urgent
+
+  // It has arrived, and it replaces no handler. Only an urgent one starts over a normal one.
+  claim started.arrival <= now
+  claim not state.has_handler[Int(Priority.urgent)]
+  claim is_urgent or not state.has_handler[Int(Priority.normal)]
+
+  // If it had to wait, then a handler ran or its group was formed just before.
+  claim now == started.arrival
+    or now == state.urgent_ended
+    or (not is_urgent and now == state.normal_ended)
+
+  // Nobody who's there is passed over.
+  claim if rival.arrival <= now and not is_urgent { priority_of(rival.context) == :normal }
+  claim if rival.context == started.context and rival.arrival <= started.arrival {
+    rival.arrival == started.arrival
+      and rival.contents.sender >= started.contents.sender
+      and (rival.contents.sender > started.contents.sender
+        or rival.contents.sent >= started.contents.sent)
+  }
+}

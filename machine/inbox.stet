@@ -26,6 +26,8 @@ pub data Message {
 pub type Context = u32 where it < 2 * max_cores
 
 pub inline fn context_of(core: u16, priority: Priority) -> Context {
+  claim core_of(result) == core and priority_of(result) == priority
+
   2 * u32(core) + u32(Int(priority))
 }
 
