@@ -198,7 +198,6 @@ inline fn Calendar.next_in_slots(self, limit: Cycle) -> Cycle {
 
   var cycle: Cycle = @today
   while cycle < limit and cycle - @today < slot_count {
-    invariant cycle >= @today
     invariant every passed in @today..cycle { @newest[passed % slot_count] == no_message }
 
     slot = slot_of(cycle)

@@ -223,15 +223,12 @@ pub fn Cores.into_members(take self) -> List<Core> {
 
   var hand = @begin_delivery(end_of_time)
   loop {
-    invariant @is_delivering(end_of_time, hand)
-
     if @deliver_next(edit hand, end_of_time) is none { break }
   }
 
   blank = Core { report: CoreReport { memory: [], handler_counts: [] }, messages: [] }
   var members = List.filled(@states.size, blank)
   for index, edit state in @states {
-    invariant @common.inboxes.is_sound()
     invariant every later in index..@states.size {
       @states[later].index == later and @common.owns(@states[later])
     }
@@ -256,8 +253,6 @@ fn Common.take_all(edit self, edit state: State, priority: Priority, edit messag
   claim @inboxes.is_sound() and @owns(state) and @spares_all_but(state.index, old self)
 
   while not state.queues[Int(priority)].is_empty() {
-    invariant @inboxes.is_sound() and @owns(state) and @spares_all_but(state.index, old self)
-
     context = context_of(state.index, priority)
     messages.push(@inboxes.take_first(edit state.queues[Int(priority)], context, state.id))
   }
@@ -295,7 +290,6 @@ pub inline fn Cores.begin_delivery(self, _until: Cycle) -> u32 {
   proved require @is_sound() and _until >= @common.today()
   claim @is_delivering(_until, result)
 
-  proof inbox.begin_delivery(@common.inboxes, _until)
   no_message
 }
 

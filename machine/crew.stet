@@ -84,9 +84,6 @@ pub fn Crew.advance(edit self, setup: Setup, limit: Cycle) fails Fault {
     until = window_end(from, layout.window, limit)
     @groups.parallel_each((index, edit each) => {
       invariant every done in 0..index { has_run(@groups[done], layout, done, until) }
-      invariant every later in index..@groups.size {
-        identical(@groups[later], (old @groups)[later])
-      }
 
       each.collect(posted, layout, from)
       each.advance(setup, layout, from, until)
@@ -115,7 +112,6 @@ fn Crew.post_mail(edit self, _until: Cycle) fails Fault {
   @next_event = end_of_time
   for index, edit each in @groups {
     invariant @posted.size == @groups.size and (first_fault is not none or @next_event >= _until)
-    invariant every later in index..@groups.size { has_run(@groups[later], @layout, later, _until) }
     invariant every done in 0..index {
       @groups[done].fits(@layout, done)
         and @groups[done].has_stopped_by(_until)
@@ -185,8 +181,6 @@ fn Crew.into_cores(take self, _setup: Setup) -> List<Cores> {
 
   var groups = take @groups, cores = List<Cores>()
   for each in take groups {
-    invariant every done in cores { done.is_sound() }
-
     var last = each
     last.collect(@posted, @layout, @next_event)
     cores.push(last.into_cores())

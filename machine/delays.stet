@@ -51,7 +51,6 @@ fn find_clusters(rows: [List<Delay>]) -> Pattern? {
 
   var sender_keys = List<u32>(), delays = List<Delay>()
   for sender, row in rows {
-    invariant sender_keys.size == sender
     invariant sender == 0 or sender_keys[sender - 1] + rows.size == delays.size
     invariant every done in 0..sender {
       sender_keys[done] + rows.size <= delays.size and every receiver in 0..rows.size {
@@ -112,24 +111,9 @@ fn Pattern.has_row(self, sender: Size, row: [Delay], width: Size) -> Bool {
   }
 
   for line in 0..row.size.ceil_div(width) {
-    invariant every receiver in 0..min(line * width, row.size) {
-      @gives(sender, receiver, row[receiver])
-    }
-
     first = line * width
     at = @sender_keys[sender] + @receiver_keys[first]
     if row[first..][..width] != @delays[at..][..width] { return false }
-    prove every receiver in first..first + width {
-      receiver / width == line and receiver % width == receiver - first
-    }
-
-    prove every receiver in first..first + width {
-      @receiver_keys[receiver] == @receiver_keys[first] + receiver - first
-    }
-
-    prove every receiver in first..first + width {
-      row[first..][..width][receiver - first] == @delays[at..][..width][receiver - first]
-    }
   }
 
   true

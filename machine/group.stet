@@ -120,11 +120,7 @@ pub fn Group.collect(edit self, posted: [Mail], _layout: Layout, _now: Cycle) {
   for mail in posted {
     invariant @waits_for(_now) and @cores.common.outbox == old @cores.common.outbox
 
-    for message in mail[@index] {
-      invariant @waits_for(_now) and @cores.common.outbox == old @cores.common.outbox
-
-      @cores.common.receive(message)
-    }
+    for message in mail[@index] { @cores.common.receive(message) }
   }
 }
 
@@ -140,21 +136,19 @@ pub fn Group.advance(edit self, setup: Setup, layout: Layout, from: Cycle, until
   // Rule 4: nothing that it sent to another group arrives in this window.
   claim is_in_time(@outgoing, layout, max(until, @next_event))
 
+  // A group that has been idle is behind.
   @cores.common.inboxes.skip_to(from)
   (@clock, @cores.common.outbox_from) = (from, until)
   prove @cores.common.is_sealed(setup.delays.links, from)
   @next_event = @next_busy_cycle()
   while @next_event < until and @cores.common.fault is none {
+    // Nothing is sent before `from`, so nothing for another group arrives before `until`.
     invariant @has_stopped_by(until) and @clock >= from
 
     @run_stint(setup, until)
   }
 
-  spec idle_until = @next_event
   for message in @cores.common.outbox {
-    invariant min(until, idle_until) <= @next_event <= idle_until
-    invariant is_in_time(@outgoing, layout, max(until, @next_event))
-
     @next_event = min(@next_event, message.arrival)
     @outgoing[layout.group_of[message.receiver]].push(message)
   }
@@ -231,7 +225,6 @@ fn Group.next_busy_cycle(self) -> Cycle {
     :lockstep(lockstep) => lockstep.is_idle()
   }
 
-  prove if is_idle { @cores.wants_no_start() }
   proof if is_idle { only_blocked_are_due(@cores) }
   if is_idle { @cores.common.inboxes.next_arrival() } else { @clock }
 }

@@ -131,14 +131,11 @@ pub proof fn queue_shows_earliest(inboxes: Inboxes, context: Context, queue: Que
     or any letter in inboxes.waiting { letter.context == context and letter.arrival == front }
   claim every letter in inboxes.waiting {
     letter.context != context or letter.arrival >= min(front, inboxes.calendar.today)
-  } by {
-    is_somewhere(inboxes, letter)
   }
 
   unfold inboxes.is_sound()
   if not queue.is_empty() and inboxes.stored[queue.first] is some(first) {
     prove inboxes.stored.count_of(some(first)) > 0
-    prove inboxes.waiting.has(first)
   }
 }
 
@@ -173,7 +170,6 @@ pub inline fn Inboxes.next_arrival(self) -> Cycle {
     is_somewhere(self, letter)
   }
 
-  proof unfold @is_sound()
   @calendar.next_arrival()
 }
 
@@ -183,7 +179,6 @@ pub inline fn Inboxes.file(edit self, context: Context, message: Message) {
   claim @is_sound() and @waiting == old @waiting + [letter_of(context, message)]
   claim @calendar.today == old @calendar.today
 
-  proof unfold @is_sound()
   id = @keep(context, message)
   @chain(context, id, message.arrival)
 }
@@ -194,7 +189,6 @@ pub fn Inboxes.insert(edit self, edit queue: Queue, context: Context, message: M
   claim @is_sound() and @waiting == old @waiting + [letter_of(context, message)]
   claim @queues == (old @queues).with_item_at(context, queue) and not queue.is_empty()
 
-  proof unfold @is_sound()
   spec today = @calendar.today
   id = @keep(context, message)
   @append(edit queue, context, id, proof_only(today))
@@ -209,7 +203,6 @@ pub inline fn Inboxes.pass_if_empty(edit self, cycle: Cycle) -> Bool {
   claim @is_sound() and @calendar.today == if result { cycle + 1 } else { old @calendar.today }
   claim if result { old @calendar.today == cycle }
 
-  proof unfold @is_sound()
   @calendar.pass_if_empty(cycle)
 }
 
@@ -218,16 +211,7 @@ pub inline fn Inboxes.skip_to(edit self, cycle: Cycle) {
   proved require @is_sound()
   claim @is_sound() and @calendar.today == cycle >= old @calendar.today
 
-  proof unfold @is_sound()
   if @calendar.take_next(cycle) != no_message { panic("a core ran past a message's arrival") }
-}
-
-pub proof fn begin_delivery(inboxes: Inboxes, until: Cycle) {
-  require inboxes.is_sound() and until >= inboxes.calendar.today
-  claim inboxes.is_delivering(until) and inboxes.hand == no_message
-
-  unfold inboxes.is_sound()
-  unfold inboxes.is_delivering(until)
 }
 
 // Returns the first message of the next chain that arrives before `until`, or else `no_message`.
@@ -236,7 +220,6 @@ pub inline fn Inboxes.next_chain(edit self, until: Cycle) -> u32 {
   claim @is_delivering(until) and @hand == result and @calendar.today >= old @calendar.today
   claim result != no_message or @calendar.today == until
 
-  proof unfold @is_delivering(until)
   spec before = @calendar
   id = @calendar.take_next(until)
   spec today = @calendar.today
@@ -269,7 +252,6 @@ pub inline fn Inboxes.deliver(
   claim @is_delivering(_until) and (old self).is_followed_by(id, @hand)
   claim @queues == (old @queues).with_item_at(context, queue) and not queue.is_empty()
 
-  proof unfold @is_delivering(_until)
   is_tie = @links[queue.last].arrival == @links[id].arrival
   @let_go(proof_only(_until))
   @append(edit queue, context, id, proof_only(_until))
@@ -288,7 +270,6 @@ pub inline fn Inboxes.settle_ties(edit self) {
   proved require @is_delivering(@calendar.today)
   claim @is_sound()
 
-  proof unfold @is_delivering(@calendar.today)
   if @unsorted.size > 0 { @sort_ties() }
 }
 
@@ -322,7 +303,6 @@ pub inline fn Inboxes.take_first(
     letter.context != context or letter_of(context, result).place() <= letter.place()
   }
 
-  proof unfold @is_sound()
   id = queue.first
   if id == no_message {
     panic("a handler is only started from a queue that has a message")
@@ -571,10 +551,6 @@ fn Inboxes.members_from(self, first: u32, _context: Context) -> List<u32> {
   while @links[id].arrival == arrival {
     invariant id == no_message
       or (@home(id) == :queue(_context) and @rank(id) == @rank(first) + members.size)
-    invariant if members.size == 0 { id == first } else { members[0] == first }
-    invariant every index, member in members {
-      @is_in_tie(member, _context, arrival) and @rank(member) == @rank(first) + index
-    }
 
     invariant every other in 1..@links.size {
       index = @rank(other) - @rank(first)

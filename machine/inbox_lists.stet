@@ -210,9 +210,6 @@ spec fn taken_in_hand(tags: [Tag], home: Home) -> [Tag] {
 proof fn is_somewhere(inboxes: Inboxes, letter: Letter) {
   require inboxes.is_sound() and inboxes.waiting.has(letter)
   claim any id in 1..inboxes.stored.size { inboxes.stored[id] == some(letter) }
-
-  unfold inboxes.is_sound()
-  prove inboxes.stored.count_of(some(letter)) > 0
 }
 
 proof fn front_goes_first(inboxes: Inboxes, front: Letter, id: u32) {

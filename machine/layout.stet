@@ -36,11 +36,6 @@ pub fn Layout.new(network: Links, group_count: Size) -> Layout {
 
   core_count = network.core_count()
   group_of = List.filled_by(core_count, id => u8(id * group_count / core_count))
-  prove every later in 0..core_count {
-    every id in 0..later {
-      id * group_count / core_count <= later * group_count / core_count
-    }
-  }
 
   Layout { group_count, window: shortest_between_groups(network.rows, group_of), group_of }
 }

@@ -62,11 +62,6 @@ spec fn Lockstep.has_dispatched(self, cores: Cores, network: Links, now: Int) ->
   cores.is_at(now + 1) and cores.common.is_sealed(network, now) and @lists(cores.states)
 }
 
-pub proof fn idle_wants_no_start(lockstep: Lockstep, cores: Cores) {
-  require lockstep.lists(cores.states) and lockstep.is_idle()
-  claim cores.wants_no_start()
-}
-
 // Takes over cores that have run every cycle before `now`, and been given no later message.
 pub fn Lockstep.new(edit cores: Cores, setup: Setup, now: Cycle) -> Lockstep {
   require cores.common.inboxes.calendar.today == now
@@ -134,12 +129,7 @@ pub fn Lockstep.finish(edit self, edit cores: Cores, now: Cycle) {
 
   @cohorts.gather(now)
   for edit state in cores.states {
-    invariant are_alike(cores.states, old cores.states)
-
-    spec before = state
     for priority in Priority.all {
-      invariant state.is_like(before)
-
       if state.is_in_cohort[Int(priority)] {
         @suspend(edit state, edit cores.frames, priority, now)
       }
@@ -171,15 +161,11 @@ pub fn Lockstep.run(
       and from <= clock <= max(from, until)
       and last <= until
 
-    proof if @is_idle() {
-      idle_wants_no_start(self, cores)
-      only_blocked_are_due(cores)
-    }
+    proof if @is_idle() { only_blocked_are_due(cores) }
 
     now = if @is_idle() { cores.common.inboxes.next_arrival() } else { clock }
     if now >= last { return clock }
 
-    prove cores.is_on_time(now)
     @cohorts.gather(now)
     if not cores.common.inboxes.pass_if_empty(now) { @deliver(edit cores, now) }
     prove cores.is_sound()

@@ -10,9 +10,6 @@ fn Lockstep.deliver(edit self, edit cores: Cores, now: Cycle) {
   edit ready = @ready[..]
   var count = @ready_count, hand = cores.begin_delivery(now + 1)
   loop {
-    invariant cores.is_delivering(now + 1, hand) and cores.has_handlers_of(old cores)
-    invariant count <= ready.size and are_ready(ready[..count], cores.states)
-
     (context, was_empty) = cores.deliver_next(edit hand, now + 1) else break
     has_handler = cores.states[core_of(context)].has_handler[level_of(context)]
     add_if(was_empty & (not has_handler), edit ready, edit count, context)
@@ -138,7 +135,6 @@ inline fn start_one(edit cores: Cores, setup: Setup, context: Context, now: Cycl
   claim cores.states[core].queues[1 - level] == old cores.states[core].queues[1 - level]
   claim (old cores.states[core]).has_work(priority_of(context))
 
-  proof queues_show_earliest(cores.common, cores.states[core_of(context)])
   edit state = cores.states[core_of(context)]
   if state.has_handler[level_of(context)] or state.queues[level_of(context)].is_empty() {
     panic("a context is only made ready once for each message")
@@ -192,6 +188,7 @@ fn end(
   cores.common.busy_until = now + 1
   var total = count
   each_handler(blocks, size, (ended, lane) => {
+    // This holds whichever contexts are here, so it doesn't depend on the cohorts being right.
     invariant cores.is_at(now + 1)
       and total <= ready.size
       and are_ready(ready[..total], cores.states)

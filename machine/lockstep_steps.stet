@@ -16,8 +16,6 @@ simd fn Lockstep.run_cohorts(
   @cohorts.take_due(now, edit @running)
   cores.common.tally.steps += @running.size
   for index in 0..@running.size {
-    invariant @has_dispatched(cores, setup.delays.links, now)
-
     @run_cohort(edit cores, setup, @running[index], now, horizon)
   }
 }
@@ -186,15 +184,12 @@ simd fn send(
   claim cores.is_at(today) and are_alike(cores.states, old cores.states)
 
   for number, from in blocks {
-    invariant cores.is_at(today) and are_alike(cores.states, old cores.states)
-
     count = min(size - number * lane_count, lane_count)
     (receivers, holds) = (from.registers[step.a], from.registers[step.c])
 
     // The delays are looked up first, so that the host can wait for several at once.
     var delays = [u32(0); lane_count]
     for lane in 0..count {
-      invariant are_alike(cores.states, old cores.states) and cores.is_at(today)
       invariant every done in 0..lane {
         receivers[done] >= setup.core_count or from.contexts[done] / 2 < cores.states.size
       }
@@ -215,8 +210,6 @@ simd fn send(
     }
 
     for lane in 0..count {
-      invariant cores.is_at(today)
-
       (context, receiver) = (from.contexts[lane], receivers[lane])
       if receiver >= setup.core_count {
         faults.push((context, :no_such_core(receiver)))

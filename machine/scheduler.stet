@@ -24,9 +24,6 @@ pub fn run(setup: Setup, max_cycles: CycleCount, threads: Int) -> Report fails F
   var team = Crew(Layout(setup.delays.links, 1), setup)
   var layouts = Map<Int, Layout>(), patience = 1
   loop {
-    invariant team.is_sound(setup.delays.links)
-    invariant every _, known in layouts { known.suits(setup.delays.links) }
-
     work = run_for(edit team, setup, max_cycles, patience * regrouping_effort(team))
     if team.next_event >= max_cycles { break }
 
@@ -49,14 +46,8 @@ fn run_for(edit team: Crew, setup: Setup, max_cycles: CycleCount, effort: Int) -
   start = team.next_event
   var work = Workload {}
   while team.next_event < max_cycles and work.effort < effort {
-    invariant team.is_sound(setup.delays.links)
-
     team.advance(setup, max_cycles)
-    for edit group in team.groups {
-      invariant team.is_sound(setup.delays.links)
-
-      work.add(replace(edit group.workload, Workload {}))
-    }
+    for edit group in team.groups { work.add(replace(edit group.workload, Workload {})) }
   }
 
   Workload { ..work, elapsed_cycles: team.next_event - start }

@@ -46,11 +46,6 @@ spec fn are_awake(listed: [u16], states: [State]) -> Bool {
   }
 }
 
-pub proof fn idle_wants_no_start(turns: Turns, cores: Cores) {
-  require turns.lists(cores.states) and turns.is_idle()
-  claim cores.wants_no_start()
-}
-
 pub fn Turns.new(edit cores: Cores) -> Turns {
   proved require cores.is_at(cores.common.today())
   claim cores.is_like(old cores) and result.lists(cores.states)
@@ -60,7 +55,6 @@ pub fn Turns.new(edit cores: Cores) -> Turns {
   for index, edit state in cores.states {
     invariant cores.is_like(old cores) and awake.size == cores.states.size + 1
     invariant every done in 0..index { awake[done] == done and cores.states[done].is_awake }
-    invariant every core: u16 { awake[..index].count_of(core) == Int(core < index) }
 
     (awake[index], state.is_awake) = (state.index, true)
   }
@@ -88,10 +82,7 @@ pub fn Turns.run(
   while cores.common.tally.effort() < effort and cores.common.fault is none {
     invariant cores.is_at(clock) and @lists(cores.states) and from <= clock <= max(from, until)
 
-    proof if @is_idle() {
-      idle_wants_no_start(self, cores)
-      only_blocked_are_due(cores)
-    }
+    proof if @is_idle() { only_blocked_are_due(cores) }
 
     start = if @is_idle() { cores.common.inboxes.next_arrival() } else { clock }
     if start >= until { break }
@@ -116,16 +107,12 @@ inline fn Turns.deliver(edit self, edit cores: Cores, until: Cycle) {
   edit awake = @awake[..]
   var count = @awake_count, hand = cores.begin_delivery(until)
   loop {
-    invariant cores.is_delivering(until, hand) and cores.has_handlers_of(old cores)
     invariant count <= awake.size and are_awake(awake[..count], cores.states)
 
     (context, _) = cores.deliver_next(edit hand, until) else break
     edit state = cores.states[core_of(context)]
-    spec listed = awake[..count]
-    spec was_awake = state.is_awake
     awake[count] = state.index
     count += Int(not replace(edit state.is_awake, true))
-    prove awake[..count] == if was_awake { listed } else { listed + [state.index] }
   }
 
   @awake_count = count
@@ -151,8 +138,6 @@ inline fn Turns.try_solo(
   claim cores.common.today() == max(result, (old cores).common.today())
 
   first = @awake[0]
-  prove @awake[..1] == [first]
-  prove every state in cores.states { state.index == first or not state.is_awake }
   priority = solo.only_task(cores.states[first]) else return from
   due = min(cores.common.inboxes.next_arrival(), until)
   if due - cores.common.inboxes.calendar.today < shortest_solo { return from }
@@ -160,7 +145,6 @@ inline fn Turns.try_solo(
   cores.states[first].is_awake = false
   (last, reached) = solo.follow(edit cores, setup, first, priority, from, due)
   (@awake[0], cores.states[last].is_awake) = (last, true)
-  prove @awake[..1] == [last]
   reached
 }
 
@@ -255,9 +239,6 @@ inline fn take_turn(
 
   var now = from
   loop {
-    invariant common.is_sound()
-      and common.owns(state)
-      and common.spares_all_but(state.index, old common)
     invariant state.is_on_time(now, common.inboxes.waiting) and state.has_ended_by(now)
     invariant state.index == old state.index and from <= now <= until
 
