@@ -1,7 +1,7 @@
-import kilocore { Links, Options, Report }
+import kilocore { BadProgram, Links, Options, Report }
 import ../bench/batch
 import ./experiments { Experiment }
-import ./model { run_plainly }
+import ./model { is_program, run_plainly }
 import ./outcomes { Outcome, outcome, plain_outcome }
 import ./restless { run_restlessly }
 
@@ -66,6 +66,30 @@ test "any program that's accepted runs as on the plain machine, or has the same 
   }
 
   expect ran >= 50 and faulted >= 50
+}
+
+test "damaged program bytes are refused just when MACHINE.md says so" {
+  set_time_limit(120s)
+  links = Links.uniform(1, 1)
+  var accepted = 0, refused = 0
+  for seed in 0..3 {
+    sample = Experiment.noise(seed, 1).bytes
+    for at in 0..sample.size {
+      for byte in [u8(0), 1, 4, 15, 16, 24, 26, 30, 31] {
+        var bytes = copy sample
+        bytes[at] = byte
+        if is_program(bytes) {
+          expect kilocore.run(bytes, links, Options { max_cycles: 0 }) succeeds
+          accepted += 1
+        } else {
+          expect kilocore.run(bytes, links, Options { max_cycles: 0 }) fails BadProgram(_)
+          refused += 1
+        }
+      }
+    }
+  }
+
+  expect accepted >= 500 and refused >= 500
 }
 
 test "memories that spread out during a run agree with the plain machine" {

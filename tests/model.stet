@@ -32,7 +32,40 @@ fn signed(n: Int) -> Int {
   if n >= word / 2 { n - word } else { n }
 }
 
+// Whether MACHINE.md accepts these bytes.
+pub fn is_program(bytes: [u8]) -> Bool {
+  if bytes.size < 16 or not bytes.starts_with("KLC1") { return false }
+  (handler_count, code_size) = (read_word(bytes, 4), read_word(bytes, 8))
+  code_start = 16 + 4 * handler_count
+  if bytes.size != code_start + 8 * code_size + read_word(bytes, 12) { return false }
+  if not (1 <= handler_count <= 65_536) { return false }
+  for handler in 0..handler_count {
+    if read_word(bytes, 16 + 4 * handler) >= code_size { return false }
+  }
+
+  for position in 0..code_size {
+    at = code_start + 8 * position
+    if bytes[at + 1..at + 4].any(register => register > 15) { return false }
+    if position == code_size - 1 and bytes[at] is not (0 | 17 | 25) { return false }
+    (a, number) = (bytes[at + 1], read_word(bytes, at + 4))
+    is_valid = match bytes[at] {
+      0 | 15 | 16 | 25 => true
+      1..=14 | 28..=30 => a != 0
+      17..=23 => number < code_size
+      24 => a != 0 and number < code_size
+      26 | 27 => number < handler_count
+      else => false
+    }
+
+    if not is_valid { return false }
+  }
+
+  true
+}
+
 pub fn run_plainly(bytes: [u8], delays: [List<Int>], memory_size: Size, max_cycles: Int) -> Report {
+  require is_program(bytes) and read_word(bytes, 12) <= memory_size
+
   handler_count = read_word(bytes, 4)
   var memory = copy bytes[bytes.size - read_word(bytes, 12)..]
   memory.grow_to(memory_size, 0)
