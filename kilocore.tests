@@ -106,6 +106,17 @@ test "the fault that's reported is the earliest, and then the lowest core's" {
   expect try_out(source, Links.uniform(4, 50), Options { max_cycles: 3 }) succeeds
 }
 
+test "a fault ends the run promptly, however long the delays between threads are" {
+  // Core 0 works for long enough that the cores are divided among threads. The others never stop.
+  source = """
+    handler boot / core r6 / bne r6, r0, spin / set r1, 10000
+    work: / sub r1, r1, 1 / bne r1, r0, work / div r1, r1, 0
+    spin: / jump spin
+    """
+
+  expect try_out(source, Links.uniform(8, 0xffff_ffff)) fails Fault { cycle: 20_003, core: 0, .. }
+}
+
 test "bad bytes and data that doesn't fit are refused" {
   network = Links.uniform(1, 1)
   bytes = assemble("data 1, 2\nhandler boot\nend")
