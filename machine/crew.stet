@@ -76,6 +76,12 @@ pub fn Crew.advance(edit self, setup: Setup, limit: Cycle) fails Fault {
   proved require @is_sound(setup.delays.links) and @next_event < limit < end_of_time
   claim if succeeds { @is_sound(setup.delays.links) }
 
+  // A fault ends the run, before the other groups have gone far without knowing of it.
+  claim fails == @groups.any(each => each.fault() is not none)
+  claim if @groups.size > 1 {
+    every each in @groups { each.has_stopped_by(old @next_event + 5000) }
+  }
+
   if @groups.size == 1 {
     @groups[0].advance_alone(setup, @layout, limit)
     @post_mail(@groups[0].next_event)
@@ -107,6 +113,8 @@ fn Crew.post_mail(edit self, _until: Cycle) fails Fault {
   proved require @groups.size == @layout.group_count and @posted.size == @groups.size
   proved require every index, each in @groups { has_run(each, @layout, index, _until) }
   claim if succeeds { @is_between_windows() }
+  claim fails == @groups.any(each => each.fault() is not none)
+  claim every each in @groups { each.has_stopped_by(_until) }
 
   var first_fault: Fault? = none
   @next_event = end_of_time
