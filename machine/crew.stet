@@ -1,6 +1,6 @@
 // Advances groups of cores on the host's threads, one window of cycles at a time.
 //
-// A window starts at the first cycle in which any core is busy, and is as long as the shortest
+// A window starts at the first cycle in which any core is busy, and is no longer than the shortest
 // delay from one group to another. So nothing that they send each other in a window can arrive in
 // it, and they can run through it in any order. Messages change hands between windows.
 

@@ -6,12 +6,17 @@ import ./links { Delay, Links, max_delay, shortest_outside }
 // The runtime starts no more threads than this, and each pair of groups costs time in every window.
 pub const most_groups = 256
 
+// Groups only learn of each other's faults between windows, and hold their mail until then. So a
+// window is no longer than this, even if every delay is.
+const longest_window = 4096
+
 pub type Layout {
   pub readonly group_count: Size,
   pub readonly group_of: List<u8>,
-  // The shortest delay between two cores in different groups.
+  // The shortest delay between two cores in different groups, up to `longest_window`.
   pub readonly window: Delay,
 }
+  claim @window <= longest_window
   claim @group_count >= 1 and every group in @group_of { group < @group_count }
   claim every later in 0..@group_of.size {
     every id in 0..later { @group_of[id] <= @group_of[later] }
@@ -36,8 +41,9 @@ pub fn Layout.new(network: Links, group_count: Size) -> Layout {
 
   core_count = network.core_count()
   group_of = List.filled_by(core_count, id => u8(id * group_count / core_count))
+  window = min(shortest_between_groups(network.rows, group_of), longest_window)
 
-  Layout { group_count, window: shortest_between_groups(network.rows, group_of), group_of }
+  Layout { group_count, window, group_of }
 }
 
 pub fn Layout.first_core(self, group: Int) -> Int {

@@ -1,6 +1,6 @@
 test "a window is longer if no chip is divided between two groups" {
   chips = Links.from_function(12, (from, to) => if from / 3 == to / 3 { 4 } else { 100 })
-  expect [1, 2, 3, 4, 12].map(count => Layout(chips, count).window) == [max_delay, 100, 4, 100, 4]
+  expect [1, 2, 3, 4, 12].map(count => Layout(chips, count).window) == [4096, 100, 4, 100, 4]
 }
 
 test "one short link between groups shortens the window, whichever way it goes" {
