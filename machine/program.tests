@@ -50,6 +50,11 @@ test "a program that names what doesn't exist is refused" {
   expect Program.decode(sample_with(40, 18)) fails :bad_instruction(2, :runs_off_end)
 }
 
+test "a field that an instruction doesn't use needn't be a register" {
+  // These are the send's b, and the jump's a, b and c.
+  expect Program.decode(sample_with(each(34, 41, 42, 43), 0xff)) succeeds
+}
+
 fn with_handlers(count: Size) -> Program {
   code = [Instruction { operation: :end }]
   Program { entries: List.filled(count, 0), code, initial_data: [] }
