@@ -92,6 +92,22 @@ test "damaged program bytes are refused just when MACHINE.md says so" {
   expect accepted >= 500 and refused >= 500
 }
 
+test "any byte that's allowed in a register field runs as on the plain machine" (
+  seed: u32,
+  byte: u8,
+) {
+  var experiment = Experiment.noise(seed, 3)
+  code_start = 16 + 4 * Int(experiment.bytes.load_le32(4))
+  for start in code_start..experiment.bytes.size by 8 {
+    for at in start + 1..start + 4 {
+      before = replace(edit experiment.bytes[at], byte | 16)
+      if not is_program(experiment.bytes) { experiment.bytes[at] = before }
+    }
+  }
+
+  expect outcome(experiment, 100, 1) == plain_outcome(experiment, 100)
+}
+
 test "memories that spread out during a run agree with the plain machine" {
   set_time_limit(120s)
   var beyond_packed = 0, faulted = 0

@@ -32,6 +32,21 @@ fn signed(n: Int) -> Int {
   if n >= word / 2 { n - word } else { n }
 }
 
+table used_fields(opcode: u8) -> Str {
+  1 or 13..=16 or 26 or 27 => "ac"
+  2..=12                   => "abc"
+  18..=23                  => "ab"
+  24 or 25 or 28..=30      => "a"
+  else                     => ""
+}
+
+// The fields a, b and c of the instruction at this byte, with r0 for each that it doesn't use.
+fn named_registers(bytes: [u8], at: Int) -> [u8; 3] {
+  var named = [u8(0); 3]
+  for field in used_fields(bytes[at]).bytes { named[field - 'a'] = bytes[at + 1 + (field - 'a')] }
+  named
+}
+
 // Whether MACHINE.md accepts these bytes.
 pub fn is_program(bytes: [u8]) -> Bool {
   if bytes.size < 16 or not bytes.starts_with("KLC1") { return false }
@@ -45,7 +60,7 @@ pub fn is_program(bytes: [u8]) -> Bool {
 
   for position in 0..code_size {
     at = code_start + 8 * position
-    if bytes[at + 1..at + 4].any(register => register > 15) { return false }
+    if named_registers(bytes, at).any(register => register > 15) { return false }
     if position == code_size - 1 and bytes[at] is not (0 | 17 | 25) { return false }
     (a, number) = (bytes[at + 1], read_word(bytes, at + 4))
     is_valid = match bytes[at] {
@@ -138,11 +153,8 @@ fn Machine.start_if_arrived(edit self, id: Int, level: Int) {
 fn Machine.execute(edit self, id: Int, take before: Activation) -> Activation? {
   at = 16 + 4 * read_word(@bytes, 4) + 8 * before.position
   opcode = @bytes[at]
-  (a, b, c) = (
-    before.registers[@bytes[at + 1]],
-    before.registers[@bytes[at + 2]],
-    before.registers[@bytes[at + 3]],
-  )
+  named = named_registers(@bytes, at)
+  (a, b, c) = (before.registers[named[0]], before.registers[named[1]], before.registers[named[2]])
   number = read_word(@bytes, at + 4)
   x = (c + number) % word
   if @cause_of_fault(opcode, a, x) is some(cause) {
