@@ -73,17 +73,23 @@ pub data Instruction {
   number: u32 = 0,
 }
 
-// Returns none if the opcode or one of the registers doesn't exist.
+// Returns none if the opcode or a register that it uses doesn't exist.
 pub fn Instruction.decode(bytes: [u8]) -> Instruction? {
   require bytes.size == instruction_size
 
+  operation = try Operation.all.get(bytes[0])
+  used = operation.form.operands
   Instruction {
-    operation: try Operation.all.get(bytes[0]),
-    a: try Register.of(bytes[1]),
-    b: try Register.of(bytes[2]),
-    c: try Register.of(bytes[3]),
+    operation,
+    a: try read_field(bytes[1], is_used: used.has(:output) or used.has(:first)),
+    b: try read_field(bytes[2], is_used: used.has(:second)),
+    c: try read_field(bytes[3], is_used: used.has(:value) or used.has(:hold)),
     number: bytes.load_le32(4),
   }
+}
+
+fn read_field(byte: u8, is_used: Bool) -> Register? {
+  if is_used { Register.of(byte) } else { Register.of(byte) else 0 }
 }
 
 pub fn Instruction.encode(self) -> [u8; instruction_size] {
