@@ -39,6 +39,11 @@ pub spec fn Crew.is_sound(self, network: Links) -> Bool {
   @layout.suits(network) and @is_between_windows()
 }
 
+// Whether, between windows, no group has run this cycle or a later one.
+pub spec fn Crew.has_stopped_by(self, limit: Int) -> Bool {
+  @next_event <= limit or every each in @groups { each.has_stopped_by(limit) }
+}
+
 // A machine in its first cycle.
 pub fn Crew.new(take layout: Layout, setup: Setup) -> Crew {
   proved require layout.suits(setup.delays.links)
@@ -74,7 +79,7 @@ fn Crew.of(take cores: List<Core>, take layout: Layout, setup: Setup, now: Cycle
 // Runs one window. A group that has all the cores needs none, and runs for a while instead.
 pub fn Crew.advance(edit self, setup: Setup, limit: Cycle) fails Fault {
   proved require @is_sound(setup.delays.links) and @next_event < limit < end_of_time
-  claim if succeeds { @is_sound(setup.delays.links) }
+  claim if succeeds { @is_sound(setup.delays.links) and @has_stopped_by(limit) }
 
   // A fault ends the run, before the other groups have gone far without knowing of it.
   claim fails == @groups.any(each => each.fault() is not none)
@@ -152,6 +157,9 @@ pub fn Crew.regroup(take self, take layout: Layout, setup: Setup) -> Crew {
 // Reports on a run that has finished or reached `max_cycles`.
 pub fn Crew.into_report(take self, setup: Setup, max_cycles: Cycle) -> Report {
   proved require @is_sound(setup.delays.links)
+
+  // Nothing is left to start before `max_cycles`, and no group has gone past it.
+  proved require @next_event >= max_cycles and @has_stopped_by(max_cycles)
 
   var summary = Report {
     ending: :finished,

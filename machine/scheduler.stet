@@ -40,8 +40,10 @@ pub fn run(setup: Setup, max_cycles: CycleCount, threads: Int) -> Report fails F
 // Stops sooner if the run finishes or reaches `max_cycles`.
 fn run_for(edit team: Crew, setup: Setup, max_cycles: CycleCount, effort: Int) -> Workload
     fails Fault {
-  proved require team.is_sound(setup.delays.links)
-  claim if succeeds { team.is_sound(setup.delays.links) }
+  proved require team.is_sound(setup.delays.links) and team.has_stopped_by(max_cycles)
+  claim if succeeds {
+    team.is_sound(setup.delays.links) and team.has_stopped_by(max_cycles)
+  }
 
   start = team.next_event
   var work = Workload {}
