@@ -13,6 +13,9 @@ simd fn Lockstep.run_cohorts(
   proved require may_run_ahead(cores.common, setup.delays.links, now, horizon)
   claim @has_dispatched(cores, setup.delays.links, now)
 
+  // Each cohort sets out now, and is held to this horizon.
+  claim before Lockstep.run_cohort(from: start, horizon: stop) { start == now and stop <= horizon }
+
   @cohorts.take_due(now, edit @running)
   cores.common.tally.steps += @running.size
   for index in 0..@running.size {
