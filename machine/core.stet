@@ -452,6 +452,10 @@ pub inline fn compose(
   proved require _network.has_delay(sender, receiver, delay)
   claim (result.sender, result.receiver, result.sent) == (sender, receiver, now)
   claim result.arrival == now + _network.rows[sender][receiver] + hold
+  claim result.handler == step.number and result.words == words
+
+  // In MACHINE.md, `urgent` is opcode 27.
+  claim (result.priority == :urgent) == (Int(step.operation) == 27)
 
   // No message reaches another core sooner than the shortest delay after it was sent.
   claim receiver == sender or result.arrival >= now + _network.shortest_delay

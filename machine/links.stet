@@ -89,6 +89,10 @@ pub fn Links.from_table(rows: [List<Int>]) -> Links fails BadLinks {
 
 // Every message takes the same time.
 pub fn Links.uniform(core_count: Int, delay: Int) -> Links fails BadLinks {
+  claim if succeeds {
+    result.rows.size == core_count and every row in result.rows { row.all(each => each == delay) }
+  }
+
   Links.from_function(core_count, (_, _) => delay)
 }
 
