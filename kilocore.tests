@@ -117,6 +117,11 @@ test "a fault ends the run promptly, however long the delays between threads are
   expect try_out(source, Links.uniform(8, 0xffff_ffff)) fails Fault { cycle: 20_003, core: 0, .. }
 }
 
+test "a fault ends the run, even if its handler has sent the message for the next one" {
+  source = "handler boot / send r5, boot / div r1, r1, 0 / end"
+  expect try_out(source, Links.uniform(1, 50)) fails Fault { cycle: 1, .. }
+}
+
 test "bad bytes and data that doesn't fit are refused" {
   network = Links.uniform(1, 1)
   bytes = assemble("data 1, 2\nhandler boot\nend")

@@ -144,6 +144,26 @@ test "delays longer than a turn or a lap of the calendar agree with the plain ma
   expect past_a_turn >= 100 and past_a_lap >= 100
 }
 
+// The plain machine can't skip cycles, so these were worked out by hand.
+test "the last handler, the longest hold and a cycle past 32 bits are the same in every engine" {
+  fillers = List.filled_by(65_534, number => "handler h{number}\n").join("")
+  source = """
+    handler boot / core r6 / xor r6, r6, 1 / set r7, -1 / send r6, last, r7 / {fillers} end
+    handler last / cycle r1 / store r1, 0 / end
+    """
+
+  bytes = kilocore.assemble(source.replace("/", "\n"))
+  experiment = Experiment { bytes, delays: [[1, 0xffff_ffff], [0xffff_ffff, 1]], memory_size: 4 }
+  expected = outcome(experiment, 1 << 40, 1)
+  :ran(report) = expected else panic("the program has no fault")
+  expect (report.ending, report.cycles) == (:finished, (1 << 33) + 4)
+  expect report.handler_counts[65_535] == 2
+  expect report.cores.all(core => core.memory == [1, 0, 0, 0])
+  for seed in 0..10 {
+    expect run_restlessly(experiment, 1 << 40, 2, seed) == expected
+  }
+}
+
 test "the partner's programs agree with the plain machine" {
   set_time_limit(120s)
   source = each(batch.relaxation, batch.primes, batch.storm, batch.hotspot, batch.ring)
