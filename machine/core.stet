@@ -199,10 +199,7 @@ pub fn Cores.new(first_core: u16, take members: List<Core>, setup: Setup, now: C
       urgent_ended: proof_only(now),
     }
 
-    copy_counts(
-      member.report.handler_counts,
-      edit common.handler_counts.chunk(index, handler_count),
-    )
+    common.handler_counts.chunk(index, handler_count).copy_from(member.report.handler_counts)
     for frame in member.frames { frames.push(frame else Frame {}) }
     spec (blank, before) = (state, common)
     for message in member.messages {
@@ -264,24 +261,15 @@ pub fn Cores.into_reports(take self) -> List<CoreReport> {
   var starts = take common.starts, prefixes = (take common.memories).into_prefixes()
   handler_count = common.handler_counts.size / states.size
   states.map(state => {
-    var handler_counts = List.filled(handler_count, 0)
-    copy_counts(common.handler_counts.chunk(state.index, handler_count), edit handler_counts)
     CoreReport {
       memory: prefixes[state.index].take(),
-      handler_counts,
+      handler_counts: common.handler_counts.chunk(state.index, handler_count),
       normal_cycles: state.cycles[Int(Priority.normal)],
       urgent_cycles: state.cycles[Int(Priority.urgent)],
       messages_sent: state.messages_sent,
       starts: starts[state.index].take(),
     }
   })
-}
-
-// Zeros aren't written, so that thousands of handlers that never ran take none of the host's pages.
-fn copy_counts(from: [Int], edit zeros: [Int]) {
-  for handler, count in from {
-    if count != 0 { zeros[handler] = count }
-  }
 }
 
 // Begins to queue the messages that arrive before `until`, so that cores may run up to it. Returns
