@@ -5,6 +5,8 @@
 - **Is a link's delay for one hop or for the whole trip?** Here the caller gives one delay for each ordered pair of cores. There's no routing and no contention, and queues never fill.
 - **How can two messages from one sender arrive together?** With a fixed delay and one send in a cycle they couldn't, though the spec orders them. Here a send may hold its message for extra cycles, which also gives programs timers.
 - **What should a core's mistake do,** such as a store outside its memory? Here the whole run fails with the earliest one, so that nobody takes a broken experiment for a result.
+- **Should a run have a limit on waiting messages?** Here it has none, so a program that sends faster than it handles can use up the host's memory, and a large `max_cycles` doesn't prevent it. A limit would be a new way to fail, and would have to be reached in the same cycle on any number of threads.
+- **May a core's delay to itself be 0?** Here every delay is at least 1, so a table of distances with zeros on its diagonal is refused, and so is a mesh whose `base` is 0. The alternative is to let such a message start in the next cycle.
 - **May a busy handler run past the arrival of normal messages that it hasn't been given?** They can't interrupt it, so no result would change, and long computations such as the primes could then make real use of threads. Here it may not, since the spec ties how far cores advance to the shortest delay (rule 4).
 
 ## Rules that must always hold
