@@ -72,3 +72,9 @@ A run that has a fault gives no report. It fails with the fault of the earliest 
 
 ## The end of a run
 Cycles are counted from 0. A run is finished when no handler is running and no message is left, and its length is one more than the last cycle in which an instruction ran. If it hasn't finished within `max_cycles`, it stops with every core exactly as it was after that many cycles.
+
+A run is also limited by `max_pending`. A message is pending from the cycle in which it's sent until its handler starts, whether it's on its way, held or queued. The count covers both priorities and all cores. It's judged at the end of each cycle, after every core's start and instruction, and not before cycle 0, so the messages that start the cores never pass the limit.
+
+The run stops after the first cycle at whose end more than `max_pending` messages are pending, even if the count would have fallen in the next one. Its ending is then `message_limit`, even if that cycle is the last that `max_cycles` allows. Its length is the number of cycles that ran, and the rest of its report is what a `max_cycles` of that number gives. A fault in that cycle or an earlier one fails the run, and one that would have come later isn't reported.
+
+This limits the run and not the machine: sending still never blocks, and no message is dropped.
