@@ -76,6 +76,11 @@ fn Crew.of(take cores: List<Core>, take layout: Layout, setup: Setup, now: Cycle
   Crew { layout, groups, posted, next_event: now }
 }
 
+// How many messages have been sent, or start a core, and haven't had their handlers started.
+pub fn Crew.pending(self) -> Int {
+  @groups.sum(each => each.pending()) + @posted.sum(mail => mail.sum(list => list.size))
+}
+
 // Runs one window. A group that has all the cores needs none, and runs for a while instead.
 pub fn Crew.advance(edit self, setup: Setup, limit: Cycle) fails Fault {
   proved require @is_sound(setup.delays.links) and @next_event < limit < end_of_time
@@ -170,7 +175,7 @@ pub fn Crew.into_report(take self, setup: Setup, max_cycles: Cycle) -> Report {
   }
 
   for cores in take @into_cores(setup) {
-    pending = cores.common.inboxes.size()
+    pending = cores.common.inboxes.size
     if pending > 0 or cores.states.any(state => state.has_handler.has(true)) {
       summary.ending = :cycle_limit
     }

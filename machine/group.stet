@@ -103,6 +103,9 @@ pub fn Group.into_cores(take self) -> Cores {
 
 pub fn Group.fault(self) -> Fault? { @cores.common.fault }
 
+// The messages that it holds for its own cores.
+pub fn Group.pending(self) -> Int { @cores.common.inboxes.size }
+
 // Roughly the bytes that would be copied if these cores were put in other groups.
 pub fn Group.footprint(self) -> Int {
   200 * @cores.states.size

@@ -75,6 +75,8 @@ const most_moves = 32
 
 pub type Inboxes {
   pub readonly calendar: Calendar,
+  // How many messages are filed or queued.
+  pub readonly size: Int = 0,
   // Both are indexed by a message's number. `no_message` arrives at `end_of_time`.
   links: List<Link> = [no_link],
   contents: List<Contents> = [no_contents],
@@ -152,13 +154,6 @@ pub fn Inboxes.new(today: Cycle, _context_count: Size) -> Inboxes {
 
 // The most messages that have been here at once.
 pub fn Inboxes.peak_size(self) -> Size { @links.size - 1 }
-
-// How many messages are filed or queued.
-pub fn Inboxes.size(self) -> Int {
-  var count = @peak_size(), id = @unused
-  while id != no_message { (count, id) = (count - 1, @links[id].next) }
-  count
-}
 
 // No message that's still filed arrives before this.
 pub inline fn Inboxes.next_arrival(self) -> Cycle {
@@ -312,6 +307,7 @@ pub inline fn Inboxes.take_first(
   proof front_goes_first(self, taken, id)
   prove @stored[id] == some(taken) and @stored.count_of(some(taken)) > 0
   prove @waiting.has(taken)
+  @size -= 1
   @waiting = proof_only(@waiting.without(@waiting.find(taken) else never))
   @stored = proof_only(@stored.with_item_at(id, none))
   @tags = proof_only(@tags.with_item_at(id, Tag { home: :unused, rank: @rank(@unused) - 1 }))
@@ -347,6 +343,7 @@ inline fn Inboxes.keep(edit self, _context: Context, message: Message) -> u32 {
   Message { arrival, sent, words, sender, handler, .. } = message
   @links[id].arrival = arrival
   @contents[id] = Contents { words, sent, sender, handler }
+  @size += 1
 
   @loose = proof_only(id)
   @tags = proof_only(@tags.with_item_at(id, Tag { home: :nowhere, rank: 0 }))

@@ -99,7 +99,7 @@ test "each queue gives out its first delivered message, and none is lost or repe
     }
   }
 
-  expect post.inboxes.size() == plain.size
+  expect post.inboxes.size == plain.size
   post.deliver(end_of_time)
   for left in plain { expect post.take_first(left.receiver, left.priority) == left }
   expect post.queues.all(queue => queue.is_empty())

@@ -1,0 +1,18 @@
+import ./assembler { assemble }
+import ./program { Program }
+
+test "the messages that are pending include those that have yet to change hands" {
+  // Each core sends to core 0 in cycles 0 and 1. In cycle 10 that starts one, and sends another.
+  program = Program.decode(assemble("handler boot\nsend r0, boot\nurgent r0, boot\nend"))
+  network = Links.uniform(4, 10)
+  setup = Setup(program, network, 0, false)
+  var team = Crew(Layout(setup.delays.links, each(1, 2, 4)), setup)
+  expect team.pending() == 4
+  for (limit, pending) in [(1, 4), (3, 8), (11, 8)] {
+    team.advance(setup, limit)
+    expect team.pending() == pending
+  }
+
+  team = team.regroup(Layout(setup.delays.links, 3), setup)
+  expect team.pending() == 8
+}
