@@ -10,10 +10,12 @@ import ./machine/links
 import ./machine/program { Program }
 import ./machine/report
 import ./machine/scheduler
+import ./machine/watch
 
 pub type Links = links.Links
 pub type Delay = links.Delay
-pub type CycleCount = scheduler.CycleCount
+pub type CycleCount = watch.CycleCount
+pub type PendingCount = watch.PendingCount
 
 pub type Report = report.Report
 pub type CoreReport = report.CoreReport
@@ -40,7 +42,10 @@ pub data Options {
   // The bytes of memory that each core has.
   memory_size: MemorySize = 4096,
   // The run stops after this many cycles. Set it for any program that might not finish.
-  max_cycles: CycleCount = scheduler.most_cycles,
+  max_cycles: CycleCount = watch.most_cycles,
+  // The run stops after the first cycle that leaves more messages than this pending, so that a
+  // flood of them can't use up the host's memory.
+  max_pending: PendingCount = 10_000_000,
   // Whether each core's report lists the start of every handler.
   records_starts: Bool = false,
 }
@@ -57,7 +62,7 @@ MemoryTooSmall is Shown {
 // Turns assembly text into program bytes.
 pub fn assemble(source: Str) -> List<u8> fails BadAssembly { assembler.assemble(source) }
 
-// Runs the program on every core of `network`, until no work is left or `max_cycles` have passed.
+// Runs the program on every core of `network`, until no work is left or a limit is reached.
 pub fn run(program_bytes: [u8], network: Links, options: Options = Options {}) -> Report
     fails BadProgram | MemoryTooSmall | Fault {
   decoded = Program.decode(program_bytes)
@@ -65,5 +70,5 @@ pub fn run(program_bytes: [u8], network: Links, options: Options = Options {}) -
   if needed > options.memory_size { fail MemoryTooSmall { needed } }
 
   setup = Setup(decoded, network, options.memory_size, options.records_starts)
-  scheduler.run(setup, options.max_cycles, options.threads)
+  scheduler.run(setup, options.max_cycles, options.max_pending, options.threads)
 }

@@ -3,7 +3,7 @@
 // In `source`, a slash separates lines. The test is run for each number of threads.
 fn try_out(source: Str, network: Links, options: Options = Options {}) -> Report {
   bytes = assemble(source.replace("/", "\n"))
-  run(bytes, network, Options { ..options, threads: each(1, 2, 3, 64), records_starts: true })
+  run(bytes, network, Options { ..options, threads: each(1, 2, 3, 4, 9, 64), records_starts: true })
 }
 
 fn start_cycles(result: Report, id: Int) -> List<Int> {
@@ -120,6 +120,66 @@ test "a fault ends the run promptly, however long the delays between threads are
 test "a fault ends the run, even if its handler has sent the message for the next one" {
   source = "handler boot / send r5, boot / div r1, r1, 0 / end"
   expect try_out(source, Links.uniform(1, 50)) fails Fault { cycle: 1, .. }
+}
+
+fn summary_of(result: Report) -> (Ending, Int, Int, List<Int>) {
+  (result.ending, result.cycles, result.messages_pending, result.handler_counts)
+}
+
+const doubling = "handler boot / send r0, boot / send r0, boot / end"
+
+test "a run stops after the first cycle that leaves too many messages pending" {
+  options = each(Options { max_pending: 3 }, Options { max_pending: 3, max_cycles: 8 })
+  result = try_out(doubling, Links.uniform(1, 1), options)
+  expect summary_of(result) == (:message_limit, 8, 4, [3]) and result.cores[0].messages_sent == 6
+  expect Report { ..result, ending: :cycle_limit }
+    == try_out(doubling, Links.uniform(1, 1), Options { max_cycles: 8 })
+}
+
+test "max_cycles ends a run that hasn't passed max_pending, which isn't judged before cycle 0" {
+  (max_cycles, max_pending, pending, started) = each((7, 3, 3, 3), (0, 0, 1, 0))
+  result = try_out(doubling, Links.uniform(1, 1), Options { max_cycles, max_pending })
+  expect summary_of(result) == (:cycle_limit, max_cycles, pending, [started])
+}
+
+test "exactly max_pending messages are allowed" {
+  source = """
+    handler boot / core r1 / send r0, add_up / end
+    handler add_up / load r2, 0 / add r2, r2, r1 / store r2, 0 / end
+    """
+
+  mesh = Links.mesh(40, 25, base: 20, per_hop: 2)
+  if each(true, false) {
+    expect summary_of(try_out(source, mesh, Options { max_pending: 1000 }))
+      == (:finished, 4021, 0, [1000, 1000])
+  } else {
+    expect summary_of(try_out(source, mesh, Options { max_pending: 999 }))
+      == (:message_limit, 2, 1000, [1000, 0])
+  }
+}
+
+test "a start makes room for a send in the same cycle, and not for one in the cycle before" {
+  source = """
+    handler boot / core r6 / bne r6, r0, done / set r6, 1
+    send r6, done / send r6, done / send r6, done
+    handler done / end
+    """
+
+  options = Options { max_pending: 1 }
+  expect summary_of(try_out(source, Links.uniform(2, 1), options)) == (:finished, 7, 0, [2, 3])
+  expect summary_of(try_out(source, Links.uniform(2, 2), options)) == (:message_limit, 5, 2, [2, 0])
+}
+
+test "a fault in the cycle that passes max_pending fails the run, and a later one doesn't" {
+  source = "handler boot / core r6 / bne r6, r0, bad / urgent r0, boot / bad: / div r1, r1, 0 / end"
+  options = Options { max_pending: 0 }
+  expect summary_of(try_out(source, Links.uniform(1, 5), options)) == (:message_limit, 3, 1, [1])
+  expect try_out(source, Links.uniform(2, 5), options) fails Fault {
+    cycle: 2,
+    core: 1,
+    position: 3,
+    cause: :division_by_zero,
+  }
 }
 
 test "bad bytes and data that doesn't fit are refused" {

@@ -145,7 +145,11 @@ pub data Common {
   // The earliest fault that they've had.
   fault: Fault? = none,
   tally: Tally = Tally {},
+  // An engine stops early once it has more messages than this.
+  capacity: Int = Int.max_value(),
 }
+
+pub inline fn Common.is_full(self) -> Bool { @inboxes.size > @capacity }
 
 // Takes cores that have run every cycle before `now`.
 pub fn Cores.new(first_core: u16, take members: List<Core>, setup: Setup, now: Cycle) -> Cores {

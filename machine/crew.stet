@@ -11,7 +11,7 @@ import ./layout { Layout }
 import ./links { Links }
 import ./memory
 import ./report { Fault, Report }
-import ./turns { window_end }
+import ./turns { turn_length, window_end }
 
 pub type Crew {
   pub readonly layout: Layout,
@@ -79,6 +79,17 @@ fn Crew.of(take cores: List<Core>, take layout: Layout, setup: Setup, now: Cycle
 // How many messages have been sent, or start a core, and haven't had their handlers started.
 pub fn Crew.pending(self) -> Int {
   @groups.sum(each => each.pending()) + @posted.sum(mail => mail.sum(list => list.size))
+}
+
+// The most that the pending messages can grow by before a group can be stopped. One that has all
+// the cores can stop after any turn, and others have to finish their window.
+pub fn Crew.largest_surge(self, setup: Setup) -> Int {
+  Int(setup.core_count) * if @groups.size == 1 { turn_length(setup) } else { @layout.window }
+}
+
+// Has a group with all the cores, and so no window, stop once it has more messages than this.
+pub fn Crew.pause_above(edit self, capacity: Int) {
+  if @groups.size == 1 { @groups[0].pause_above(capacity) }
 }
 
 // Runs one window. A group that has all the cores needs none, and runs for a while instead.

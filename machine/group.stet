@@ -106,6 +106,8 @@ pub fn Group.fault(self) -> Fault? { @cores.common.fault }
 // The messages that it holds for its own cores.
 pub fn Group.pending(self) -> Int { @cores.common.inboxes.size }
 
+pub fn Group.pause_above(edit self, capacity: Int) { @cores.common.capacity = capacity }
+
 // Roughly the bytes that would be copied if these cores were put in other groups.
 pub fn Group.footprint(self) -> Int {
   200 * @cores.states.size

@@ -183,7 +183,9 @@ pub fn Lockstep.run(
     cores.common.tally.moves += replace(edit @cohorts.moves, 0)
 
     // Before it stops, the cohorts that are behind catch up with those that went on.
-    if cores.common.tally.effort() >= effort or cores.common.fault is not none {
+    if cores.common.tally.effort() >= effort
+        or cores.common.fault is not none
+        or cores.common.is_full() {
       last = min(last, now + stride)
     }
   }

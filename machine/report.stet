@@ -13,8 +13,9 @@ pub data Report {
   cores: List<CoreReport>,
 }
 
-// Whether the machine ran out of work, or was stopped at `max_cycles` with some left.
-pub type Ending = finished | cycle_limit
+// Whether the machine ran out of work, was stopped at `max_cycles` with some left, or was stopped
+// because more than `max_pending` messages were pending.
+pub type Ending = finished | cycle_limit | message_limit
 
 pub data CoreReport {
   memory: List<u8>,

@@ -8,24 +8,21 @@ import ./crew { Crew }
 import ./layout { Layout, most_groups }
 import ./report { Fault, Report }
 import ./tally { Workload }
-
-// This leaves room in an Int for the arrival of a message that's sent in the last cycle.
-pub const most_cycles = 1 << 62
-
-pub type CycleCount = Int where 0 <= it <= most_cycles
+import ./watch { CycleCount, PendingCount, Watch }
 
 // However a program's work varies, regrouping soon takes no more than one part in this many.
 const most_patience = 32
 
-pub fn run(setup: Setup, max_cycles: CycleCount, threads: Int) -> Report fails Fault {
+pub fn run(setup: Setup, max_cycles: CycleCount, max_pending: PendingCount, threads: Int) -> Report
+    fails Fault {
   require threads >= 1
 
   most = min(min(threads, most_groups), setup.core_count)
-  var team = Crew(Layout(setup.delays.links, 1), setup)
+  var team = Crew(Layout(setup.delays.links, 1), setup), limits = Watch(max_cycles, max_pending)
   var layouts = Map<Int, Layout>(), patience = 1
   loop {
-    work = run_for(edit team, setup, max_cycles, patience * regrouping_effort(team))
-    if team.next_event >= max_cycles { break }
+    work = run_for(edit team, edit limits, setup, patience * regrouping_effort(team))
+    if team.next_event >= limits.max_cycles { break }
 
     best = best_layout(edit layouts, setup, work, most)
     if best.group_count != team.layout.group_count {
@@ -34,21 +31,20 @@ pub fn run(setup: Setup, max_cycles: CycleCount, threads: Int) -> Report fails F
     }
   }
 
-  team.into_report(setup, max_cycles)
+  limits.report(team, setup)
 }
 
-// Stops sooner if the run finishes or reaches `max_cycles`.
-fn run_for(edit team: Crew, setup: Setup, max_cycles: CycleCount, effort: Int) -> Workload
-    fails Fault {
-  proved require team.is_sound(setup.delays.links) and team.has_stopped_by(max_cycles)
+// Stops sooner if the run finishes or reaches a limit.
+fn run_for(edit team: Crew, edit limits: Watch, setup: Setup, effort: Int) -> Workload fails Fault {
+  proved require team.is_sound(setup.delays.links) and team.has_stopped_by(limits.max_cycles)
   claim if succeeds {
-    team.is_sound(setup.delays.links) and team.has_stopped_by(max_cycles)
+    team.is_sound(setup.delays.links) and team.has_stopped_by(limits.max_cycles)
   }
 
   start = team.next_event
   var work = Workload {}
-  while team.next_event < max_cycles and work.effort < effort {
-    team.advance(setup, max_cycles)
+  while team.next_event < limits.max_cycles and work.effort < effort {
+    limits.advance(edit team, setup, limits.max_cycles)
     for edit group in team.groups { work.add(replace(edit group.workload, Workload {})) }
   }
 
