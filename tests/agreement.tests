@@ -1,4 +1,5 @@
 import kilocore { BadProgram, Links, Options, Report }
+import random
 import ../bench/batch
 import ./experiments { Experiment }
 import ./model { is_program, run_plainly }
@@ -144,6 +145,54 @@ test "delays longer than a turn or a lap of the calendar agree with the plain ma
   expect past_a_turn >= 100 and past_a_lap >= 100
 }
 
+// Tries a limit of 0, and then each time one that's just enough for an earlier run's messages or
+// one too few. So the limits follow the experiment's own peaks. Returns the last outcome, and how
+// many runs were stopped.
+fn expect_agreement_at_limits(take experiment: Experiment, seed: Int) -> (Outcome, Int) {
+  var rng = random.new(seed), stopped = 0
+  experiment.max_pending = 0
+  loop {
+    result = expect_agreement(experiment, 300, seed + stopped)
+    :ran(report) = result else return (result, stopped)
+    if report.ending != :message_limit or stopped == 12 { return (result, stopped) }
+
+    stopped += 1
+    pending = report.messages_pending
+    experiment.max_pending = pending + [-1, 0, 0, rng.below(2 * pending)][rng.below(4)]
+  }
+}
+
+test "a run stops for its messages just when the plain machine does" {
+  set_time_limit(120s)
+  var stopped = 0, within = 0, faulted = 0
+  for seed in 0..120 {
+    cores = 1 + seed % 7
+    experiment = match seed % 4 {
+      0 => Experiment.random(seed, cores)
+      1 => Experiment.relay(seed, cores)
+      2 => Experiment.tangle(seed, 3 * cores)
+      else => Experiment.burst(seed, cores)
+    }
+
+    (last, count) = expect_agreement_at_limits(experiment, seed)
+    stopped += count
+    match last {
+      :ran(report) => within += Int(report.ending != :message_limit)
+      :faulted(_) => faulted += 1
+    }
+  }
+
+  expect stopped >= 500 and within >= 20 and faulted >= 5
+}
+
+test "the steepest flood is stopped in the right cycle" (seed: u32, cores: CoreCount, limit: u8) {
+  _ = expect_agreement(
+    Experiment { ..Experiment.burst(seed, cores), max_pending: limit },
+    300,
+    seed,
+  )
+}
+
 // The plain machine can't skip cycles, so these were worked out by hand.
 test "the last handler, the longest hold and a cycle past 32 bits are the same in every engine" {
   fillers = List.filled_by(65_534, number => "handler h{number}\n").join("")
@@ -172,7 +221,7 @@ test "the partner's programs agree with the plain machine" {
   bytes = kilocore.assemble(source)
   options = Options { memory_size: 272, max_cycles: 1500, records_starts: true }
   expect kilocore.run(bytes, Links.from_table(delays), options)
-    == run_plainly(bytes, delays, options.memory_size, options.max_cycles)
+    == run_plainly(bytes, delays, options.memory_size, options.max_cycles, options.max_pending)
 }
 
 test "a thousand cores agree with the plain machine" {

@@ -1,12 +1,17 @@
 // Makes random programs and delays for the tests. The programs are full of sends, ties and
 // interruptions, and what they store depends on the order and the cycles of their handlers.
 
-import kilocore { MemorySize }
+import kilocore { MemorySize, Options, PendingCount }
 import random { Rng }
 
 const handler_count = 4
 
-pub data Experiment { bytes: List<u8>, delays: List<List<Int>>, memory_size: MemorySize = 32 }
+pub data Experiment {
+  bytes: List<u8>,
+  delays: List<List<Int>>,
+  memory_size: MemorySize = 32,
+  max_pending: PendingCount = Options {}.max_pending,
+}
 
 pub fn Experiment.random(seed: Int, core_count: Size) -> Experiment {
   var rng = random.new(seed)
@@ -92,6 +97,23 @@ pub fn Experiment.sprawl(seed: Int, core_count: Size) -> Experiment {
 
   bytes = kilocore.assemble(words + source.replace("/", "\n"))
   Experiment { bytes, delays: random_delays(edit rng, core_count), memory_size }
+}
+
+// Cores work for a while, and then all send as fast as they can, so that the pending messages rise
+// as steeply as they can. They fall again when the messages arrive, unless those start it all over.
+pub fn Experiment.burst(seed: Int, core_count: Size) -> Experiment {
+  var rng = random.new(seed)
+  send = "{pick(edit rng, "send send urgent")} r6, {pick(edit rng, "note note boot")}, r9 /"
+  source = """
+    handler boot / core r8 / cores r15 / add r6, r8, {rng.below(3)} / rem r6, r6, r15
+    and r7, r8, {pick(edit rng, "0 0 1 7")} / add r7, r7, {rng.below(30)}
+    set r9, {pick(edit rng, "0 0 40")} / work: / sub r7, r7, 1 / bge r7, r0, work
+    {send.repeat(1 + rng.below(40))} sub r7, r8, {rng.below(4 * core_count)} / div r7, r8, r7 / end
+    handler note / cycle r7 / store r7, 0 / end
+    """
+
+  bytes = kilocore.assemble(source.replace("/", "\n"))
+  Experiment { bytes, delays: random_delays(edit rng, core_count) }
 }
 
 // Program bytes that no assembler wrote. Any instruction may follow any other, `ret` may go

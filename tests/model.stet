@@ -78,7 +78,13 @@ pub fn is_program(bytes: [u8]) -> Bool {
   true
 }
 
-pub fn run_plainly(bytes: [u8], delays: [List<Int>], memory_size: Size, max_cycles: Int) -> Report {
+pub fn run_plainly(
+  bytes: [u8],
+  delays: [List<Int>],
+  memory_size: Size,
+  max_cycles: Int,
+  max_pending: Int,
+) -> Report {
   require is_program(bytes) and read_word(bytes, 12) <= memory_size
 
   handler_count = read_word(bytes, 4)
@@ -92,22 +98,32 @@ pub fn run_plainly(bytes: [u8], delays: [List<Int>], memory_size: Size, max_cycl
     machine.reports.push(CoreReport { memory, handler_counts: List.filled(handler_count, 0) })
   }
 
-  while machine.has_work() and machine.cycle < max_cycles {
+  var is_flooded = false
+  while machine.has_work() and machine.cycle < max_cycles and not is_flooded {
     for id in 0..delays.size { machine.tick(id) }
     machine.cycle += 1
+    is_flooded = machine.pending() > max_pending
   }
 
   Report {
-    ending: if machine.has_work() { :cycle_limit } else { :finished },
+    ending: if is_flooded {
+      :message_limit
+    } else if machine.has_work() {
+      :cycle_limit
+    } else {
+      :finished
+    },
     cycles: machine.cycle,
     handler_counts: List.filled_by(
       handler_count,
       n => machine.reports.sum(r => r.handler_counts[n]),
     ),
-    messages_pending: machine.levels.sum(both => both.sum(level => level.waiting.size)),
+    messages_pending: machine.pending(),
     cores: machine.reports,
   }
 }
+
+fn Machine.pending(self) -> Int { @levels.sum(both => both.sum(level => level.waiting.size)) }
 
 fn Machine.has_work(self) -> Bool {
   @levels.any(both => both.any(level => level.active is not none or level.waiting.size > 0))

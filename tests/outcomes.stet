@@ -16,8 +16,8 @@ pub fn Outcome.without_starts(take self) -> Outcome {
 }
 
 pub fn plain_outcome(experiment: Experiment, max_cycles: Int) -> Outcome {
-  Experiment { bytes, delays, memory_size } = experiment
-  :ran(run_plainly(bytes, delays, memory_size, max_cycles) catch Fault(fault) {
+  Experiment { bytes, delays, memory_size, max_pending } = experiment
+  :ran(run_plainly(bytes, delays, memory_size, max_cycles, max_pending) catch Fault(fault) {
     return :faulted(fault)
   })
 }
@@ -28,7 +28,8 @@ pub fn outcome(
   threads: ThreadCount,
   records_starts: Bool = true,
 ) -> Outcome {
-  options = Options { threads, memory_size: experiment.memory_size, max_cycles, records_starts }
+  Experiment { memory_size, max_pending, .. } = experiment
+  options = Options { threads, memory_size, max_cycles, max_pending, records_starts }
   links = Links.from_table(experiment.delays)
   :ran(kilocore.run(experiment.bytes, links, options) catch Fault(fault) { return :faulted(fault) })
 }

@@ -7,13 +7,14 @@ import ../machine/crew { Crew }
 import ../machine/layout { Layout }
 import ../machine/links { Links }
 import ../machine/program { Program }
+import ../machine/watch { CycleCount, Watch }
 import ./experiments { Experiment }
 import ./outcomes { Outcome }
 
 // The run begins with `groups` groups, if it has that many cores, and never has more.
 pub fn run_restlessly(
   experiment: Experiment,
-  max_cycles: Size,
+  max_cycles: CycleCount,
   groups: Size,
   seed: Int,
   records_starts: Bool = true,
@@ -23,7 +24,8 @@ pub fn run_restlessly(
   setup = Setup(Program.decode(experiment.bytes), network, experiment.memory_size, records_starts)
   most = min(groups, network.core_count())
   var team = Crew(Layout(setup.delays.links, most), setup)
-  while team.next_event < max_cycles {
+  var limits = Watch(max_cycles, experiment.max_pending)
+  while team.next_event < limits.max_cycles {
     invariant team.is_sound(setup.delays.links)
 
     now = team.next_event
@@ -37,9 +39,9 @@ pub fn run_restlessly(
       if rng.below(3) == 0 { group.change_engine(setup) }
     }
 
-    limit = min(now + 1 + rng.below(100), max_cycles)
-    team.advance(setup, limit) catch fault { return :faulted(fault) }
+    limit = min(now + 1 + rng.below(100), limits.max_cycles)
+    limits.advance(edit team, setup, limit) catch fault { return :faulted(fault) }
   }
 
-  :ran(team.into_report(setup, max_cycles))
+  :ran(limits.report(team, setup))
 }
