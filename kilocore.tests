@@ -182,6 +182,22 @@ test "a fault in the cycle that passes max_pending fails the run, and a later on
   }
 }
 
+test "a run that has long been near max_pending is still stopped in the right cycle" {
+  // Every core sends in cycle 20,001, and then has a fault.
+  source = """
+    handler boot / set r1, 10000 / work: / sub r1, r1, 1 / bne r1, r0, work
+    send r5, boot / div r1, r1, 0 / end
+    """
+
+  network = Links.uniform(4, each(1, 5000))
+  if each(true, false) {
+    expect summary_of(try_out(source, network, Options { max_pending: 3 }))
+      == (:message_limit, 20_002, 4, [4])
+  } else {
+    expect try_out(source, network, Options { max_pending: 4 }) fails Fault { cycle: 20_002, .. }
+  }
+}
+
 test "bad bytes and data that doesn't fit are refused" {
   network = Links.uniform(1, 1)
   bytes = assemble("data 1, 2\nhandler boot\nend")

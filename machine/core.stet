@@ -9,6 +9,7 @@ import ./inbox {
   priority_of,
 }
 import ./instruction { Instruction, register_count }
+import ./ledger { Ledger }
 import ./links { Links, max_cores }
 import ./liveness { RegisterSet, live_registers }
 import ./memory { Memories }
@@ -145,11 +146,13 @@ pub data Common {
   // The earliest fault that they've had.
   fault: Fault? = none,
   tally: Tally = Tally {},
-  // An engine stops early once it has more messages than this.
+  ledger: Ledger = Ledger {},
+  // An engine stops early once it has more messages than this. One whose start is in the ledger
+  // still counts, so that the ledger stays short.
   capacity: Int = Int.max_value(),
 }
 
-pub inline fn Common.is_full(self) -> Bool { @inboxes.size > @capacity }
+pub inline fn Common.is_full(self) -> Bool { @inboxes.size + @ledger.starts.size > @capacity }
 
 // Takes cores that have run every cycle before `now`.
 pub fn Cores.new(first_core: u16, take members: List<Core>, setup: Setup, now: Cycle) -> Cores {
@@ -363,6 +366,7 @@ pub inline fn Common.note_start(
   Message { handler, priority, sender, sent, arrival, .. } = message
   state.has_handler[Int(priority)] = true
   @handler_counts[Int(state.counts_at) + handler] += 1
+  @ledger.note_start(now)
   if setup.records_starts {
     @record(state.index, HandlerStart { cycle: now, handler, priority, sender, sent, arrival })
   }

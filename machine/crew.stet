@@ -8,6 +8,7 @@ import ./calendar { Cycle, end_of_time }
 import ./core { Core, Cores, Setup }
 import ./group { Group, Mail, is_blank, is_in_time }
 import ./layout { Layout }
+import ./ledger { Ledger }
 import ./links { Links }
 import ./memory
 import ./report { Fault, Report }
@@ -87,9 +88,21 @@ pub fn Crew.largest_surge(self, setup: Setup) -> Int {
   Int(setup.core_count) * if @groups.size == 1 { turn_length(setup) } else { @layout.window }
 }
 
-// Has a group with all the cores, and so no window, stop once it has more messages than this.
-pub fn Crew.pause_above(edit self, capacity: Int) {
-  if @groups.size == 1 { @groups[0].pause_above(capacity) }
+// Says how the next window is watched. A group with all the cores, and so no window of its own,
+// stops once it has more messages than `capacity`.
+pub fn Crew.prepare(edit self, capacity: Int = Int.max_value(), keeps_ledger: Bool = false) {
+  is_alone = @groups.size == 1
+  for edit each in @groups {
+    each.prepare(if is_alone { capacity } else { Int.max_value() }, keeps_ledger)
+  }
+}
+
+// The last window's sends and starts, if a ledger was kept. After a fault, it's only right for the
+// cycles before the fault's.
+pub fn Crew.ledger(self) -> Ledger {
+  var whole = Ledger {}
+  for each in @groups { whole.add(each.ledger()) }
+  whole
 }
 
 // Runs one window. A group that has all the cores needs none, and runs for a while instead.

@@ -4,6 +4,7 @@ import ./calendar { Cycle, end_of_time }
 import ./core { Core, Cores, Setup, only_blocked_are_due }
 import ./inbox { Message }
 import ./layout { Layout }
+import ./ledger { Ledger }
 import ./lockstep { Lockstep }
 import ./report { Fault }
 import ./tally { Tally, Workload }
@@ -106,7 +107,12 @@ pub fn Group.fault(self) -> Fault? { @cores.common.fault }
 // The messages that it holds for its own cores.
 pub fn Group.pending(self) -> Int { @cores.common.inboxes.size }
 
-pub fn Group.pause_above(edit self, capacity: Int) { @cores.common.capacity = capacity }
+pub fn Group.ledger(self) -> read Ledger { @cores.common.ledger }
+
+pub fn Group.prepare(edit self, capacity: Int, keeps_ledger: Bool) {
+  @cores.common.capacity = capacity
+  @cores.common.ledger.reset(keeps_ledger)
+}
 
 // Roughly the bytes that would be copied if these cores were put in other groups.
 pub fn Group.footprint(self) -> Int {

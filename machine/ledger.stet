@@ -30,8 +30,8 @@ pub fn Ledger.add(edit self, other: Ledger) {
 pub fn Ledger.first_excess(take self, room: Int) -> Cycle? {
   if @sends.size <= room { return none }
 
-  @sends.sort_by_int(cycle => cycle)
-  @starts.sort_by_int(cycle => cycle)
+  @sends.sort()
+  @starts.sort()
 
   // Once the room is used up, each send needs one more start, in its own cycle or before.
   for index in max(room, 0)..@sends.size {

@@ -186,6 +186,7 @@ simd fn send(
     and cores.common.is_sealed(setup.delays.links, now)
   claim cores.is_at(today) and are_alike(cores.states, old cores.states)
 
+  cores.common.ledger.note_sends(now, size)
   for number, from in blocks {
     count = min(size - number * lane_count, lane_count)
     (receivers, holds) = (from.registers[step.a], from.registers[step.c])

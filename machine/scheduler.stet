@@ -8,7 +8,7 @@ import ./crew { Crew }
 import ./layout { Layout, most_groups }
 import ./report { Fault, Report }
 import ./tally { Workload }
-import ./watch { CycleCount, PendingCount, Watch }
+import ./watch { CycleCount, Overrun, PendingCount, Watch }
 
 // However a program's work varies, regrouping soon takes no more than one part in this many.
 const most_patience = 32
@@ -17,8 +17,18 @@ pub fn run(setup: Setup, max_cycles: CycleCount, max_pending: PendingCount, thre
     fails Fault {
   require threads >= 1
 
+  var cycles = max_cycles
+  loop {
+    return attempt(setup, Watch(cycles, max_pending), threads) catch Overrun(overrun) {
+      cycles = overrun.cycles
+      continue
+    }
+  }
+}
+
+fn attempt(setup: Setup, take limits: Watch, threads: Int) -> Report fails Fault | Overrun {
   most = min(min(threads, most_groups), setup.core_count)
-  var team = Crew(Layout(setup.delays.links, 1), setup), limits = Watch(max_cycles, max_pending)
+  var team = Crew(Layout(setup.delays.links, 1), setup)
   var layouts = Map<Int, Layout>(), patience = 1
   loop {
     work = run_for(edit team, edit limits, setup, patience * regrouping_effort(team))
@@ -35,7 +45,8 @@ pub fn run(setup: Setup, max_cycles: CycleCount, max_pending: PendingCount, thre
 }
 
 // Stops sooner if the run finishes or reaches a limit.
-fn run_for(edit team: Crew, edit limits: Watch, setup: Setup, effort: Int) -> Workload fails Fault {
+fn run_for(edit team: Crew, edit limits: Watch, setup: Setup, effort: Int) -> Workload
+    fails Fault | Overrun {
   proved require team.is_sound(setup.delays.links) and team.has_stopped_by(limits.max_cycles)
   claim if succeeds {
     team.is_sound(setup.delays.links) and team.has_stopped_by(limits.max_cycles)

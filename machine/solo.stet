@@ -115,6 +115,7 @@ pub fn follow(
     )
     is_done = not state.has_handler[Int(priority)] and cores.common.fault is none
     if not is_done or second is not none or message.arrival >= until { break }
+    if cores.common.ledger.is_open and cores.common.is_full() { break }
 
     (core, priority, now) =
       (message.receiver - cores.common.first_core, message.priority, message.arrival)

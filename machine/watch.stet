@@ -3,6 +3,9 @@
 // Within a window the cores are at different cycles, so the count is only known between windows.
 // But a core sends at most one message in a cycle. So far from the limit a window can't pass it,
 // and near it a window is cut short, so that only its last cycle can.
+//
+// Short windows are slow, so a run that lingers near the limit goes back to whole ones, and keeps a
+// ledger of each. If that shows that it passed the limit partway through one, it's run again.
 
 import ./calendar { Cycle }
 import ./core { Setup }
@@ -15,18 +18,34 @@ pub const most_cycles = 1 << 62
 pub type CycleCount = Int where 0 <= it <= most_cycles
 pub type PendingCount = Int where 0 <= it <= 4_000_000_000
 
+// This is enough for a flood to close in on the limit, and takes less time than the default limit's
+// messages take to send.
+const most_short_windows = 4096
+
+// A group with all the cores has its ledger read after about this many sends.
+const ledger_length = 2048
+
+// The cores have gone past the cycle that left too many messages, and can't go back. The run has to
+// begin again, with this for its `max_cycles`.
+pub data Overrun { cycles: CycleCount }
+
 pub type Watch {
   // This is brought forward when there are too many messages.
   pub readonly max_cycles: CycleCount,
   max_pending: PendingCount,
+  short_windows_left: Size,
 }
 
-pub fn Watch.new(max_cycles: CycleCount, max_pending: PendingCount) -> Watch {
-  Watch { max_cycles, max_pending }
+pub fn Watch.new(
+  max_cycles: CycleCount,
+  max_pending: PendingCount,
+  short_windows: Size = most_short_windows,
+) -> Watch {
+  Watch { max_cycles, max_pending, short_windows_left: short_windows }
 }
 
 // Runs one window, which ends by `limit`.
-pub fn Watch.advance(edit self, edit team: Crew, setup: Setup, limit: Cycle) fails Fault {
+pub fn Watch.advance(edit self, edit team: Crew, setup: Setup, limit: Cycle) fails Fault | Overrun {
   proved require team.is_sound(setup.delays.links)
   proved require team.next_event < limit <= @max_cycles
   claim if succeeds {
@@ -35,14 +54,38 @@ pub fn Watch.advance(edit self, edit team: Crew, setup: Setup, limit: Cycle) fai
 
   (room, surge) = (@max_pending - team.pending(), team.largest_surge(setup))
   if room >= surge {
-    team.pause_above(@max_pending - surge)
-    return team.advance(setup, limit)
+    team.prepare(capacity: @max_pending - surge)
+    team.advance(setup, limit)
+  } else if @short_windows_left > 0 {
+    @short_windows_left -= 1
+    until = min(team.next_event + cycles_to_pass(room, setup.core_count), limit)
+    team.prepare()
+    team.advance(setup, until)
+    if team.pending() > @max_pending { @max_cycles = until }
+  } else if advance_with_ledger(edit team, setup, limit, room) is some(cycle) {
+    if cycle + 1 != limit { fail Overrun { cycles: cycle + 1 } }
+    @max_cycles = limit
+  }
+}
+
+// Returns the first cycle by whose end the pending messages had grown by more than `room`.
+fn advance_with_ledger(edit team: Crew, setup: Setup, limit: Cycle, room: Int) -> Cycle?
+    fails Fault | Overrun {
+  proved require team.is_sound(setup.delays.links) and team.next_event < limit <= most_cycles
+  claim if succeeds {
+    team.is_sound(setup.delays.links) and team.has_stopped_by(limit)
   }
 
-  until = min(team.next_event + cycles_to_pass(room, setup.core_count), limit)
-  team.pause_above(Int.max_value())
-  team.advance(setup, until)
-  if team.pending() > @max_pending { @max_cycles = until }
+  team.prepare(capacity: team.pending() + ledger_length, keeps_ledger: true)
+  team.advance(setup, limit) catch fault {
+    if team.ledger().first_excess(room) is some(cycle) and cycle < fault.cycle {
+      fail Overrun { cycles: cycle + 1 }
+    }
+
+    fail fault
+  }
+
+  team.ledger().first_excess(room)
 }
 
 // The fewest cycles in which these cores could send more than `room` messages. The messages that

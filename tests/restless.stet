@@ -1,5 +1,6 @@
 // The scheduler would run a small experiment in one group, with its cores taking turns. This takes
 // its place, and changes the groups and their engines at random, so that tests reach all of them.
+// It also chooses how soon a run that's near `max_pending` begins to keep a ledger.
 
 import random
 import ../machine/core { Core, Setup }
@@ -7,7 +8,8 @@ import ../machine/crew { Crew }
 import ../machine/layout { Layout }
 import ../machine/links { Links }
 import ../machine/program { Program }
-import ../machine/watch { CycleCount, Watch }
+import ../machine/report { Fault }
+import ../machine/watch { CycleCount, Overrun, Watch }
 import ./experiments { Experiment }
 import ./outcomes { Outcome }
 
@@ -24,7 +26,8 @@ pub fn run_restlessly(
   setup = Setup(Program.decode(experiment.bytes), network, experiment.memory_size, records_starts)
   most = min(groups, network.core_count())
   var team = Crew(Layout(setup.delays.links, most), setup)
-  var limits = Watch(max_cycles, experiment.max_pending)
+  var limits =
+    Watch(max_cycles, experiment.max_pending, short_windows: [0, 5, 1 << 40][rng.below(3)])
   while team.next_event < limits.max_cycles {
     invariant team.is_sound(setup.delays.links)
 
@@ -40,7 +43,12 @@ pub fn run_restlessly(
     }
 
     limit = min(now + 1 + rng.below(100), limits.max_cycles)
-    limits.advance(edit team, setup, limit) catch fault { return :faulted(fault) }
+    limits.advance(edit team, setup, limit) catch problem {
+      return match problem {
+        Fault(fault) => :faulted(fault)
+        Overrun { cycles } => run_restlessly(experiment, cycles, groups, seed + 1, records_starts)
+      }
+    }
   }
 
   :ran(limits.report(team, setup))
