@@ -10,13 +10,17 @@ pub const most_groups = 256
 // window is no longer than this, even if every delay is.
 const longest_window = 4096
 
+// Nor are the pending messages counted within a window, and each core may send one in each of its
+// cycles. So on a machine of more than 2,048 cores it's shorter still.
+const most_sends = 2048 * longest_window
+
 pub type Layout {
   pub readonly group_count: Size,
   pub readonly group_of: List<u8>,
-  // The shortest delay between two cores in different groups, up to `longest_window`.
+  // The shortest delay between two cores in different groups, up to those limits.
   pub readonly window: Delay,
 }
-  claim @window <= longest_window
+  claim @window <= longest_window and @window * @group_of.size <= most_sends
   claim @group_count >= 1 and every group in @group_of { group < @group_count }
   claim every later in 0..@group_of.size {
     every id in 0..later { @group_of[id] <= @group_of[later] }
@@ -41,7 +45,8 @@ pub fn Layout.new(network: Links, group_count: Size) -> Layout {
 
   core_count = network.core_count()
   group_of = List.filled_by(core_count, id => u8(id * group_count / core_count))
-  window = min(shortest_between_groups(network.rows, group_of), longest_window)
+  longest = Delay(min(longest_window, most_sends / core_count))
+  window = min(shortest_between_groups(network.rows, group_of), longest)
 
   Layout { group_count, window, group_of }
 }

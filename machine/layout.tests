@@ -9,3 +9,8 @@ test "one short link between groups shortens the window, whichever way it goes" 
     Links.from_function(6, (from, to) => if (from, to) == (sender, receiver) { 2 } else { 9 })
   expect Layout(network, 3).window == if sender / 2 == receiver / 2 { 9 } else { 2 }
 }
+
+test "a larger machine has a shorter window, so that fewer messages can be sent in it" {
+  (cores, window) = each((2048, 4096), (2049, 4094))
+  expect Layout(Links.uniform(cores, 5000), 2).window == window
+}
