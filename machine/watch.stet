@@ -19,7 +19,7 @@ pub type CycleCount = Int where 0 <= it <= most_cycles
 pub type PendingCount = Int where 0 <= it <= 4_000_000_000
 
 // This is enough for a flood to close in on the limit, and takes less time than the default limit's
-// messages take to send.
+// messages take to send. A window counts once for each group, since more take longer to meet.
 const most_short_windows = 4096
 
 // A group with all the cores has its ledger read after about this many sends.
@@ -56,8 +56,8 @@ pub fn Watch.advance(edit self, edit team: Crew, setup: Setup, limit: Cycle) fai
   if room >= surge {
     team.prepare(capacity: @max_pending - surge)
     team.advance(setup, limit)
-  } else if @short_windows_left > 0 {
-    @short_windows_left -= 1
+  } else if @short_windows_left >= team.groups.size {
+    @short_windows_left -= team.groups.size
     until = min(team.next_event + cycles_to_pass(room, setup.core_count), limit)
     team.prepare()
     team.advance(setup, until)
