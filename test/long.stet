@@ -16,6 +16,29 @@ fn agrees(name: Str, experiment: Experiment, max_cycles: CycleCount, seed: Size)
   is_same
 }
 
+// Finds the most messages that are ever pending, and tries a limit of just that and of one fewer.
+fn agrees_at_peak(
+  name: Str,
+  take experiment: Experiment,
+  max_cycles: CycleCount,
+  seed: Size,
+) -> Bool {
+  var low = 0, high = 1 << 20
+  while low < high {
+    experiment.max_pending = (low + high) / 2
+    if outcome(experiment, max_cycles, 1, false) is :ran(report)
+        and report.ending == :message_limit {
+      low = experiment.max_pending + 1
+    } else {
+      high = experiment.max_pending
+    }
+  }
+
+  [low - 1, low].all(
+    max_pending => agrees(name, Experiment { ..experiment, max_pending }, max_cycles, seed)
+  )
+}
+
 fn main() -> u8 {
   var verdicts = List<Bool>()
   chips = List.filled_by(200, from => {
@@ -27,14 +50,17 @@ fn main() -> u8 {
     for delays in [copy mesh, copy chips] {
       experiment = Experiment { bytes: kilocore.assemble(source), delays, memory_size: 4096 }
       verdicts.push(agrees("the partner's program", experiment, 20_000, index))
+      verdicts.push(agrees_at_peak("the partner's limited program", experiment, 10_000, index))
     }
   }
 
   for seed in 0..12 {
     sprawl = Experiment.sprawl(seed, 200)
     verdicts.push(agrees("sprawl", sprawl, 3000, seed))
+    verdicts.push(agrees_at_peak("limited sprawl", sprawl, 3000, seed))
     verdicts.push(agrees("slow sprawl", sprawl.with_long_delays(seed), 3000, seed))
     verdicts.push(agrees("relay", Experiment.relay(seed, 8).with_long_delays(seed), 200_000, seed))
+    verdicts.push(agrees_at_peak("limited relay", Experiment.relay(seed, 8), 50_000, seed))
   }
 
   for seed in 0..3000 {
