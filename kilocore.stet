@@ -65,6 +65,8 @@ pub fn assemble(source: Str) -> List<u8> fails BadAssembly { assembler.assemble(
 // Runs the program on every core of `network`, until no work is left or a limit is reached.
 pub fn run(program_bytes: [u8], network: Links, options: Options = Options {}) -> Report
     fails BadProgram | MemoryTooSmall | Fault {
+  claim if succeeds { watch.has_right_ending(result, options.max_pending) }
+
   decoded = Program.decode(program_bytes)
   needed = decoded.initial_data.size
   if needed > options.memory_size { fail MemoryTooSmall { needed } }

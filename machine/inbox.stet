@@ -95,6 +95,7 @@ pub type Inboxes {
   stored: ProofOnly<List<Letter?>> = proof_only([none]),
   loose: ProofOnly<u32> = proof_only(no_message),
 }
+  claim @size == @waiting.size
 
 // Each message in `waiting` is stored once. It's in its context's queue, in order, if it arrives
 // before the calendar's `today`, and otherwise it's in the calendar.

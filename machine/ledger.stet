@@ -26,18 +26,62 @@ pub fn Ledger.add(edit self, other: Ledger) {
   @starts.extend(other.starts)
 }
 
+// How many more messages are pending at the end of this cycle than before the window.
+pub spec fn Ledger.growth_by(self, cycle: Int) -> Int {
+  count_by(@sends, cycle) - count_by(@starts, cycle)
+}
+
+spec fn count_by(cycles: [Cycle], last: Int) -> Int { cycles.count(cycle => cycle <= last) }
+
 // The first cycle with a send by whose end the sends outnumber the starts by more than `room`.
 pub fn Ledger.first_excess(take self, room: Int) -> Cycle? {
+  claim if result is some(cycle) {
+    (old @sends).has(cycle) and (old self).growth_by(cycle) > room
+  }
+
+  // No earlier cycle has too many, even for a moment. Before the first send the count only falls.
+  claim every cycle: Cycle {
+    (result is some(first) and first <= cycle)
+      or (old self).growth_by(cycle) <= room
+      or count_by(old @sends, cycle) == 0
+  }
+
   if @sends.size <= room { return none }
 
   @sends.sort()
   @starts.sort()
+  proof counts_in_order(old @sends, @sends)
+  proof counts_in_order(old @starts, @starts)
 
   // Once the room is used up, each send needs one more start, in its own cycle or before.
   for index in max(room, 0)..@sends.size {
+    invariant every done in max(room, 0)..index {
+      done - room < @starts.size and @starts[done - room] <= @sends[done]
+    }
+
     needed = index - room
     if needed >= @starts.size or @starts[needed] > @sends[index] { return @sends[index] }
   }
 
   none
+}
+
+// Once they're sorted, the cycles that are counted come first.
+proof fn counts_in_order(cycles: [Cycle], sorted: [Cycle]) {
+  require is_permutation(sorted, cycles) and sorted.is_sorted()
+  claim every last: Cycle { ends_at(sorted, last, count_by(cycles, last)) } by {
+    prove count_by(cycles, last) == count_by(sorted, last)
+    counts_a_prefix(sorted, last)
+  }
+}
+
+spec fn ends_at(sorted: [Cycle], last: Int, count: Int) -> Bool {
+  0 <= count <= sorted.size and every index, cycle in sorted { (cycle <= last) == (index < count) }
+}
+
+proof fn counts_a_prefix(sorted: [Cycle], last: Int) {
+  require sorted.is_sorted()
+  claim ends_at(sorted, last, count_by(sorted, last))
+
+  if sorted.size > 0 { counts_a_prefix(sorted[..sorted.size - 1], last) }
 }

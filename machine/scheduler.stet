@@ -19,16 +19,17 @@ pub fn run(setup: Setup, max_cycles: CycleCount, max_pending: PendingCount, thre
 
   var cycles = max_cycles
   loop {
-    return attempt(setup, Watch(cycles, max_pending), threads) catch Overrun(overrun) {
+    return attempt(setup, cycles, max_pending, threads) catch Overrun(overrun) {
       cycles = overrun.cycles
       continue
     }
   }
 }
 
-fn attempt(setup: Setup, take limits: Watch, threads: Int) -> Report fails Fault | Overrun {
+fn attempt(setup: Setup, max_cycles: CycleCount, max_pending: PendingCount, threads: Int) -> Report
+    fails Fault | Overrun {
   most = min(min(threads, most_groups), setup.core_count)
-  var team = Crew(Layout(setup.delays.links, 1), setup)
+  var team = Crew(Layout(setup.delays.links, 1), setup), limits = Watch(max_cycles, max_pending)
   var layouts = Map<Int, Layout>(), patience = 1
   loop {
     work = run_for(edit team, edit limits, setup, patience * regrouping_effort(team))

@@ -32,7 +32,7 @@ pub data Overrun { cycles: CycleCount }
 pub type Watch {
   // This is brought forward when there are too many messages.
   pub readonly max_cycles: CycleCount,
-  max_pending: PendingCount,
+  pub readonly max_pending: PendingCount,
   short_windows_left: Size,
 }
 
@@ -53,6 +53,8 @@ pub fn Watch.advance(edit self, edit team: Crew, setup: Setup, limit: Cycle) fai
   }
 
   (room, surge) = (@max_pending - team.pending(), team.largest_surge(setup))
+  if room < 0 and team.next_event > 0 { panic("a run went on with too many messages") }
+
   if room >= surge {
     team.prepare(capacity: @max_pending - surge)
     team.advance(setup, limit)
@@ -92,14 +94,24 @@ fn advance_with_ledger(edit team: Crew, setup: Setup, limit: Cycle, room: Int) -
 // start them can make that negative, and those aren't judged until a cycle has run.
 fn cycles_to_pass(room: Int, core_count: Int) -> Int {
   require core_count >= 1
+  claim result >= 1 and result * core_count > room
+
+  // Even if they all send in every cycle, they can't pass it before the last of them.
+  claim result == 1 or (result - 1) * core_count <= room
 
   if room < 0 { 1 } else { room / core_count + 1 }
+}
+
+// Whether it blames the messages just if a cycle has run and there are too many.
+pub spec fn has_right_ending(report: Report, max_pending: Int) -> Bool {
+  (report.ending == :message_limit) == (report.cycles > 0 and report.messages_pending > max_pending)
 }
 
 // Reports on a run that has finished or reached `max_cycles`.
 pub fn Watch.report(self, take team: Crew, setup: Setup) -> Report {
   proved require team.is_sound(setup.delays.links)
   proved require team.next_event >= @max_cycles and team.has_stopped_by(@max_cycles)
+  claim has_right_ending(result, @max_pending)
 
   var summary = team.into_report(setup, @max_cycles)
   if summary.cycles > 0 and summary.messages_pending > @max_pending {

@@ -34,9 +34,10 @@ fn agrees_at_peak(
     }
   }
 
-  [low - 1, low].all(
-    max_pending => agrees(name, Experiment { ..experiment, max_pending }, max_cycles, seed)
-  )
+  [low - 1, low].all(max_pending => {
+    experiment.max_pending = max_pending
+    agrees(name, experiment, max_cycles, seed)
+  })
 }
 
 fn main() -> u8 {

@@ -46,6 +46,7 @@ pub fn run_restlessly(
     limits.advance(edit team, setup, limit) catch problem {
       return match problem {
         Fault(fault) => :faulted(fault)
+        // allow(may-not-terminate): a second run ends with the cycle that passed the limit.
         Overrun { cycles } => run_restlessly(experiment, cycles, groups, seed + 1, records_starts)
       }
     }
