@@ -70,6 +70,7 @@ pub fn Ledger.first_excess(take self, room: Int) -> Cycle? {
 proof fn counts_in_order(cycles: [Cycle], sorted: [Cycle]) {
   require is_permutation(sorted, cycles) and sorted.is_sorted()
   claim every last: Cycle { ends_at(sorted, last, count_by(cycles, last)) } by {
+    // Sorting doesn't change the count.
     prove count_by(cycles, last) == count_by(sorted, last)
     counts_a_prefix(sorted, last)
   }

@@ -193,6 +193,18 @@ test "the steepest flood is stopped in the right cycle" (seed: u32, cores: CoreC
   )
 }
 
+test "a flood is stopped inside a window that's longer than a turn" {
+  set_time_limit(120s)
+  var stopped = 0
+  for seed in 0..60 {
+    burst = Experiment.burst(seed, 3 + seed % 6).with_long_delays(seed)
+    result = expect_agreement(Experiment { ..burst, max_pending: 10 + seed }, 1200, seed)
+    if result is :ran(report) and report.ending == :message_limit { stopped += 1 }
+  }
+
+  expect stopped >= 20
+}
+
 // The plain machine can't skip cycles, so these were worked out by hand.
 test "the last handler, the longest hold and a cycle past 32 bits are the same in every engine" {
   fillers = List.filled_by(65_534, number => "handler h{number}\n").join("")
