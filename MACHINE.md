@@ -65,6 +65,18 @@ So a handler's first instruction runs in the cycle in which it starts. Of the me
 
 A handler starts with the message's words in r1 to r4, the sender's number in r5, and 0 in the other registers.
 
+## Input
+A run may be given a list of loads and a list of host messages. Either may be empty, and neither is part of the program bytes.
+
+A load has a core, an address and some bytes. They're written over the program's data in that core's memory before cycle 0, and take no cycles. Loads are written in the order given, so where two overlap the later one wins.
+
+A host message has a cycle from 0 to 2^62 - 1, a core, a handler, a priority and four words. It arrives in exactly that cycle, with no link delay. Host messages may be listed in any order, and any number may share a cycle.
+- It's dispatched like any other message. So an urgent one interrupts a normal handler, and in cycle 0 it goes before the message that starts the core.
+- The host's number as a sender is the number of cores, which is what r5 and a recorded start show. So among equal arrivals of one priority, host messages come after the cores' messages, and in the order listed. Sending to that number is still a fault.
+- It counts in `handler_counts`, and in nobody's `messages_sent`. Its recorded start has `sent` equal to `arrival`.
+
+The whole input is checked before cycle 0, even a message that the run would never reach. It's refused if it names a core or a handler that doesn't exist, or if a load's address is negative or that plus its length is more than `memory_size`. The failure says whether it's a load or a message, its position in its list, counting from 0, and what's wrong. A bad program is refused first, then data that doesn't fit in memory, then the first bad load, and then the first bad message. Within one entry, a bad core comes first.
+
 ## Faults
 It's a fault to load or store a byte that's outside the core's memory, to divide by zero, to send to a core that doesn't exist, or to `ret` to an instruction that doesn't exist.
 
@@ -73,7 +85,9 @@ A run that has a fault gives no report. It fails with the fault of the earliest 
 ## The end of a run
 Cycles are counted from 0. A run is finished when no handler is running and no message is left, and its length is one more than the last cycle in which an instruction ran. If it hasn't finished within `max_cycles`, it stops with every core exactly as it was after that many cycles.
 
-A run is also limited by `max_pending`. A message is pending from the cycle in which it's sent until its handler starts, whether it's on its way, held or queued. The count covers both priorities and all cores. It's judged at the end of each cycle, after every core's start and instruction, and not before cycle 0, so the messages that start the cores never pass the limit.
+The report's `host_messages_left` is how many host messages have a cycle that the run didn't reach. A run isn't finished while any is left, even if every core is idle, so at `max_cycles` its ending is then `cycle_limit`.
+
+A run is also limited by `max_pending`. A message is pending from the cycle in which it's sent until its handler starts, whether it's on its way, held or queued. A host message is pending from its own cycle until its handler starts, and not before. The count covers both priorities and all cores. It's judged at the end of each cycle, after every core's start and instruction, and not before cycle 0. So the message that starts a core only counts if an urgent host message has kept it waiting.
 
 The run stops after the first cycle at whose end more than `max_pending` messages are pending, even if the count would have fallen in the next one. Its ending is then `message_limit`, even if that cycle is the last that `max_cycles` allows. Its length is the number of cycles that ran, and the rest of its report is what a `max_cycles` of that number gives. A fault in that cycle or an earlier one fails the run, and one that would have come later isn't reported.
 
