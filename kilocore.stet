@@ -6,6 +6,7 @@ pub module
 import ./machine/assembler
 import ./machine/core { Setup }
 import ./machine/inbox
+import ./machine/input
 import ./machine/links
 import ./machine/program { Program }
 import ./machine/report
@@ -17,6 +18,9 @@ pub type Delay = links.Delay
 pub type CycleCount = watch.CycleCount
 pub type PendingCount = watch.PendingCount
 
+pub type Input = input.Input
+pub type Load = input.Load
+
 pub type Report = report.Report
 pub type CoreReport = report.CoreReport
 pub type Ending = report.Ending
@@ -27,6 +31,8 @@ pub type BadLinks = links.BadLinks
 pub type BadAssembly = assembler.BadAssembly
 pub type BadProgram = program.BadProgram
 pub type Flaw = program.Flaw
+pub type BadInput = input.BadInput
+pub type InputFlaw = input.InputFlaw
 pub type Fault = report.Fault
 pub type Cause = report.Cause
 
@@ -63,14 +69,19 @@ MemoryTooSmall is Shown {
 pub fn assemble(source: Str) -> List<u8> fails BadAssembly { assembler.assemble(source) }
 
 // Runs the program on every core of `network`, until no work is left or a limit is reached.
-pub fn run(program_bytes: [u8], network: Links, options: Options = Options {}) -> Report
-    fails BadProgram | MemoryTooSmall | Fault {
+pub fn run(
+  program_bytes: [u8],
+  network: Links,
+  options: Options = Options {},
+  input: Input = Input {},
+) -> Report fails BadProgram | MemoryTooSmall | BadInput | Fault {
   claim if succeeds { watch.has_right_ending(result, options.max_pending) }
 
   decoded = Program.decode(program_bytes)
   needed = decoded.initial_data.size
   if needed > options.memory_size { fail MemoryTooSmall { needed } }
+  input.check(network.core_count(), options.memory_size)
 
   setup = Setup(decoded, network, options.memory_size, options.records_starts)
-  scheduler.run(setup, options.max_cycles, options.max_pending, options.threads)
+  scheduler.run(setup, input, options.max_cycles, options.max_pending, options.threads)
 }

@@ -1,9 +1,19 @@
 // The expected cycles here were worked out by hand from MACHINE.md.
 
 // In `source`, a slash separates lines. The test is run for each number of threads.
-fn try_out(source: Str, network: Links, options: Options = Options {}) -> Report {
+fn try_out(
+  source: Str,
+  network: Links,
+  options: Options = Options {},
+  input: Input = Input {},
+) -> Report {
   bytes = assemble(source.replace("/", "\n"))
-  run(bytes, network, Options { ..options, threads: each(1, 2, 3, 4, 9, 64), records_starts: true })
+  run(
+    bytes,
+    network,
+    Options { ..options, threads: each(1, 2, 3, 4, 9, 64), records_starts: true },
+    input,
+  )
 }
 
 fn start_cycles(result: Report, id: Int) -> List<Int> {
@@ -198,12 +208,77 @@ test "a run that has long been near max_pending is still stopped in the right cy
   }
 }
 
+test "each core can be loaded with its own data" {
+  source = """
+    handler boot / load r1, 4 / send r0, add_up / end
+    handler add_up / load r2, 0 / add r2, r2, r1 / store r2, 0 / end
+    """
+
+  loads = List.filled_by(1000, core => {
+    Load { core, address: 4, bytes: copy u32(core * core).le_bytes()[..] }
+  })
+
+  result = try_out(source, Links.mesh(40, 25, base: 20, per_hop: 2), input: Input { loads })
+  expect summary_of(result) == (:finished, 4021, 0, [1000, 1000])
+  expect result.cores[0].memory.load_le32(0) == 332_833_500
+}
+
+const four_bytes = "handler boot / end / data 0x04030201"
+
+const four_loads: List<Load> = [
+  Load { core: 1, address: 2, bytes: [9, 9, 9, 9] },
+  Load { core: 1, address: 5, bytes: [7, 7, 7] },
+  Load { core: 0, address: 8, bytes: [] },
+  Load { core: 1, address: 0, bytes: [0] },
+]
+
+test "loads are written over the program's data, in order, and take no cycles" {
+  (max_cycles, ending, cycles) = each((1000, Ending.finished, 1), (0, Ending.cycle_limit, 0))
+  options = Options { memory_size: 8, max_cycles }
+  result = try_out(four_bytes, Links.uniform(2, 1), options, Input { loads: four_loads })
+  expect (result.ending, result.cycles) == (ending, cycles)
+  expect result.cores.map(core => core.memory)
+    == [[1, 2, 3, 4, 0, 0, 0, 0], [0, 2, 9, 9, 9, 7, 7, 7]]
+}
+
+test "the first bad load is refused, for its core before its place" {
+  (core, address, size, flaw) = each(
+    (1, 6, 3, InputFlaw.outside_memory),
+    (1, 9, 0, InputFlaw.outside_memory),
+    (1, 0, 9, InputFlaw.outside_memory),
+    (1, -1, 1, InputFlaw.outside_memory),
+    (1, Int.max_value(), 1, InputFlaw.outside_memory),
+    (2, 0, 0, InputFlaw.no_such_core),
+    (-1, 0, 0, InputFlaw.no_such_core),
+    (1 << 16, 9, 1, InputFlaw.no_such_core),
+  )
+
+  bad = Load { core, address, bytes: List.filled(size, 1) }
+  input = Input { loads: four_loads + [bad, Load { core: 5, address: 0, bytes: [] }] }
+  _ = try_out(
+    four_bytes,
+    Links.uniform(2, 1),
+    Options { memory_size: 8 },
+    input,
+  ) catch BadInput(e) {
+    expect e == :bad_load(4, flaw)
+    return
+  }
+
+  expect false
+}
+
 test "bad bytes and data that doesn't fit are refused" {
   network = Links.uniform(1, 1)
   bytes = assemble("data 1, 2\nhandler boot\nend")
   expect run(bytes[1..], network) fails BadProgram.not_a_program
   expect run(bytes, network, Options { memory_size: 7 }) fails MemoryTooSmall { needed: 8 }
   expect run(bytes, network, Options { memory_size: 8 }) succeeds
+
+  // Both come before bad input.
+  input = Input { loads: [Load { core: 1, address: 0, bytes: [] }] }
+  expect run(bytes[1..], network, input: input) fails BadProgram.not_a_program
+  expect run(bytes, network, Options { memory_size: 7 }, input) fails MemoryTooSmall { needed: 8 }
 }
 
 test "failures say what went wrong, and where" {
@@ -214,4 +289,5 @@ test "failures say what went wrong, and where" {
   expect "{BadProgram.bad_instruction(3, :writes_r0)}"
     == "instruction 3 writes r0, which is always 0"
   expect "{MemoryTooSmall { needed: 8 }}" == "the program's data needs a memory_size of at least 8"
+  expect "{BadInput.bad_load(4, :outside_memory)}" == "load 4 doesn't fit in a core's memory"
 }

@@ -7,6 +7,7 @@
 import ./calendar { Cycle, end_of_time }
 import ./core { Core, Cores, Setup }
 import ./group { Group, Mail, is_blank, is_in_time }
+import ./input { Input }
 import ./layout { Layout }
 import ./ledger { Ledger }
 import ./links { Links }
@@ -45,12 +46,17 @@ pub spec fn Crew.has_stopped_by(self, limit: Int) -> Bool {
   @next_event <= limit or every each in @groups { each.has_stopped_by(limit) }
 }
 
-// A machine in its first cycle.
-pub fn Crew.new(take layout: Layout, setup: Setup) -> Crew {
+// A machine in its first cycle. The input has to have been checked.
+pub fn Crew.new(take layout: Layout, setup: Setup, input: Input = Input {}) -> Crew {
   proved require layout.suits(setup.delays.links)
   claim result.is_sound(setup.delays.links)
 
-  Crew.of(List.filled_by(setup.core_count, id => Core(u16(id), setup.program)), layout, setup, 0)
+  var cores = List.filled_by(setup.core_count, id => Core(u16(id), setup.program))
+  for load in input.loads {
+    memory.write(edit cores[load.core].report.memory, setup.memory_size, load.address, load.bytes)
+  }
+
+  Crew.of(cores, layout, setup, 0)
 }
 
 // Takes cores that have run every cycle before `now`.

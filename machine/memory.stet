@@ -54,6 +54,15 @@ pub fn pad(take prefix: List<u8>, size: Size) -> List<u8> {
   whole
 }
 
+// Writes to a memory of `size` bytes that leaves out zeros at its end. Beyond what can be packed
+// it's made whole, so that a high address doesn't cost the host all the pages below it.
+pub fn write(edit prefix: List<u8>, size: Size, address: Size, bytes: [u8]) {
+  end = address + bytes.size
+  if bytes.is_empty() { return }
+  if end > most_packed { prefix = pad(prefix.take(), size) } else { prefix.grow_to(end, 0) }
+  prefix[address..end].copy_from(bytes)
+}
+
 // Returns the little-endian number in `width` bytes, which is 1 or 4, or none if one of them is
 // outside the memory.
 pub inline fn Memories.load(edit self, core: u16, address: u32, width: Size) -> u32? {

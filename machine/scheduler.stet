@@ -5,6 +5,7 @@
 
 import ./core { Setup }
 import ./crew { Crew }
+import ./input { Input }
 import ./layout { Layout, most_groups }
 import ./report { Fault, Report }
 import ./tally { Workload }
@@ -13,23 +14,34 @@ import ./watch { CycleCount, Overrun, PendingCount, Watch }
 // However a program's work varies, regrouping soon takes no more than one part in this many.
 const most_patience = 32
 
-pub fn run(setup: Setup, max_cycles: CycleCount, max_pending: PendingCount, threads: Int) -> Report
-    fails Fault {
+pub fn run(
+  setup: Setup,
+  input: Input,
+  max_cycles: CycleCount,
+  max_pending: PendingCount,
+  threads: Int,
+) -> Report fails Fault {
   require threads >= 1
 
   var cycles = max_cycles
   loop {
-    return attempt(setup, cycles, max_pending, threads) catch Overrun(overrun) {
+    return attempt(setup, input, cycles, max_pending, threads) catch Overrun(overrun) {
       cycles = overrun.cycles
       continue
     }
   }
 }
 
-fn attempt(setup: Setup, max_cycles: CycleCount, max_pending: PendingCount, threads: Int) -> Report
-    fails Fault | Overrun {
+fn attempt(
+  setup: Setup,
+  input: Input,
+  max_cycles: CycleCount,
+  max_pending: PendingCount,
+  threads: Int,
+) -> Report fails Fault | Overrun {
   most = min(min(threads, most_groups), setup.core_count)
-  var team = Crew(Layout(setup.delays.links, 1), setup), limits = Watch(max_cycles, max_pending)
+  var team = Crew(Layout(setup.delays.links, 1), setup, input)
+  var limits = Watch(max_cycles, max_pending)
   var layouts = Map<Int, Layout>(), patience = 1
   loop {
     work = run_for(edit team, edit limits, setup, patience * regrouping_effort(team))

@@ -124,6 +124,14 @@ test "memories that spread out during a run agree with the plain machine" {
   expect beyond_packed >= 20 and faulted >= 1
 }
 
+test "loads agree with the plain machine, in memories of any size" {
+  set_time_limit(120s)
+  for seed in 0..40 {
+    _ = expect_agreement(Experiment.random(seed, 1 + seed % 9).with_loads(seed), 100, seed)
+    _ = expect_agreement(Experiment.sprawl(seed, 1 + seed % 5).with_loads(seed), 300, seed)
+  }
+}
+
 test "delays longer than a turn or a lap of the calendar agree with the plain machine" {
   set_time_limit(120s)
   var past_a_turn = 0, past_a_lap = 0

@@ -1,7 +1,7 @@
 // Makes random programs and delays for the tests. The programs are full of sends, ties and
 // interruptions, and what they store depends on the order and the cycles of their handlers.
 
-import kilocore { MemorySize, Options, PendingCount }
+import kilocore { Input, Load, MemorySize, Options, PendingCount }
 import random { Rng }
 
 const handler_count = 4
@@ -11,6 +11,7 @@ pub data Experiment {
   delays: List<List<Int>>,
   memory_size: MemorySize = 32,
   max_pending: PendingCount = Options {}.max_pending,
+  input: Input = Input {},
 }
 
 pub fn Experiment.random(seed: Int, core_count: Size) -> Experiment {
@@ -164,6 +165,20 @@ pub fn Experiment.with_long_delays(self, seed: Int) -> Experiment {
   }))
 
   Experiment { ..self, delays }
+}
+
+// The same experiment, with loads that overlap, are empty or reach the end of memory.
+pub fn Experiment.with_loads(take self, seed: Int) -> Experiment {
+  var rng = random.new(seed + 2)
+  for _ in 0..rng.below(3 * @delays.size) {
+    size = rng.below(1 + min(@memory_size, [0, 8, 8, 5000][rng.below(4)]))
+    last = @memory_size - size
+    address = [0, last, rng.below(last + 1), rng.below(min(last, 16) + 1)][rng.below(4)]
+    bytes = List.filled_by(size, _ => u8(rng.below(256)))
+    @input.loads.push(Load { core: rng.below(@delays.size), address, bytes })
+  }
+
+  self
 }
 
 // A core's delay to itself may be shorter than a window.

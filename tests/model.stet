@@ -1,8 +1,8 @@
 // A slow, plain machine, written from MACHINE.md. It reads the program's bytes as it goes, steps
-// every core through every cycle, and numbers messages as they're sent. It takes only the report's
-// types from the package, and has to stay that way.
+// every core through every cycle, and numbers messages as they're sent. It takes only the types of
+// the input and the report from the package, and has to stay that way.
 
-import kilocore { Cause, CoreReport, Fault, HandlerStart, Report }
+import kilocore { Cause, CoreReport, Fault, HandlerStart, Input, Report }
 
 const word = 1 << 32
 
@@ -84,6 +84,7 @@ pub fn run_plainly(
   memory_size: Size,
   max_cycles: Int,
   max_pending: Int,
+  input: Input = Input {},
 ) -> Report {
   require is_program(bytes) and read_word(bytes, 12) <= memory_size
 
@@ -96,6 +97,12 @@ pub fn run_plainly(
     boot = Letter { arrival: 0, sender: id, serial: 0, sent: 0, handler: 0, words: [0, 0, 0, 0] }
     machine.levels.push([Level { waiting: [boot] }, Level {}])
     machine.reports.push(CoreReport { memory, handler_counts: List.filled(handler_count, 0) })
+  }
+
+  for load in input.loads {
+    for offset, byte in load.bytes {
+      machine.reports[load.core].memory[load.address + offset] = byte
+    }
   }
 
   var is_flooded = false

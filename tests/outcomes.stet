@@ -16,8 +16,8 @@ pub fn Outcome.without_starts(take self) -> Outcome {
 }
 
 pub fn plain_outcome(experiment: Experiment, max_cycles: Int) -> Outcome {
-  Experiment { bytes, delays, memory_size, max_pending } = experiment
-  :ran(run_plainly(bytes, delays, memory_size, max_cycles, max_pending) catch Fault(fault) {
+  Experiment { bytes, delays, memory_size, max_pending, input } = experiment
+  :ran(run_plainly(bytes, delays, memory_size, max_cycles, max_pending, input) catch Fault(fault) {
     return :faulted(fault)
   })
 }
@@ -31,5 +31,7 @@ pub fn outcome(
   Experiment { memory_size, max_pending, .. } = experiment
   options = Options { threads, memory_size, max_cycles, max_pending, records_starts }
   links = Links.from_table(experiment.delays)
-  :ran(kilocore.run(experiment.bytes, links, options) catch Fault(fault) { return :faulted(fault) })
+  :ran(kilocore.run(experiment.bytes, links, options, experiment.input) catch Fault(fault) {
+    return :faulted(fault)
+  })
 }

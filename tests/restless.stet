@@ -25,7 +25,7 @@ pub fn run_restlessly(
   network = Links.from_table(experiment.delays)
   setup = Setup(Program.decode(experiment.bytes), network, experiment.memory_size, records_starts)
   most = min(groups, network.core_count())
-  var team = Crew(Layout(setup.delays.links, most), setup)
+  var team = Crew(Layout(setup.delays.links, most), setup, experiment.input)
   var limits =
     Watch(max_cycles, experiment.max_pending, short_windows: [0, 5, 1 << 40][rng.below(3)])
   while team.next_event < limits.max_cycles {
