@@ -15,7 +15,8 @@ pub data Message {
   // The cycle of the send. A core sends at most once in a cycle, so this is also its sending order.
   sent: Cycle,
   words: [u32; 4],
-  sender: u16,
+  // The host's number is the number of cores, which may not fit in 16 bits.
+  sender: u32,
   receiver: u16,
   handler: u16,
   priority: Priority,
@@ -54,7 +55,7 @@ pub inline fn Queue.has_just_one(self) -> Bool { @first == @last and not @is_emp
 type Link { arrival: Cycle, next: u32, previous: u32 }
 
 // The rest of a message, which delivery seldom has to look at.
-pub data Contents { words: [u32; 4], sent: Cycle, sender: u16, handler: u16 }
+pub data Contents { words: [u32; 4], sent: Cycle, sender: u32, handler: u16 }
 
 // A message, as the claims see it.
 pub data Letter { context: Context, arrival: Cycle, contents: Contents }
@@ -65,7 +66,7 @@ pub spec fn letter_of(context: Context, message: Message) -> Letter {
 }
 
 // Its place in line, in the spec's words.
-pub spec fn Letter.place(self) -> (Int, u16, Int) { (@arrival, @contents.sender, @contents.sent) }
+pub spec fn Letter.place(self) -> (Int, u32, Int) { (@arrival, @contents.sender, @contents.sent) }
 
 const no_link = Link { arrival: end_of_time, next: no_message, previous: no_message }
 const no_contents = Contents { words: [0; 4], sent: 0, sender: 0, handler: 0 }

@@ -38,7 +38,7 @@ fn Post.take_first(edit self, core: u16, priority: Priority) -> Message? {
   }
 }
 
-fn message(priority: Priority, arrival: Int, sender: u16 = 0, sent: Int = 0) -> Message {
+fn message(priority: Priority, arrival: Int, sender: u32 = 0, sent: Int = 0) -> Message {
   Message { arrival, sent, words: [0; 4], sender, receiver: 0, handler: 0, priority }
 }
 
@@ -71,6 +71,14 @@ test "a queue's order is by arrival, sender and send, however the messages were 
   for count in 0..7 { post.add(ordered[(first + count * stride) % 7]) }
   post.deliver(10)
   for next in ordered { expect post.take_first(0, next.priority) == next }
+}
+
+test "the host of the largest machine comes after every core" {
+  ordered = [0, max_cores - 1, max_cores].map(sender => message(:normal, 6, u32(sender)))
+  var post = Post(each(0, 7))
+  for added in each(ordered, ordered.reversed()) { post.add(added) }
+  post.deliver(7)
+  for next in ordered { expect post.take_first(0, :normal) == next }
 }
 
 test "each queue gives out its first delivered message, and none is lost or repeated" (seed: u32) {
