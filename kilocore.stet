@@ -20,6 +20,8 @@ pub type PendingCount = watch.PendingCount
 
 pub type Input = input.Input
 pub type Load = input.Load
+pub type HostMessage = input.HostMessage
+pub type HostCycle = input.HostCycle
 
 pub type Report = report.Report
 pub type CoreReport = report.CoreReport
@@ -80,7 +82,7 @@ pub fn run(
   decoded = Program.decode(program_bytes)
   needed = decoded.initial_data.size
   if needed > options.memory_size { fail MemoryTooSmall { needed } }
-  input.check(network.core_count(), options.memory_size)
+  input.check(network.core_count(), decoded.entries.size, options.memory_size)
 
   setup = Setup(decoded, network, options.memory_size, options.records_starts)
   scheduler.run(setup, input, options.max_cycles, options.max_pending, options.threads)

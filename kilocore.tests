@@ -268,6 +268,100 @@ test "the first bad load is refused, for its core before its place" {
   expect false
 }
 
+test "the first bad message is refused, even if it's never reached, but a bad load comes first" {
+  (network, options) = (Links.uniform(2, 1), Options { memory_size: 8, max_cycles: 0 })
+  var input = Input {
+    loads: four_loads,
+    messages: [
+      HostMessage { cycle: 5, core: 1, handler: 0 },
+      HostMessage { cycle: 99, core: 0, handler: each(1, -1, 1 << 16) },
+      HostMessage { cycle: 5, core: 2, handler: 0 },
+    ],
+  }
+
+  expect try_out(four_bytes, network, options, input) fails BadInput.bad_message(
+    1,
+    :no_such_handler,
+  )
+  input.messages[1].core = each(2, -1)
+  expect try_out(four_bytes, network, options, input) fails BadInput.bad_message(1, :no_such_core)
+  input.loads.push(Load { core: 1, address: 6, bytes: [1, 2, 3] })
+  expect try_out(four_bytes, network, options, input) fails BadInput.bad_load(4, :outside_memory)
+}
+
+test "among equal arrivals, host messages come after the cores', and in the order listed" {
+  source = """
+    handler boot / core r1 / add r1, r1, 1 / send r0, note / end
+    handler note / load r6, 0 / mul r6, r6, 10 / add r6, r6, r1 / store r6, 0 / end
+    """
+
+  messages: List<HostMessage> = [
+    HostMessage { cycle: 10, core: 0, handler: 1, words: [4, 0, 0, 0] },
+    HostMessage { cycle: 10, core: 0, handler: 1, words: [3, 0, 0, 0] },
+    HostMessage { cycle: 10, core: 0, handler: 1, priority: :urgent, words: [5, 0, 0, 0] },
+    HostMessage { cycle: 4, core: 0, handler: 1, words: [6, 0, 0, 0] },
+  ]
+
+  result = try_out(source, Links.uniform(2, 8), input: Input { messages })
+  expect summary_of(result) == (:finished, 35, 0, [2, 6])
+  expect result.cores[0].memory.load_le32(0) == 651_243
+  expect start_cycles(result, 0) == [0, 4, 10, 15, 20, 25, 30]
+  starts = result.cores[0].starts
+  expect starts.map(start => start.sender) == [0, 2, 2, 0, 1, 2, 2]
+  expect (starts[6].sent, starts[6].arrival) == (10, 10)
+  expect result.cores.map(core => core.messages_sent) == [1, 1]
+}
+
+fn poke_twice(options: Options) -> Report {
+  source = """
+    handler boot / cycle r6 / cycle r7 / store r6, 0 / store r7, 4 / end
+    handler poke / store r4, 8 / end
+    """
+
+  messages: List<HostMessage> = [
+    HostMessage { cycle: 0, core: 0, handler: 1, priority: :urgent, words: [0, 0, 0, 7] },
+    HostMessage { cycle: 3, core: 0, handler: 1, priority: :urgent, words: [0, 0, 0, 9] },
+  ]
+
+  try_out(source, Links.uniform(1, 1), options, Input { messages })
+}
+
+test "an urgent host message goes before the one that starts its core, and interrupts it" {
+  result = poke_twice(Options {})
+  expect summary_of(result) == (:finished, 9, 0, [1, 2])
+  expect (result.cores[0].normal_cycles, result.cores[0].urgent_cycles) == (5, 4)
+  expect [0, 4, 8].map(address => result.cores[0].memory.load_le32(address)) == [2, 5, 9]
+}
+
+test "an idle machine waits for a distant host message, and isn't finished until then" {
+  (cycle, last) = ((1 << 40) + 5, (1 << 62) - 1)
+  (arrival, max_cycles, ending, cycles, left, stored) = each(
+    (cycle, 1 << 62, Ending.finished, cycle + 3, 0, 5),
+    (cycle, cycle, Ending.cycle_limit, cycle, 1, 0),
+    (cycle, cycle + 1, Ending.cycle_limit, cycle + 1, 0, 0),
+    (last, 1 << 62, Ending.cycle_limit, 1 << 62, 0, 0),
+    // The group has been handed this one, but it isn't pending.
+    (50, 50, Ending.cycle_limit, 50, 1, 0),
+  )
+
+  source = "handler boot / end / handler late / cycle r6 / store r6, 0 / end"
+  input = Input { messages: [HostMessage { cycle: arrival, core: 1, handler: 1 }] }
+  result = try_out(source, Links.uniform(2, 1), Options { max_cycles }, input)
+  expect summary_of(result) == (ending, cycles, 0, [2, 1 - left])
+  expect result.host_messages_left == left and result.cores[1].memory.load_le32(0) == stored
+}
+
+test "a reply to the host is a fault" {
+  source = "handler boot / end / handler reply / send r5, boot / end"
+  input = Input { messages: [HostMessage { cycle: 50, core: 2, handler: 1 }] }
+  expect try_out(source, Links.uniform(3, 1), input: input) fails Fault {
+    cycle: 50,
+    core: 2,
+    position: 1,
+    cause: :no_such_core(3),
+  }
+}
+
 test "bad bytes and data that doesn't fit are refused" {
   network = Links.uniform(1, 1)
   bytes = assemble("data 1, 2\nhandler boot\nend")
@@ -290,4 +384,6 @@ test "failures say what went wrong, and where" {
     == "instruction 3 writes r0, which is always 0"
   expect "{MemoryTooSmall { needed: 8 }}" == "the program's data needs a memory_size of at least 8"
   expect "{BadInput.bad_load(4, :outside_memory)}" == "load 4 doesn't fit in a core's memory"
+  expect "{BadInput.bad_message(1, :no_such_handler)}"
+    == "host message 1 names a handler that doesn't exist"
 }

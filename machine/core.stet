@@ -363,11 +363,12 @@ pub inline fn Common.note_start(
   )
   claim state.has_started(message.priority, old state) and state.queues == old state.queues
 
-  Message { handler, priority, sender, sent, arrival, .. } = message
+  Message { handler, priority, sender, arrival, .. } = message
   state.has_handler[Int(priority)] = true
   @handler_counts[Int(state.counts_at) + handler] += 1
   @ledger.note_start(now)
   if setup.records_starts {
+    sent = if sender == setup.core_count { arrival } else { message.sent }
     @record(state.index, HandlerStart { cycle: now, handler, priority, sender, sent, arrival })
   }
 }

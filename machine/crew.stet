@@ -3,6 +3,9 @@
 // A window starts at the first cycle in which any core is busy, and is no longer than the shortest
 // delay from one group to another. So nothing that they send each other in a window can arrive in
 // it, and they can run through it in any order. Messages change hands between windows.
+//
+// That's also when groups are given the host's messages, and no window goes past one that they
+// lack.
 
 import ./calendar { Cycle, end_of_time }
 import ./core { Core, Cores, Setup }
@@ -13,13 +16,20 @@ import ./ledger { Ledger }
 import ./links { Links }
 import ./memory
 import ./report { Fault, Report }
+import ./trace { Trace }
 import ./turns { turn_length, window_end }
+
+// A host message is handed to its group up to this many cycles early. With fewer, windows would be
+// cut short. With more, it wouldn't fit in a lap of the calendar, and an urgent one would keep
+// cohorts from running ahead for longer.
+const host_lead = 1000
 
 pub type Crew {
   pub readonly layout: Layout,
   pub groups: List<Group>,
   // What each group sent in the last window.
   posted: List<Mail>,
+  pub readonly trace: Trace,
   // The next cycle in which any core is busy, or `end_of_time` if the run has finished.
   pub readonly next_event: Cycle,
 }
@@ -56,11 +66,17 @@ pub fn Crew.new(take layout: Layout, setup: Setup, input: Input = Input {}) -> C
     memory.write(edit cores[load.core].report.memory, setup.memory_size, load.address, load.bytes)
   }
 
-  Crew.of(cores, layout, setup, 0)
+  Crew.of(cores, Trace(input.messages, setup.core_count), layout, setup, 0)
 }
 
 // Takes cores that have run every cycle before `now`.
-fn Crew.of(take cores: List<Core>, take layout: Layout, setup: Setup, now: Cycle) -> Crew {
+fn Crew.of(
+  take cores: List<Core>,
+  take trace: Trace,
+  take layout: Layout,
+  setup: Setup,
+  now: Cycle,
+) -> Crew {
   require cores.size == layout.group_of.size
   proved require layout.suits(setup.delays.links)
   claim result.is_sound(setup.delays.links) and result.next_event == now
@@ -80,12 +96,27 @@ fn Crew.of(take cores: List<Core>, take layout: Layout, setup: Setup, now: Cycle
 
   groups.reverse()
   posted = List.filled(layout.group_count, group.empty_mail(layout))
-  Crew { layout, groups, posted, next_event: now }
+  Crew { layout, groups, posted, trace, next_event: now }
 }
 
-// How many messages have been sent, or start a core, and haven't had their handlers started.
+// Gives the groups the host messages that arrive soon. This has to come before each window.
+pub fn Crew.admit_host_messages(edit self) {
+  first = @trace.handed
+  @trace.hand_out(@next_event + host_lead)
+
+  // The calendar gives out the newest of a cycle's messages first, so these then need no sorting.
+  for message in reverse @trace.messages[first..@trace.handed] {
+    @groups[@layout.group_of[message.receiver]].admit(message, @next_event)
+  }
+}
+
+// How many of the messages that the groups hold are from the host, and have yet to arrive.
+pub fn Crew.early(self) -> Int { @trace.early(@next_event) }
+
+// How many messages have been sent, start a core or have come from the host, and haven't had their
+// handlers started.
 pub fn Crew.pending(self) -> Int {
-  @groups.sum(each => each.pending()) + @posted.sum(mail => mail.sum(list => list.size))
+  @groups.sum(each => each.pending()) + @posted.sum(mail => mail.sum(list => list.size)) - @early()
 }
 
 // The most that the pending messages can grow by before a group can be stopped. One that has all
@@ -122,12 +153,13 @@ pub fn Crew.advance(edit self, setup: Setup, limit: Cycle) fails Fault {
     every each in @groups { each.has_stopped_by(old @next_event + 5000) }
   }
 
+  stop = min(limit, @trace.next_arrival())
   if @groups.size == 1 {
-    @groups[0].advance_alone(setup, @layout, limit)
+    @groups[0].advance_alone(setup, @layout, stop)
     @post_mail(@groups[0].next_event)
   } else {
     (posted, layout, from) = (@posted[..], @layout, @next_event)
-    until = window_end(from, layout.window, limit)
+    until = window_end(from, layout.window, stop)
     @groups.parallel_each((index, edit each) => {
       invariant every done in 0..index { has_run(@groups[done], layout, done, until) }
 
@@ -157,7 +189,7 @@ fn Crew.post_mail(edit self, _until: Cycle) fails Fault {
   claim every each in @groups { each.has_stopped_by(_until) }
 
   var first_fault: Fault? = none
-  @next_event = end_of_time
+  @next_event = @trace.next_arrival()
   for index, edit each in @groups {
     invariant @posted.size == @groups.size and (first_fault is not none or @next_event >= _until)
     invariant every done in 0..index {
@@ -182,11 +214,11 @@ pub fn Crew.regroup(take self, take layout: Layout, setup: Setup) -> Crew {
   proved require @is_sound(setup.delays.links) and layout.suits(setup.delays.links)
   claim result.is_sound(setup.delays.links) and result.next_event == @next_event
 
-  now = @next_event
+  (now, trace) = (@next_event, replace(edit @trace, Trace([], 0)))
   var members = List<Core>()
   members.reserve_exact(setup.core_count)
   for cores in take @into_cores(setup) { members.append(cores.into_members()) }
-  Crew.of(members, layout, setup, now)
+  Crew.of(members, trace, layout, setup, now)
 }
 
 // Reports on a run that has finished or reached `max_cycles`.
@@ -200,7 +232,8 @@ pub fn Crew.into_report(take self, setup: Setup, max_cycles: Cycle) -> Report {
     ending: :finished,
     cycles: 0,
     handler_counts: List.filled(setup.entries.size, 0),
-    messages_pending: 0,
+    messages_pending: -@early(),
+    host_messages_left: @trace.left(max_cycles),
     cores: [],
   }
 
@@ -221,6 +254,7 @@ pub fn Crew.into_report(take self, setup: Setup, max_cycles: Cycle) -> Report {
     for handler, count in result.handler_counts { summary.handler_counts[handler] += count }
   }
 
+  if summary.host_messages_left > 0 { summary.ending = :cycle_limit }
   if summary.ending == :cycle_limit { summary.cycles = max_cycles }
   summary
 }

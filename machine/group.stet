@@ -135,6 +135,9 @@ pub fn Group.collect(edit self, posted: [Mail], _layout: Layout, _now: Cycle) {
   }
 }
 
+// Gives one of these cores a message from the host.
+pub fn Group.admit(edit self, message: Message, _now: Cycle) { @cores.common.receive(message) }
+
 // Runs these cores through the cycles in `from..until`. After a fault they all still run through
 // its cycle, so that the fault which is reported doesn't depend on which ran first.
 pub fn Group.advance(edit self, setup: Setup, layout: Layout, from: Cycle, until: Cycle) {

@@ -13,6 +13,7 @@ pub type Priority = normal | urgent
 pub data Message {
   arrival: Cycle,
   // The cycle of the send. A core sends at most once in a cycle, so this is also its sending order.
+  // The host sends any number at once, so its messages have their positions in its list instead.
   sent: Cycle,
   words: [u32; 4],
   // The host's number is the number of cores, which may not fit in 16 bits.

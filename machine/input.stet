@@ -1,15 +1,30 @@
 // What an experiment is given from outside the machine.
 
-pub data Input { loads: List<Load> = [] }
+import ./inbox { Priority }
+import ./watch { most_cycles }
+
+pub data Input { loads: List<Load> = [], messages: List<HostMessage> = [] }
 
 // Bytes that are written to one core's memory before cycle 0.
 pub data Load { core: Int, address: Int, bytes: List<u8> }
 
+pub type HostCycle = Int where 0 <= it < most_cycles
+
+// A message that arrives at a core in exactly this cycle. Its sender is the number of cores.
+pub data HostMessage {
+  cycle: HostCycle,
+  core: Int,
+  handler: Int,
+  priority: Priority = :normal,
+  words: [u32; 4] = [0; 4],
+}
+
 // Why an input was refused. It holds the entry's position in its list.
-pub type BadInput = | bad_load(Int, InputFlaw)
+pub type BadInput = bad_load(Int, InputFlaw) | bad_message(Int, InputFlaw)
 
 pub table InputFlaw | description: Str {
   no_such_core      | "names a core that doesn't exist"
+  no_such_handler   | "names a handler that doesn't exist"
   outside_memory    | "doesn't fit in a core's memory"
 }
 
@@ -17,16 +32,22 @@ BadInput is Shown {
   fn text(self) -> Text {
     match self {
       :bad_load(position, flaw) => "load {position} {flaw.description}"
+      :bad_message(position, flaw) => "host message {position} {flaw.description}"
     }
   }
 }
 
 // Fails with the first entry that doesn't suit the machine.
-pub fn Input.check(self, core_count: Size, memory_size: Size) fails BadInput {
+pub fn Input.check(self, core_count: Size, handler_count: Size, memory_size: Size) fails BadInput {
   for position, load in @loads {
     if not (0 <= load.core < core_count) { fail :bad_load(position, :no_such_core) }
     if not (0 <= load.address <= memory_size - load.bytes.size) {
       fail :bad_load(position, :outside_memory)
     }
+  }
+
+  for position, message in @messages {
+    if not (0 <= message.core < core_count) { fail :bad_message(position, :no_such_core) }
+    if not (0 <= message.handler < handler_count) { fail :bad_message(position, :no_such_handler) }
   }
 }

@@ -10,6 +10,8 @@ pub data Report {
   handler_counts: List<Int>,
   // Messages whose handlers hadn't started. There are none if the run finished.
   messages_pending: Int,
+  // Host messages whose cycles the run didn't reach. They aren't pending.
+  host_messages_left: Int = 0,
   cores: List<CoreReport>,
 }
 
@@ -34,7 +36,8 @@ pub fn Report.busy_cycles(self) -> Int {
   @cores.sum(core => core.normal_cycles + core.urgent_cycles)
 }
 
-// The cycle in which a handler started, and the message that started it.
+// The cycle in which a handler started, and the message that started it. If that came from the
+// host, `sender` is the number of cores, and `sent` is its `arrival`.
 pub data HandlerStart {
   cycle: Int,
   handler: Int,
