@@ -351,6 +351,24 @@ test "an idle machine waits for a distant host message, and isn't finished until
   expect result.host_messages_left == left and result.cores[1].memory.load_le32(0) == stored
 }
 
+test "the message that starts a core is pending while an urgent host message keeps it waiting" {
+  result = poke_twice(Options { max_pending: 0 })
+  expect summary_of(result) == (:message_limit, 1, 1, [0, 1]) and result.host_messages_left == 1
+}
+
+test "a host message is pending from its cycle, and not before" {
+  (max_pending, expected, left) =
+    each((4, (Ending.finished, 202, 0, 8), 0), (3, (Ending.message_limit, 101, 4, 2), 2))
+
+  messages =
+    [100, 100, 100, 100, 100, 200, 200].map(cycle => { HostMessage { cycle, core: 0, handler: 0 } })
+
+  options = Options { max_pending }
+  result = try_out("handler boot / end", Links.uniform(1, 1), options, Input { messages })
+  expect summary_of(result) == (expected.0, expected.1, expected.2, [expected.3])
+  expect result.host_messages_left == left
+}
+
 test "a reply to the host is a fault" {
   source = "handler boot / end / handler reply / send r5, boot / end"
   input = Input { messages: [HostMessage { cycle: 50, core: 2, handler: 1 }] }

@@ -119,7 +119,7 @@ pub fn Crew.pending(self) -> Int {
   @groups.sum(each => each.pending()) + @posted.sum(mail => mail.sum(list => list.size)) - @early()
 }
 
-// The most that the pending messages can grow by before a group can be stopped. One that has all
+// The most messages that the cores can send before a group can be stopped. One that has all
 // the cores can stop after any turn, and others have to finish their window.
 pub fn Crew.largest_surge(self, setup: Setup) -> Int {
   Int(setup.core_count) * if @groups.size == 1 { turn_length(setup) } else { @layout.window }
@@ -134,10 +134,11 @@ pub fn Crew.prepare(edit self, capacity: Int = Int.max_value(), keeps_ledger: Bo
   }
 }
 
-// The last window's sends and starts, if a ledger was kept. After a fault, it's only right for the
-// cycles before the fault's.
-pub fn Crew.ledger(self) -> Ledger {
-  var whole = Ledger {}
+// The sends and starts of the last window, which began at `from`, if a ledger was kept. A host
+// message counts as sent when it arrives. After a fault, it's only right for the cycles before the
+// fault's.
+pub fn Crew.ledger(self, from: Cycle) -> Ledger {
+  var whole = Ledger { sends: @trace.between(from, @next_event).map(message => message.arrival) }
   for each in @groups { whole.add(each.ledger()) }
   whole
 }

@@ -45,6 +45,11 @@ fn Trace.count_before(self, cycle: Cycle) -> Size {
   @messages.partition_point(message => message.arrival < cycle)
 }
 
+// The messages that arrive in the cycles `from..until`.
+pub fn Trace.between(self, from: Cycle, until: Cycle) -> [Message] {
+  @messages[@count_before(from)..@count_before(until)]
+}
+
 // How many arrive in the cycle `now` or later.
 pub fn Trace.left(self, now: Cycle) -> Int { @messages.size - @count_before(now) }
 

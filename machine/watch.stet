@@ -2,7 +2,8 @@
 //
 // Within a window the cores are at different cycles, so the count is only known between windows.
 // But a core sends at most one message in a cycle. So far from the limit a window can't pass it,
-// and near it a window is cut short, so that only its last cycle can.
+// and near it a window is cut short, so that only its last cycle can. The host messages that the
+// groups have been handed are allowed for as if they all arrived at once.
 //
 // Short windows are slow, so a run that lingers near the limit goes back to whole ones, and keeps a
 // ledger of each. If that shows that it passed the limit partway through one, it's run again.
@@ -56,12 +57,13 @@ pub fn Watch.advance(edit self, edit team: Crew, setup: Setup, limit: Cycle) fai
   (room, surge) = (@max_pending - team.pending(), team.largest_surge(setup))
   if room < 0 and team.next_event > 0 { panic("a run went on with too many messages") }
 
-  if room >= surge {
+  spare = room - team.early()
+  if spare >= surge {
     team.prepare(capacity: @max_pending - surge)
     team.advance(setup, limit)
   } else if @short_windows_left >= team.groups.size {
     @short_windows_left -= team.groups.size
-    until = min(team.next_event + cycles_to_pass(room, setup.core_count), limit)
+    until = min(team.next_event + cycles_to_pass(spare, setup.core_count), limit)
     team.prepare()
     team.advance(setup, until)
     if team.pending() > @max_pending { @max_cycles = until }
@@ -79,20 +81,21 @@ fn advance_with_ledger(edit team: Crew, setup: Setup, limit: Cycle, room: Int) -
     team.is_sound(setup.delays.links) and team.has_stopped_by(limit)
   }
 
-  team.prepare(capacity: team.pending() + ledger_length, keeps_ledger: true)
+  from = team.next_event
+  team.prepare(capacity: team.pending() + team.early() + ledger_length, keeps_ledger: true)
   team.advance(setup, limit) catch fault {
-    if team.ledger().first_excess(room) is some(cycle) and cycle < fault.cycle {
+    if team.ledger(from).first_excess(room) is some(cycle) and cycle < fault.cycle {
       fail Overrun { cycles: cycle + 1 }
     }
 
     fail fault
   }
 
-  team.ledger().first_excess(room)
+  team.ledger(from).first_excess(room)
 }
 
 // The fewest cycles in which these cores could send more than `room` messages. The messages that
-// start them can make that negative, and those aren't judged until a cycle has run.
+// start them and the host's can make that negative, and those aren't judged until a cycle has run.
 fn cycles_to_pass(room: Int, core_count: Int) -> Int {
   require core_count >= 1
   claim result >= 1 and result * core_count > room
