@@ -1,9 +1,11 @@
 import ./assembler { assemble }
 import ./core { Core }
 import ./inbox { Message }
+import ./input { HostMessage }
 import ./links { Links }
 import ./program { Program }
 import ./report { Cause, CoreReport, Fault }
+import ./trace { Trace }
 
 // Runs core 1 of 2 by itself, with 16 bytes of memory and delays of 3 cycles. In `source`, a slash
 // separates lines. Returns the core's report, and what it sent to others.
@@ -131,4 +133,20 @@ test "only an urgent message interrupts, and only a normal handler" {
   (result, _) = run_alone(source, window: each(1, 2, 5, 100))
   expect result.starts.map(start => (start.cycle, start.priority))
     == [(0, :normal), (5, :urgent), (8, :urgent), (11, :normal)]
+}
+
+// The delays of that many cores would take 16 GiB, so this runs just one of them.
+test "the host of the largest machine is sender 65,536" {
+  links = Links.uniform(1, 1)
+  program = Program.decode(assemble("handler boot\nstore r5, 0\nend"))
+  setup = Setup { ..Setup(program, links, 4, true), core_count: 65_536 }
+  var core = Core(65_535, setup.program)
+  listed = HostMessage { cycle: 0, core: 65_535, handler: 0 }
+  core.messages.extend(Trace([listed], setup.core_count).messages)
+  var cores = Cores(65_535, [core], setup, 0), turns = Turns(edit cores)
+  turns.deliver(edit cores, 10)
+  turns.advance(edit cores, setup, 0, 10)
+  report = cores.into_members()[0].report
+  expect report.starts.map(start => start.sender) == [65_535, 65_536]
+  expect report.memory.load_le32(0) == 65_536
 }

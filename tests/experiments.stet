@@ -1,7 +1,8 @@
 // Makes random programs and delays for the tests. The programs are full of sends, ties and
 // interruptions, and what they store depends on the order and the cycles of their handlers.
 
-import kilocore { Input, Load, MemorySize, Options, PendingCount }
+import arrays
+import kilocore { HostMessage, Input, Load, MemorySize, Options, PendingCount }
 import random { Rng }
 
 const handler_count = 4
@@ -117,6 +118,24 @@ pub fn Experiment.burst(seed: Int, core_count: Size) -> Experiment {
   Experiment { bytes, delays: random_delays(edit rng, core_count) }
 }
 
+// Cores are idle but for what the host sends them. Its messages keep them busy for a while, and
+// some are passed on. None is answered, which would be a fault.
+pub fn Experiment.listeners(seed: Int, core_count: Size) -> Experiment {
+  var rng = random.new(seed)
+  source = """
+    handler boot / end
+    handler pass / cores r7 / rem r6, r2, r7 / and r7, r3, {pick(edit rng, "0 7 2047")}
+    {pick(edit rng, "send urgent")} r6, work, r7
+    handler work / and r7, r4, {pick(edit rng, "0 15 63")}
+    more: / sub r7, r7, 1 / bge r7, r0, more
+    handler note / load r7, 0 / mul r7, r7, 31 / cycle r9 / add r7, r7, r9 / xor r7, r7, r1
+    add r7, r7, r5 / store r7, 0 / end
+    """
+
+  bytes = kilocore.assemble(source.replace("/", "\n"))
+  Experiment { bytes, delays: random_delays(edit rng, core_count) }
+}
+
 // Program bytes that no assembler wrote. Any instruction may follow any other, `ret` may go
 // anywhere, and the fields that an instruction doesn't use aren't 0.
 pub fn Experiment.noise(seed: Int, core_count: Size) -> Experiment {
@@ -178,6 +197,29 @@ pub fn Experiment.with_loads(take self, seed: Int) -> Experiment {
     @input.loads.push(Load { core: rng.below(@delays.size), address, bytes })
   }
 
+  self
+}
+
+// The same experiment, with host messages in no order, in about the first `span` cycles. They come
+// alone or in clumps, which may all be for one core, and some are in cycle 0.
+pub fn Experiment.with_trace(take self, seed: Int, span: Size, clumps: Size = 12) -> Experiment {
+  var rng = random.new(seed + 3)
+  (core_count, handlers) = (@delays.size, Int(@bytes.load_le32(4)))
+  for _ in 0..1 + rng.below(clumps) {
+    (cycle, target) = (if rng.below(12) == 0 { 0 } else { rng.below(span) }, rng.below(core_count))
+    (width, spread) = ([1, 1, 4][rng.below(3)], [1, core_count][rng.below(2)])
+    for _ in 0..1 + rng.below([1, 1, 4, 4, 80][rng.below(5)]) {
+      @input.messages.push(HostMessage {
+        cycle: cycle + rng.below(width),
+        core: (target + rng.below(spread)) % core_count,
+        handler: rng.below(handlers),
+        priority: if rng.below(3) == 0 { :urgent } else { :normal },
+        words: arrays.map([0; 4], _ => u32(rng.below(1 << 32) >> rng.below(32))),
+      })
+    }
+  }
+
+  rng.shuffle(edit @input.messages)
   self
 }
 

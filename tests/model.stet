@@ -2,7 +2,7 @@
 // every core through every cycle, and numbers messages as they're sent. It takes only the types of
 // the input and the report from the package, and has to stay that way.
 
-import kilocore { Cause, CoreReport, Fault, HandlerStart, Input, Report }
+import kilocore { Cause, CoreReport, Fault, HandlerStart, HostMessage, Input, Report }
 
 const word = 1 << 32
 
@@ -17,6 +17,8 @@ data Machine {
   delays: List<List<Int>>,
   levels: List<List<Level>>,
   reports: List<CoreReport>,
+  // The host messages whose cycles haven't come, in the order listed.
+  coming: List<HostMessage>,
   cycle: Int = 0,
   serial: Int = 0,
 }
@@ -92,7 +94,7 @@ pub fn run_plainly(
   var memory = copy bytes[bytes.size - read_word(bytes, 12)..]
   memory.grow_to(memory_size, 0)
 
-  var machine = Machine { bytes, delays, levels: [], reports: [] }
+  var machine = Machine { bytes, delays, levels: [], reports: [], coming: input.messages }
   for id in 0..delays.size {
     boot = Letter { arrival: 0, sender: id, serial: 0, sent: 0, handler: 0, words: [0, 0, 0, 0] }
     machine.levels.push([Level { waiting: [boot] }, Level {}])
@@ -107,6 +109,7 @@ pub fn run_plainly(
 
   var is_flooded = false
   while machine.has_work() and machine.cycle < max_cycles and not is_flooded {
+    machine.hear_host()
     for id in 0..delays.size { machine.tick(id) }
     machine.cycle += 1
     is_flooded = machine.pending() > max_pending
@@ -126,6 +129,7 @@ pub fn run_plainly(
       n => machine.reports.sum(r => r.handler_counts[n]),
     ),
     messages_pending: machine.pending(),
+    host_messages_left: machine.coming.size,
     cores: machine.reports,
   }
 }
@@ -133,7 +137,25 @@ pub fn run_plainly(
 fn Machine.pending(self) -> Int { @levels.sum(both => both.sum(level => level.waiting.size)) }
 
 fn Machine.has_work(self) -> Bool {
-  @levels.any(both => both.any(level => level.active is not none or level.waiting.size > 0))
+  @coming.size > 0
+    or @levels.any(both => both.any(level => level.active is not none or level.waiting.size > 0))
+}
+
+fn Machine.hear_host(edit self) {
+  now = @cycle
+  for message in @coming.filter(each => each.cycle == now) {
+    @serial += 1
+    @levels[message.core][if message.priority == :urgent { 1 } else { 0 }].waiting.push(Letter {
+      arrival: now,
+      sender: @delays.size,
+      serial: @serial,
+      sent: now,
+      handler: message.handler,
+      words: message.words.map(each => Int(each)),
+    })
+  }
+
+  @coming.retain(each => each.cycle != now)
 }
 
 fn Machine.tick(edit self, id: Int) {
