@@ -8,7 +8,7 @@ import ./crew { Crew }
 import ./input { Input }
 import ./layout { Layout, most_groups }
 import ./report { Fault, Report }
-import ./tally { Workload }
+import ./tally { Workload, meeting_effort }
 import ./watch { CycleCount, Overrun, PendingCount, Watch }
 
 // However a program's work varies, regrouping soon takes no more than one part in this many.
@@ -57,7 +57,8 @@ fn attempt(
   limits.report(team, setup)
 }
 
-// Stops sooner if the run finishes or reaches a limit.
+// Runs until the cores' work or the threads' meetings have taken this much effort. A sparse trace
+// is nearly all meetings. Stops sooner if the run finishes or reaches a limit.
 fn run_for(edit team: Crew, edit limits: Watch, setup: Setup, effort: Int) -> Workload
     fails Fault | Overrun {
   proved require team.is_sound(setup.delays.links) and team.has_stopped_by(limits.max_cycles)
@@ -66,9 +67,10 @@ fn run_for(edit team: Crew, edit limits: Watch, setup: Setup, effort: Int) -> Wo
   }
 
   start = team.next_event
-  var work = Workload {}
-  while team.next_event < limits.max_cycles and work.effort < effort {
+  var work = Workload {}, meetings = 0
+  while team.next_event < limits.max_cycles and max(work.effort, meetings) < effort {
     limits.advance(edit team, setup, limits.max_cycles)
+    meetings += meeting_effort(team.groups.size)
     for edit group in team.groups { work.add(replace(edit group.workload, Workload {})) }
   }
 

@@ -51,5 +51,10 @@ pub fn Workload.add(edit self, more: Workload) {
 // meet.
 pub fn Workload.is_worth(self, threads: Int, window: Int) -> Bool {
   windows = 1 + min(@elapsed_cycles / window, @busy_cycles)
-  @effort / windows >= 2000 + 500 * threads + 50 * threads * threads
+  @effort / windows >= meeting_effort(threads)
+}
+
+// What it takes for this many threads to meet after a window.
+pub fn meeting_effort(threads: Int) -> Int {
+  if threads == 1 { 0 } else { 2000 + 500 * threads + 50 * threads * threads }
 }
