@@ -52,6 +52,9 @@ fn main() -> u8 {
       experiment = Experiment { bytes: kilocore.assemble(source), delays, memory_size: 4096 }
       verdicts.push(agrees("the partner's program", experiment, 20_000, index))
       verdicts.push(agrees_at_peak("the partner's limited program", experiment, 10_000, index))
+
+      fed = experiment.with_loads(index).with_trace(index, 10_000, clumps: 200)
+      verdicts.push(agrees("the partner's program with input", fed, 10_000, index))
     }
   }
 
@@ -62,10 +65,16 @@ fn main() -> u8 {
     verdicts.push(agrees("slow sprawl", sprawl.with_long_delays(seed), 3000, seed))
     verdicts.push(agrees("relay", Experiment.relay(seed, 8).with_long_delays(seed), 200_000, seed))
     verdicts.push(agrees_at_peak("limited relay", Experiment.relay(seed, 8), 50_000, seed))
+
+    replay = Experiment.listeners(seed, 200).with_trace(seed, 8000, clumps: 1000)
+    verdicts.push(agrees_at_peak("limited replay", replay, 8000, seed))
+    verdicts.push(agrees_at_peak("slow replay", replay.with_long_delays(seed), 8000, seed))
   }
 
   for seed in 0..3000 {
     verdicts.push(agrees("noise", Experiment.noise(seed, 1 + seed % 40), 300, seed))
+    noise = Experiment.noise(seed, 1 + seed % 40).with_loads(seed).with_trace(seed, 300)
+    verdicts.push(agrees("noise with input", noise, 300, seed))
   }
 
   if verdicts.has(false) { 1 } else { 0 }
