@@ -35,10 +35,11 @@ pub type Crew {
 }
 
 // What holds between windows: no group has run the cycle `next_event`, none has anything to start
-// before it, and no message that has yet to change hands arrives before it.
+// before it, and no message that has yet to change hands arrives before it, even from the host.
 spec fn Crew.is_between_windows(self) -> Bool {
   @groups.size == @layout.group_count
     and @posted.size == @groups.size
+    and @next_event <= @trace.next_arrival()
     and every index, each in @groups {
       each.fits(@layout, index) and each.waits_for(@next_event) and is_blank(each.mail())
     }
@@ -78,7 +79,7 @@ fn Crew.of(
   now: Cycle,
 ) -> Crew {
   require cores.size == layout.group_of.size
-  proved require layout.suits(setup.delays.links)
+  proved require layout.suits(setup.delays.links) and now <= trace.next_arrival()
   claim result.is_sound(setup.delays.links) and result.next_event == now
 
   var groups = List<Group>()
@@ -101,11 +102,31 @@ fn Crew.of(
 
 // Gives the groups the host messages that arrive soon. This has to come before each window.
 pub fn Crew.admit_host_messages(edit self) {
+  proved require @is_between_windows()
+  claim @is_between_windows() and @next_event < @trace.next_arrival()
+
+  // Each message that leaves the trace goes to its core's group, and nothing else does.
+  claim every message in @trace.messages[old @trace.handed..@trace.handed] {
+    any each in @groups { each.holds(message) }
+  }
+
+  claim @groups.sum(each => each.pending()) - @trace.handed
+    == old (@groups.sum(each => each.pending()) - @trace.handed)
+
   first = @trace.handed
   @trace.hand_out(@next_event + host_lead)
 
   // The calendar gives out the newest of a cycle's messages first, so these then need no sorting.
-  for message in reverse @trace.messages[first..@trace.handed] {
+  for index in reverse first..@trace.handed {
+    invariant @is_between_windows()
+    invariant every message in @trace.messages[index..@trace.handed] {
+      any each in @groups { each.holds(message) }
+    }
+
+    invariant @groups.sum(each => each.pending())
+      == old @groups.sum(each => each.pending()) + @trace.handed - index
+
+    message = @trace.messages[index]
     @groups[@layout.group_of[message.receiver]].admit(message, @next_event)
   }
 }
@@ -157,7 +178,7 @@ pub fn Crew.advance(edit self, setup: Setup, limit: Cycle) fails Fault {
   stop = min(limit, @trace.next_arrival())
   if @groups.size == 1 {
     @groups[0].advance_alone(setup, @layout, stop)
-    @post_mail(@groups[0].next_event)
+    @post_mail(min(stop, @groups[0].next_event))
   } else {
     (posted, layout, from) = (@posted[..], @layout, @next_event)
     until = window_end(from, layout.window, stop)
@@ -185,6 +206,9 @@ spec fn has_run(each: Group, layout: Layout, index: Int, until: Int) -> Bool {
 fn Crew.post_mail(edit self, _until: Cycle) fails Fault {
   proved require @groups.size == @layout.group_count and @posted.size == @groups.size
   proved require every index, each in @groups { has_run(each, @layout, index, _until) }
+
+  // Rule 10: no group has run the cycle of a host message that it hasn't been handed.
+  proved require _until <= @trace.next_arrival()
   claim if succeeds { @is_between_windows() }
   claim fails == @groups.any(each => each.fault() is not none)
   claim every each in @groups { each.has_stopped_by(_until) }
@@ -192,6 +216,7 @@ fn Crew.post_mail(edit self, _until: Cycle) fails Fault {
   var first_fault: Fault? = none
   @next_event = @trace.next_arrival()
   for index, edit each in @groups {
+    invariant @next_event <= @trace.next_arrival()
     invariant @posted.size == @groups.size and (first_fault is not none or @next_event >= _until)
     invariant every done in 0..index {
       @groups[done].fits(@layout, done)
@@ -228,6 +253,10 @@ pub fn Crew.into_report(take self, setup: Setup, max_cycles: Cycle) -> Report {
 
   // Nothing is left to start before `max_cycles`, and no group has gone past it.
   proved require @next_event >= max_cycles and @has_stopped_by(max_cycles)
+  claim result.host_messages_left == (old @trace).messages.count(each => each.arrival >= max_cycles)
+  claim if result.host_messages_left > 0 {
+    (result.ending, result.cycles) == (:cycle_limit, max_cycles)
+  }
 
   var summary = Report {
     ending: :finished,

@@ -2,7 +2,7 @@
 
 import ./calendar { Cycle, end_of_time }
 import ./core { Core, Cores, Setup, only_blocked_are_due }
-import ./inbox { Message }
+import ./inbox { Message, context_of, letter_of }
 import ./layout { Layout }
 import ./ledger { Ledger }
 import ./lockstep { Lockstep }
@@ -77,6 +77,16 @@ pub spec fn Group.has_stopped_by(self, until: Int) -> Bool {
   @is_sound() and @clock <= until and @cores.is_on_time(@next_event)
 }
 
+// Whether this message is waiting for one of its cores.
+pub spec fn Group.holds(self, message: Message) -> Bool {
+  common = @cores.common
+  common.has_core(message.receiver)
+    and common.first_core <= message.receiver
+    and common.inboxes.waiting.has(
+      letter_of(context_of(message.receiver - common.first_core, message.priority), message)
+    )
+}
+
 pub spec fn Group.mail(self) -> Mail { @outgoing }
 
 pub fn Group.new(
@@ -136,7 +146,19 @@ pub fn Group.collect(edit self, posted: [Mail], _layout: Layout, _now: Cycle) {
 }
 
 // Gives one of these cores a message from the host.
-pub fn Group.admit(edit self, message: Message, _now: Cycle) { @cores.common.receive(message) }
+pub fn Group.admit(edit self, message: Message, _now: Cycle) {
+  proved require @waits_for(_now) and @cores.common.has_core(message.receiver)
+
+  // Rule 10: none of them has run the cycle in which it arrives.
+  proved require message.arrival >= _now
+  claim @waits_for(_now) and @cores.common.outbox == old @cores.common.outbox
+  claim @pending() == (old self).pending() + 1 and @holds(message)
+  claim every other: Message {
+    if (old self).holds(other) { @holds(other) }
+  }
+
+  @cores.common.receive(message)
+}
 
 // Runs these cores through the cycles in `from..until`. After a fault they all still run through
 // its cycle, so that the fault which is reported doesn't depend on which ran first.

@@ -39,6 +39,34 @@ BadInput is Shown {
 
 // Fails with the first entry that doesn't suit the machine.
 pub fn Input.check(self, core_count: Size, handler_count: Size, memory_size: Size) fails BadInput {
+  spec bad_load = @loads.find_where(load => {
+    load.core < 0
+      or load.core >= core_count
+      or load.address < 0
+      or load.address + load.bytes.size > memory_size
+  })
+
+  spec bad_message = @messages.find_where(message => {
+    message.core < 0
+      or message.core >= core_count
+      or message.handler < 0
+      or message.handler >= handler_count
+  })
+
+  claim never panics
+  claim if bad_load is some(at) {
+    fails BadInput.bad_load(position, flaw)
+      and position == at
+      and flaw == if 0 <= @loads[at].core < core_count { :outside_memory } else { :no_such_core }
+  } else if bad_message is some(at) {
+    fails BadInput.bad_message(position, flaw)
+      and position == at
+      and flaw
+        == if 0 <= @messages[at].core < core_count { :no_such_handler } else { :no_such_core }
+  } else {
+    succeeds
+  }
+
   for position, load in @loads {
     if not (0 <= load.core < core_count) { fail :bad_load(position, :no_such_core) }
     if not (0 <= load.address <= memory_size - load.bytes.size) {

@@ -57,6 +57,15 @@ pub fn pad(take prefix: List<u8>, size: Size) -> List<u8> {
 // Writes to a memory of `size` bytes that leaves out zeros at its end. Beyond what can be packed
 // it's made whole, so that a high address doesn't cost the host all the pages below it.
 pub fn write(edit prefix: List<u8>, size: Size, address: Size, bytes: [u8]) {
+  claim every at in 0..size {
+    (prefix.get(at) else 0)
+      == if address <= at < address + bytes.size {
+        bytes[at - address]
+      } else {
+        (old prefix).get(at) else 0
+      }
+  }
+
   end = address + bytes.size
   if bytes.is_empty() { return }
   if end > most_packed { prefix = pad(prefix.take(), size) } else { prefix.grow_to(end, 0) }

@@ -9,7 +9,7 @@ import ./input { Input }
 import ./layout { Layout, most_groups }
 import ./report { Fault, Report }
 import ./tally { Workload, meeting_effort }
-import ./watch { CycleCount, Overrun, PendingCount, Watch }
+import ./watch { CycleCount, Overrun, PendingCount, Watch, has_right_ending }
 
 // However a program's work varies, regrouping soon takes no more than one part in this many.
 const most_patience = 32
@@ -22,6 +22,7 @@ pub fn run(
   threads: Int,
 ) -> Report fails Fault {
   require threads >= 1
+  claim if succeeds { has_right_ending(result, max_pending) }
 
   var cycles = max_cycles
   loop {
@@ -39,6 +40,8 @@ fn attempt(
   max_pending: PendingCount,
   threads: Int,
 ) -> Report fails Fault | Overrun {
+  claim if succeeds { has_right_ending(result, max_pending) }
+
   most = min(min(threads, most_groups), setup.core_count)
   var team = Crew(Layout(setup.delays.links, 1), setup, input)
   var limits = Watch(max_cycles, max_pending)
