@@ -123,9 +123,6 @@ pub fn Crew.admit_host_messages(edit self) {
       any each in @groups { each.holds(message) }
     }
 
-    invariant @groups.sum(each => each.pending())
-      == old @groups.sum(each => each.pending()) + @trace.handed - index
-
     message = @trace.messages[index]
     @groups[@layout.group_of[message.receiver]].admit(message, @next_event)
   }

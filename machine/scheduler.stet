@@ -72,6 +72,9 @@ fn run_for(edit team: Crew, edit limits: Watch, setup: Setup, effort: Int) -> Wo
   start = team.next_event
   var work = Workload {}, meetings = 0
   while team.next_event < limits.max_cycles and max(work.effort, meetings) < effort {
+    // Without this, the proof needs a long search.
+    invariant team.is_sound(setup.delays.links) and team.has_stopped_by(limits.max_cycles)
+
     limits.advance(edit team, setup, limits.max_cycles)
     meetings += meeting_effort(team.groups.size)
     for edit group in team.groups { work.add(replace(edit group.workload, Workload {})) }
