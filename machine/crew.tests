@@ -1,4 +1,5 @@
 import ./assembler { assemble }
+import ./input { HostMessage }
 import ./program { Program }
 
 test "the messages that are pending include those that have yet to change hands" {
@@ -15,4 +16,17 @@ test "the messages that are pending include those that have yet to change hands"
 
   team = team.regroup(Layout(setup.delays.links, 3), setup)
   expect team.pending() == 8
+}
+
+test "a long window stops at a host message that its group hasn't been handed" {
+  program = Program.decode(assemble("handler boot\njump boot"))
+  network = Links.uniform(2, 4000)
+  setup = Setup(program, network, 0, false)
+  messages =
+    [host_lead - 1, host_lead + 500].map(cycle => HostMessage { cycle, core: 1, handler: 0 })
+  var team = Crew(Layout(setup.delays.links, 2), setup, Input { messages })
+  team.admit_host_messages()
+  expect (team.pending(), team.early()) == (2, 1)
+  team.advance(setup, 10_000)
+  expect (team.next_event, team.pending(), team.early()) == (host_lead + 500, 1, 0)
 }
