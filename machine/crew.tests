@@ -29,4 +29,5 @@ test "a long window stops at a host message that its group hasn't been handed" {
   expect (team.pending(), team.early()) == (2, 1)
   team.advance(setup, 10_000)
   expect (team.next_event, team.pending(), team.early()) == (host_lead + 500, 1, 0)
+  expect team.into_report(setup, host_lead + 500).busy_cycles() == 2 * (host_lead + 500)
 }
