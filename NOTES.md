@@ -14,7 +14,7 @@ None.
 8. `max_pending` changes nothing in the report or the fault of a run that stays within it. At its default it doesn't slow a run that stays far below it, but one that stays close to it may be slower, by as much as README.md says.
 9. A flood is stopped as it happens, however long the delays are. At the default limit, with no recorded starts, a thousand cores that do nothing but send take under 2 GB on any number of threads.
 10. A host message affects no core before its cycle. Unless the run stops first, it's handled exactly once, in the first cycle that the dispatch rule allows.
-11. A run with no input pays nothing for the feature. On a thousand cores, a million host messages and a 4 KB load for each core add about a second at most, and idle cycles before a host message take no time.
+11. Input doesn't slow a run that has none. On a thousand cores, a million host messages and a 4 KB load for each core add about a second at most, and idle cycles before a host message take no time.
 
 ## Other rules
 - MACHINE.md is the contract with partners. A change to the machine changes their results, so it needs a new magic number in the program bytes. A limit on a run, such as `max_pending`, doesn't, and nor does its input.
