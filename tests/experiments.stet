@@ -1,7 +1,6 @@
 // Makes random programs and delays for the tests. The programs are full of sends, ties and
 // interruptions, and what they store depends on the order and the cycles of their handlers.
 
-import arrays
 import kilocore { HostMessage, Input, Load, MemorySize, Options, PendingCount }
 import random { Rng }
 
@@ -209,12 +208,14 @@ pub fn Experiment.with_trace(take self, seed: Int, span: Size, clumps: Size = 12
     (cycle, target) = (if rng.below(12) == 0 { 0 } else { rng.below(span) }, rng.below(core_count))
     (width, spread) = ([1, 1, 4][rng.below(3)], [1, core_count][rng.below(2)])
     for _ in 0..1 + rng.below([1, 1, 4, 4, 80][rng.below(5)]) {
+      var words = [u32(0); 4]
+      for edit word in words { word = u32(rng.below(1 << 32) >> rng.below(32)) }
       @input.messages.push(HostMessage {
         cycle: cycle + rng.below(width),
         core: (target + rng.below(spread)) % core_count,
         handler: rng.below(handlers),
         priority: if rng.below(3) == 0 { :urgent } else { :normal },
-        words: arrays.map([0; 4], _ => u32(rng.below(1 << 32) >> rng.below(32))),
+        words,
       })
     }
   }
