@@ -302,7 +302,7 @@ test "among equal arrivals, host messages come after the cores', and in the orde
     HostMessage { cycle: 4, core: 0, handler: 1, words: [6, 0, 0, 0] },
   ]
 
-  result = try_out(source, Links.uniform(2, 8), input: Input { messages })
+  result = try_out(source, Links.uniform(2, 8), Options { max_cycles: 1000 }, Input { messages })
   expect summary_of(result) == (:finished, 35, 0, [2, 6])
   expect result.cores[0].memory.load_le32(0) == 651_243
   expect start_cycles(result, 0) == [0, 4, 10, 15, 20, 25, 30]

@@ -34,7 +34,8 @@ fn agrees_at_peak(
     }
   }
 
-  [low - 1, low].all(max_pending => {
+  // A light trace may never leave a message pending, and no limit is below 0.
+  [max(low - 1, 0), low].all(max_pending => {
     experiment.max_pending = max_pending
     agrees(name, experiment, max_cycles, seed)
   })
