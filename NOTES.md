@@ -1,7 +1,7 @@
 # Notes
 
 ## Open questions about the spec
-None.
+- When `max_starts` has room for only some of one cycle's starts, which are kept? The ticket gives a start's age only by its cycle, but rule 1 needs one answer. For now the start on the lower-numbered core is the older, so the highest-numbered cores keep theirs. Keeping or dropping that whole cycle would break rule 12.
 
 ## Rules that must always hold
 1. The same program, delays and input give the same report or failure, on any number of host threads.
@@ -15,6 +15,9 @@ None.
 9. A flood is stopped as it happens, however long the delays are. At the default limit, with no recorded starts, a thousand cores that do nothing but send take under 2 GB on any number of threads.
 10. A host message affects no core before its cycle. Unless the run stops first, it's handled exactly once, in the first cycle that the dispatch rule allows.
 11. Input doesn't slow a run that has none. On a thousand cores, a million host messages and a 4 KB load for each core add about a second at most, and idle cycles before a host message take no time.
+12. A recording holds `max_starts` starts, or all of them if there were fewer or it isn't set, and no dropped start is from a later cycle than a kept one. `starts_dropped` counts the rest, and is 0 if starts aren't recorded.
+13. `max_starts` changes nothing else in a report or a failure, and doesn't slow a run that doesn't set it.
+14. With `max_starts` set, the memory that recording takes on the host doesn't keep growing as the run goes on.
 
 ## Other rules
 - MACHINE.md is the contract with partners. A change to the machine changes their results, so it needs a new magic number in the program bytes. A limit on a run, such as `max_pending`, doesn't, and nor does its input.
