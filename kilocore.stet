@@ -9,6 +9,7 @@ import ./machine/inbox
 import ./machine/input
 import ./machine/links
 import ./machine/program { Program }
+import ./machine/recording
 import ./machine/report
 import ./machine/scheduler
 import ./machine/watch
@@ -17,6 +18,7 @@ pub type Links = links.Links
 pub type Delay = links.Delay
 pub type CycleCount = watch.CycleCount
 pub type PendingCount = watch.PendingCount
+pub type StartCount = recording.StartCount
 
 pub type Input = input.Input
 pub type Load = input.Load
@@ -56,6 +58,8 @@ pub data Options {
   max_pending: PendingCount = 10_000_000,
   // Whether each core's report lists the start of every handler.
   records_starts: Bool = false,
+  // The most recorded starts that the report holds, on all cores together. It keeps the latest.
+  max_starts: StartCount? = none,
 }
 
 // The program's data doesn't fit in a core's memory.
@@ -84,6 +88,6 @@ pub fn run(
   if needed > options.memory_size { fail MemoryTooSmall { needed } }
   input.check(network.core_count(), decoded.entries.size, options.memory_size)
 
-  setup = Setup(decoded, network, options.memory_size, options.records_starts)
+  setup = Setup(decoded, network, options.memory_size, options.records_starts, options.max_starts)
   scheduler.run(setup, input, options.max_cycles, options.max_pending, options.threads)
 }

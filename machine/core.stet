@@ -14,6 +14,7 @@ import ./links { Links, max_cores }
 import ./liveness { RegisterSet, live_registers }
 import ./memory { Memories }
 import ./program { Program }
+import ./recording { StartCount }
 import ./report { Cause, CoreReport, Fault, HandlerStart }
 import ./tally { Tally }
 
@@ -32,6 +33,7 @@ pub data Setup {
   core_count: u32 where it <= max_cores,
   memory_size: Size,
   records_starts: Bool,
+  max_starts: StartCount?,
 }
 
 pub fn Setup.new(
@@ -39,6 +41,7 @@ pub fn Setup.new(
   network: read Links,
   memory_size: Size,
   records_starts: Bool,
+  max_starts: StartCount? = none,
 ) -> Setup {
   claim result.delays.links == network and result.core_count == network.rows.size
 
@@ -53,6 +56,7 @@ pub fn Setup.new(
     core_count,
     memory_size,
     records_starts,
+    max_starts,
   }
 }
 

@@ -15,6 +15,7 @@ import ./layout { Layout }
 import ./ledger { Ledger }
 import ./links { Links }
 import ./memory
+import ./recording { StartCount, Starts }
 import ./report { Fault, Report }
 import ./trace { Trace }
 import ./turns { turn_length, window_end }
@@ -232,6 +233,16 @@ fn Crew.post_mail(edit self, _until: Cycle) fails Fault {
   if first_fault is some(fault) { fail fault }
 }
 
+// Drops all but the latest `limit` of the whole machine's recorded starts.
+fn Crew.keep_latest_starts(edit self, limit: StartCount) {
+  var lists = List<Starts>()
+  for edit each in @groups { lists.append(each.take_starts()) }
+  recording.keep_latest(edit lists, limit)
+  for index, edit each in reverse @groups {
+    each.put_starts(lists.split_off(@layout.first_core(index)))
+  }
+}
+
 // Divides the same cores in another way.
 pub fn Crew.regroup(take self, take layout: Layout, setup: Setup) -> Crew {
   proved require @is_sound(setup.delays.links) and layout.suits(setup.delays.links)
@@ -254,6 +265,8 @@ pub fn Crew.into_report(take self, setup: Setup, max_cycles: Cycle) -> Report {
   claim if result.host_messages_left > 0 {
     (result.ending, result.cycles) == (:cycle_limit, max_cycles)
   }
+
+  if setup.max_starts is some(limit) { @keep_latest_starts(limit) }
 
   var summary = Report {
     ending: :finished,
@@ -279,6 +292,11 @@ pub fn Crew.into_report(take self, setup: Setup, max_cycles: Cycle) -> Report {
   for edit result in summary.cores {
     result.memory = memory.pad(result.memory.take(), setup.memory_size)
     for handler, count in result.handler_counts { summary.handler_counts[handler] += count }
+  }
+
+  if setup.records_starts {
+    kept = summary.cores.sum(result => result.starts.size)
+    summary.starts_dropped = summary.handler_counts.sum() - kept
   }
 
   if summary.host_messages_left > 0 { summary.ending = :cycle_limit }

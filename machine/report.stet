@@ -12,6 +12,8 @@ pub data Report {
   messages_pending: Int,
   // Host messages whose cycles the run didn't reach. They aren't pending.
   host_messages_left: Int = 0,
+  // Recorded starts that later ones pushed out, because of `max_starts`.
+  starts_dropped: Int = 0,
   cores: List<CoreReport>,
 }
 
@@ -27,7 +29,8 @@ pub data CoreReport {
   normal_cycles: Int = 0,
   urgent_cycles: Int = 0,
   messages_sent: Int = 0,
-  // Every handler's start, in order. It's empty unless the run was asked to record them.
+  // Its handlers' starts, in order, but for those that `max_starts` dropped. It's empty unless the
+  // run was asked to record them.
   starts: List<HandlerStart> = [],
 }
 
