@@ -1,7 +1,7 @@
 // Makes random programs and delays for the tests. The programs are full of sends, ties and
 // interruptions, and what they store depends on the order and the cycles of their handlers.
 
-import kilocore { HostMessage, Input, Load, MemorySize, Options, PendingCount }
+import kilocore { HostMessage, Input, Load, MemorySize, Options, PendingCount, StartCount }
 import random { Rng }
 
 const handler_count = 4
@@ -11,6 +11,7 @@ pub data Experiment {
   delays: List<List<Int>>,
   memory_size: MemorySize = 32,
   max_pending: PendingCount = Options {}.max_pending,
+  max_starts: StartCount? = none,
   input: Input = Input {},
 }
 

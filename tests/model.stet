@@ -19,6 +19,10 @@ data Machine {
   reports: List<CoreReport>,
   // The host messages whose cycles haven't come, in the order listed.
   coming: List<HostMessage>,
+  max_starts: Int?,
+  // The core of each start that's still recorded, oldest first.
+  recorded: Deque<Int> = Deque(),
+  starts_dropped: Int = 0,
   cycle: Int = 0,
   serial: Int = 0,
 }
@@ -87,6 +91,7 @@ pub fn run_plainly(
   max_cycles: Int,
   max_pending: Int,
   input: Input = Input {},
+  max_starts: Int? = none,
 ) -> Report {
   require is_program(bytes) and read_word(bytes, 12) <= memory_size
 
@@ -94,7 +99,15 @@ pub fn run_plainly(
   var memory = copy bytes[bytes.size - read_word(bytes, 12)..]
   memory.grow_to(memory_size, 0)
 
-  var machine = Machine { bytes, delays, levels: [], reports: [], coming: input.messages }
+  var machine = Machine {
+    bytes,
+    delays,
+    levels: [],
+    reports: [],
+    coming: input.messages,
+    max_starts,
+  }
+
   for id in 0..delays.size {
     boot = Letter { arrival: 0, sender: id, serial: 0, sent: 0, handler: 0, words: [0, 0, 0, 0] }
     machine.levels.push([Level { waiting: [boot] }, Level {}])
@@ -130,6 +143,7 @@ pub fn run_plainly(
     ),
     messages_pending: machine.pending(),
     host_messages_left: machine.coming.size,
+    starts_dropped: machine.starts_dropped,
     cores: machine.reports,
   }
 }
@@ -192,6 +206,12 @@ fn Machine.start_if_arrived(edit self, id: Int, level: Int) {
     sent,
     arrival,
   })
+
+  @recorded.push_back(id)
+  if @max_starts is some(most) and @recorded.size > most {
+    _ = @reports[@recorded.remove(0)].starts.remove(0)
+    @starts_dropped += 1
+  }
 }
 
 // Returns the handler's state after one instruction, or none if it ended.

@@ -10,16 +10,21 @@ pub type Outcome = ran(Report) | faulted(Fault)
 pub fn Outcome.without_starts(take self) -> Outcome {
   if edit self is :ran(report) {
     for edit core in report.cores { core.starts.clear() }
+    report.starts_dropped = 0
   }
 
   self
 }
 
 pub fn plain_outcome(experiment: Experiment, max_cycles: Int) -> Outcome {
-  Experiment { bytes, delays, memory_size, max_pending, input } = experiment
-  :ran(run_plainly(bytes, delays, memory_size, max_cycles, max_pending, input) catch Fault(fault) {
-    return :faulted(fault)
-  })
+  Experiment { bytes, delays, memory_size, max_pending, max_starts, input } = experiment
+  :ran(
+    run_plainly(
+      bytes, delays, memory_size, max_cycles, max_pending, input, max_starts,
+    ) catch Fault(fault) {
+      return :faulted(fault)
+    }
+  )
 }
 
 pub fn outcome(
@@ -28,8 +33,8 @@ pub fn outcome(
   threads: ThreadCount,
   records_starts: Bool = true,
 ) -> Outcome {
-  Experiment { memory_size, max_pending, .. } = experiment
-  options = Options { threads, memory_size, max_cycles, max_pending, records_starts }
+  Experiment { memory_size, max_pending, max_starts, .. } = experiment
+  options = Options { threads, memory_size, max_cycles, max_pending, records_starts, max_starts }
   links = Links.from_table(experiment.delays)
   :ran(kilocore.run(experiment.bytes, links, options, experiment.input) catch Fault(fault) {
     return :faulted(fault)

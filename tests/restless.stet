@@ -23,7 +23,8 @@ pub fn run_restlessly(
 ) -> Outcome {
   var rng = random.new(seed + groups)
   network = Links.from_table(experiment.delays)
-  setup = Setup(Program.decode(experiment.bytes), network, experiment.memory_size, records_starts)
+  program = Program.decode(experiment.bytes)
+  setup = Setup(program, network, experiment.memory_size, records_starts, experiment.max_starts)
   most = min(groups, network.core_count())
   var team = Crew(Layout(setup.delays.links, most), setup, experiment.input)
   var limits =
