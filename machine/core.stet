@@ -14,7 +14,7 @@ import ./links { Links, max_cores }
 import ./liveness { RegisterSet, live_registers }
 import ./memory { Memories }
 import ./program { Program }
-import ./recording { StartCount }
+import ./recording { Recording, StartCount }
 import ./report { Cause, CoreReport, Fault, HandlerStart }
 import ./tally { Tally }
 
@@ -140,7 +140,7 @@ pub data Common {
   last_urgent_arrival: Cycle = 0,
   memories: Memories,
   handler_counts: List<Int>,
-  starts: List<List<HandlerStart>>,
+  starts: Recording,
   // A message that arrives before this cycle can only be for one of these cores. Later ones go in
   // `outbox`, to be sorted by group.
   outbox_from: Cycle = end_of_time,
@@ -180,7 +180,7 @@ pub fn Cores.new(first_core: u16, take members: List<Core>, setup: Setup, now: C
     inboxes: Inboxes(now, 2 * members.size),
     memories: Memories(prefixes, setup.memory_size),
     handler_counts: List.filled(members.size * handler_count, 0),
-    starts,
+    starts: Recording(starts),
   }
 
   var states = List<State>(), frames = List<Frame>()
@@ -269,7 +269,7 @@ fn Common.take_all(edit self, edit state: State, priority: Priority, edit messag
 // A memory here may leave out zeros at its end.
 pub fn Cores.into_reports(take self) -> List<CoreReport> {
   Cores { states, common, .. } = take self
-  var starts = take common.starts, prefixes = (take common.memories).into_prefixes()
+  var starts = (take common.starts).into_lists(), prefixes = (take common.memories).into_prefixes()
   handler_count = common.handler_counts.size / states.size
   states.map(state => {
     CoreReport {
@@ -373,11 +373,10 @@ pub inline fn Common.note_start(
   @ledger.note_start(now)
   if setup.records_starts {
     sent = if sender == setup.core_count { arrival } else { message.sent }
-    @record(state.index, HandlerStart { cycle: now, handler, priority, sender, sent, arrival })
+    start = HandlerStart { cycle: now, handler, priority, sender, sent, arrival }
+    @starts.add(state.index, start, setup.max_starts)
   }
 }
-
-fn Common.record(edit self, core: u16, start: HandlerStart) { @starts[core].push(start) }
 
 // A core's message to itself may arrive inside the window in which it's sent.
 pub inline fn Common.send(edit self, edit sender: State, message: Message) {

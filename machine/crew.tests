@@ -31,3 +31,20 @@ test "a long window stops at a host message that its group hasn't been handed" {
   expect (team.next_event, team.pending(), team.early()) == (host_lead + 500, 1, 0)
   expect team.into_report(setup, host_lead + 500).busy_cycles() == 2 * (host_lead + 500)
 }
+
+test "the starts that are held stay near their limit, with a lone handler or many groups" {
+  program = Program.decode(assemble("handler boot\ncore r6\nsend r6, boot\nend"))
+  (core_count, group_count) = each((1, 1), (8, 1), (8, 8))
+  network = Links.uniform(core_count, 20)
+  setup = Setup(program, network, 0, true, max_starts: 1000)
+  var team = Crew(Layout(setup.delays.links, group_count), setup)
+  while team.next_event < 105_000 {
+    team.advance(setup, 105_000)
+    expect team.groups.sum(each => each.recorded()) < 2600
+  }
+
+  // Each core starts a handler every 21 cycles.
+  report = team.into_report(setup, 105_000)
+  expect report.starts_dropped == 5000 * core_count - 1000
+  expect report.cores.all(core => core.starts[0].cycle == 105_000 - 21 * 1000 / core_count)
+}

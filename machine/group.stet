@@ -6,7 +6,7 @@ import ./inbox { Message, context_of, letter_of }
 import ./layout { Layout }
 import ./ledger { Ledger }
 import ./lockstep { Lockstep }
-import ./recording { Starts }
+import ./recording { Recording, Starts }
 import ./report { Fault }
 import ./tally { Tally, Workload }
 import ./turns { Turns, turn_length }
@@ -120,10 +120,17 @@ pub fn Group.pending(self) -> Int { @cores.common.inboxes.size }
 
 pub fn Group.ledger(self) -> read Ledger { @cores.common.ledger }
 
-// Gives up its cores' recorded starts, until they're put back.
-pub fn Group.take_starts(edit self) -> List<Starts> { @cores.common.starts.take() }
+// How many recorded starts it holds.
+pub fn Group.recorded(self) -> Int { @cores.common.starts.size }
 
-pub fn Group.put_starts(edit self, take lists: List<Starts>) { @cores.common.starts = lists }
+// Gives up its cores' recorded starts, until they're put back.
+pub fn Group.take_starts(edit self) -> List<Starts> {
+  replace(edit @cores.common.starts, Recording([])).into_lists()
+}
+
+pub fn Group.put_starts(edit self, take lists: List<Starts>) {
+  @cores.common.starts = Recording(lists)
+}
 
 pub fn Group.prepare(edit self, capacity: Int, keeps_ledger: Bool) {
   @cores.common.capacity = capacity
