@@ -178,7 +178,6 @@ pub fn Crew.advance(edit self, setup: Setup, limit: Cycle) fails Fault {
     @groups[0].advance_alone(setup, @layout, stop)
     @post_mail(min(stop, @groups[0].next_event))
   } else {
-    @limit_starts(setup)
     (posted, layout, from) = (@posted[..], @layout, @next_event)
     until = window_end(from, layout.window, stop)
     @groups.parallel_each((index, edit each) => {
@@ -236,7 +235,10 @@ fn Crew.post_mail(edit self, _until: Cycle) fails Fault {
 
 // Each group only keeps its own starts near `max_starts`, so many groups would hold many times
 // that.
-fn Crew.limit_starts(edit self, setup: Setup) {
+pub fn Crew.limit_starts(edit self, setup: Setup) {
+  proved require @is_between_windows()
+  claim @is_between_windows()
+
   limit = setup.max_starts else return
   if @groups.sum(each => each.recorded()) > recording.most_held(limit, setup.core_count) {
     @keep_latest_starts(limit)

@@ -1,6 +1,7 @@
 import ./assembler { assemble }
 import ./input { HostMessage }
 import ./program { Program }
+import ./watch { Watch }
 
 test "the messages that are pending include those that have yet to change hands" {
   // Each core sends to core 0 in cycles 0 and 1. In cycle 10 that starts one, and sends another.
@@ -38,8 +39,9 @@ test "the starts that are held stay near their limit, with a lone handler or man
   network = Links.uniform(core_count, 20)
   setup = Setup(program, network, 0, true, max_starts: 1000)
   var team = Crew(Layout(setup.delays.links, group_count), setup)
+  var limits = Watch(105_000, max_pending: 1_000_000)
   while team.next_event < 105_000 {
-    team.advance(setup, 105_000)
+    limits.advance(edit team, setup, limits.max_cycles)
     expect team.groups.sum(each => each.recorded()) < 2600
   }
 

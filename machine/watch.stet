@@ -53,6 +53,7 @@ pub fn Watch.advance(edit self, edit team: Crew, setup: Setup, limit: Cycle) fai
     team.is_sound(setup.delays.links) and team.has_stopped_by(@max_cycles)
   }
 
+  team.limit_starts(setup)
   team.admit_host_messages()
   (room, surge) = (@max_pending - team.pending(), team.largest_surge(setup))
   if room < 0 and team.next_event > 0 { panic("a run went on with too many messages") }
