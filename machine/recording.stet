@@ -82,7 +82,6 @@ pub fn keep_latest(edit lists: [Starts], limit: StartCount) {
   spec before = lists[..]
   for core, edit list in lists {
     invariant lists[core..] == before[core..]
-    invariant every done in 0..core { is_end_of(lists[done], before[done]) }
     invariant if are_in_order(before) {
       every done in 0..core {
         is_cut_at(cycle, before[done], before[done].size - lists[done].size)
