@@ -42,10 +42,12 @@ test "the starts that are held stay near their limit, with a lone handler or man
   var limits = Watch(105_000, max_pending: 1_000_000)
   while team.next_event < 105_000 {
     limits.advance(edit team, setup, limits.max_cycles)
-    expect team.groups.sum(each => each.recorded()) < 2600
+
+    // Each core starts a handler every 21 cycles.
+    started = core_count * team.next_event.ceil_div(21)
+    expect min(started, 1000) <= team.groups.sum(each => each.recorded()) < 2600
   }
 
-  // Each core starts a handler every 21 cycles.
   report = team.into_report(setup, 105_000)
   expect report.starts_dropped == 5000 * core_count - 1000
   expect report.cores.all(core => core.starts[0].cycle == 105_000 - 21 * 1000 / core_count)
