@@ -31,6 +31,17 @@ pub spec fn is_in_time(mail: Mail, layout: Layout, cycle: Int) -> Bool {
   }
 }
 
+// All the groups' outboxes together keep room for about this many messages between windows, and so
+// does their mail. Otherwise each list would keep room for the most that it ever held.
+const kept_room = 1 << 17
+
+// Empties one of `list_count` lists that share that room.
+fn recycle(edit list: List<Message>, list_count: Int) {
+  claim list.size == 0
+
+  if list.size * list_count > kept_room { list = [] } else { list.clear() }
+}
+
 const most_patience = 256
 
 type Engine = turns(Turns) | lockstep(Lockstep)
@@ -202,7 +213,7 @@ pub fn Group.advance(edit self, setup: Setup, layout: Layout, from: Cycle, until
     @outgoing[layout.group_of[message.receiver]].push(message)
   }
 
-  @cores.common.outbox.clear()
+  recycle(edit @cores.common.outbox, layout.group_count)
 }
 
 // Runs a group that has all the cores, and so needs no window, for a while.
@@ -283,5 +294,5 @@ pub fn Group.post(edit self, edit slot: Mail) {
   claim slot == old @outgoing and is_blank(@outgoing)
 
   swap(edit @outgoing, edit slot)
-  for edit collected in @outgoing { collected.clear() }
+  for edit collected in @outgoing { recycle(edit collected, slot.size * slot.size) }
 }
