@@ -18,6 +18,7 @@
 12. A recording holds `max_starts` starts, or all of them if there were fewer or it isn't set, and no dropped start is from a later cycle than a kept one. `starts_dropped` counts the rest, and is 0 if starts aren't recorded.
 13. `max_starts` changes nothing else in a report or a failure, and doesn't slow a run that doesn't set it.
 14. With `max_starts` set, the memory that recording takes on the host doesn't keep growing as the run goes on.
+15. With steady traffic, the memory that messages take stays within README.md's allowance, whoever sends to whom, however long the run is, and on any number of threads.
 
 ## Other rules
 - MACHINE.md is the contract with partners. A change to the machine changes their results, so it needs a new magic number in the program bytes. A limit on a run, such as `max_pending`, doesn't, and nor does its input.

@@ -33,6 +33,8 @@ pub type Crew {
   pub readonly trace: Trace,
   // The next cycle in which any core is busy, or `end_of_time` if the run has finished.
   pub readonly next_event: Cycle,
+  // The most messages that have been pending between two windows.
+  peak_pending: Int = 0,
 }
 
 // What holds between windows: no group has run the cycle `next_event`, none has anything to start
@@ -252,6 +254,20 @@ fn Crew.keep_latest_starts(edit self, limit: StartCount) {
   recording.keep_latest(edit lists, limit)
   for index, edit each in reverse @groups {
     each.put_starts(lists.split_off(@layout.first_core(index)))
+  }
+}
+
+// Each group keeps room for its own largest backlog, so backlogs that move from group to group
+// would add up. Room is left alone while the whole machine may need it again.
+pub fn Crew.limit_room(edit self, setup: Setup, pending: Int) {
+  proved require @is_between_windows()
+  claim @is_between_windows()
+
+  if @groups.size == 1 { return }
+  @peak_pending = max(@peak_pending, pending)
+  if @groups.sum(each => each.room()) <= 2 * @peak_pending { return }
+  for edit each in @groups {
+    if each.is_mostly_spare() { each = each.compacted(@layout, setup, @next_event) }
   }
 }
 

@@ -52,3 +52,23 @@ test "the starts that are held stay near their limit, with a lone handler or man
   expect report.starts_dropped == 5000 * core_count - 1000
   expect report.cores.all(core => core.starts[0].cycle == 105_000 - 21 * 1000 / core_count)
 }
+
+test "a backlog that moves from group to group doesn't leave room in each" {
+  // Every 5,000 cycles, all the cores send 200 messages to the next of them.
+  source = """
+    handler boot / set r8, 200 / more: / send r1, take / sub r8, r8, 1 / bne r8, r0, more
+    add r1, r1, 1 / cores r7 / beq r1, r7, take / core r6 / set r7, 3395 / send r6, boot, r7
+    handler take / end
+    """
+
+  network = Links.uniform(8, 1000)
+  setup = Setup(Program.decode(assemble(source.replace("/", "\n"))), network, 0, false)
+  var team = Crew(Layout(setup.delays.links, 8), setup)
+  var limits = Watch(100_000, max_pending: 1_000_000)
+  while team.next_event < 100_000 {
+    limits.advance(edit team, setup, limits.max_cycles)
+    expect team.groups.sum(each => each.room()) <= 3 * 8 * 201
+  }
+
+  expect team.into_report(setup, 100_000).handler_counts == [64, 8 * 8 * 200]
+}

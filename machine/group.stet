@@ -44,6 +44,9 @@ fn recycle(edit list: List<Message>, list_count: Int) {
 
 const most_patience = 256
 
+// What each message adds to a group's footprint.
+const message_footprint = 40
+
 type Engine = turns(Turns) | lockstep(Lockstep)
 
 pub type Group {
@@ -148,12 +151,29 @@ pub fn Group.prepare(edit self, capacity: Int, keeps_ledger: Bool) {
   @cores.common.ledger.reset(keeps_ledger)
 }
 
+// How many messages its inboxes have room for.
+pub fn Group.room(self) -> Size { @cores.common.inboxes.peak_size() }
+
 // Roughly the bytes that would be copied if these cores were put in other groups.
 pub fn Group.footprint(self) -> Int {
   200 * @cores.states.size
-    + 40 * @cores.common.inboxes.peak_size()
+    + message_footprint * @room()
     + @cores.common.memories.packed.size
     + 8 * @cores.common.handler_counts.size
+}
+
+// Whether compacting it would free more than it copied.
+pub fn Group.is_mostly_spare(self) -> Bool {
+  2 * message_footprint * (@room() - @pending()) > @footprint()
+}
+
+// The same cores, with room for just the messages that they have.
+pub fn Group.compacted(take self, layout: Layout, setup: Setup, now: Cycle) -> Group {
+  proved require @fits(layout, @index) and @waits_for(now)
+  claim result.fits(layout, old @index) and result.waits_for(now) and is_blank(result.mail())
+
+  index = @index
+  Group(index, layout, @into_cores().into_members(), setup, now)
 }
 
 // Gives these cores their share of what every group sent in the last window.

@@ -55,7 +55,9 @@ pub fn Watch.advance(edit self, edit team: Crew, setup: Setup, limit: Cycle) fai
 
   team.limit_starts(setup)
   team.admit_host_messages()
-  (room, surge) = (@max_pending - team.pending(), team.largest_surge(setup))
+  pending = team.pending()
+  team.limit_room(setup, pending)
+  (room, surge) = (@max_pending - pending, team.largest_surge(setup))
   if room < 0 and team.next_event > 0 { panic("a run went on with too many messages") }
 
   spare = room - team.early()

@@ -1,6 +1,6 @@
 // The scheduler would run a small experiment in one group, with its cores taking turns. This takes
-// its place, and changes the groups and their engines at random, so that tests reach all of them.
-// It also chooses how soon a run that's near `max_pending` begins to keep a ledger.
+// its place, and changes and compacts the groups and their engines at random, so that tests reach
+// all of them. It also chooses how soon a run that's near `max_pending` begins to keep a ledger.
 
 import random
 import ../machine/core { Core, Setup }
@@ -40,6 +40,7 @@ pub fn run_restlessly(
     for edit group in team.groups {
       invariant team.is_sound(setup.delays.links)
 
+      if rng.below(10) == 0 { group = group.compacted(team.layout, setup, now) }
       if rng.below(3) == 0 { group.change_engine(setup) }
     }
 
