@@ -24,6 +24,29 @@ pub fn Trial.gives(self, threads: Int, expected: Summary) -> Bool {
   found == expected
 }
 
+// The shortest of three runs. It's a panic if one gives the wrong report.
+pub fn Trial.time(self, threads: Int, expected: Summary) -> Duration {
+  var shortest = 24h
+  for _ in 0..3 {
+    start = Clock.monotonic()
+    if not @gives(threads, expected) { panic("the report is wrong") }
+    shortest = min(shortest, Clock.monotonic() - start)
+  }
+
+  Console.print("{shortest.ms()} ms on {threads.with_noun("thread", "threads")}: {@name}")
+  shortest
+}
+
+// Whether `time` is no more than this many hundredths of `usual`.
+pub fn is_within(percent: Int, time: Duration, usual: Duration) -> Bool {
+  found = 100 * time.micros() / usual.micros()
+  if found > percent {
+    Log.line("that's {found}% of {usual.ms()} ms, and {percent}% is allowed")
+  }
+
+  found <= percent
+}
+
 // Whether this process has never had more memory than this.
 pub fn has_stayed_under(bytes: Int, name: Str) -> Bool {
   :ok(_, _, peak) =
@@ -33,6 +56,27 @@ pub fn has_stayed_under(bytes: Int, name: Str) -> Bool {
   }
 
   peak < bytes
+}
+
+// A thousand cores, each of which can reach itself in one cycle.
+pub fn far_links(delay: Int) -> Links {
+  Links.from_function(1000, (from, to) => if from == to { 1 } else { delay })
+}
+
+// Each core runs `sends` in each round, and then waits for long enough that one core could handle
+// a million messages.
+pub fn in_rounds(rounds: Int, sends: Str) -> Text {
+  """
+    handler boot / set r1, {rounds} / handler round / {sends}
+    sub r1, r1, 1 / beq r1, r0, take / core r6 / set r7, 1100000 / send r6, round, r7
+    handler take / end
+    """
+}
+
+// Each core sends 1,000 messages to its neighbour in each round.
+pub fn gathers_twin(rounds: Int) -> Trial {
+  sends = "core r9 / add r9, r9, 1 / rem r9, r9, 1000 / {"send r9, take /".repeat(1000)}"
+  Trial { name: "a gather's twin", source: in_rounds(rounds, sends), links: far_links(128) }
 }
 
 // In each round, each of a thousand cores sends 1,000 messages to a new partner.
