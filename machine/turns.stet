@@ -8,9 +8,12 @@ import ./interpreter
 import ./links { Delay }
 import ./solo
 
-// A turn is no longer than this, even if every delay is. That bounds the search for the place of a
-// message that a core sends itself.
+// A turn is no longer than this, even if every delay is.
 const longest_turn = 128
+
+// It also ends with the cycle in which one core has been given more messages than this. That bounds
+// the search for the place of a message that the core sends itself.
+const most_newcomers = 128
 
 // Following a lone handler for fewer cycles than this saves no time.
 const shortest_solo = 8
@@ -89,9 +92,8 @@ pub fn Turns.run(
     if start >= until or cores.common.is_full() { break }
 
     prove cores.is_on_time(start)
-    clock = window_end(start, turn, until)
+    clock = @deliver(edit cores, window_end(start, turn, until))
     cores.common.tally.cycles += clock - start
-    @deliver(edit cores, clock)
     reached = if @awake_count == 1 { @try_solo(edit cores, setup, start, until) } else { start }
     clock = max(clock, reached)
     @advance(edit cores, setup, reached, clock)
@@ -100,23 +102,27 @@ pub fn Turns.run(
   clock
 }
 
-inline fn Turns.deliver(edit self, edit cores: Cores, until: Cycle) {
+// Queues the messages of a turn that ends by `until`, and returns where it does end.
+inline fn Turns.deliver(edit self, edit cores: Cores, until: Cycle) -> Cycle {
   proved require cores.is_sound() and @lists(cores.states) and until >= cores.common.today()
-  claim cores.is_sound() and @lists(cores.states) and cores.common.today() == until
+  claim cores.is_sound() and @lists(cores.states) and cores.common.today() == result <= until
   claim cores.has_handlers_of(old cores)
 
   edit awake = @awake[..]
-  var count = @awake_count, hand = cores.begin_delivery(until)
+  var count = @awake_count, hand = cores.begin_delivery(until), stop = until
   loop {
     invariant count <= awake.size and are_awake(awake[..count], cores.states)
 
-    (context, _) = cores.deliver_next(edit hand, until) else break
+    (context, _) = cores.deliver_next(edit hand, stop) else break
     edit state = cores.states[core_of(context)]
     awake[count] = state.index
     count += Int(not replace(edit state.is_awake, true))
+    state.newcomers += 1
+    if state.newcomers > most_newcomers { stop = cores.common.inboxes.calendar.today + 1 }
   }
 
   @awake_count = count
+  stop
 }
 
 // Follows the one core that's awake, if it has just one thing to do and nothing else is due soon.
@@ -143,7 +149,7 @@ inline fn Turns.try_solo(
   due = min(cores.common.inboxes.next_arrival(), until)
   if due - cores.common.inboxes.calendar.today < shortest_solo { return from }
 
-  cores.states[first].is_awake = false
+  (cores.states[first].is_awake, cores.states[first].newcomers) = (false, 0)
   (last, reached) = solo.follow(edit cores, setup, first, priority, from, due)
   (@awake[0], cores.states[last].is_awake) = (last, true)
   reached
@@ -188,6 +194,7 @@ inline fn Turns.advance(edit self, edit cores: Cores, setup: Setup, from: Cycle,
     prove listed[index..] == [awake[index]] + listed[index + 1..]
     edit state = cores.states[awake[index]]
     state.is_awake = take_turn(edit cores.common, edit state, edit cores.frames, setup, from, until)
+    state.newcomers = 0
     awake[kept] = state.index
     kept += Int(state.is_awake)
     prove awake[..kept] == if state.is_awake { done + [state.index] } else { done }

@@ -153,6 +153,18 @@ test "delays longer than a turn or a lap of the calendar agree with the plain ma
   expect past_a_turn >= 100 and past_a_lap >= 100
 }
 
+test "streams to one core agree with the plain machine" {
+  set_time_limit(120s)
+  for seed in 0..12 {
+    gather = Experiment.gather(seed, 10 + 3 * seed, stream: 20)
+    _ = expect_agreement(
+      if seed % 2 == 0 { gather } else { gather.with_long_delays(seed) },
+      9000,
+      seed,
+    )
+  }
+}
+
 // Tries a limit of 0, and then each time one that's just enough for an earlier run's messages or
 // one too few. So the limits follow the experiment's own peaks. Returns the last outcome, and how
 // many runs were stopped.

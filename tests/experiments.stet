@@ -118,6 +118,22 @@ pub fn Experiment.burst(seed: Int, core_count: Size) -> Experiment {
   Experiment { bytes, delays: random_delays(edit rng, core_count) }
 }
 
+// In each of three rounds, every core sends a stream to one of a few cores, which may be itself.
+pub fn Experiment.gather(seed: Int, core_count: Size, stream: Size) -> Experiment {
+  var rng = random.new(seed)
+  send = "{pick(edit rng, "send send urgent")} r6, note, r9 /"
+  source = """
+    handler boot / core r8 / cores r15 / and r6, r8, {pick(edit rng, "0 0 1")}
+    add r6, r6, r1 + {rng.below(core_count)} / rem r6, r6, r15 / and r9, r8, {pick(edit rng, "0 0 3")}
+    {send.repeat(stream)} add r1, r1, 1 / set r7, 3 / beq r1, r7, done
+    set r7, {8 * core_count * stream} / send r8, boot, r7 / done: / end
+    handler note / load r7, 0 / mul r7, r7, 31 / add r7, r7, r5 / store r7, 0 / end
+    """
+
+  bytes = kilocore.assemble(source.replace("/", "\n"))
+  Experiment { bytes, delays: random_delays(edit rng, core_count) }
+}
+
 // Cores are idle but for what the host sends them. Its messages keep them busy for a while, and
 // some are passed on. None is answered, which would be a fault.
 pub fn Experiment.listeners(seed: Int, core_count: Size) -> Experiment {
