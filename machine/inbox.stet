@@ -437,7 +437,8 @@ fn Inboxes.break_tie(edit self, queue: Queue, context: Context, until: ProofOnly
   claim @is_intact(until) and @is_ordered_but(no_message) and @links == old @links
 
   tie = (context, @links[queue.last].arrival)
-  if not @move_forward(queue, context, most_moves, until) and not @unsorted.has(tie) {
+  if @unsorted.size > 0 and @unsorted.has(tie) { return }
+  if not @move_forward(queue, context, most_moves, until) {
     @unsorted[tie] = @first_of_tie(queue, context, until)
   }
 }
