@@ -308,6 +308,7 @@ pub inline fn Cores.deliver_next(edit self, edit hand: u32, until: Cycle) -> (Co
     hand = inboxes.next_chain(until)
     if hand == no_message {
       inboxes.settle_ties()
+      inboxes.tidy()
       return none
     }
   }

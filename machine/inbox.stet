@@ -75,6 +75,9 @@ const no_contents = Contents { words: [0; 4], sent: 0, sender: 0, handler: 0 }
 // A delivered message is moved past at most this many that it ties with. More are sorted instead.
 const most_moves = 32
 
+// This many messages stay in the host's caches, wherever in the inboxes they are.
+const most_cached = 1 << 14
+
 pub type Inboxes {
   pub readonly calendar: Calendar,
   // How many messages are filed or queued.
@@ -82,8 +85,10 @@ pub type Inboxes {
   // Both are indexed by a message's number. `no_message` arrives at `end_of_time`.
   links: List<Link> = [no_link],
   contents: List<Contents> = [no_contents],
-  // A chain of the numbers that aren't in use.
+  // A chain of the numbers that aren't in use, which also arrive at `end_of_time`.
   unused: u32 = no_message,
+  // The most messages that a delivery has left here since that chain was last sorted.
+  recent_peak: Int = 0,
   // During a delivery, the first message of each tie that has yet to be sorted.
   unsorted: Map<(Context, Cycle), u32>,
   // Every message that has been filed or inserted, and not taken.
@@ -271,6 +276,27 @@ pub inline fn Inboxes.settle_ties(edit self) {
   if @unsorted.size > 0 { @sort_ties() }
 }
 
+// Numbers are used again in the order that their messages were taken, so each large backlog would
+// be more scattered through the host's memory than the last. This sorts them once one has gone.
+pub inline fn Inboxes.tidy(edit self) {
+  proved require @is_sound()
+  claim @is_sound()
+
+  if @links.size <= most_cached { return }
+  @recent_peak = max(@recent_peak, @size)
+  if @size < @recent_peak / 16 and @recent_peak > @links.size / 8 { @sort_unused() }
+}
+
+fn Inboxes.sort_unused(edit self) {
+  proved require @is_sound()
+  claim @is_sound()
+
+  (@unused, @recent_peak) = (no_message, 0)
+  for id in reverse 1..@links.size {
+    if @links[id].arrival == end_of_time { @links[id].next = replace(edit @unused, u32(id)) }
+  }
+}
+
 // When the first message in this queue arrives, or `end_of_time` if it's empty.
 pub inline fn Inboxes.first_arrival(self, queue: Queue) -> Cycle {
   claim result == @front_of(queue)
@@ -315,13 +341,17 @@ pub inline fn Inboxes.take_first(
   @stored = proof_only(@stored.with_item_at(id, none))
   @tags = proof_only(@tags.with_item_at(id, Tag { home: :unused, rank: @rank(@unused) - 1 }))
 
+  // Messages that were sent together are taken at about the same time, even from a long backlog.
+  @links.prefetch(Int(id) + 4)
+  @contents.prefetch(Int(id) + 2)
+
   edit link = @links[id]
   queue.first = replace(edit link.next, replace(edit @unused, id))
   queue.last *= u32(Int(queue.last != id))
   @queues = proof_only(@queues.with_item_at(context, queue))
   Contents { sent, words, sender, handler } = @contents[id]
   Message {
-    arrival: link.arrival,
+    arrival: replace(edit link.arrival, end_of_time),
     sent,
     words,
     sender,
@@ -333,6 +363,7 @@ pub inline fn Inboxes.take_first(
 
 // Stores a message, and returns its number, which is on no list yet.
 inline fn Inboxes.keep(edit self, _context: Context, message: Message) -> u32 {
+  require message.arrival < end_of_time
   proved require @is_intact(@calendar.today) and @is_ordered_but(no_message)
   proved require @loose == no_message and _context < @queues.size
   claim @is_intact(@calendar.today) and @is_ordered_but(no_message)

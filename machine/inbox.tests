@@ -27,6 +27,7 @@ fn Post.deliver(edit self, until: Cycle) {
   }
 
   inboxes.settle_ties()
+  inboxes.tidy()
 }
 
 fn Post.take_first(edit self, core: u16, priority: Priority) -> Message? {
@@ -125,4 +126,28 @@ test "a long tie is sorted, and leaves the messages around it in their places" {
     List.filled_by(101, _ => post.take_first(0, :normal).map(each => (each.arrival, each.sender)))
   expect Set.of(found).size == 101 and found.filter_map(each => each).is_sorted()
   expect not found.has(none)
+}
+
+test "once a large backlog has gone, the next is stored in order, around the messages that stayed" {
+  var post = Post(0)
+  staying = [message(:urgent, arrival: 5), message(:urgent, 500), message(:urgent, 50_000)]
+  for sent in 0..2 * most_cached {
+    post.add(message(:normal, arrival: sent * 37 % 100, sent: sent))
+    if sent % 1000 == 0 and staying.get(sent / 1000) is some(added) { post.add(added) }
+  }
+
+  post.deliver(100)
+  for _ in 0..2 * most_cached { expect post.take_first(0, :normal) is not none }
+  post.deliver(101)
+
+  var numbers = List<u32>()
+  for sent in 0..2 * most_cached {
+    numbers.push(post.inboxes.unused)
+    post.add(message(:normal, arrival: 200, sent: sent))
+  }
+
+  expect numbers.is_sorted() and post.inboxes.peak_size() == 2 * most_cached + 3
+  post.deliver(end_of_time)
+  for next in staying { expect post.take_first(0, :urgent) == next }
+  for sent in 0..2 * most_cached { expect post.take_first(0, :normal)?.sent == sent }
 }

@@ -72,6 +72,11 @@ fn main() -> u8 {
     verdicts.push(agrees_at_peak("slow replay", replay.with_long_delays(seed), 8000, seed))
   }
 
+  // These have backlogs that are large enough to be tidied after.
+  for seed in 0..4 {
+    verdicts.push(agrees("gather", Experiment.gather(seed, 40, stream: 500), 500_000, seed))
+  }
+
   for seed in 0..3000 {
     verdicts.push(agrees("noise", Experiment.noise(seed, 1 + seed % 40), 300, seed))
     noise = Experiment.noise(seed, 1 + seed % 40).with_loads(seed).with_trace(seed, 300)
