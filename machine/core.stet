@@ -142,6 +142,8 @@ pub data Common {
   memories: Memories,
   handler_counts: List<Int>,
   starts: Recording,
+  // How many messages have been posted to each core since this was last cleared.
+  received: List<Int>,
   // A message that arrives before this cycle can only be for one of these cores. Later ones go in
   // `outbox`, to be sorted by group.
   outbox_from: Cycle = end_of_time,
@@ -182,6 +184,7 @@ pub fn Cores.new(first_core: u16, take members: List<Core>, setup: Setup, now: C
     memories: Memories(prefixes, setup.memory_size),
     handler_counts: List.filled(members.size * handler_count, 0),
     starts: Recording(starts),
+    received: List.filled(members.size, 0),
   }
 
   var states = List<State>(), frames = List<Frame>()
@@ -403,7 +406,9 @@ pub inline fn Common.receive(edit self, message: Message) {
   proved require @is_sound() and @has_core(message.receiver) and message.arrival >= @today()
   claim @is_sound() and @has_posted(message, old self) and @today() == (old self).today()
 
-  @file(context_of(message.receiver - @first_core, message.priority), message)
+  core = message.receiver - @first_core
+  @received[core] += 1
+  @file(context_of(core, message.priority), message)
 }
 
 inline fn Common.file(edit self, context: Context, message: Message) {

@@ -45,7 +45,7 @@ fn recycle(edit list: List<Message>, list_count: Int) {
 const most_patience = 256
 
 // What each message adds to a group's footprint.
-const message_footprint = 40
+pub const message_footprint = 40
 
 type Engine = turns(Turns) | lockstep(Lockstep)
 
@@ -149,6 +149,13 @@ pub fn Group.put_starts(edit self, take lists: List<Starts>) {
 pub fn Group.prepare(edit self, capacity: Int, keeps_ledger: Bool) {
   @cores.common.capacity = capacity
   @cores.common.ledger.reset(keeps_ledger)
+}
+
+// The most messages that one of its cores has been sent since this was last asked.
+pub fn Group.take_most_received(edit self) -> Int {
+  most = @cores.common.received.max() else panic("a group has a core")
+  @cores.common.received.fill(0)
+  most
 }
 
 // How many messages its inboxes have room for.

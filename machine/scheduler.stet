@@ -5,6 +5,7 @@
 
 import ./core { Setup }
 import ./crew { Crew }
+import ./group { message_footprint }
 import ./input { Input }
 import ./layout { Layout, most_groups }
 import ./report { Fault, Report }
@@ -61,7 +62,8 @@ fn attempt(
 }
 
 // Runs until the cores' work or the threads' meetings have taken this much effort. A sparse trace
-// is nearly all meetings. Stops sooner if the run finishes or reaches a limit.
+// is nearly all meetings. Stops sooner if the run finishes or reaches a limit, or if new messages
+// have made regrouping that much harder, as a gather's do with little work.
 fn run_for(edit team: Crew, edit limits: Watch, setup: Setup, effort: Int) -> Workload
     fails Fault | Overrun {
   proved require team.is_sound(setup.delays.links) and team.has_stopped_by(limits.max_cycles)
@@ -69,7 +71,7 @@ fn run_for(edit team: Crew, edit limits: Watch, setup: Setup, effort: Int) -> Wo
     team.is_sound(setup.delays.links) and team.has_stopped_by(limits.max_cycles)
   }
 
-  start = team.next_event
+  (start, held) = (team.next_event, team.held())
   var work = Workload {}, meetings = 0
   while team.next_event < limits.max_cycles and max(work.effort, meetings) < effort {
     // Without this, the proof needs a long search.
@@ -78,6 +80,11 @@ fn run_for(edit team: Crew, edit limits: Watch, setup: Setup, effort: Int) -> Wo
     limits.advance(edit team, setup, limits.max_cycles)
     meetings += meeting_effort(team.groups.size)
     for edit group in team.groups { work.add(replace(edit group.workload, Workload {})) }
+    if message_footprint * (team.held() - held) >= effort { break }
+  }
+
+  for edit group in team.groups {
+    work.most_received = max(work.most_received, group.take_most_received())
   }
 
   Workload { ..work, elapsed_cycles: team.next_event - start }

@@ -4,6 +4,9 @@
 // Effort is an estimate in nanoseconds, from timing bench/. The clock isn't read, so that the
 // package needs no permissions.
 
+// What a message takes, from being filed to the start of its handler.
+const message_effort = 40
+
 pub data Tally {
   // The simulated cycles that weren't skipped.
   cycles: Int = 0,
@@ -21,7 +24,11 @@ pub inline fn Tally.effort(self) -> Int { @divisible_effort() + 10 * @steps }
 
 // The part that threads would share. Each of them would have a cohort at nearly every instruction.
 pub inline fn Tally.divisible_effort(self) -> Int {
-  25 * @turns + 2 * @turn_instructions + @lane_instructions / 2 + 20 * @moves + 40 * @dispatches
+  25 * @turns
+    + 2 * @turn_instructions
+    + @lane_instructions / 2
+    + 20 * @moves
+    + message_effort * @dispatches
 }
 
 // Whether cores that took turns were busy enough to fill a vector.
@@ -40,6 +47,8 @@ pub data Workload {
   // The cycles that weren't skipped, which each group counts for itself.
   busy_cycles: Int = 0,
   elapsed_cycles: Int = 0,
+  // The most messages that were sent to one core. Threads can't share those.
+  most_received: Int = 0,
 }
 
 pub fn Workload.add(edit self, more: Workload) {
@@ -51,7 +60,7 @@ pub fn Workload.add(edit self, more: Workload) {
 // meet.
 pub fn Workload.is_worth(self, threads: Int, window: Int) -> Bool {
   windows = 1 + min(@elapsed_cycles / window, @busy_cycles)
-  @effort / windows >= meeting_effort(threads)
+  (@effort - message_effort * @most_received) / windows >= meeting_effort(threads)
 }
 
 // What it takes for this many threads to meet after a window.
