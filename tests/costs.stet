@@ -92,3 +92,9 @@ pub fn exchange(rounds: Int, delay: Int, max_pending: Int) -> Trial {
   name = "an exchange of {rounds} rounds with delays of {delay}"
   Trial { name, source, links: Links.uniform(1000, delay), options: Options { max_pending } }
 }
+
+// Each of a thousand cores keeps sending itself one message.
+pub fn ticking() -> Trial {
+  (source, links) = ("handler boot / core r6 / send r6, boot / end", far_links(5000))
+  Trial { name: "ticking", source, links, options: Options { max_cycles: 1_500_000 } }
+}
