@@ -6,6 +6,9 @@ import ./calendar { Cycle }
 // One that isn't open notes nothing.
 pub data Ledger { is_open: Bool = false, sends: List<Cycle> = [], starts: List<Cycle> = [] }
 
+// How many entries have to be gone through when it's read.
+pub fn Ledger.size(self) -> Int { @sends.size + @starts.size }
+
 // Empties it for the next window.
 pub fn Ledger.reset(edit self, is_open: Bool) {
   @is_open = is_open

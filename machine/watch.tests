@@ -1,3 +1,4 @@
+import ../tests/experiments { Experiment }
 import ./assembler { assemble }
 import ./input { HostMessage, Input }
 import ./layout { Layout }
@@ -23,4 +24,21 @@ test "host messages that have yet to arrive don't fill a ledger" {
   var limits = Watch(400, max_pending: 0, short_windows: 0)
   limits.advance(edit team, setup, limits.max_cycles)
   expect team.next_event == 500
+}
+
+// One thread reads the ledger while the others wait.
+test "a window's ledger has about one entry for each cycle, however busy the cores are" (
+  seed: u32,
+) {
+  busy = if seed % 2 == 0 { Experiment.burst(seed, 12) } else { Experiment.random(seed, 12) }
+  experiment = busy.with_long_delays(seed).with_trace(seed, 300)
+  network = Links.from_table(experiment.delays)
+  setup = Setup(Program.decode(experiment.bytes), network, experiment.memory_size, false)
+  var team = Crew(Layout(setup.delays.links, 1 + seed % 5), setup, experiment.input)
+  while team.next_event < 300 {
+    from = team.next_event
+    team.admit_host_messages()
+    _ = advance_with_ledger(edit team, setup, 300, room: 1 << 30) catch _ { return }
+    expect team.ledger(from).size() <= min(team.next_event, 300) - from + 64
+  }
 }
