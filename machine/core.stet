@@ -153,13 +153,13 @@ pub data Common {
   // The earliest fault that they've had.
   fault: Fault? = none,
   tally: Tally = Tally {},
-  ledger: Ledger = Ledger {},
-  // An engine stops early once it has more messages than this. One whose start is in the ledger
-  // still counts, so that the ledger stays short.
+  ledger: Ledger = Ledger(),
+  // An engine stops early once it has more messages than this. One whose start is listed in the
+  // ledger still counts, so that the ledger stays short.
   capacity: Int = Int.max_value(),
 }
 
-pub inline fn Common.is_full(self) -> Bool { @inboxes.size + @ledger.starts.size > @capacity }
+pub inline fn Common.is_full(self) -> Bool { @inboxes.size + @ledger.listed_starts() > @capacity }
 
 // Takes cores that have run every cycle before `now`.
 pub fn Cores.new(first_core: u16, take members: List<Core>, setup: Setup, now: Cycle) -> Cores {

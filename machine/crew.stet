@@ -154,7 +154,7 @@ pub fn Crew.largest_surge(self, setup: Setup) -> Int {
 pub fn Crew.prepare(edit self, capacity: Int = Int.max_value(), keeps_ledger: Bool = false) {
   is_alone = @groups.size == 1
   for edit each in @groups {
-    each.prepare(if is_alone { capacity } else { Int.max_value() }, keeps_ledger)
+    each.prepare(if is_alone { capacity } else { Int.max_value() }, keeps_ledger, @next_event)
   }
 }
 
@@ -162,7 +162,8 @@ pub fn Crew.prepare(edit self, capacity: Int = Int.max_value(), keeps_ledger: Bo
 // message counts as sent when it arrives. After a fault, it's only right for the cycles before the
 // fault's.
 pub fn Crew.ledger(self, from: Cycle) -> Ledger {
-  var whole = Ledger { sends: @trace.between(from, @next_event).map(message => message.arrival) }
+  var whole = Ledger(is_open: true, from)
+  for message in @trace.between(from, @next_event) { whole.note_sends(message.arrival, 1) }
   for each in @groups { whole.add(each.ledger()) }
   whole
 }

@@ -146,9 +146,9 @@ pub fn Group.put_starts(edit self, take lists: List<Starts>) {
   @cores.common.starts = Recording(lists)
 }
 
-pub fn Group.prepare(edit self, capacity: Int, keeps_ledger: Bool) {
+pub fn Group.prepare(edit self, capacity: Int, keeps_ledger: Bool, from: Cycle) {
   @cores.common.capacity = capacity
-  @cores.common.ledger.reset(keeps_ledger)
+  @cores.common.ledger.reset(keeps_ledger, from)
 }
 
 // The most messages that one of its cores has been sent since this was last asked.

@@ -1,43 +1,107 @@
-// Lists the cycles of a window's sends and starts, so that the pending messages can be counted at
+// Notes the cycles of a window's sends and starts, so that the pending messages can be counted at
 // the end of each of its cycles, in whatever order the cores ran.
+//
+// A busy window has millions of them, so they're totalled by cycle. Only a group with all the cores
+// goes on for longer than the totals do. It may be idle for any time, so the rest are listed.
 
 import ./calendar { Cycle }
 
+// No window of several groups is longer.
+const most_totals = 4096
+
+// The totals are made this many at a time, so that a short window has few to go through.
+const totals_step = 64
+
 // One that isn't open notes nothing.
-pub data Ledger { is_open: Bool = false, sends: List<Cycle> = [], starts: List<Cycle> = [] }
+pub type Ledger {
+  pub readonly is_open: Bool,
+  pub readonly from: Cycle,
+  // The sends less the starts, in each cycle from the window's first.
+  totals: List<Int> = [],
+  later: Listing = Listing {},
+}
+  claim @totals.size <= most_totals
+  claim every cycle in @later.sends { cycle >= @from + most_totals }
+  claim every cycle in @later.starts { cycle >= @from + most_totals }
+
+data Listing { sends: List<Cycle> = [], starts: List<Cycle> = [] }
+
+// For a window that begins at `from`.
+pub fn Ledger.new(is_open: Bool = false, from: Cycle = 0) -> Ledger { Ledger { is_open, from } }
 
 // How many entries have to be gone through when it's read.
-pub fn Ledger.size(self) -> Int { @sends.size + @starts.size }
+pub fn Ledger.size(self) -> Int { @totals.size + @later.sends.size + @later.starts.size }
+
+pub inline fn Ledger.listed_starts(self) -> Size { @later.starts.size }
 
 // Empties it for the next window.
-pub fn Ledger.reset(edit self, is_open: Bool) {
-  @is_open = is_open
-  @sends.clear()
-  @starts.clear()
+pub fn Ledger.reset(edit self, is_open: Bool, from: Cycle) {
+  @totals.clear()
+  @later.sends.clear()
+  @later.starts.clear()
+  (@is_open, @from) = (is_open, from)
 }
 
 pub inline fn Ledger.note_sends(edit self, cycle: Cycle, count: Size) {
-  if @is_open { @sends.grow_by(count, cycle) }
+  if @is_open and not @total(cycle, count) { @later.sends.grow_by(count, cycle) }
 }
 
 pub inline fn Ledger.note_start(edit self, cycle: Cycle) {
-  if @is_open { @starts.push(cycle) }
+  if @is_open and not @total(cycle, -1) { @later.starts.push(cycle) }
+}
+
+// Adds to a cycle's total, or returns false if it's too late to have one.
+inline fn Ledger.total(edit self, cycle: Cycle, amount: Int) -> Bool {
+  offset = cycle - @from
+  if offset >= most_totals { return false }
+  if offset >= @totals.size { @totals.grow_to((offset + 1).round_up(totals_step), 0) }
+  @totals[offset] += amount
+  true
 }
 
 pub fn Ledger.add(edit self, other: Ledger) {
-  @sends.extend(other.sends)
-  @starts.extend(other.starts)
+  require other.from == @from
+
+  @totals.grow_to(other.totals.size, 0)
+  for offset, amount in other.totals { @totals[offset] += amount }
+  @later.sends.extend(other.later.sends)
+  @later.starts.extend(other.later.starts)
 }
 
 // How many more messages are pending at the end of this cycle than before the window.
 pub spec fn Ledger.growth_by(self, cycle: Int) -> Int {
+  @totals[..(cycle + 1 - @from).clamp(0, @totals.size)].sum() + @later.growth_by(cycle)
+}
+
+spec fn Listing.growth_by(self, cycle: Int) -> Int {
   count_by(@sends, cycle) - count_by(@starts, cycle)
 }
 
 spec fn count_by(cycles: [Cycle], last: Int) -> Int { cycles.count(cycle => cycle <= last) }
 
-// The first cycle with a send by whose end the sends outnumber the starts by more than `room`.
+// The window's first cycle by whose end the sends outnumber the starts by more than `room`.
 pub fn Ledger.first_excess(take self, room: Int) -> Cycle? {
+  claim if result is some(cycle) { cycle >= old @from and (old self).growth_by(cycle) > room }
+
+  // No earlier cycle has too many, even for a moment. Before the first send the count only falls.
+  claim every cycle: Cycle {
+    cycle < old @from
+      or (result is some(first) and first <= cycle)
+      or (old self).growth_by(cycle) <= room
+      or (old @totals.size == 0 and count_by(old @later.sends, cycle) == 0)
+  }
+
+  var growth = 0
+  for offset, amount in @totals {
+    growth += amount
+    if growth > room { return @from + offset }
+  }
+
+  (take @later).first_excess(room - growth)
+}
+
+// The first cycle with a send by whose end the sends outnumber the starts by more than `room`.
+fn Listing.first_excess(take self, room: Int) -> Cycle? {
   claim if result is some(cycle) {
     (old @sends).has(cycle) and (old self).growth_by(cycle) > room
   }

@@ -1,5 +1,5 @@
 fn first_excess(sends: [Cycle], starts: [Cycle], room: Int) -> Cycle? {
-  var ledger = Ledger { is_open: true }
+  var ledger = Ledger(is_open: true)
   for cycle in sends { ledger.note_sends(cycle, 1) }
   for cycle in starts { ledger.note_start(cycle) }
   ledger.first_excess(room)
@@ -13,6 +13,10 @@ test first_excess {
   [7, 5], [8], 1             => 7
   [5, 5, 5], [5, 5], 0       => 5
   [1 << 62, 3], [1 << 40], 0 => 3
+  // The totals end with cycle 4,095.
+  [4095, 4096], [], 1        => 4096
+  [4095, 4096], [4096], 1    => none
+  [4095, 4096], [4096], 0    => 4095
   // The messages that start two cores are one too many, but they leave in cycle 0.
   [1], [0, 0], -1            => none
   [1, 0], [0, 0], -1         => 1
@@ -29,14 +33,22 @@ test "it finds the cycle that counting them one by one does" (
     sends.count(sent => sent <= cycle) - starts.count(started => started <= cycle) > room
   })
 
-  expect first_excess(sends.map(cycle => Cycle(cycle)), starts.map(cycle => Cycle(cycle)), room)
-    == expected
+  // All, some or none of the cycles have totals.
+  base = each(0, totals_step - 6, most_totals - 6, most_totals)
+  (sent, started) =
+    (sends.map(cycle => Cycle(base + cycle)), starts.map(cycle => Cycle(base + cycle)))
+  expect first_excess(sent, started, room) == expected.map(cycle => base + cycle)
 }
 
 test "a ledger that isn't open stays empty" {
-  var ledger = Ledger { is_open: true, sends: [1], starts: [2] }
-  ledger.reset(is_open: false)
+  var ledger = Ledger(is_open: true)
+  for cycle in [1, most_totals] {
+    ledger.note_sends(cycle, 1)
+    ledger.note_start(cycle + 1)
+  }
+
+  ledger.reset(is_open: false, from: 0)
   ledger.note_sends(3, 2)
   ledger.note_start(4)
-  expect ledger == Ledger {}
+  expect ledger == Ledger()
 }

@@ -23,7 +23,8 @@ pub type PendingCount = Int where 0 <= it <= 4_000_000_000
 // messages take to send. A window counts once for each group, since more take longer to meet.
 const most_short_windows = 4096
 
-// A group with all the cores has its ledger read after about this many sends.
+// A group with all the cores has its ledger read after about this many sends, not counting those
+// that are totalled and handled.
 const ledger_length = 2048
 
 // The cores have gone past the cycle that left too many messages, and can't go back. The run has to

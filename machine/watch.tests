@@ -12,7 +12,7 @@ test "a group with all the cores keeps its ledger short, even while it follows a
   var team = Crew(Layout(setup.delays.links, 1), setup)
   var limits = Watch(100_000_000, max_pending: 1, short_windows: 0)
   limits.advance(edit team, setup, limits.max_cycles)
-  expect 1000 < team.ledger(0).sends.size < 3000
+  expect 1000 < team.into_report(setup, team.next_event).handler_counts[0] < 3000
 }
 
 test "host messages that have yet to arrive don't fill a ledger" {
