@@ -11,7 +11,7 @@
 5. No message is lost or handled twice, and once the loads are written, only a core's own handlers change its memory.
 6. Bad program bytes and bad input are refused before cycle 0, and a core's mistake is reported as a fault. None of them crashes the host.
 7. A run stops after the first cycle at whose end more than `max_pending` messages are pending, in the same cycle and with the same report on any number of threads. A host message isn't pending before its cycle.
-8. `max_pending` changes nothing in the report or the fault of a run that stays within it. At its default it doesn't slow a run that stays far below it, but one that stays close to it may be slower, by as much as README.md says.
+8. `max_pending` changes nothing in the report or the fault of a run that stays within it. At its default it doesn't slow a run that stays far below it. A lower limit that's never approached makes a run about 15% longer at most, on any number of threads. One that stays close to it may be slower, by as much as README.md says.
 9. A flood is stopped as it happens, however long the delays are. At the default limit, with no recorded starts, a thousand cores that do nothing but send take under 2 GB on any number of threads.
 10. A host message affects no core before its cycle. Unless the run stops first, it's handled exactly once, in the first cycle that the dispatch rule allows.
 11. Input doesn't slow a run that has none. On a thousand cores, a million host messages and a 4 KB load for each core add about a second at most, and idle cycles before a host message take no time.

@@ -348,6 +348,7 @@ pub inline fn Common.start_first(
     state.id,
   )
   prove every letter in @inboxes.waiting { before.has(letter) }
+  @ledger.note_start(now)
   @note_start(edit state, setup, message, now)
   message
 }
@@ -375,7 +376,6 @@ pub inline fn Common.note_start(
   Message { handler, priority, sender, arrival, .. } = message
   state.has_handler[Int(priority)] = true
   @handler_counts[Int(state.counts_at) + handler] += 1
-  @ledger.note_start(now)
   if setup.records_starts {
     sent = if sender == setup.core_count { arrival } else { message.sent }
     start = HandlerStart { cycle: now, handler, priority, sender, sent, arrival }
@@ -390,6 +390,7 @@ pub inline fn Common.send(edit self, edit sender: State, message: Message) {
   claim @is_sound() and @owns(sender) and sender.has_handlers_of(old sender)
   claim @has_posted(message, old self) and @spares_all_but(sender.index, old self)
 
+  @ledger.note_sends(message.sent, 1)
   if message.receiver == message.sender { @hand_over(edit sender, message) } else { @post(message) }
 }
 

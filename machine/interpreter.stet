@@ -165,7 +165,6 @@ pub inline fn run(
         words,
       )
       state.messages_sent += 1
-      common.ledger.note_sends(message.sent, 1)
       if is_alone {
         (unsent, position) = (message, position + 1)
         break
