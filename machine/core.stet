@@ -104,9 +104,8 @@ pub data State {
   is_in_cohort: [Bool; 2] = [false, false],
   // Whether it's waiting for a turn.
   is_awake: Bool = false,
-  // How many messages it has been given for that turn. With this, it fills one of the host's cache
-  // lines.
-  newcomers: Int = 0,
+  // This makes it the size of one of the host's cache lines.
+  padding: Int = 0,
   // The cycle after each priority's last handler ended, or else the one in which it joined its
   // group.
   normal_ended: ProofOnly<Int>,

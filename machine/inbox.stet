@@ -82,6 +82,8 @@ pub type Inboxes {
   pub readonly calendar: Calendar,
   // How many messages are filed or queued.
   pub readonly size: Int = 0,
+  // How many have been delivered in the same cycle as the one before them in their queue.
+  pub readonly ties: Int = 0,
   // Both are indexed by a message's number. `no_message` arrives at `end_of_time`.
   links: List<Link> = [no_link],
   contents: List<Contents> = [no_contents],
@@ -467,6 +469,7 @@ fn Inboxes.break_tie(edit self, queue: Queue, context: Context, until: ProofOnly
   proved require not queue.is_empty() and @links[queue.last].arrival == @calendar.today
   claim @is_intact(until) and @is_ordered_but(no_message) and @links == old @links
 
+  @ties += 1
   tie = (context, @links[queue.last].arrival)
   if @unsorted.size > 0 and @unsorted.has(tie) { return }
   if not @move_forward(queue, context, most_moves, until) {

@@ -8,12 +8,16 @@ import ./interpreter
 import ./links { Delay }
 import ./solo
 
-// A turn is no longer than this, even if every delay is.
+// A turn is no longer than this, even if every delay is. That bounds the search for the place of a
+// message that a core sends itself.
 const longest_turn = 128
 
-// It also ends with the cycle in which one core has been given more messages than this. That bounds
-// the search for the place of a message that the core sends itself.
-const most_newcomers = 128
+// That isn't enough if many messages arrive together. So a turn also ends with the cycle by which
+// there have been this many more ties than awake cores, each of which then needs another turn.
+const spare_ties = 128
+
+// With no more messages than this for each core, the ties aren't worth watching.
+const few_messages = 4
 
 // Following a lone handler for fewer cycles than this saves no time.
 const shortest_solo = 8
@@ -92,7 +96,13 @@ pub fn Turns.run(
     if start >= until or cores.common.is_full() { break }
 
     prove cores.is_on_time(start)
-    clock = @deliver(edit cores, window_end(start, turn, until))
+    clock = window_end(start, turn, until)
+    if cores.common.inboxes.size > few_messages * cores.states.size {
+      clock = @deliver_until_crowded(edit cores, clock)
+    } else {
+      @deliver(edit cores, clock)
+    }
+
     cores.common.tally.cycles += clock - start
     reached = if @awake_count == 1 { @try_solo(edit cores, setup, start, until) } else { start }
     clock = max(clock, reached)
@@ -102,27 +112,40 @@ pub fn Turns.run(
   clock
 }
 
-// Queues the messages of a turn that ends by `until`, and returns where it does end.
-inline fn Turns.deliver(edit self, edit cores: Cores, until: Cycle) -> Cycle {
+inline fn Turns.deliver(edit self, edit cores: Cores, until: Cycle) {
   proved require cores.is_sound() and @lists(cores.states) and until >= cores.common.today()
-  claim cores.is_sound() and @lists(cores.states) and cores.common.today() == result <= until
+  claim cores.is_sound() and @lists(cores.states) and cores.common.today() == until
   claim cores.has_handlers_of(old cores)
 
   edit awake = @awake[..]
-  var count = @awake_count, hand = cores.begin_delivery(until), stop = until
+  var count = @awake_count, hand = cores.begin_delivery(until)
   loop {
     invariant count <= awake.size and are_awake(awake[..count], cores.states)
 
-    (context, _) = cores.deliver_next(edit hand, stop) else break
+    (context, _) = cores.deliver_next(edit hand, until) else break
     edit state = cores.states[core_of(context)]
     awake[count] = state.index
     count += Int(not replace(edit state.is_awake, true))
-    state.newcomers += 1
-    if state.newcomers > most_newcomers { stop = cores.common.inboxes.calendar.today + 1 }
   }
 
   @awake_count = count
-  stop
+}
+
+// Delivers a cycle at a time, and returns where the turn ends.
+fn Turns.deliver_until_crowded(edit self, edit cores: Cores, until: Cycle) -> Cycle {
+  proved require cores.is_sound() and @lists(cores.states) and until > cores.common.today()
+  claim cores.is_sound() and @lists(cores.states) and cores.common.today() == result <= until
+  claim cores.has_handlers_of(old cores)
+
+  // It takes in at least one arrival.
+  claim result == until or result > (old cores).common.inboxes.next_arrival()
+
+  most_ties = cores.common.inboxes.ties + spare_ties + @awake_count
+  loop {
+    stop = min(cores.common.inboxes.next_arrival(), until - 1) + 1
+    @deliver(edit cores, stop)
+    if stop == until or cores.common.inboxes.ties > most_ties { return stop }
+  }
 }
 
 // Follows the one core that's awake, if it has just one thing to do and nothing else is due soon.
@@ -149,7 +172,7 @@ inline fn Turns.try_solo(
   due = min(cores.common.inboxes.next_arrival(), until)
   if due - cores.common.inboxes.calendar.today < shortest_solo { return from }
 
-  (cores.states[first].is_awake, cores.states[first].newcomers) = (false, 0)
+  cores.states[first].is_awake = false
   (last, reached) = solo.follow(edit cores, setup, first, priority, from, due)
   (@awake[0], cores.states[last].is_awake) = (last, true)
   reached
@@ -194,7 +217,6 @@ inline fn Turns.advance(edit self, edit cores: Cores, setup: Setup, from: Cycle,
     prove listed[index..] == [awake[index]] + listed[index + 1..]
     edit state = cores.states[awake[index]]
     state.is_awake = take_turn(edit cores.common, edit state, edit cores.frames, setup, from, until)
-    state.newcomers = 0
     awake[kept] = state.index
     kept += Int(state.is_awake)
     prove awake[..kept] == if state.is_awake { done + [state.index] } else { done }

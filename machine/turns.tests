@@ -16,8 +16,8 @@ fn run_alone(source: Str, window: Int = 100) -> (CoreReport, List<Message>) {
   var cores = Cores(1, [Core(1, setup.program)], setup, 0), turns = Turns(edit cores)
   cores.common.outbox_from = 0
   for count in 0..100 / window {
-    until = turns.deliver(edit cores, (count + 1) * window)
-    turns.advance(edit cores, setup, count * window, until)
+    turns.deliver(edit cores, (count + 1) * window)
+    turns.advance(edit cores, setup, count * window, (count + 1) * window)
   }
 
   if cores.common.fault is some(fault) { fail fault }
@@ -144,27 +144,27 @@ test "the host of the largest machine is sender 65,536" {
   listed = HostMessage { cycle: 0, core: 65_535, handler: 0 }
   core.messages.extend(Trace([listed], setup.core_count).messages)
   var cores = Cores(65_535, [core], setup, 0), turns = Turns(edit cores)
-  expect turns.deliver(edit cores, 10) == 10
+  turns.deliver(edit cores, 10)
   turns.advance(edit cores, setup, 0, 10)
   report = cores.into_members()[0].report
   expect report.starts.map(start => start.sender) == [65_535, 65_536]
   expect report.memory.load_le32(0) == 65_536
 }
 
-test "a turn ends with the cycle in which one core has been given too many messages" {
-  links = Links.uniform(4, 1000)
+test "a turn ends with the cycle that brings too many ties" {
+  links = Links.uniform(40, 1000)
   setup = Setup(Program.decode(assemble("handler boot\nend")), links, 0, false)
-  members = List.filled_by(4, id => Core(u16(id), setup.program))
+  members = List.filled_by(40, id => Core(u16(id), setup.program))
   var cores = Cores(0, members, setup, 0), turns = Turns(edit cores)
 
   // Forty arrive in each of the cycles from 10 to 17.
-  (receivers, ends) = each((1, [14, 18]), (2, [17, 100]), (4, [100, 100]))
+  (receivers, ends) = each((1, [15, 100]), (16, [18, 100]), (40, [100, 100]))
   messages = List.filled_by(320, index => {
     HostMessage { cycle: 10 + index / 40, core: index % receivers, handler: 0 }
   })
 
-  for message in Trace(messages, 4).messages { cores.common.receive(message) }
-  expect turns.deliver(edit cores, 100) == ends[0]
+  for message in Trace(messages, 40).messages { cores.common.receive(message) }
+  expect turns.deliver_until_crowded(edit cores, 100) == ends[0]
   turns.advance(edit cores, setup, 0, ends[0])
-  expect turns.deliver(edit cores, 100) == ends[1]
+  expect turns.deliver_until_crowded(edit cores, 100) == ends[1]
 }
