@@ -141,7 +141,8 @@ pub data Common {
   memories: Memories,
   handler_counts: List<Int>,
   starts: Recording,
-  // How many messages have been posted to each core since this was last cleared.
+  // How many messages have been posted to each core since this was last cleared. They're only
+  // counted once the inboxes are large.
   received: List<Int>,
   // A message that arrives before this cycle can only be for one of these cores. Later ones go in
   // `outbox`, to be sorted by group.
@@ -407,7 +408,7 @@ pub inline fn Common.receive(edit self, message: Message) {
   claim @is_sound() and @has_posted(message, old self) and @today() == (old self).today()
 
   core = message.receiver - @first_core
-  @received[core] += 1
+  if @inboxes.is_large() { @received[core] += 1 }
   @file(context_of(core, message.priority), message)
 }
 

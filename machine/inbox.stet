@@ -165,6 +165,9 @@ pub fn Inboxes.new(today: Cycle, _context_count: Size) -> Inboxes {
 // The most messages that have been here at once.
 pub fn Inboxes.peak_size(self) -> Size { @links.size - 1 }
 
+// Whether there have been too many at once for the host's caches.
+pub inline fn Inboxes.is_large(self) -> Bool { @links.size > most_cached }
+
 // No message that's still filed arrives before this.
 pub inline fn Inboxes.next_arrival(self) -> Cycle {
   proved require @is_sound()
@@ -284,7 +287,7 @@ pub inline fn Inboxes.tidy(edit self) {
   proved require @is_sound()
   claim @is_sound()
 
-  if @links.size <= most_cached { return }
+  if not @is_large() { return }
   @recent_peak = max(@recent_peak, @size)
   if @size < @recent_peak / 16 and @recent_peak > @links.size / 8 { @sort_unused() }
 }
@@ -344,8 +347,10 @@ pub inline fn Inboxes.take_first(
   @tags = proof_only(@tags.with_item_at(id, Tag { home: :unused, rank: @rank(@unused) - 1 }))
 
   // Messages that were sent together are taken at about the same time, even from a long backlog.
-  @links.prefetch(Int(id) + 4)
-  @contents.prefetch(Int(id) + 2)
+  if @is_large() {
+    @links.prefetch(Int(id) + 4)
+    @contents.prefetch(Int(id) + 2)
+  }
 
   edit link = @links[id]
   queue.first = replace(edit link.next, replace(edit @unused, id))
