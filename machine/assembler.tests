@@ -52,7 +52,13 @@ fn complaint(source: Str) -> Text {
 
 test complaint {
   ""                            => "a program needs from 1 to 65536 handlers"
-  "end\nhandler a"              => "handler 0 begins at an instruction that doesn't exist"
+  "end"                         => "a program needs from 1 to 65536 handlers"
+  "end\nhandler a"              => "line 2: handler 'a' has no instruction after it"
+  "handler a"                   => "line 1: handler 'a' has no instruction after it"
+  "handler a\nend\nhandler b"   => "line 3: handler 'b' has no instruction after it"
+  "handler a\nend\nunused:"     => "none"
+  "handler a\njump 0"           => "line 2: '0' isn't defined"
+  "handler a\nsend r0, 0\nend"  => "line 2: '0' isn't defined"
   "handler"                     => "line 1: a handler needs one name"
   "handler a b"                 => "line 1: a name has to be one word"
   "handler a\na:"               => "line 2: 'a' is already defined"
@@ -66,4 +72,13 @@ test complaint {
   "handler a\nb:\nsend r1, b"   => "line 3: 'b' isn't a handler"
   "handler a\n\nset r0, 1\nend" => "line 3: this instruction writes r0, which is always 0"
   "handler a\nset r1, 1"        => "line 2: this instruction comes last, but isn't end, jump or ret"
+}
+
+test "of several handlers with no instruction after them, the first is named" {
+  expect complaint("handler a\nend\n; note\nhandler b\ndata 1\nhandler c")
+    == "line 4: handler 'b' has no instruction after it"
+}
+
+test "two handlers may begin at one instruction" {
+  expect Program.decode(assemble("handler a\nhandler b\nend")).entries == [0, 0]
 }
