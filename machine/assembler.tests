@@ -82,3 +82,23 @@ test "of several handlers with no instruction after them, the first is named" {
 test "two handlers may begin at one instruction" {
   expect Program.decode(assemble("handler a\nhandler b\nend")).entries == [0, 0]
 }
+
+const sample_lines: [Str] = [
+  "handler a", "handler b", "handler c", "here:", "data 1", "; note", "", "end", "set r1, 1",
+  "set r0, 1", "jump here", "jump c", "send r1, b", "halt",
+]
+
+test "text that has a handler is only ever refused with a line that says something" (
+  picks: List<u8>,
+) {
+  lines = picks.first_items(6).map(pick => sample_lines[pick % sample_lines.size])
+  _ = assemble(lines.join("\n")) catch problem {
+    if problem.line is some(line) {
+      expect 1 <= line <= lines.size and lines[line - 1] is not ("" | "; note")
+    } else {
+      expect not lines.any(line => line.starts_with("handler"))
+    }
+
+    return
+  }
+}
