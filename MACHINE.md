@@ -53,6 +53,8 @@ A program is refused if it names an opcode, register, handler or instruction tha
 
 Write `x` as `r3`, `12`, `r3 + 12` or `r3 - 12`. A number is decimal or hexadecimal, from -2^31 to 2^32 - 1. A send may leave out its last operand, and then isn't held.
 
+A target or a handler is always written as a name, and never as a position or a handler's number. So `jump 0` is refused, unless `0` has been defined as a name. Every handler needs an instruction somewhere after it, and several may begin at the same one.
+
 ## Messages and dispatch
 A message that's sent in cycle `t` arrives in cycle `t + delay + hold`, where `delay` is the link's, from the sender to the receiver. A core may send to itself. Sending never blocks, and no queue fills.
 

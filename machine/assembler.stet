@@ -21,7 +21,7 @@ type Definition { position: u32, handler: u32? }
 type Names = Map<Text, Definition>
 
 pub fn assemble(source: Str) -> List<u8> fails BadAssembly {
-  var names = Names(), instructions = List<Statement>()
+  var names = Names(), instructions = List<Statement>(), handlers = List<Statement>()
   var entries = List<u32>(), initial_data = List<u8>()
 
   // Instructions wait for a second pass, since they may use names that are defined later.
@@ -32,6 +32,7 @@ pub fn assemble(source: Str) -> List<u8> fails BadAssembly {
       handler = u32.of(entries.size) else fail too_large()
       statement.define(edit names, name, Definition { position, handler })
       entries.push(position)
+      handlers.push(statement)
     } else if statement.word.strip_suffix(":") is some(name) {
       if not statement.operands.is_empty() { fail statement.error("a label needs its own line") }
       statement.define(edit names, name, Definition { position, handler: none })
@@ -45,10 +46,18 @@ pub fn assemble(source: Str) -> List<u8> fails BadAssembly {
   code = instructions.map(statement => statement.instruction(names))
   assembled = Program { entries, code, initial_data }
   assembled.check() catch problem {
-    :bad_instruction(position, flaw) = problem
-      else fail BadAssembly { line: none, reason: "{problem}" }
-
-    fail instructions[position].error("this instruction {flaw.description}")
+    fail match problem {
+      :bad_entry(number) => {
+        handler = handlers[number]
+        handler.error("handler '{handler.operands[0]}' has no instruction after it")
+      }
+      :bad_instruction(position, flaw) =>
+        instructions[position].error("this instruction {flaw.description}")
+      :not_a_program | :wrong_size(_) | :bad_handler_count => BadAssembly {
+        line: none,
+        reason: "{problem}",
+      }
+    }
   }
 
   assembled.encode() else fail too_large()
