@@ -232,6 +232,7 @@ pub fn Cores.new(first_core: u16, take members: List<Core>, setup: Setup, now: C
 
 pub fn Cores.into_members(take self) -> List<Core> {
   proved require @is_sound()
+  claim result.size == old @states.size
 
   var hand = @begin_delivery(end_of_time)
   loop {

@@ -114,14 +114,19 @@ pub fn Group.new(
   proved require members.size == layout.first_core(index + 1) - layout.first_core(index)
   claim result.fits(layout, index) and result.waits_for(now) and is_blank(result.mail())
 
-  var cores = Cores(u16(layout.first_core(index)), members, setup, now)
+  Group.of(Cores(u16(layout.first_core(index)), members, setup, now), index, layout, now)
+}
+
+fn Group.of(take cores: Cores, index: Size, layout: Layout, now: Cycle) -> Group {
+  proved require cores.is_at(now)
+
   engine = Engine.turns(Turns(edit cores))
   Group { index, cores, engine, clock: now, outgoing: empty_mail(layout), next_event: now }
 }
 
 pub fn Group.into_cores(take self) -> Cores {
   proved require @is_sound()
-  claim result.is_sound()
+  claim result.is_sound() and result.states.size == old @cores.states.size
 
   if edit @engine is :lockstep(lockstep) { lockstep.finish(edit @cores, @clock) }
   take @cores
@@ -179,8 +184,8 @@ pub fn Group.compacted(take self, layout: Layout, setup: Setup, now: Cycle) -> G
   proved require @fits(layout, @index) and @waits_for(now)
   claim result.fits(layout, old @index) and result.waits_for(now) and is_blank(result.mail())
 
-  index = @index
-  Group(index, layout, @into_cores().into_members(), setup, now)
+  (index, first_core) = (@index, @cores.common.first_core)
+  Group.of(Cores(first_core, @into_cores().into_members(), setup, now), index, layout, now)
 }
 
 // Gives these cores their share of what every group sent in the last window.

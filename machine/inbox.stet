@@ -298,7 +298,11 @@ fn Inboxes.sort_unused(edit self) {
 
   (@unused, @recent_peak) = (no_message, 0)
   for id in reverse 1..@links.size {
-    if @links[id].arrival == end_of_time { @links[id].next = replace(edit @unused, u32(id)) }
+    invariant @has_sizes() and @links.size == old @links.size and @has_sorted_from(id, old self)
+
+    if @links[id].arrival != end_of_time { continue }
+    @tags = proof_only(@tags.with_item_at(id, Tag { home: :unused, rank: @rank(@unused) - 1 }))
+    @links[id].next = replace(edit @unused, u32(id))
   }
 }
 

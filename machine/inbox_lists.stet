@@ -76,6 +76,33 @@ spec fn Inboxes.is_linked(self) -> Bool {
     }
 }
 
+// Whether the unused numbers from `first` on are chained in order, and nothing else has changed.
+spec fn Inboxes.has_sorted_from(self, first: Int, before: Inboxes) -> Bool {
+  require @has_sizes() and before.has_sizes() and @links.size == before.links.size
+
+  (@unused == no_message or (@unused >= first and @home(@unused) == :unused))
+    and every id in 0..@links.size {
+      next = @links[id].next
+      @home(id) == before.home(id)
+        and @links[id].arrival == before.links[id].arrival
+        and if id >= first and @home(id) == :unused {
+          @unused != no_message
+            and @rank(@unused) <= @rank(id)
+            and (next == no_message
+              or (@home(next) == :unused and next >= first and @rank(next) == @rank(id) + 1))
+        } else {
+          @links[id] == before.links[id] and @rank(id) == before.rank(id)
+        }
+    }
+    and every a in first..@links.size {
+      every b in a + 1..@links.size {
+        if @home(a) == :unused and @home(b) == :unused {
+          @rank(a) < @rank(b) and @links[a].next != no_message
+        }
+      }
+    }
+}
+
 // Whatever names the end of a list names one of its members.
 spec fn Inboxes.has_heads(self) -> Bool {
   require @has_sizes()
@@ -110,7 +137,7 @@ spec fn Inboxes.has_messages_at_home(self, until: Int) -> Bool {
     Link { arrival, previous, .. } = @links[id]
     match @home(id) {
       :nowhere => id == @loose
-      :unused => @stored[id] is none
+      :unused => @stored[id] is none and arrival == end_of_time
       :slot(cycle) => @holds(id, previous) and arrival == cycle
       :distant(own) => @holds(id, previous) and own == id
       :hand => @holds(id, previous) and arrival == @calendar.today and arrival < until
@@ -130,7 +157,7 @@ spec fn Inboxes.holds(self, id: Int, context: u32) -> Bool {
   context < @queues.size
     and @stored[id] is some(letter)
     and letter.context == context
-    and letter.arrival == @links[id].arrival
+    and letter.arrival == @links[id].arrival < end_of_time
     and letter.contents == @contents[id]
 }
 

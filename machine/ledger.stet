@@ -91,8 +91,15 @@ pub fn Ledger.first_excess(take self, room: Int) -> Cycle? {
       or (old @totals.size == 0 and count_by(old @later.sends, cycle) == 0)
   }
 
+  prove every cycle in @from..@from + most_totals {
+    count_by(@later.sends, cycle) == 0 and count_by(@later.starts, cycle) == 0
+  }
+
   var growth = 0
   for offset, amount in @totals {
+    invariant growth == @totals[..offset].sum() and (offset == 0 or growth <= room)
+    invariant every done in 0..offset { @totals[..done + 1].sum() <= room }
+
     growth += amount
     if growth > room { return @from + offset }
   }

@@ -98,7 +98,7 @@ pub fn Turns.run(
     prove cores.is_on_time(start)
     clock = window_end(start, turn, until)
     if cores.common.inboxes.size > few_messages * cores.states.size {
-      clock = @deliver_until_crowded(edit cores, clock)
+      clock = @deliver_until_crowded(edit cores, start, clock)
     } else {
       @deliver(edit cores, clock)
     }
@@ -132,19 +132,17 @@ inline fn Turns.deliver(edit self, edit cores: Cores, until: Cycle) {
 }
 
 // Delivers a cycle at a time, and returns where the turn ends.
-fn Turns.deliver_until_crowded(edit self, edit cores: Cores, until: Cycle) -> Cycle {
-  proved require cores.is_sound() and @lists(cores.states) and until > cores.common.today()
-  claim cores.is_sound() and @lists(cores.states) and cores.common.today() == result <= until
-  claim cores.has_handlers_of(old cores)
-
-  // It takes in at least one arrival.
-  claim result == until or result > (old cores).common.inboxes.next_arrival()
+fn Turns.deliver_until_crowded(edit self, edit cores: Cores, from: Cycle, until: Cycle) -> Cycle {
+  proved require cores.is_sound() and @lists(cores.states) and cores.common.today() <= from < until
+  claim cores.is_sound() and @lists(cores.states) and cores.common.today() == result
+  claim cores.has_handlers_of(old cores) and from < result <= until
 
   most_ties = cores.common.inboxes.ties + spare_ties + @awake_count
+  var stop = from + 1
   loop {
-    stop = min(cores.common.inboxes.next_arrival(), until - 1) + 1
     @deliver(edit cores, stop)
     if stop == until or cores.common.inboxes.ties > most_ties { return stop }
+    stop = min(cores.common.inboxes.next_arrival(), until - 1) + 1
   }
 }
 

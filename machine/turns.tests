@@ -158,13 +158,13 @@ test "a turn ends with the cycle that brings too many ties" {
   var cores = Cores(0, members, setup, 0), turns = Turns(edit cores)
 
   // Forty arrive in each of the cycles from 10 to 17.
-  (receivers, ends) = each((1, [15, 100]), (16, [18, 100]), (40, [100, 100]))
+  (receivers, ends) = each((1, [15, 200]), (16, [18, 200]), (40, [100, 200]))
   messages = List.filled_by(320, index => {
     HostMessage { cycle: 10 + index / 40, core: index % receivers, handler: 0 }
   })
 
   for message in Trace(messages, 40).messages { cores.common.receive(message) }
-  expect turns.deliver_until_crowded(edit cores, 100) == ends[0]
+  expect turns.deliver_until_crowded(edit cores, 0, 100) == ends[0]
   turns.advance(edit cores, setup, 0, ends[0])
-  expect turns.deliver_until_crowded(edit cores, 100) == ends[1]
+  expect turns.deliver_until_crowded(edit cores, ends[0], 200) == ends[1]
 }
