@@ -36,6 +36,8 @@ pub inline fn Ledger.listed_starts(self) -> Size { @later.starts.size }
 
 // Empties it for the next window.
 pub fn Ledger.reset(edit self, is_open: Bool, from: Cycle) {
+  claim every cycle: Cycle { @growth_by(cycle) == 0 }
+
   @totals.clear()
   @later.sends.clear()
   @later.starts.clear()
@@ -43,15 +45,22 @@ pub fn Ledger.reset(edit self, is_open: Bool, from: Cycle) {
 }
 
 pub inline fn Ledger.note_sends(edit self, cycle: Cycle, count: Size) {
+  claim if @is_open { @has_noted(cycle, count, old self) }
+
   if @is_open and not @total(cycle, count) { @later.sends.grow_by(count, cycle) }
 }
 
 pub inline fn Ledger.note_start(edit self, cycle: Cycle) {
+  claim if @is_open { @has_noted(cycle, -1, old self) }
+
   if @is_open and not @total(cycle, -1) { @later.starts.push(cycle) }
 }
 
 // Adds to a cycle's total, or returns false if it's too late to have one.
 inline fn Ledger.total(edit self, cycle: Cycle, amount: Int) -> Bool {
+  claim result == (cycle < @from + most_totals)
+  claim @has_noted(cycle, if result { amount } else { 0 }, old self)
+
   offset = cycle - @from
   if offset >= most_totals { return false }
   if offset >= @totals.size { @totals.grow_to((offset + 1).round_up(totals_step), 0) }
@@ -61,9 +70,22 @@ inline fn Ledger.total(edit self, cycle: Cycle, amount: Int) -> Bool {
 
 pub fn Ledger.add(edit self, other: Ledger) {
   require other.from == @from
+  claim every cycle: Cycle {
+    @growth_by(cycle) == (old self).growth_by(cycle) + other.growth_by(cycle)
+  }
 
   @totals.grow_to(other.totals.size, 0)
-  for offset, amount in other.totals { @totals[offset] += amount }
+  for offset, amount in other.totals {
+    invariant @totals.size == max(old @totals.size, other.totals.size)
+    invariant every count in 0..=@totals.size {
+      @totals[..count].sum()
+        == (old @totals)[..min(count, old @totals.size)].sum()
+          + other.totals[..min(count, offset)].sum()
+    }
+
+    @totals[offset] += amount
+  }
+
   @later.sends.extend(other.later.sends)
   @later.starts.extend(other.later.starts)
 }
@@ -71,6 +93,13 @@ pub fn Ledger.add(edit self, other: Ledger) {
 // How many more messages are pending at the end of this cycle than before the window.
 pub spec fn Ledger.growth_by(self, cycle: Int) -> Int {
   @totals[..(cycle + 1 - @from).clamp(0, @totals.size)].sum() + @later.growth_by(cycle)
+}
+
+// Whether there are `amount` more from this cycle on than there were, and as many before it.
+spec fn Ledger.has_noted(self, cycle: Int, amount: Int, before: Ledger) -> Bool {
+  every last: Cycle {
+    @growth_by(last) == before.growth_by(last) + if cycle <= last { amount } else { 0 }
+  }
 }
 
 spec fn Listing.growth_by(self, cycle: Int) -> Int {
