@@ -73,6 +73,20 @@ pub fn in_rounds(rounds: Int, sends: Str) -> Text {
     """
 }
 
+// Each core sends 1,000 messages to core 0 in each of 40 rounds.
+pub fn gather(machine: Str, take links: Links) -> Trial {
+  Trial {
+    name: "a gather on {machine}",
+    source: in_rounds(40, "send r0, take /".repeat(1000)),
+    links,
+  }
+}
+
+pub fn long_gather() -> Trial {
+  source = "handler boot / {"send r0, take /".repeat(9000)} handler take / end"
+  Trial { name: "one long gather", source, links: far_links(128) }
+}
+
 // Each core sends 1,000 messages to its neighbour in each round.
 pub fn gathers_twin(rounds: Int) -> Trial {
   sends = "core r9 / add r9, r9, 1 / rem r9, r9, 1000 / {"send r9, take /".repeat(1000)}"
