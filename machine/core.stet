@@ -16,7 +16,7 @@ import ./memory { Memories }
 import ./program { Program }
 import ./recording { Recording, StartCount }
 import ./report { Cause, CoreReport, Fault, HandlerStart }
-import ./tally { Tally }
+import ./tally { Intake, Tally }
 
 // How a handler starts. `to_clear` is the registers that it expects to be 0.
 pub data Entry { position: u32, to_clear: RegisterSet }
@@ -141,9 +141,8 @@ pub data Common {
   memories: Memories,
   handler_counts: List<Int>,
   starts: Recording,
-  // How many messages have been posted to each core since this was last cleared. They're only
-  // counted once the inboxes are large.
-  received: List<Int>,
+  // This is only kept once the inboxes are large.
+  intake: Intake,
   // A message that arrives before this cycle can only be for one of these cores. Later ones go in
   // `outbox`, to be sorted by group.
   outbox_from: Cycle = end_of_time,
@@ -184,7 +183,7 @@ pub fn Cores.new(first_core: u16, take members: List<Core>, setup: Setup, now: C
     memories: Memories(prefixes, setup.memory_size),
     handler_counts: List.filled(members.size * handler_count, 0),
     starts: Recording(starts),
-    received: List.filled(members.size, 0),
+    intake: Intake(members.size),
   }
 
   var states = List<State>(), frames = List<Frame>()
@@ -409,7 +408,7 @@ pub inline fn Common.receive(edit self, message: Message) {
   claim @is_sound() and @has_posted(message, old self) and @today() == (old self).today()
 
   core = message.receiver - @first_core
-  if @inboxes.is_large() { @received[core] += 1 }
+  if @inboxes.is_large() { @intake.note(core) }
   @file(context_of(core, message.priority), message)
 }
 

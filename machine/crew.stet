@@ -131,16 +131,13 @@ pub fn Crew.admit_host_messages(edit self) {
   }
 }
 
-// How many messages the groups hold for their own cores.
-pub fn Crew.held(self) -> Int { @groups.sum(each => each.pending()) }
-
 // How many of the messages that the groups hold are from the host, and have yet to arrive.
 pub fn Crew.early(self) -> Int { @trace.early(@next_event) }
 
 // How many messages have been sent, start a core or have come from the host, and haven't had their
 // handlers started.
 pub fn Crew.pending(self) -> Int {
-  @held() + @posted.sum(mail => mail.sum(list => list.size)) - @early()
+  @groups.sum(each => each.pending()) + @posted.sum(mail => mail.sum(list => list.size)) - @early()
 }
 
 // The most messages that the cores can send before a group can be stopped. One that has all

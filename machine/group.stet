@@ -45,7 +45,7 @@ fn recycle(edit list: List<Message>, list_count: Int) {
 const most_patience = 256
 
 // What each message adds to a group's footprint.
-pub const message_footprint = 40
+const message_footprint = 40
 
 type Engine = turns(Turns) | lockstep(Lockstep)
 
@@ -154,13 +154,6 @@ pub fn Group.put_starts(edit self, take lists: List<Starts>) {
 pub fn Group.prepare(edit self, capacity: Int, keeps_ledger: Bool, from: Cycle) {
   @cores.common.capacity = capacity
   @cores.common.ledger.reset(keeps_ledger, from)
-}
-
-// The most messages that one of its cores has been sent since this was last asked.
-pub fn Group.take_most_received(edit self) -> Int {
-  most = @cores.common.received.max() else panic("a group has a core")
-  @cores.common.received.fill(0)
-  most
 }
 
 // How many messages its inboxes have room for.
@@ -275,6 +268,7 @@ fn Group.run_stint(edit self, setup: Setup, until: Cycle) {
   @next_event = @next_busy_cycle()
   @workload.effort += @cores.common.tally.divisible_effort() - before.divisible_effort()
   @workload.busy_cycles += @cores.common.tally.cycles - before.cycles
+  @workload.crowding += @cores.common.intake.take_crowding()
   if @cores.common.tally.effort() >= effort and @cores.common.fault is none {
     @choose_engine(setup)
   }

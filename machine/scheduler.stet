@@ -5,7 +5,6 @@
 
 import ./core { Setup }
 import ./crew { Crew }
-import ./group { message_footprint }
 import ./input { Input }
 import ./layout { Layout, most_groups }
 import ./report { Fault, Report }
@@ -62,8 +61,8 @@ fn attempt(
 }
 
 // Runs until the cores' work or the threads' meetings have taken this much effort. A sparse trace
-// is nearly all meetings. Stops sooner if the run finishes or reaches a limit, or if new messages
-// have made regrouping that much harder, as a gather's do with little work.
+// is nearly all meetings. Crowding counts too, so that a gather's groups are merged before its
+// backlog makes that dear. Stops sooner if the run finishes or reaches a limit.
 fn run_for(edit team: Crew, edit limits: Watch, setup: Setup, effort: Int) -> Workload
     fails Fault | Overrun {
   proved require team.is_sound(setup.delays.links) and team.has_stopped_by(limits.max_cycles)
@@ -71,20 +70,22 @@ fn run_for(edit team: Crew, edit limits: Watch, setup: Setup, effort: Int) -> Wo
     team.is_sound(setup.delays.links) and team.has_stopped_by(limits.max_cycles)
   }
 
-  (start, held) = (team.next_event, team.held())
+  start = team.next_event
   var work = Workload {}, meetings = 0
-  while team.next_event < limits.max_cycles and max(work.effort, meetings) < effort {
+  while team.next_event < limits.max_cycles
+      and max(work.effort + work.crowding, meetings) < effort {
     // Without this, the proof needs a long search.
     invariant team.is_sound(setup.delays.links) and team.has_stopped_by(limits.max_cycles)
 
     limits.advance(edit team, setup, limits.max_cycles)
     meetings += meeting_effort(team.groups.size)
-    for edit group in team.groups { work.add(replace(edit group.workload, Workload {})) }
-    if message_footprint * (team.held() - held) >= effort { break }
-  }
+    var crowding = 0
+    for edit group in team.groups {
+      crowding = max(crowding, group.workload.crowding)
+      work.add(replace(edit group.workload, Workload {}))
+    }
 
-  for edit group in team.groups {
-    work.most_received = max(work.most_received, group.take_most_received())
+    work.crowding += crowding
   }
 
   Workload { ..work, elapsed_cycles: team.next_event - start }

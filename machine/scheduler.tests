@@ -21,10 +21,10 @@ test "threads are soon found not to be worth it for a gather, but are for its tw
   network = Links.uniform(64, 200)
   setup = Setup(Program.decode(assemble(source)), network, 0, false)
   var team = Crew(Layout(setup.delays.links, each(1, 2)), setup)
-  var limits = Watch(1 << 40, max_pending: 1_000_000)
-  work = run_for(edit team, edit limits, setup, effort: 1_600_000)
+  var limits = Watch(2000, max_pending: 1_000_000)
+  work = run_for(edit team, edit limits, setup, effort: 1_000_000)
   expect work.is_worth(2, window: 200) == is_worth
 
   // A group with all the cores only stops after a stint, and has no need to be merged.
-  expect team.groups.size == 1 or team.next_event == 1000
+  expect is_worth or team.groups.size == 1 or team.next_event <= 1000
 }

@@ -40,6 +40,26 @@ pub fn Tally.beats_turns(self, turn: Int) -> Bool {
   @effort() < Tally { turns, turn_instructions: @lane_instructions }.effort()
 }
 
+// Counts the messages that are sent to each of a group's cores.
+pub type Intake { by_core: List<Int>, total: Int = 0 }
+
+pub fn Intake.new(core_count: Size) -> Intake { Intake { by_core: List.filled(core_count, 0) } }
+
+pub inline fn Intake.note(edit self, core: u16) {
+  @by_core[core] += 1
+  @total += 1
+}
+
+// The effort of what the busiest core has been sent beyond its share, since that was last taken.
+pub fn Intake.take_crowding(edit self) -> Int {
+  // A few messages aren't worth a pass over the cores, and are left for later.
+  if @total <= @by_core.size { return 0 }
+
+  most = @by_core.max() else panic("a message was sent to some core")
+  @by_core.fill(0)
+  message_effort * (most - replace(edit @total, 0) / @by_core.size)
+}
+
 // What a machine did over a stretch of cycles.
 pub data Workload {
   // The part of the effort that threads would share.
@@ -47,10 +67,11 @@ pub data Workload {
   // The cycles that weren't skipped, which each group counts for itself.
   busy_cycles: Int = 0,
   elapsed_cycles: Int = 0,
-  // The most messages that were sent to one core. Threads can't share those.
-  most_received: Int = 0,
+  // The effort of the messages that were crowded on one core, which threads can't share.
+  crowding: Int = 0,
 }
 
+// Adds what one group did, apart from its crowding, which overlaps that of the others.
 pub fn Workload.add(edit self, more: Workload) {
   @effort += more.effort
   @busy_cycles += more.busy_cycles
@@ -60,7 +81,7 @@ pub fn Workload.add(edit self, more: Workload) {
 // meet.
 pub fn Workload.is_worth(self, threads: Int, window: Int) -> Bool {
   windows = 1 + min(@elapsed_cycles / window, @busy_cycles)
-  (@effort - message_effort * @most_received) / windows >= meeting_effort(threads)
+  (@effort - @crowding) / windows >= meeting_effort(threads)
 }
 
 // What it takes for this many threads to meet after a window.
