@@ -25,6 +25,9 @@ import ./turns { turn_length, window_end }
 // cohorts from running ahead for longer.
 const host_lead = 1000
 
+// Room for this many messages isn't worth looking at in every window.
+const trifling_room = 100_000
+
 pub type Crew {
   pub readonly layout: Layout,
   pub groups: List<Group>,
@@ -264,8 +267,8 @@ pub fn Crew.limit_room(edit self, setup: Setup, pending: Int) {
   proved require @is_between_windows()
   claim @is_between_windows()
 
-  if @groups.size == 1 { return }
   @peak_pending = max(@peak_pending, pending)
+  if @groups.size == 1 or @peak_pending * @groups.size < trifling_room { return }
   if @groups.sum(each => each.room()) <= 2 * @peak_pending { return }
   for edit each in @groups {
     if each.is_mostly_spare() { each = each.compacted(@layout, setup, @next_event) }

@@ -54,21 +54,21 @@ test "the starts that are held stay near their limit, with a lone handler or man
 }
 
 test "a backlog that moves from group to group doesn't leave room in each" {
-  // Every 5,000 cycles, all the cores send 200 messages to the next of them.
+  // Every 25,000 cycles, all the cores send 2,000 messages to the next of them.
   source = """
-    handler boot / set r8, 200 / more: / send r1, take / sub r8, r8, 1 / bne r8, r0, more
-    add r1, r1, 1 / cores r7 / beq r1, r7, take / core r6 / set r7, 3395 / send r6, boot, r7
+    handler boot / set r8, 2000 / more: / send r1, take / sub r8, r8, 1 / bne r8, r0, more
+    add r1, r1, 1 / cores r7 / beq r1, r7, take / core r6 / set r7, 17995 / send r6, boot, r7
     handler take / end
     """
 
   network = Links.uniform(8, 1000)
   setup = Setup(Program.decode(assemble(source.replace("/", "\n"))), network, 0, false)
   var team = Crew(Layout(setup.delays.links, 8), setup)
-  var limits = Watch(100_000, max_pending: 1_000_000)
-  while team.next_event < 100_000 {
+  var limits = Watch(300_000, max_pending: 1_000_000)
+  while team.next_event < 300_000 {
     limits.advance(edit team, setup, limits.max_cycles)
-    expect team.groups.sum(each => each.room()) <= 3 * 8 * 201
+    expect team.groups.sum(each => each.room()) <= 3 * 8 * 2001
   }
 
-  expect team.into_report(setup, 100_000).handler_counts == [64, 8 * 8 * 200]
+  expect team.into_report(setup, 300_000).handler_counts == [64, 8 * 8 * 2000]
 }
