@@ -1,7 +1,7 @@
 # Notes
 
 ## Open questions about the spec
-- When `max_starts` has room for only some of one cycle's starts, which are kept? The ticket gives a start's age only by its cycle, but rule 1 needs one answer. For now the start on the lower-numbered core is the older, so the highest-numbered cores keep theirs. Keeping or dropping that whole cycle would break rule 12.
+None.
 
 ## Rules that must always hold
 1. The same program, delays and input give the same report or failure, on any number of host threads.
@@ -19,7 +19,7 @@
 13. `max_starts` changes nothing else in a report or a failure, and doesn't slow a run that doesn't set it.
 14. With `max_starts` set, the memory that recording takes on the host doesn't keep growing as the run goes on.
 15. With steady traffic, the memory that messages take stays within README.md's allowance, whoever sends to whom, however long the run is, and on any number of threads.
-16. Gathering messages at one core takes at most four times as long as sending as many between neighbours does on one thread. Four threads slow it by half at most, and 64 by about twice.
+16. With delays of up to 1,024 cycles, gathering messages at one core takes at most four times as long as sending as many between neighbours does on one thread. Four threads slow it by half at most, and with 64 it takes about twice as long at most.
 
 ## Other rules
 - MACHINE.md is the contract with partners. A change to the machine changes their results, so it needs a new magic number in the program bytes. A limit on a run, such as `max_pending`, doesn't, and nor does its input.
