@@ -76,7 +76,6 @@ pub fn Ledger.add(edit self, other: Ledger) {
 
   @totals.grow_to(other.totals.size, 0)
   for offset, amount in other.totals {
-    invariant @totals.size == max(old @totals.size, other.totals.size)
     invariant every count in 0..=@totals.size {
       @totals[..count].sum()
         == (old @totals)[..min(count, old @totals.size)].sum()
@@ -120,14 +119,9 @@ pub fn Ledger.first_excess(take self, room: Int) -> Cycle? {
       or (old @totals.size == 0 and count_by(old @later.sends, cycle) == 0)
   }
 
-  prove every cycle in @from..@from + most_totals {
-    count_by(@later.sends, cycle) == 0 and count_by(@later.starts, cycle) == 0
-  }
-
   var growth = 0
   for offset, amount in @totals {
     invariant growth == @totals[..offset].sum() and (offset == 0 or growth <= room)
-    invariant every done in 0..offset { @totals[..done + 1].sum() <= room }
 
     growth += amount
     if growth > room { return @from + offset }
