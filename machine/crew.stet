@@ -211,7 +211,7 @@ fn Crew.post_mail(edit self, _until: Cycle) fails Fault {
   proved require @groups.size == @layout.group_count and @posted.size == @groups.size
   proved require every index, each in @groups { has_run(each, @layout, index, _until) }
 
-  // Rule 10: no group has run the cycle of a host message that it hasn't been handed.
+  // Rule 2: no group has run the cycle of a host message that it hasn't been handed.
   proved require _until <= @trace.next_arrival()
   claim if succeeds { @is_between_windows() }
   claim fails == @groups.any(each => each.fault() is not none)

@@ -198,7 +198,7 @@ pub fn Group.collect(edit self, posted: [Mail], _layout: Layout, _now: Cycle) {
 pub fn Group.admit(edit self, message: Message, _now: Cycle) {
   proved require @waits_for(_now) and @cores.common.has_core(message.receiver)
 
-  // Rule 10: none of them has run the cycle in which it arrives.
+  // Rule 2: none of them has run the cycle in which it arrives.
   proved require message.arrival >= _now
   claim @waits_for(_now) and @cores.common.outbox == old @cores.common.outbox
   claim @pending() == (old self).pending() + 1 and @holds(message)

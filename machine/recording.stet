@@ -58,7 +58,7 @@ spec fn is_end_of(list: [HandlerStart], was: [HandlerStart]) -> Bool {
 
 // Drops the oldest of these cores' starts, until no more than `limit` are left.
 pub fn keep_latest(edit lists: [Starts], limit: StartCount) {
-  // Rule 12: each core is left with the end of its list, and just enough are dropped.
+  // Rule 8: each core is left with the end of its list, and just enough are dropped.
   claim every core, list in lists { is_end_of(list, (old lists)[core]) }
   claim if are_in_order(old lists) { total(lists) == min(limit, total(old lists)) }
 
