@@ -1,5 +1,7 @@
 // The expected cycles here were worked out by hand from MACHINE.md.
 
+import ./tests/sources { bytes_of }
+
 // In `source`, a slash separates lines. The test is run for each number of threads.
 fn try_out(
   source: Str,
@@ -7,9 +9,8 @@ fn try_out(
   options: Options = Options {},
   input: Input = Input {},
 ) -> Report {
-  bytes = assemble(source.replace("/", "\n"))
   run(
-    bytes,
+    bytes_of(source),
     network,
     Options { ..options, threads: each(1, 2, 3, 4, 9, 64), records_starts: true },
     input,
@@ -413,8 +414,7 @@ test "only the latest starts are kept, whichever cores they were on" {
 }
 
 test "a limit on starts doesn't turn recording on" {
-  bytes = assemble(five_hops.replace("/", "\n"))
-  result = run(bytes, Links.uniform(3, 10), Options { max_starts: 2 })
+  result = run(bytes_of(five_hops), Links.uniform(3, 10), Options { max_starts: 2 })
   expect summary_of(result) == (:finished, 76, 0, [3, 5])
   expect recording_of(result) == ([[], [], []], 0)
 }

@@ -1,14 +1,11 @@
-import ./assembler { assemble }
+import ../tests/setups { crew_of }
 import ./input { HostMessage }
-import ./program { Program }
 import ./watch { Watch }
 
 test "the messages that are pending include those that have yet to change hands" {
   // Each core sends to core 0 in cycles 0 and 1. In cycle 10 that starts one, and sends another.
-  program = Program.decode(assemble("handler boot\nsend r0, boot\nurgent r0, boot\nend"))
-  network = Links.uniform(4, 10)
-  setup = Setup(program, network, 0, false)
-  var team = Crew(Layout(setup.delays.links, each(1, 2, 4)), setup)
+  source = "handler boot / send r0, boot / urgent r0, boot / end"
+  var (team, setup) = crew_of(source, Links.uniform(4, 10), groups: each(1, 2, 4))
   expect team.pending() == 4
   for (limit, pending) in [(1, 4), (3, 8), (11, 8)] {
     team.advance(setup, limit)
@@ -20,12 +17,10 @@ test "the messages that are pending include those that have yet to change hands"
 }
 
 test "a long window stops at a host message that its group hasn't been handed" {
-  program = Program.decode(assemble("handler boot\njump boot"))
-  network = Links.uniform(2, 4000)
-  setup = Setup(program, network, 0, false)
   messages =
     [host_lead - 1, host_lead + 500].map(cycle => HostMessage { cycle, core: 1, handler: 0 })
-  var team = Crew(Layout(setup.delays.links, 2), setup, Input { messages })
+  var (team, setup) =
+    crew_of("handler boot / jump boot", Links.uniform(2, 4000), 2, Input { messages })
   team.admit_host_messages()
   expect (team.pending(), team.early()) == (2, 1)
   team.advance(setup, 10_000)
@@ -34,11 +29,9 @@ test "a long window stops at a host message that its group hasn't been handed" {
 }
 
 test "the starts that are held stay near their limit, with a lone handler or many groups" {
-  program = Program.decode(assemble("handler boot\ncore r6\nsend r6, boot\nend"))
+  source = "handler boot / core r6 / send r6, boot / end"
   (core_count, group_count) = each((1, 1), (8, 1), (8, 8))
-  network = Links.uniform(core_count, 20)
-  setup = Setup(program, network, 0, true, max_starts: 1000)
-  var team = Crew(Layout(setup.delays.links, group_count), setup)
+  var (team, setup) = crew_of(source, Links.uniform(core_count, 20), group_count, max_starts: 1000)
   var limits = Watch(105_000, max_pending: 1_000_000)
   while team.next_event < 105_000 {
     limits.advance(edit team, setup, limits.max_cycles)
@@ -61,9 +54,7 @@ test "a backlog that moves from group to group doesn't leave room in each" {
     handler take / end
     """
 
-  network = Links.uniform(8, 1000)
-  setup = Setup(Program.decode(assemble(source.replace("/", "\n"))), network, 0, false)
-  var team = Crew(Layout(setup.delays.links, 8), setup)
+  var (team, setup) = crew_of(source, Links.uniform(8, 1000), groups: 8)
   var limits = Watch(300_000, max_pending: 1_000_000)
   while team.next_event < 300_000 {
     limits.advance(edit team, setup, limits.max_cycles)

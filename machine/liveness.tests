@@ -1,8 +1,8 @@
-import ./assembler { assemble }
+import ../tests/setups { program_of }
 
-// The registers that are live as handler 0 starts. In `source`, a slash separates lines.
+// The registers that are live as handler 0 starts.
 fn live_at_start(source: Str) -> List<u8> {
-  program = Program.decode(assemble("handler boot\n{source.replace("/", "\n")}"))
+  program = program_of("handler boot / {source}")
   var found = List<u8>()
   each_register(live_registers(program)[0], register => found.push(register))
   found

@@ -1,18 +1,16 @@
-import ./assembler { assemble }
+import ../tests/setups { program_of }
 import ./core { Core }
 import ./inbox { Message }
 import ./input { HostMessage }
 import ./links { Links }
-import ./program { Program }
 import ./report { Cause, CoreReport, Fault }
 import ./trace { Trace }
 
-// Runs core 1 of 2 by itself, with 16 bytes of memory and delays of 3 cycles. In `source`, a slash
-// separates lines. Returns the core's report, and what it sent to others.
+// Runs core 1 of 2 by itself, with 16 bytes of memory and delays of 3 cycles. Returns the core's
+// report, and what it sent to others.
 fn run_alone(source: Str, window: Int = 100) -> (CoreReport, List<Message>) {
   links = Links.uniform(2, 3)
-  program = Program.decode(assemble("handler boot\n{source.replace("/", "\n")}"))
-  setup = Setup(program, links, 16, true)
+  setup = Setup(program_of("handler boot / {source}"), links, 16, true)
   var cores = Cores(1, [Core(1, setup.program)], setup, 0), turns = Turns(edit cores)
   cores.common.outbox_from = 0
   for count in 0..100 / window {
@@ -138,7 +136,7 @@ test "only an urgent message interrupts, and only a normal handler" {
 // The delays of that many cores would take 16 GiB, so this runs just one of them.
 test "the host of the largest machine is sender 65,536" {
   links = Links.uniform(1, 1)
-  program = Program.decode(assemble("handler boot\nstore r5, 0\nend"))
+  program = program_of("handler boot / store r5, 0 / end")
   setup = Setup { ..Setup(program, links, 4, true), core_count: 65_536 }
   var core = Core(65_535, setup.program)
   listed = HostMessage { cycle: 0, core: 65_535, handler: 0 }
@@ -153,7 +151,7 @@ test "the host of the largest machine is sender 65,536" {
 
 test "a turn ends with the cycle that brings too many ties" {
   links = Links.uniform(40, 1000)
-  setup = Setup(Program.decode(assemble("handler boot\nend")), links, 0, false)
+  setup = Setup(program_of("handler boot / end"), links, 0, false)
   members = List.filled_by(40, id => Core(u16(id), setup.program))
   var cores = Cores(0, members, setup, 0), turns = Turns(edit cores)
 

@@ -1,26 +1,20 @@
 import ../tests/experiments { Experiment }
-import ./assembler { assemble }
+import ../tests/setups { crew_of }
 import ./input { HostMessage, Input }
 import ./layout { Layout }
 import ./links { Links }
 import ./program { Program }
 
 test "a group with all the cores keeps its ledger short, even while it follows a lone handler" {
-  program = Program.decode(assemble("handler boot\nsend r0, boot\nend"))
-  network = Links.uniform(1, 1000)
-  setup = Setup(program, network, 0, false)
-  var team = Crew(Layout(setup.delays.links, 1), setup)
+  var (team, setup) = crew_of("handler boot / send r0, boot / end", Links.uniform(1, 1000))
   var limits = Watch(100_000_000, max_pending: 1, short_windows: 0)
   limits.advance(edit team, setup, limits.max_cycles)
   expect 1000 < team.into_report(setup, team.next_event).handler_counts[0] < 3000
 }
 
 test "host messages that have yet to arrive don't fill a ledger" {
-  program = Program.decode(assemble("handler boot\nend"))
-  network = Links.uniform(1, 1)
-  setup = Setup(program, network, 0, false)
   messages = List.filled(2 * ledger_length, HostMessage { cycle: 500, core: 0, handler: 0 })
-  var team = Crew(Layout(setup.delays.links, 1), setup, Input { messages })
+  var (team, setup) = crew_of("handler boot / end", Links.uniform(1, 1), input: Input { messages })
   var limits = Watch(400, max_pending: 0, short_windows: 0)
   limits.advance(edit team, setup, limits.max_cycles)
   expect team.next_event == 500

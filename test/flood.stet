@@ -1,6 +1,7 @@
 // Runs a thousand cores into `max_pending`, on real threads and at the limit's full default size.
 
 import kilocore { Ending, Links, Options }
+import ../tests/sources { bytes_of }
 
 // In `source`, a slash separates lines. `expected` is the ending, the cycles, the messages that are
 // pending and the handler counts.
@@ -10,7 +11,7 @@ fn gives(
   options: Options,
   expected: (Ending, Int, Int, List<Int>),
 ) -> Bool {
-  bytes = kilocore.assemble(source.replace("/", "\n"))
+  bytes = bytes_of(source)
   [1, 2, 4, 9].all(threads => {
     report = kilocore.run(bytes, links, Options { ..options, threads })
     found = (report.ending, report.cycles, report.messages_pending, report.handler_counts)

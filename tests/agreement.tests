@@ -5,6 +5,7 @@ import ./experiments { Experiment }
 import ./model { is_program, run_plainly }
 import ./outcomes { Outcome, outcome, plain_outcome }
 import ./restless { run_restlessly }
+import ./sources { bytes_of }
 
 type CoreCount = Int where 1 <= it <= 9
 
@@ -355,7 +356,7 @@ test "the last handler, the longest hold and a cycle past 32 bits are the same i
     handler last / cycle r1 / store r1, 0 / end
     """
 
-  bytes = kilocore.assemble(source.replace("/", "\n"))
+  bytes = bytes_of(source)
   experiment = Experiment { bytes, delays: [[1, 0xffff_ffff], [0xffff_ffff, 1]], memory_size: 4 }
   expected = outcome(experiment, 1 << 40, 1)
   :ran(report) = expected else panic("the program has no fault")

@@ -2,6 +2,7 @@
 
 import kilocore { Ending, Links, Options, Report }
 import unix { Process }
+import ./sources { bytes_of }
 
 // A report's ending, cycles, pending messages and handler counts.
 pub type Summary = (Ending, Int, Int, List<Int>)
@@ -10,8 +11,7 @@ pub type Summary = (Ending, Int, Int, List<Int>)
 pub data Trial { name: Text, source: Text, links: Links, options: Options = Options {} }
 
 pub fn Trial.run(self, threads: Int) -> Report {
-  program = kilocore.assemble(@source.replace("/", "\n"))
-  kilocore.run(program, @links, Options { ..@options, threads })
+  kilocore.run(bytes_of(@source), @links, Options { ..@options, threads })
 }
 
 pub fn Trial.gives(self, threads: Int, expected: Summary) -> Bool {

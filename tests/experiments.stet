@@ -3,6 +3,7 @@
 
 import kilocore { HostMessage, Input, Load, MemorySize, Options, PendingCount, StartCount }
 import random { Rng }
+import ./sources { bytes_of }
 
 const handler_count = 4
 
@@ -57,8 +58,7 @@ pub fn Experiment.relay(seed: Int, core_count: Size) -> Experiment {
     handler note / load r7, 0 / store r7, 8 / end
     """
 
-  bytes = kilocore.assemble(source.replace("/", "\n"))
-  Experiment { bytes, delays: random_delays(edit rng, core_count) }
+  Experiment { bytes: bytes_of(source), delays: random_delays(edit rng, core_count) }
 }
 
 // Branches go anywhere, handlers run on into each other, and registers are read before they're set.
@@ -97,7 +97,7 @@ pub fn Experiment.sprawl(seed: Int, core_count: Size) -> Experiment {
     handler peek / load r6, r3 / load r7, 0 / add r6, r6, r7 + 1 / store r6, 0 / store r1, r3 / end
     """
 
-  bytes = kilocore.assemble(words + source.replace("/", "\n"))
+  bytes = bytes_of(words + source)
   Experiment { bytes, delays: random_delays(edit rng, core_count), memory_size }
 }
 
@@ -114,8 +114,7 @@ pub fn Experiment.burst(seed: Int, core_count: Size) -> Experiment {
     handler note / cycle r7 / store r7, 0 / end
     """
 
-  bytes = kilocore.assemble(source.replace("/", "\n"))
-  Experiment { bytes, delays: random_delays(edit rng, core_count) }
+  Experiment { bytes: bytes_of(source), delays: random_delays(edit rng, core_count) }
 }
 
 // In each of three rounds, every core sends a stream to one of a few cores, which may be itself.
@@ -130,8 +129,7 @@ pub fn Experiment.gather(seed: Int, core_count: Size, stream: Size) -> Experimen
     handler note / load r7, 0 / mul r7, r7, 31 / add r7, r7, r5 / store r7, 0 / end
     """
 
-  bytes = kilocore.assemble(source.replace("/", "\n"))
-  Experiment { bytes, delays: random_delays(edit rng, core_count) }
+  Experiment { bytes: bytes_of(source), delays: random_delays(edit rng, core_count) }
 }
 
 // Cores are idle but for what the host sends them. Its messages keep them busy for a while, and
@@ -148,8 +146,7 @@ pub fn Experiment.listeners(seed: Int, core_count: Size) -> Experiment {
     add r7, r7, r5 / store r7, 0 / end
     """
 
-  bytes = kilocore.assemble(source.replace("/", "\n"))
-  Experiment { bytes, delays: random_delays(edit rng, core_count) }
+  Experiment { bytes: bytes_of(source), delays: random_delays(edit rng, core_count) }
 }
 
 // Program bytes that no assembler wrote. Any instruction may follow any other, `ret` may go
