@@ -1,6 +1,8 @@
 // The expected cycles here were worked out by hand from MACHINE.md.
 
+import ./bench/batch { Machine }
 import ./tests/sources { bytes_of }
+import ./tests/summaries { summary_of }
 
 // In `source`, a slash separates lines. The test is run for each number of threads.
 fn try_out(
@@ -133,10 +135,6 @@ test "a fault ends the run, even if its handler has sent the message for the nex
   expect try_out(source, Links.uniform(1, 50)) fails Fault { cycle: 1, .. }
 }
 
-fn summary_of(result: Report) -> (Ending, Int, Int, List<Int>) {
-  (result.ending, result.cycles, result.messages_pending, result.handler_counts)
-}
-
 const doubling = "handler boot / send r0, boot / send r0, boot / end"
 
 test "a run stops after the first cycle that leaves too many messages pending" {
@@ -159,7 +157,7 @@ test "exactly max_pending messages are allowed" {
     handler add_up / load r2, 0 / add r2, r2, r1 / store r2, 0 / end
     """
 
-  mesh = Links.mesh(40, 25, base: 20, per_hop: 2)
+  mesh = Machine.slow_mesh.links()
   if each(true, false) {
     expect summary_of(try_out(source, mesh, Options { max_pending: 1000 }))
       == (:finished, 4021, 0, [1000, 1000])
@@ -219,7 +217,7 @@ test "each core can be loaded with its own data" {
     Load { core, address: 4, bytes: copy u32(core * core).le_bytes()[..] }
   })
 
-  result = try_out(source, Links.mesh(40, 25, base: 20, per_hop: 2), input: Input { loads })
+  result = try_out(source, Machine.slow_mesh.links(), input: Input { loads })
   expect summary_of(result) == (:finished, 4021, 0, [1000, 1000])
   expect result.cores[0].memory.load_le32(0) == 332_833_500
 }
@@ -461,7 +459,7 @@ test "one core of a thousand may have all the starts that are kept" {
     handler add_up / load r2, 0 / add r2, r2, r1 / store r2, 0 / end
     """
 
-  result = try_out(source, Links.mesh(40, 25, base: 20, per_hop: 2), Options { max_starts: 3 })
+  result = try_out(source, Machine.slow_mesh.links(), Options { max_starts: 3 })
   expect (result.ending, result.cycles, result.starts_dropped) == (:finished, 4021, 1997)
   expect result.cores[0].starts.map(start => (start.cycle, start.sender))
     == [(4009, 959), (4013, 998), (4017, 999)]

@@ -3,9 +3,12 @@
 
 import kilocore { Links }
 import random { Rng }
-import ../tests/costs { Summary, Trial, far_links, gathers_twin, in_rounds, is_within }
+import ../bench/batch { Machine }
+import ../tests/costs { is_within, time }
+import ../tests/sources { bytes_of }
+import ../tests/trials { Trial, Twin, after_rounds, far_links, in_rounds }
 
-const rounds = 8
+const rounds = Twin.short.rounds
 
 fn draw_links(edit rng: Rng) -> (Text, Links) {
   delay = 2 + rng.below([30, 900][rng.below(2)])
@@ -13,8 +16,7 @@ fn draw_links(edit rng: Rng) -> (Text, Links) {
     0 => ("far links of {delay}", far_links(delay))
     1 => ("delays of {delay}", Links.uniform(1000, delay))
     2 => ("a mesh of base {delay}", Links.mesh(40, 25, base: u32(delay), per_hop: 1))
-    else =>
-      ("chips", Links.from_function(1000, (from, to) => if from / 50 == to / 50 { 4 } else { 100 }))
+    else => ("chips", Machine.chips.links())
   }
 }
 
@@ -31,20 +33,22 @@ fn draw_gather(edit rng: Rng) -> Trial {
 
   (machine, links) = draw_links(edit rng)
   name = "{in_a_row} x {send} to {targets} from core {first}, after {work} steps, on {machine}"
-  Trial { name, source: in_rounds(rounds, sends), links }
+  source = in_rounds(rounds, sends)
+
+  // Its length isn't known beforehand, so it's taken from a run on one thread.
+  expected = after_rounds(rounds, kilocore.run(bytes_of(source), links).cycles)
+  Trial { name, source, links, expected }
 }
 
 fn main() -> u8 {
-  counts: List<Int> = [1000, 1000 * (rounds - 1), 1_000_000 * rounds]
-  twin = gathers_twin(rounds).time(1, (:finished, 7_709_063, 0, counts))
+  twin = time(Twin.short.trial(), threads: 1)
   var rng = random.new(1)
   for _ in 0..24 {
     gather = draw_gather(edit rng)
-    expected: Summary = (:finished, gather.run(1).cycles, 0, counts)
-    alone = gather.time(1, expected)
+    alone = time(gather, threads: 1)
     if not is_within(400, alone, twin)
-        or not is_within(150, gather.time(4, expected), alone)
-        or not is_within(200, gather.time(64, expected), alone) {
+        or not is_within(150, time(gather, threads: 4), alone)
+        or not is_within(200, time(gather, threads: 64), alone) {
       return 1
     }
   }

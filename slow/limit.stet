@@ -1,21 +1,16 @@
 // Times runs with a `max_pending` that they never approach, against the same with the default.
 
-import kilocore { Options }
-import ../bench/batch { Machine }
-import ../tests/costs { Summary, Trial, is_within, ticking }
+import ../tests/costs { is_within, time }
+import ../tests/trials { Trial, ring, ticking }
 
-fn is_unaffected(trial: Trial, max_pending: Int, threads: Int, expected: Summary) -> Bool {
-  options = Options { ..trial.options, max_pending }
-  limited = Trial { ..trial, name: "{trial.name}, limited to {max_pending}", options }
-  is_within(115, limited.time(threads, expected), trial.time(threads, expected))
+fn is_unaffected(trial: Trial, max_pending: Int, threads: Int) -> Bool {
+  is_within(115, time(trial.within(max_pending), threads), time(trial, threads))
 }
 
 fn main() -> u8 {
-  (links, options) = (Machine.slow_mesh.links(), Options { max_cycles: 400_000_000 })
-  ring = Trial { name: "one message on a ring", source: batch.ring, links, options }
   verdicts = [
-    is_unaffected(ticking(), 100_000, 4, (:cycle_limit, 1_500_000, 1000, [500_000_000])),
-    is_unaffected(ring, 10_000, 1, (:cycle_limit, 400_000_000, 1, [1000, 14_287_759])),
+    is_unaffected(ticking(), max_pending: 100_000, threads: 4),
+    is_unaffected(ring(), max_pending: 10_000, threads: 1),
   ]
 
   if verdicts.has(false) { 1 } else { 0 }

@@ -1,16 +1,16 @@
 // Keeps the latest starts of long runs on a thousand cores, on real threads.
 
 import kilocore { Links, Options }
-import ../bench/batch
+import ../bench/batch { Machine }
+import ../tests/summaries { summary_of }
 
 // Every core starts a handler every 21 cycles, which makes fifty million in all.
 fn keeps_two_each(mesh: Links, threads: Int) -> Bool {
   program = kilocore.assemble("handler boot\ncore r6\nsend r6, boot\nend")
   options = Options { threads, max_cycles: 1_050_000, records_starts: true, max_starts: 2000 }
   report = kilocore.run(program, mesh, options)
-  (report.ending, report.messages_pending, report.starts_dropped)
-      == (:cycle_limit, 1000, 49_998_000)
-    and report.handler_counts == [50_000_000]
+  summary_of(report) == (:cycle_limit, 1_050_000, 1000, [50_000_000])
+    and report.starts_dropped == 49_998_000
     and report.cores.all(core => core.starts.map(start => start.cycle) == [1_049_958, 1_049_979])
 }
 
@@ -35,7 +35,7 @@ fn keeps_the_end(source: Str, mesh: Links, max_cycles: Int) -> Bool {
 }
 
 fn main() -> u8 {
-  mesh = Links.mesh(40, 25, base: 20, per_hop: 2)
+  mesh = Machine.slow_mesh.links()
   verdicts = [
     keeps_two_each(mesh, threads: 1),
     keeps_two_each(mesh, threads: 4),

@@ -1,13 +1,12 @@
 // Runs the demo's program at its full size, against figures that didn't come from the emulator.
 
-import kilocore { Links, Options }
-
-const source: Str = embed "../demo/primes.asm"
+import kilocore { Options }
+import ../bench/batch { Machine, primes }
 
 fn main() -> u8 {
-  links = Links.mesh(40, 25, base: 20, per_hop: 2)
+  links = Machine.slow_mesh.links()
   report =
-    kilocore.run(kilocore.assemble(source), links, Options { threads: 4, records_starts: true })
+    kilocore.run(kilocore.assemble(primes), links, Options { threads: 4, records_starts: true })
 
   // The urgent message is sent in cycle 5, crosses 63 hops and is held for 10,000 cycles. The busy
   // cycles were counted from the program's loops.

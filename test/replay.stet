@@ -1,6 +1,8 @@
 // Replays a million host messages on a thousand cores, on real threads.
 
 import kilocore { HostMessage, Input, Links, Load, Options, Report }
+import ../bench/batch { Machine }
+import ../tests/summaries { summary_of }
 
 const source = """
   handler boot
@@ -22,11 +24,10 @@ fn trace(cycle_of: fn(Int) -> Int) -> List<HostMessage> {
 
 // Whether each core adds up its messages in this many cycles, and the report is always the same.
 fn gives(name: Str, input: Input, limits: [Int], cycles: Int, first_word: u32 = 0) -> Bool {
-  (bytes, mesh) = (kilocore.assemble(source), Links.mesh(40, 25, base: 20, per_hop: 2))
+  (bytes, mesh) = (kilocore.assemble(source), Machine.slow_mesh.links())
   report = kilocore.run(bytes, mesh, input: input)
   is_right = has_sums(report, first_word)
-    and (report.ending, report.cycles, report.handler_counts)
-      == (:finished, cycles, [1000, 1_000_000])
+    and summary_of(report) == (:finished, cycles, 0, [1000, 1_000_000])
     and limits.all(max_pending => [1, 2, 4, 9].all(threads => {
       kilocore.run(bytes, mesh, Options { threads, max_pending }, input) == report
     }))

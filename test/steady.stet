@@ -1,9 +1,10 @@
 // Draws steady traffic whose senders and receivers move from round to round, and checks that the
 // host's memory stays within README.md's allowance for messages.
 
-import kilocore { Links, Options }
+import kilocore { Links, Options, Report }
 import random { Rng }
-import ../tests/costs { Trial, has_stayed_under }
+import ../tests/costs { has_stayed_under }
+import ../tests/sources { bytes_of }
 
 const cores = 256
 const rounds = 60
@@ -13,7 +14,8 @@ const max_pending = cores * 1001
 const allowance = 160 * (max_pending + 4096 * cores)
 
 // In each round, `senders` consecutive cores send 1,000 messages each, to `receivers` others.
-fn traffic(edit rng: Rng, senders: Int, receivers: Int) -> Trial {
+// Returns a name for the run, and its report.
+fn run_traffic(edit rng: Rng, senders: Int, receivers: Int, threads: Int) -> (Text, Report) {
   delay = [100, 1000, 1000, 4000][rng.below(4)]
   (sender_step, receiver_step) = (rng.below(cores), 1 + 2 * rng.below(cores / 2))
   period = 4000 + delay + 1000 * senders.ceil_div(receivers)
@@ -29,21 +31,21 @@ fn traffic(edit rng: Rng, senders: Int, receivers: Int) -> Trial {
     """
 
   name = "{senders} senders and {receivers} receivers with delays of {delay}"
-  Trial { name, source, links: Links.uniform(cores, delay), options: Options { max_pending } }
+  options = Options { threads, max_pending }
+  (name, kilocore.run(bytes_of(source), Links.uniform(cores, delay), options))
 }
 
 fn main() -> u8 {
   var rng = random.new(1)
   for (senders, receivers) in [(256, 8), (256, 32), (256, 256), (64, 1), (16, 256)] {
     for threads in [3, 16, 64, 256] {
-      trial = traffic(edit rng, senders, receivers)
-      report = trial.run(threads)
+      (name, report) = run_traffic(edit rng, senders, receivers, threads)
       if (report.ending, report.handler_counts[2]) != (:finished, rounds * senders * 1000) {
-        Log.line("{trial.name} didn't handle every message within the limit")
+        Log.line("{name} didn't handle every message within the limit")
         return 1
       }
 
-      if not has_stayed_under(allowance, "{trial.name} on {threads} threads") { return 1 }
+      if not has_stayed_under(allowance, "{name} on {threads} threads") { return 1 }
     }
   }
 
