@@ -2,6 +2,7 @@
 // subjects.
 
 import ./tests/by_hand/helpers { start_cycles, try_out }
+import ./tests/summaries { summary_of }
 
 // Core 0 sends a count to core 1, and it goes back and forth until it's 3.
 const ping_pong = """
@@ -34,6 +35,31 @@ test "a run stops at exactly its limit, even inside a handler" {
   result = try_out(ping_pong, Links.from_table([[1, 10], [20, 1]]), Options { max_cycles })
   expect (result.ending, result.cycles, result.messages_pending) == (ending, cycles, pending)
   expect result.cores[1].memory[0] == stored
+}
+
+test "a run may stop while a handler is suspended" {
+  source = """
+    handler boot / urgent r0, alarm / set r1, 1 / store r1, 0 / end
+    handler alarm / set r1, 2 / store r1, 4 / end
+    """
+
+  (max_cycles, ending, normal_cycles, urgent_cycles, first_word) = each(
+    (4, Ending.cycle_limit, 2, 2, u32(0)),
+    (5, Ending.cycle_limit, 2, 3, u32(0)),
+    (7, Ending.finished, 4, 3, u32(1)),
+  )
+
+  result = try_out(source, Links.uniform(1, 2), Options { max_cycles })
+  core = result.cores[0]
+  expect summary_of(result) == (ending, max_cycles, 0, [1, 1])
+  expect (core.normal_cycles, core.urgent_cycles) == (normal_cycles, urgent_cycles)
+  expect (core.memory.load_le32(0), core.memory.load_le32(4)) == (first_word, 2)
+}
+
+test "a core may have no memory" {
+  result = try_out("handler a / end", Links.uniform(2, 1), Options { memory_size: 0 })
+  expect summary_of(result) == (:finished, 1, 0, [2])
+  expect result.cores.all(core => core.memory.is_empty())
 }
 
 test "bad bytes and data that doesn't fit are refused" {

@@ -83,6 +83,11 @@ test "two handlers may begin at one instruction" {
   expect Program.decode(assemble("handler a\nhandler b\nend")).entries == [0, 0]
 }
 
+test "a name may look like a number" {
+  expect Program.decode(assemble("handler a\nend\n0:\njump 0")).code[1]
+    == Instruction { operation: :jump, number: 1 }
+}
+
 const sample_lines: [Str] = [
   "handler a", "handler b", "handler c", "here:", "data 1", "; note", "", "end", "set r1, 1",
   "set r0, 1", "jump here", "jump c", "send r1, b", "halt",

@@ -1,7 +1,7 @@
 // Runs on a thousand cores whose messages are hard on the host, each with its right answer. The
 // scripts in test/ check those answers, and the ones in slow/ also time the runs.
 
-import kilocore { Links, Options, PendingCount }
+import kilocore { Links, Options, PendingCount, Report }
 import ../bench/batch { Machine }
 import ./sources { bytes_of }
 import ./summaries { Summary, summary_of }
@@ -14,9 +14,13 @@ pub data Trial {
   expected: Summary,
 }
 
+pub fn Trial.run(self, threads: Int) -> Report {
+  kilocore.run(bytes_of(@source), @links, Options { ..@options, threads })
+}
+
 // Whether it gives its answer on this many threads.
 pub fn Trial.passes(self, threads: Int) -> Bool {
-  found = summary_of(kilocore.run(bytes_of(@source), @links, Options { ..@options, threads }))
+  found = summary_of(@run(threads))
   if found != @expected {
     Log.line("{@name}: expected {@expected}, but {threads} threads gave {found}")
   }

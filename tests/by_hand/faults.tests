@@ -29,3 +29,13 @@ test "a fault ends the run, even if its handler has sent the message for the nex
   source = "handler boot / send r5, boot / div r1, r1, 0 / end"
   expect try_out(source, Links.uniform(1, 50)) fails Fault { cycle: 1, .. }
 }
+
+test "any address is bad for a core that has no memory" {
+  (source, options) = ("handler a / loadb r1, 0 / end", Options { memory_size: 0 })
+  expect try_out(source, Links.uniform(2, 1), options) fails Fault {
+    cycle: 0,
+    core: 0,
+    position: 0,
+    cause: :bad_address(0),
+  }
+}

@@ -78,6 +78,20 @@ test "the starts just before a flood was stopped are kept" {
     == [(6, 1, 2)]
 }
 
+test "a run that max_pending stops between two host messages keeps its latest starts" {
+  messages: List<HostMessage> = [
+    HostMessage { cycle: 4, core: 0, handler: 0, priority: :urgent },
+    HostMessage { cycle: 50, core: 0, handler: 0 },
+  ]
+
+  options = Options { max_pending: 3, max_starts: 2 }
+  result = try_out(doubling, Links.uniform(1, 1), options, Input { messages })
+  expect summary_of(result) == (:message_limit, 6, 4, [3])
+  expect (result.host_messages_left, result.starts_dropped) == (1, 1)
+  expect result.cores[0].messages_sent == 5
+  expect result.cores[0].starts.map(start => (start.cycle, start.sender)) == [(3, 0), (4, 1)]
+}
+
 test "one core of a thousand may have all the starts that are kept" {
   set_time_limit(120s)
   result = try_out(summing, Machine.slow_mesh.links(), Options { max_starts: 3 })
