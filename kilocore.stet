@@ -4,6 +4,7 @@
 pub module
 
 import ./machine/assembler
+import ./machine/calendar { most_cycles }
 import ./machine/core { Setup }
 import ./machine/inbox
 import ./machine/input
@@ -52,7 +53,7 @@ pub data Options {
   // The bytes of memory that each core has.
   memory_size: MemorySize = 4096,
   // The run stops after this many cycles. Set it for any program that might not finish.
-  max_cycles: CycleCount = watch.most_cycles,
+  max_cycles: CycleCount = most_cycles,
   // The run stops after the first cycle that leaves more messages than this pending, so that a
   // flood of them can't use up the host's memory.
   max_pending: PendingCount = 10_000_000,
@@ -81,7 +82,7 @@ pub fn run(
   options: Options = Options {},
   input: Input = Input {},
 ) -> Report fails BadProgram | MemoryTooSmall | BadInput | Fault {
-  claim if succeeds { watch.has_right_ending(result, options.max_pending) }
+  claim if succeeds { report.has_right_ending(result, options.max_pending) }
 
   decoded = Program.decode(program_bytes)
   needed = decoded.initial_data.size

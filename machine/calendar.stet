@@ -6,6 +6,9 @@
 // Later than any message can arrive.
 pub const end_of_time = Int.max_value()
 
+// No run is longer, so an Int can hold the arrival of a message that's sent in the last cycle.
+pub const most_cycles = 1 << 62
+
 // The end of a chain. No message has this number.
 pub const no_message: u32 = 0
 

@@ -229,6 +229,11 @@ pub fn Cores.new(first_core: u16, take members: List<Core>, setup: Setup, now: C
   Cores { states, frames, common }
 }
 
+// Whether any of them has a handler that hasn't ended, or a message that hasn't started one.
+pub fn Cores.has_work(self) -> Bool {
+  @common.inboxes.size > 0 or @states.any(state => state.has_handler.has(true))
+}
+
 pub fn Cores.into_members(take self) -> List<Core> {
   proved require @is_sound()
   claim result.size == old @states.size

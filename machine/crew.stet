@@ -16,7 +16,7 @@ import ./ledger { Ledger }
 import ./links { Links }
 import ./memory
 import ./recording { StartCount, Starts }
-import ./report { Fault, Report }
+import ./report { CoreReport, Fault, Report, ending_of, has_right_ending }
 import ./trace { Trace }
 import ./turns { turn_length, window_end }
 
@@ -287,53 +287,49 @@ pub fn Crew.regroup(take self, take layout: Layout, setup: Setup) -> Crew {
   Crew.of(members, trace, layout, setup, now)
 }
 
-// Reports on a run that has finished or reached `max_cycles`.
-pub fn Crew.into_report(take self, setup: Setup, max_cycles: Cycle) -> Report {
+// Reports on a run that has finished or reached `max_cycles`, which is where too many messages stop
+// it as well.
+pub fn Crew.into_report(take self, setup: Setup, max_cycles: Cycle, max_pending: Int) -> Report {
   proved require @is_sound(setup.delays.links)
 
   // Nothing is left to start before `max_cycles`, and no group has gone past it.
   proved require @next_event >= max_cycles and @has_stopped_by(max_cycles)
+  claim has_right_ending(result, max_pending)
   claim result.host_messages_left == (old @trace).messages.count(each => each.arrival >= max_cycles)
   claim if result.host_messages_left > 0 {
-    (result.ending, result.cycles) == (:cycle_limit, max_cycles)
+    result.ending != :finished and result.cycles == max_cycles
   }
 
   if setup.max_starts is some(limit) { @keep_latest_starts(limit) }
 
-  var summary = Report {
-    ending: :finished,
-    cycles: 0,
-    handler_counts: List.filled(setup.entries.size, 0),
-    messages_pending: -@early(),
-    host_messages_left: @trace.left(max_cycles),
-    cores: [],
-  }
-
+  host_messages_left = @trace.left(max_cycles)
+  var has_work_left = host_messages_left > 0, messages_pending = -@early(), busy_until: Cycle = 0
+  var reports = List<CoreReport>()
   for cores in take @into_cores(setup) {
-    pending = cores.common.inboxes.size
-    if pending > 0 or cores.states.any(state => state.has_handler.has(true)) {
-      summary.ending = :cycle_limit
-    }
-
-    summary.messages_pending += pending
-    summary.cycles = max(summary.cycles, cores.common.busy_until)
-    summary.cores.append(cores.into_reports())
+    if cores.has_work() { has_work_left = true }
+    messages_pending += cores.common.inboxes.size
+    busy_until = max(busy_until, cores.common.busy_until)
+    reports.append(cores.into_reports())
   }
 
-  // The memories are only filled out now, when they can have the room that the groups took.
-  for edit result in summary.cores {
-    result.memory = memory.pad(result.memory.take(), setup.memory_size)
-    for handler, count in result.handler_counts { summary.handler_counts[handler] += count }
+  // The memories are only filled out now, when they can have the storage that the groups took.
+  var handler_counts = List.filled(setup.entries.size, 0)
+  for edit core in reports {
+    core.memory = memory.pad(core.memory.take(), setup.memory_size)
+    for handler, count in core.handler_counts { handler_counts[handler] += count }
   }
 
-  if setup.records_starts {
-    kept = summary.cores.sum(result => result.starts.size)
-    summary.starts_dropped = summary.handler_counts.sum() - kept
+  cycles = if has_work_left { max_cycles } else { busy_until }
+  kept_starts = reports.sum(core => core.starts.size)
+  Report {
+    ending: ending_of(has_work_left, cycles, messages_pending, max_pending),
+    cycles,
+    handler_counts,
+    messages_pending,
+    host_messages_left,
+    starts_dropped: if setup.records_starts { handler_counts.sum() - kept_starts } else { 0 },
+    cores: reports,
   }
-
-  if summary.host_messages_left > 0 { summary.ending = :cycle_limit }
-  if summary.ending == :cycle_limit { summary.cycles = max_cycles }
-  summary
 }
 
 // The last window's mail is still pending, so each group collects it first.

@@ -25,7 +25,8 @@ test "a long window stops at a host message that its group hasn't been handed" {
   expect (team.pending(), team.early()) == (2, 1)
   team.advance(setup, 10_000)
   expect (team.next_event, team.pending(), team.early()) == (host_lead + 500, 1, 0)
-  expect team.into_report(setup, host_lead + 500).busy_cycles() == 2 * (host_lead + 500)
+  report = team.into_report(setup, host_lead + 500, max_pending: 1_000_000)
+  expect report.busy_cycles() == 2 * (host_lead + 500)
 }
 
 test "the starts that are held stay near their limit, with a lone handler or many groups" {
@@ -41,7 +42,7 @@ test "the starts that are held stay near their limit, with a lone handler or man
     expect min(started, 1000) <= team.groups.sum(each => each.recorded()) < 2600
   }
 
-  report = team.into_report(setup, 105_000)
+  report = team.into_report(setup, 105_000, limits.max_pending)
   expect report.starts_dropped == 5000 * core_count - 1000
   expect report.cores.all(core => core.starts[0].cycle == 105_000 - 21 * 1000 / core_count)
 }
@@ -61,5 +62,5 @@ test "a backlog that moves from group to group doesn't leave room in each" {
     expect team.groups.sum(each => each.room()) <= 3 * 8 * 2001
   }
 
-  expect team.into_report(setup, 300_000).handler_counts == [64, 8 * 8 * 2000]
+  expect team.into_report(setup, 300_000, limits.max_pending).handler_counts == [64, 8 * 8 * 2000]
 }

@@ -1,7 +1,7 @@
 // What an experiment is given from outside the machine.
 
+import ./calendar { most_cycles }
 import ./inbox { Priority }
-import ./watch { most_cycles }
 
 pub data Input { loads: List<Load> = [], messages: List<HostMessage> = [] }
 

@@ -21,6 +21,23 @@ pub data Report {
 // because more than `max_pending` messages were pending.
 pub type Ending = finished | cycle_limit | message_limit
 
+// How a run ends, if it stopped after this many cycles. The messages are judged at the end of each
+// cycle, so they can't be to blame before the first.
+pub fn ending_of(has_work_left: Bool, cycles: Int, pending: Int, max_pending: Int) -> Ending {
+  if cycles > 0 and pending > max_pending {
+    :message_limit
+  } else if has_work_left {
+    :cycle_limit
+  } else {
+    :finished
+  }
+}
+
+// Whether it blames the messages just if a cycle has run and there are too many.
+pub spec fn has_right_ending(report: Report, max_pending: Int) -> Bool {
+  (report.ending == :message_limit) == (report.cycles > 0 and report.messages_pending > max_pending)
+}
+
 pub data CoreReport {
   memory: List<u8>,
   // How many times each handler started, by its number.

@@ -7,9 +7,9 @@ import ./core { Setup }
 import ./crew { Crew }
 import ./input { Input }
 import ./layout { Layout, most_groups }
-import ./report { Fault, Report }
+import ./report { Fault, Report, has_right_ending }
 import ./tally { Workload, meeting_effort }
-import ./watch { CycleCount, Overrun, PendingCount, Watch, has_right_ending }
+import ./watch { CycleCount, Overrun, PendingCount, Watch }
 
 // However a program's work varies, regrouping soon takes no more than one part in this many.
 const most_patience = 32
@@ -57,7 +57,7 @@ fn attempt(
     }
   }
 
-  limits.report(team, setup)
+  team.into_report(setup, limits.max_cycles, max_pending)
 }
 
 // Runs until the cores' work or the threads' meetings have taken this much effort. A sparse trace

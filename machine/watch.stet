@@ -8,13 +8,10 @@
 // Short windows are slow, so a run that lingers near the limit goes back to whole ones, and keeps a
 // ledger of each. If that shows that it passed the limit partway through one, it's run again.
 
-import ./calendar { Cycle }
+import ./calendar { Cycle, most_cycles }
 import ./core { Setup }
 import ./crew { Crew }
-import ./report { Fault, Report }
-
-// This leaves room in an Int for the arrival of a message that's sent in the last cycle.
-pub const most_cycles = 1 << 62
+import ./report { Fault }
 
 pub type CycleCount = Int where 0 <= it <= most_cycles
 pub type PendingCount = Int where 0 <= it <= 4_000_000_000
@@ -108,23 +105,4 @@ fn cycles_to_pass(room: Int, core_count: Int) -> Int {
   claim result == 1 or (result - 1) * core_count <= room
 
   if room < 0 { 1 } else { room / core_count + 1 }
-}
-
-// Whether it blames the messages just if a cycle has run and there are too many.
-pub spec fn has_right_ending(report: Report, max_pending: Int) -> Bool {
-  (report.ending == :message_limit) == (report.cycles > 0 and report.messages_pending > max_pending)
-}
-
-// Reports on a run that has finished or reached `max_cycles`.
-pub fn Watch.report(self, take team: Crew, setup: Setup) -> Report {
-  proved require team.is_sound(setup.delays.links)
-  proved require team.next_event >= @max_cycles and team.has_stopped_by(@max_cycles)
-  claim has_right_ending(result, @max_pending)
-
-  var summary = team.into_report(setup, @max_cycles)
-  if summary.cycles > 0 and summary.messages_pending > @max_pending {
-    summary.ending = :message_limit
-  }
-
-  summary
 }

@@ -9,7 +9,9 @@ test "a group with all the cores keeps its ledger short, even while it follows a
   var (team, setup) = crew_of("handler boot / send r0, boot / end", Links.uniform(1, 1000))
   var limits = Watch(100_000_000, max_pending: 1, short_windows: 0)
   limits.advance(edit team, setup, limits.max_cycles)
-  expect 1000 < team.into_report(setup, team.next_event).handler_counts[0] < 3000
+  expect 1000
+    < team.into_report(setup, team.next_event, limits.max_pending).handler_counts[0]
+    < 3000
 }
 
 test "host messages that have yet to arrive don't fill a ledger" {

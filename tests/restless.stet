@@ -54,5 +54,5 @@ pub fn run_restlessly(
     }
   }
 
-  :ran(limits.report(team, setup))
+  :ran(team.into_report(setup, limits.max_cycles, limits.max_pending))
 }
