@@ -4,8 +4,8 @@
 // delay from one group to another. So nothing that they send each other in a window can arrive in
 // it, and they can run through it in any order. Messages change hands between windows.
 //
-// That's also when groups are given the host's messages, and no window goes past one that they
-// lack.
+// Between windows, `prepare_window` also drops old starts, frees spare storage and gives the groups
+// the host's messages. No window goes past one of those that they lack.
 
 import ./calendar { Cycle, end_of_time }
 import ./core { Core, Cores, Setup }
@@ -36,6 +36,9 @@ pub type Crew {
   pub readonly trace: Trace,
   // The next cycle in which any core is busy, or `end_of_time` if the run has finished.
   pub readonly next_event: Cycle,
+  // How many messages have been sent, start a core or have come from the host, and haven't had
+  // their handlers started.
+  pub readonly pending: Int = 0,
   // The most messages that have been pending between two windows.
   peak_pending: Int = 0,
 }
@@ -103,11 +106,68 @@ fn Crew.of(
 
   groups.reverse()
   posted = List.filled(layout.group_count, group.empty_mail(layout))
-  Crew { layout, groups, posted, trace, next_event: now }
+  var team = Crew { layout, groups, posted, trace, next_event: now }
+  team.count_pending()
+  team
 }
 
-// Gives the groups the host messages that arrive soon. This has to come before each window.
-pub fn Crew.admit_host_messages(edit self) {
+// The most messages that the cores can send before a group can be stopped. One that has all
+// the cores can stop after any turn, and others have to finish their window.
+pub fn Crew.largest_surge(self, setup: Setup) -> Int {
+  Int(setup.core_count) * if @groups.size == 1 { turn_length(setup) } else { @layout.window }
+}
+
+// The most host messages that can arrive in the next window.
+pub fn Crew.host_surge(self) -> Int { @trace.between(@next_event, @next_event + host_lead).size }
+
+// Runs one window, which ends by `limit`. A group that has all the cores needs none, and runs for a
+// while instead. It also stops once it holds more than `most_messages`.
+pub fn Crew.advance(edit self, setup: Setup, limit: Cycle, most_messages: Int = Int.max_value())
+    fails Fault {
+  proved require @is_sound(setup.delays.links) and @next_event < limit < end_of_time
+  claim if succeeds { @is_sound(setup.delays.links) and @has_stopped_by(limit) }
+  claim fails == @groups.any(each => each.fault() is not none)
+
+  @prepare_window(setup, most_messages, keeps_ledger: false)
+  @run_window(setup, limit)
+}
+
+// The same, but it returns the window's sends and starts, and any fault. A host message counts as
+// sent when it arrives. After a fault, the ledger is only right for the cycles before the fault's.
+pub fn Crew.advance_with_ledger(
+  edit self,
+  setup: Setup,
+  limit: Cycle,
+  most_messages: Int = Int.max_value(),
+) -> (Ledger, Fault?) {
+  proved require @is_sound(setup.delays.links) and @next_event < limit < end_of_time
+  claim if result.1 is none { @is_sound(setup.delays.links) and @has_stopped_by(limit) }
+  claim (result.1 is not none) == @groups.any(each => each.fault() is not none)
+
+  var whole = Ledger(is_open: true, from: @next_event), fault: Fault? = none
+  @prepare_window(setup, most_messages, keeps_ledger: true)
+  @run_window(setup, limit) catch found { fault = found }
+  for message in @trace.between(whole.from, @next_event) { whole.note_sends(message.arrival, 1) }
+  for each in @groups { whole.add(each.ledger()) }
+  (whole, fault)
+}
+
+// All that one thread does for the groups before a window.
+fn Crew.prepare_window(edit self, setup: Setup, most_messages: Int, keeps_ledger: Bool) {
+  proved require @is_between_windows()
+  claim @is_between_windows() and @next_event < @trace.next_arrival()
+
+  @limit_starts(setup)
+  @admit_host_messages()
+  @limit_room(setup)
+
+  // This comes last, since a group that has been compacted is a new one.
+  most_each = if @groups.size == 1 { most_messages } else { Int.max_value() }
+  for edit each in @groups { each.prepare(most_each, keeps_ledger, @next_event) }
+}
+
+// Gives the groups the host messages that arrive soon.
+fn Crew.admit_host_messages(edit self) {
   proved require @is_between_windows()
   claim @is_between_windows() and @next_event < @trace.next_arrival()
 
@@ -134,49 +194,50 @@ pub fn Crew.admit_host_messages(edit self) {
   }
 }
 
-// How many of the messages that the groups hold are from the host, and have yet to arrive.
-pub fn Crew.early(self) -> Int { @trace.early(@next_event) }
+// Each group only keeps its own starts near `max_starts`, so many groups would hold many times
+// that.
+fn Crew.limit_starts(edit self, setup: Setup) {
+  proved require @is_between_windows()
+  claim @is_between_windows()
 
-// How many messages have been sent, start a core or have come from the host, and haven't had their
-// handlers started.
-pub fn Crew.pending(self) -> Int {
-  @groups.sum(each => each.pending()) + @posted.sum(mail => mail.sum(list => list.size)) - @early()
-}
-
-// The most messages that the cores can send before a group can be stopped. One that has all
-// the cores can stop after any turn, and others have to finish their window.
-pub fn Crew.largest_surge(self, setup: Setup) -> Int {
-  Int(setup.core_count) * if @groups.size == 1 { turn_length(setup) } else { @layout.window }
-}
-
-// Says how the next window is watched. A group with all the cores, and so no window of its own,
-// stops once it has more messages than `capacity`.
-pub fn Crew.prepare(edit self, capacity: Int = Int.max_value(), keeps_ledger: Bool = false) {
-  is_alone = @groups.size == 1
-  for edit each in @groups {
-    each.prepare(if is_alone { capacity } else { Int.max_value() }, keeps_ledger, @next_event)
+  limit = setup.max_starts else return
+  if @groups.sum(each => each.recorded()) > recording.most_held(limit, setup.core_count) {
+    @keep_latest_starts(limit)
   }
 }
 
-// The sends and starts of the last window, which began at `from`, if a ledger was kept. A host
-// message counts as sent when it arrives. After a fault, it's only right for the cycles before the
-// fault's.
-pub fn Crew.ledger(self, from: Cycle) -> Ledger {
-  var whole = Ledger(is_open: true, from)
-  for message in @trace.between(from, @next_event) { whole.note_sends(message.arrival, 1) }
-  for each in @groups { whole.add(each.ledger()) }
-  whole
+// Drops all but the latest `limit` of the whole machine's recorded starts.
+fn Crew.keep_latest_starts(edit self, limit: StartCount) {
+  var lists = List<Starts>()
+  for edit each in @groups { lists.append(each.take_starts()) }
+  recording.keep_latest(edit lists, limit)
+  for index, edit each in reverse @groups {
+    each.put_starts(lists.split_off(@layout.first_core(index)))
+  }
 }
 
-// Runs one window. A group that has all the cores needs none, and runs for a while instead.
-pub fn Crew.advance(edit self, setup: Setup, limit: Cycle) fails Fault {
+// Each group keeps room for its own largest backlog, so backlogs that move from group to group
+// would add up. Room is left alone while the whole machine may need it again.
+fn Crew.limit_room(edit self, setup: Setup) {
+  proved require @is_between_windows()
+  claim @is_between_windows()
+
+  if @groups.size == 1 or @peak_pending * @groups.size < trifling_room { return }
+  if @groups.sum(each => each.room()) <= 2 * @peak_pending { return }
+  for edit each in @groups {
+    if each.is_mostly_spare() { each = each.compacted(@layout, setup, @next_event) }
+  }
+}
+
+fn Crew.run_window(edit self, setup: Setup, limit: Cycle) fails Fault {
   proved require @is_sound(setup.delays.links) and @next_event < limit < end_of_time
   claim if succeeds { @is_sound(setup.delays.links) and @has_stopped_by(limit) }
 
-  // A fault ends the run, before the other groups have gone far without knowing of it.
+  // A fault ends the run, before the other groups have gone far without knowing of it. The 4,096
+  // is README.md's figure, written out so that raising `longest_window` can't loosen the claim.
   claim fails == @groups.any(each => each.fault() is not none)
   claim if @groups.size > 1 {
-    every each in @groups { each.has_stopped_by(old @next_event + 5000) }
+    every each in @groups { each.has_stopped_by(old @next_event + 4096) }
   }
 
   stop = min(limit, @trace.next_arrival())
@@ -237,42 +298,13 @@ fn Crew.post_mail(edit self, _until: Cycle) fails Fault {
   }
 
   if first_fault is some(fault) { fail fault }
+  @count_pending()
 }
 
-// Each group only keeps its own starts near `max_starts`, so many groups would hold many times
-// that.
-pub fn Crew.limit_starts(edit self, setup: Setup) {
-  proved require @is_between_windows()
-  claim @is_between_windows()
-
-  limit = setup.max_starts else return
-  if @groups.sum(each => each.recorded()) > recording.most_held(limit, setup.core_count) {
-    @keep_latest_starts(limit)
-  }
-}
-
-// Drops all but the latest `limit` of the whole machine's recorded starts.
-fn Crew.keep_latest_starts(edit self, limit: StartCount) {
-  var lists = List<Starts>()
-  for edit each in @groups { lists.append(each.take_starts()) }
-  recording.keep_latest(edit lists, limit)
-  for index, edit each in reverse @groups {
-    each.put_starts(lists.split_off(@layout.first_core(index)))
-  }
-}
-
-// Each group keeps room for its own largest backlog, so backlogs that move from group to group
-// would add up. Room is left alone while the whole machine may need it again.
-pub fn Crew.limit_room(edit self, setup: Setup, pending: Int) {
-  proved require @is_between_windows()
-  claim @is_between_windows()
-
-  @peak_pending = max(@peak_pending, pending)
-  if @groups.size == 1 or @peak_pending * @groups.size < trifling_room { return }
-  if @groups.sum(each => each.room()) <= 2 * @peak_pending { return }
-  for edit each in @groups {
-    if each.is_mostly_spare() { each = each.compacted(@layout, setup, @next_event) }
-  }
+fn Crew.count_pending(edit self) {
+  in_the_mail = @posted.sum(mail => mail.sum(list => list.size))
+  @pending = @groups.sum(each => each.pending()) + in_the_mail - @trace.early(@next_event)
+  @peak_pending = max(@peak_pending, @pending)
 }
 
 // Divides the same cores in another way.
@@ -302,12 +334,11 @@ pub fn Crew.into_report(take self, setup: Setup, max_cycles: Cycle, max_pending:
 
   if setup.max_starts is some(limit) { @keep_latest_starts(limit) }
 
-  host_messages_left = @trace.left(max_cycles)
-  var has_work_left = host_messages_left > 0, messages_pending = -@early(), busy_until: Cycle = 0
+  (messages_pending, host_messages_left) = (@pending, @trace.left(max_cycles))
+  var has_work_left = host_messages_left > 0, busy_until: Cycle = 0
   var reports = List<CoreReport>()
   for cores in take @into_cores(setup) {
     if cores.has_work() { has_work_left = true }
-    messages_pending += cores.common.inboxes.size
     busy_until = max(busy_until, cores.common.busy_until)
     reports.append(cores.into_reports())
   }

@@ -6,14 +6,14 @@ test "the messages that are pending include those that have yet to change hands"
   // Each core sends to core 0 in cycles 0 and 1. In cycle 10 that starts one, and sends another.
   source = "handler boot / send r0, boot / urgent r0, boot / end"
   var (team, setup) = crew_of(source, Links.uniform(4, 10), groups: each(1, 2, 4))
-  expect team.pending() == 4
+  expect team.pending == 4
   for (limit, pending) in [(1, 4), (3, 8), (11, 8)] {
     team.advance(setup, limit)
-    expect team.pending() == pending
+    expect team.pending == pending
   }
 
   team = team.regroup(Layout(setup.delays.links, 3), setup)
-  expect team.pending() == 8
+  expect team.pending == 8
 }
 
 test "a long window stops at a host message that its group hasn't been handed" {
@@ -21,10 +21,9 @@ test "a long window stops at a host message that its group hasn't been handed" {
     [host_lead - 1, host_lead + 500].map(cycle => HostMessage { cycle, core: 1, handler: 0 })
   var (team, setup) =
     crew_of("handler boot / jump boot", Links.uniform(2, 4000), 2, Input { messages })
-  team.admit_host_messages()
-  expect (team.pending(), team.early()) == (2, 1)
+  expect (team.pending, team.host_surge()) == (2, 1)
   team.advance(setup, 10_000)
-  expect (team.next_event, team.pending(), team.early()) == (host_lead + 500, 1, 0)
+  expect (team.next_event, team.pending, team.trace.handed) == (host_lead + 500, 1, 1)
   report = team.into_report(setup, host_lead + 500, max_pending: 1_000_000)
   expect report.busy_cycles() == 2 * (host_lead + 500)
 }

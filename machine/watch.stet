@@ -2,8 +2,8 @@
 //
 // Within a window the cores are at different cycles, so the count is only known between windows.
 // But a core sends at most one message in a cycle. So far from the limit a window can't pass it,
-// and near it a window is cut short, so that only its last cycle can. The host messages that the
-// groups have been handed are allowed for as if they all arrived at once.
+// and near it a window is cut short, so that only its last cycle can. The host messages that may
+// arrive in it are allowed for as if they all arrived at once.
 //
 // Short windows are slow, so a run that lingers near the limit goes back to whole ones, and keeps a
 // ledger of each. If that shows that it passed the limit partway through one, it's run again.
@@ -43,7 +43,7 @@ pub fn Watch.new(
   Watch { max_cycles, max_pending, short_windows_left: short_windows }
 }
 
-// Runs one window, which ends by `limit`.
+// Has the crew run one window, which ends by `limit`, in a way that can't miss an excess.
 pub fn Watch.advance(edit self, edit team: Crew, setup: Setup, limit: Cycle) fails Fault | Overrun {
   proved require team.is_sound(setup.delays.links)
   proved require team.next_event < limit <= @max_cycles
@@ -51,48 +51,38 @@ pub fn Watch.advance(edit self, edit team: Crew, setup: Setup, limit: Cycle) fai
     team.is_sound(setup.delays.links) and team.has_stopped_by(@max_cycles)
   }
 
-  team.limit_starts(setup)
-  team.admit_host_messages()
-  pending = team.pending()
-  team.limit_room(setup, pending)
-  (room, surge) = (@max_pending - pending, team.largest_surge(setup))
+  room = @max_pending - team.pending
   if room < 0 and team.next_event > 0 { panic("a run went on with too many messages") }
 
-  spare = room - team.early()
+  (spare, surge) = (room - team.host_surge(), team.largest_surge(setup))
   if spare >= surge {
-    team.prepare(capacity: @max_pending - surge)
-    team.advance(setup, limit)
+    team.advance(setup, limit, most_messages: @max_pending - surge)
   } else if @short_windows_left >= team.groups.size {
     @short_windows_left -= team.groups.size
     until = min(team.next_event + cycles_to_pass(spare, setup.core_count), limit)
-    team.prepare()
     team.advance(setup, until)
-    if team.pending() > @max_pending { @max_cycles = until }
-  } else if advance_with_ledger(edit team, setup, limit, room) is some(cycle) {
-    if cycle + 1 != limit { fail Overrun { cycles: cycle + 1 } }
-    @max_cycles = limit
+    if team.pending > @max_pending { @max_cycles = until }
+  } else {
+    most_messages = @max_pending - spare + ledger_length
+    (ledger, fault) = team.advance_with_ledger(setup, limit, most_messages)
+    @judge(ledger.first_excess(room), fault, limit)
   }
 }
 
-// Returns the first cycle by whose end the pending messages had grown by more than `room`.
-fn advance_with_ledger(edit team: Crew, setup: Setup, limit: Cycle, room: Int) -> Cycle?
-    fails Fault | Overrun {
-  proved require team.is_sound(setup.delays.links) and team.next_event < limit <= most_cycles
+// Acts on a window that had a ledger. `excess` is its first cycle that left too many messages.
+fn Watch.judge(edit self, excess: Cycle?, fault: Fault?, limit: CycleCount) fails Fault | Overrun {
   claim if succeeds {
-    team.is_sound(setup.delays.links) and team.has_stopped_by(limit)
+    fault is none and (@max_cycles == old @max_cycles or @max_cycles == limit)
   }
 
-  from = team.next_event
-  team.prepare(capacity: team.pending() + team.early() + ledger_length, keeps_ledger: true)
-  team.advance(setup, limit) catch fault {
-    if team.ledger(from).first_excess(room) is some(cycle) and cycle < fault.cycle {
-      fail Overrun { cycles: cycle + 1 }
-    }
-
-    fail fault
+  if fault is some(found) {
+    if excess is some(cycle) and cycle < found.cycle { fail Overrun { cycles: cycle + 1 } }
+    fail found
   }
 
-  team.ledger(from).first_excess(room)
+  cycle = excess else return
+  if cycle + 1 != limit { fail Overrun { cycles: cycle + 1 } }
+  @max_cycles = limit
 }
 
 // The fewest cycles in which these cores could send more than `room` messages. The messages that

@@ -33,8 +33,8 @@ test "a window's ledger has about one entry for each cycle, however busy the cor
   var team = Crew(Layout(setup.delays.links, 1 + seed % 5), setup, experiment.input)
   while team.next_event < 300 {
     from = team.next_event
-    team.admit_host_messages()
-    _ = advance_with_ledger(edit team, setup, 300, room: 1 << 30) catch _ { return }
-    expect team.ledger(from).size() <= min(team.next_event, 300) - from + 64
+    (ledger, fault) = team.advance_with_ledger(setup, 300)
+    if fault is not none { return }
+    expect ledger.size() <= min(team.next_event, 300) - from + 64
   }
 }
