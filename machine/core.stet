@@ -153,12 +153,14 @@ pub data Common {
   fault: Fault? = none,
   tally: Tally = Tally {},
   ledger: Ledger = Ledger(),
-  // An engine stops early once it has more messages than this. One whose start is listed in the
-  // ledger still counts, so that the ledger stays short.
-  capacity: Int = Int.max_value(),
+  // An engine stops early once the inboxes hold more messages than this.
+  most_messages: Int = Int.max_value(),
 }
 
-pub inline fn Common.is_full(self) -> Bool { @inboxes.size + @ledger.listed_starts() > @capacity }
+// Whether an engine should stop early, so that the pending messages can be counted.
+pub inline fn Common.needs_counting(self) -> Bool {
+  @inboxes.size > @most_messages or @ledger.is_due()
+}
 
 // Takes cores that have run every cycle before `now`.
 pub fn Cores.new(first_core: u16, take members: List<Core>, setup: Setup, now: Cycle) -> Cores {
@@ -354,12 +356,40 @@ pub inline fn Common.start_first(
   )
   prove every letter in @inboxes.waiting { before.has(letter) }
   @ledger.note_start(now)
-  @note_start(edit state, setup, message, now)
+  @begin_handler(edit state, setup, message, now)
   message
 }
 
-// Every handler starts here, whichever way its core is being run.
-pub inline fn Common.note_start(
+// Starts a hop: a message from a lone handler that starts the next one as it arrives, and so is
+// never filed. It `is_repeat` if it leaves the machine as many pending as an earlier hop did.
+pub inline fn Common.start_hop(
+  edit self,
+  edit state: State,
+  setup: Setup,
+  message: Message,
+  is_repeat: Bool,
+) {
+  proved require message.receiver == state.id
+  proved require state.may_start(
+    letter_of(context_of(state.index, message.priority), message),
+    message.arrival,
+    @inboxes.waiting,
+  )
+  claim state.has_started(message.priority, old state) and state.queues == old state.queues
+
+  if is_repeat {
+    @ledger.skip_hop()
+  } else {
+    @ledger.note_sends(message.sent, 1)
+    @ledger.note_start(message.arrival)
+  }
+
+  @begin_handler(edit state, setup, message, message.arrival)
+}
+
+// What `start_first` and `start_hop` both do, once they've told the ledger. Every handler starts by
+// one of those two, whichever way its core is being run.
+inline fn Common.begin_handler(
   edit self,
   edit state: State,
   setup: Setup,

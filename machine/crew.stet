@@ -118,7 +118,9 @@ pub fn Crew.largest_surge(self, setup: Setup) -> Int {
 }
 
 // The most host messages that can arrive in the next window.
-pub fn Crew.host_surge(self) -> Int { @trace.between(@next_event, @next_event + host_lead).size }
+pub fn Crew.host_surge(self) -> Int {
+  @trace.early(@next_event) + @trace.due_before(@next_event + host_lead)
+}
 
 // Runs one window, which ends by `limit`. A group that has all the cores needs none, and runs for a
 // while instead. It also stops once it holds more than `most_messages`.

@@ -151,8 +151,9 @@ pub fn Group.put_starts(edit self, take lists: List<Starts>) {
   @cores.common.starts = Recording(lists)
 }
 
-pub fn Group.prepare(edit self, capacity: Int, keeps_ledger: Bool, from: Cycle) {
-  @cores.common.capacity = capacity
+// Says how its messages are watched in the window that begins at `from`.
+pub fn Group.prepare(edit self, most_messages: Int, keeps_ledger: Bool, from: Cycle) {
+  @cores.common.most_messages = most_messages
   @cores.common.ledger.reset(keeps_ledger, from)
 }
 

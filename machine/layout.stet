@@ -8,7 +8,7 @@ pub const most_groups = 256
 
 // Groups only learn of each other's faults between windows, and hold their mail until then. So a
 // window is no longer than this, even if every delay is.
-const longest_window = 4096
+pub const longest_window = 4096
 
 // Nor are the pending messages counted within a window, and each core may send one in each of its
 // cycles. So on a machine of more than 2,048 cores it's shorter still.

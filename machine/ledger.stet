@@ -3,11 +3,24 @@
 //
 // A busy window has millions of them, so they're totalled by cycle. Only a group with all the cores
 // goes on for longer than the totals do. It may be idle for any time, so the rest are listed.
+//
+// Each send and each start is noted once, and by just one of these:
+//
+//   A message from                     Its send                    Its start
+//   a core that's running by itself    Common.send                 Common.start_first
+//   a cohort in lockstep               send, in lockstep_steps     Common.start_first
+//   the host                           Crew.advance_with_ledger    Common.start_first
+//   a lone handler, as a hop           Common.start_hop            Common.start_hop
 
 import ./calendar { Cycle }
+import ./layout { longest_window }
 
-// No window of several groups is longer.
-const most_totals = 4096
+// So a window of several groups lists nothing, and never has to stop for its ledger to be read.
+const most_totals = longest_window
+
+// A ledger is due to be read after this many listed starts and skipped hops. That keeps its lists
+// short, and finds an excess in a run that would otherwise go on for ever.
+const reading_interval = 2048
 
 // The totals are made this many at a time, so that a short window has few to go through.
 const totals_step = 64
@@ -19,6 +32,7 @@ pub type Ledger {
   // The sends less the starts, in each cycle from the window's first.
   totals: List<Int> = [],
   later: Listing = Listing {},
+  skipped_hops: Size = 0,
 }
   claim @totals.size <= most_totals
   claim every cycle in @later.sends { cycle >= @from + most_totals }
@@ -32,7 +46,10 @@ pub fn Ledger.new(is_open: Bool = false, from: Cycle = 0) -> Ledger { Ledger { i
 // How many entries have to be gone through when it's read.
 pub fn Ledger.size(self) -> Int { @totals.size + @later.sends.size + @later.starts.size }
 
-pub inline fn Ledger.listed_starts(self) -> Size { @later.starts.size }
+// Whether its group should stop, so that it can be read.
+pub inline fn Ledger.is_due(self) -> Bool {
+  @is_open and @later.starts.size + @skipped_hops > reading_interval
+}
 
 // Empties it for the next window.
 pub fn Ledger.reset(edit self, is_open: Bool, from: Cycle) {
@@ -41,23 +58,30 @@ pub fn Ledger.reset(edit self, is_open: Bool, from: Cycle) {
   @totals.clear()
   @later.sends.clear()
   @later.starts.clear()
-  (@is_open, @from) = (is_open, from)
+  (@is_open, @from, @skipped_hops) = (is_open, from, 0)
 }
 
 pub inline fn Ledger.note_sends(edit self, cycle: Cycle, count: Size) {
   claim if @is_open { @has_noted(cycle, count, old self) }
 
-  if @is_open and not @total(cycle, count) { @later.sends.grow_by(count, cycle) }
+  if @is_open and not @try_add_to_total(cycle, count) { @later.sends.grow_by(count, cycle) }
 }
 
 pub inline fn Ledger.note_start(edit self, cycle: Cycle) {
   claim if @is_open { @has_noted(cycle, -1, old self) }
 
-  if @is_open and not @total(cycle, -1) { @later.starts.push(cycle) }
+  if @is_open and not @try_add_to_total(cycle, -1) { @later.starts.push(cycle) }
+}
+
+// Counts a hop that can't be the first to leave too many messages, and so needn't be noted.
+pub inline fn Ledger.skip_hop(edit self) {
+  claim @has_noted(@from, 0, old self)
+
+  if @is_open { @skipped_hops += 1 }
 }
 
 // Adds to a cycle's total, or returns false if it's too late to have one.
-inline fn Ledger.total(edit self, cycle: Cycle, amount: Int) -> Bool {
+inline fn Ledger.try_add_to_total(edit self, cycle: Cycle, amount: Int) -> Bool {
   claim result == (cycle < @from + most_totals)
   claim @has_noted(cycle, if result { amount } else { 0 }, old self)
 

@@ -40,6 +40,19 @@ test "it finds the cycle that counting them one by one does" (
   expect first_excess(sent, started, room) == expected.map(cycle => base + cycle)
 }
 
+test "a ledger is due after enough listed starts and skipped hops, but not for totalled starts" {
+  var ledger = Ledger(is_open: true)
+  for _ in 0..2 * reading_interval { ledger.note_start(most_totals - 1) }
+  for _ in 0..reading_interval / 2 {
+    ledger.note_start(most_totals)
+    ledger.skip_hop()
+  }
+
+  expect not ledger.is_due()
+  ledger.skip_hop()
+  expect ledger.is_due()
+}
+
 test "a ledger that isn't open stays empty" {
   var ledger = Ledger(is_open: true)
   for cycle in [1, most_totals] {
@@ -47,7 +60,9 @@ test "a ledger that isn't open stays empty" {
     ledger.note_start(cycle + 1)
   }
 
+  ledger.skip_hop()
   ledger.reset(is_open: false, from: 0)
+  ledger.skip_hop()
   ledger.note_sends(3, 2)
   ledger.note_start(4)
   expect ledger == Ledger()

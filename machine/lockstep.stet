@@ -185,7 +185,7 @@ pub fn Lockstep.run(
     // Before it stops, the cohorts that are behind catch up with those that went on.
     if cores.common.tally.effort() >= effort
         or cores.common.fault is not none
-        or cores.common.is_full() {
+        or cores.common.needs_counting() {
       last = min(last, now + stride)
     }
   }

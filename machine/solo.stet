@@ -4,7 +4,7 @@
 // handler sends. So it may run until the first of them does.
 
 import ./calendar { Cycle, end_of_time }
-import ./core { Common, Cores, Setup, State, is_sent_by, queues_show_earliest }
+import ./core { Cores, Setup, State, is_sent_by, queues_show_earliest }
 import ./inbox { Message, Priority, context_of, core_of }
 import ./interpreter
 
@@ -77,7 +77,8 @@ pub fn follow(
     queues_show_earliest(cores.common, cores.states[core_of(letter.context)])
   }
 
-  var sent: Message? = none, second: Message? = none, has_hopped = false
+  has_all_cores = cores.states.size == setup.core_count
+  var sent: Message? = none, second: Message? = none, is_repeat = false
   loop {
     invariant cores.is_sound()
       and is_alone(cores, core, priority, until)
@@ -115,15 +116,15 @@ pub fn follow(
     )
     is_done = not state.has_handler[Int(priority)] and cores.common.fault is none
     if not is_done or second is not none or message.arrival >= until { break }
-    if cores.common.ledger.is_open {
-      if cores.common.is_full() { break }
-      note_hop(edit cores.common, message, replace(edit has_hopped, true))
-    }
+    if cores.common.ledger.is_due() { break }
 
     (core, priority, now) =
       (message.receiver - cores.common.first_core, message.priority, message.arrival)
-    cores.common.note_start(edit cores.states[core], setup, message, now)
+    cores.common.start_hop(edit cores.states[core], setup, message, is_repeat)
     interpreter.start(edit frame, setup, message)
+
+    // If no other group can send or start anything, every hop leaves as many pending as the first.
+    is_repeat = has_all_cores
   }
 
   prove cores.is_sound() and cores.has_ended_by(now) and from <= now <= until
@@ -150,17 +151,6 @@ pub fn follow(
   if second is some(message) { send_late(edit cores, core, message, now) }
 
   (core, now)
-}
-
-// Puts a message that starts as soon as it arrives in the ledger. With no other group, every such
-// hop leaves as many pending as the first did. So the rest only count toward the ledger's reading.
-inline fn note_hop(edit common: Common, message: Message, is_repeat: Bool) {
-  if is_repeat and common.outbox_from == end_of_time {
-    common.capacity -= 1
-  } else {
-    common.ledger.note_sends(message.sent, 1)
-    common.ledger.note_start(message.arrival)
-  }
 }
 
 // Sends a message that was kept back, and that doesn't arrive before the cycle `now`.

@@ -60,6 +60,12 @@ pub fn Trace.next_arrival(self) -> Cycle {
   if @handed < @messages.size { @messages[@handed].arrival } else { end_of_time }
 }
 
+// How many of the rest arrive before `until`. There are usually few, so a search would be slower.
+pub fn Trace.due_before(self, until: Cycle) -> Size {
+  rest = @messages[@handed..]
+  rest.find_where(message => message.arrival >= until) else rest.size
+}
+
 // Counts the rest of the messages that arrive before `until` as handed out.
 pub fn Trace.hand_out(edit self, until: Cycle) {
   claim @messages == old @messages and @handed >= old @handed and @next_arrival() >= until

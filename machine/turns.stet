@@ -71,9 +71,9 @@ pub fn Turns.new(edit cores: Cores) -> Turns {
 
 pub fn Turns.is_idle(self) -> Bool { @awake_count == 0 }
 
-// Runs from the cycle `from` until `until`, a fault, the cores are full, or the tally reaches
-// `effort`. Returns the first cycle that's left to run, or an earlier one if the cores have been
-// idle since then.
+// Runs from the cycle `from` until `until`, a fault, the messages need counting, or the tally
+// reaches `effort`. Returns the first cycle that's left to run, or an earlier one if the cores have
+// been idle since then.
 pub fn Turns.run(
   edit self,
   edit cores: Cores,
@@ -93,7 +93,7 @@ pub fn Turns.run(
     proof if @is_idle() { only_blocked_are_due(cores) }
 
     start = if @is_idle() { cores.common.inboxes.next_arrival() } else { clock }
-    if start >= until or cores.common.is_full() { break }
+    if start >= until or cores.common.needs_counting() { break }
 
     prove cores.is_on_time(start)
     clock = window_end(start, turn, until)

@@ -20,9 +20,9 @@ pub type PendingCount = Int where 0 <= it <= 4_000_000_000
 // messages take to send. A window counts once for each group, since more take longer to meet.
 const most_short_windows = 4096
 
-// A group with all the cores has its ledger read after about this many sends, not counting those
-// that are totalled and handled.
-const ledger_length = 2048
+// A group with all the cores has its ledger read once it holds this many more messages than it
+// began the window with, so that a flood doesn't go far past the limit.
+const most_growth = 2048
 
 // The cores have gone past the cycle that left too many messages, and can't go back. The run has to
 // begin again, with this for its `max_cycles`.
@@ -63,7 +63,7 @@ pub fn Watch.advance(edit self, edit team: Crew, setup: Setup, limit: Cycle) fai
     team.advance(setup, until)
     if team.pending > @max_pending { @max_cycles = until }
   } else {
-    most_messages = @max_pending - spare + ledger_length
+    most_messages = team.pending + team.host_surge() + most_growth
     (ledger, fault) = team.advance_with_ledger(setup, limit, most_messages)
     @judge(ledger.first_excess(room), fault, limit)
   }

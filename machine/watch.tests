@@ -15,7 +15,7 @@ test "a group with all the cores keeps its ledger short, even while it follows a
 }
 
 test "host messages that have yet to arrive don't fill a ledger" {
-  messages = List.filled(2 * ledger_length, HostMessage { cycle: 500, core: 0, handler: 0 })
+  messages = List.filled(2 * most_growth, HostMessage { cycle: 500, core: 0, handler: 0 })
   var (team, setup) = crew_of("handler boot / end", Links.uniform(1, 1), input: Input { messages })
   var limits = Watch(400, max_pending: 0, short_windows: 0)
   limits.advance(edit team, setup, limits.max_cycles)
