@@ -3,6 +3,8 @@
 // The messages of one cycle form a chain. The calendar keeps only the newest of each chain, and its
 // caller keeps the link from each message to the one before it.
 
+import ./links { Delay }
+
 // Later than any message can arrive.
 pub const end_of_time = Int.max_value()
 
@@ -16,6 +18,14 @@ pub const no_message: u32 = 0
 const slot_count = 1024
 
 pub type Cycle = Int where it >= 0
+
+// The cycle after the last of `length` that begin at `start`, or `limit` if that's sooner.
+pub fn span_end(start: Cycle, length: Delay, limit: Cycle) -> Cycle {
+  require start < limit
+  claim start < result <= limit and result - start <= length
+
+  min(start + length, limit)
+}
 
 type Bit = Int where 0 <= it < 64
 

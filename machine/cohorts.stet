@@ -101,7 +101,7 @@ pub inline fn Cohorts.add(
   edit cohort = @all[id]
   var count = 0
   while count < contexts.size {
-    cohort.make_room()
+    cohort.reserve_lane()
     (size, before) = (cohort.size, count)
     edit block = cohort.blocks[size / lane_count]
     for lane in Int(size % lane_count)..lane_count {
@@ -201,7 +201,7 @@ pub fn Cohorts.trim(edit self) {
   }
 }
 
-inline fn Cohort.make_room(edit self) {
+inline fn Cohort.reserve_lane(edit self) {
   if @size / lane_count >= @blocks.size { @add_block() }
 }
 
@@ -215,7 +215,7 @@ inline fn Cohort.copy_in(
   live: RegisterSet,
   edit seats: [Seat],
 ) {
-  @make_room()
+  @reserve_lane()
   index = @size
   @size += 1
   edit to = @blocks[index / lane_count]

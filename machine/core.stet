@@ -418,7 +418,7 @@ inline fn Common.begin_handler(
   }
 }
 
-// A core's message to itself may arrive inside the window in which it's sent.
+// A core's message to itself may arrive inside the turn in which it's sent.
 pub inline fn Common.send(edit self, edit sender: State, message: Message) {
   proved require @is_sound() and @owns(sender) and message.sender == sender.id
   proved require message.receiver == message.sender or @can_post(message)

@@ -249,7 +249,7 @@ pub spec fn are_alike(states: [State], before: [State]) -> Bool {
 }
 
 // Whether they've run every cycle before `from`, and been given the messages of a turn from then.
-pub spec fn Cores.is_in_window(self, network: Links, from: Int) -> Bool {
+pub spec fn Cores.is_ready_for_turn(self, network: Links, from: Int) -> Bool {
   @is_sound()
     and @is_on_time(from)
     and @has_ended_by(from)

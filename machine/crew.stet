@@ -7,7 +7,7 @@
 // Between windows, `prepare_window` also drops old starts, frees spare storage and gives the groups
 // the host's messages. No window goes past one of those that they lack.
 
-import ./calendar { Cycle, end_of_time }
+import ./calendar { Cycle, end_of_time, span_end }
 import ./core { Core, Cores, Setup }
 import ./group { Group, Mail, is_blank, is_in_time }
 import ./input { Input }
@@ -18,15 +18,15 @@ import ./memory
 import ./recording { StartCount, Starts }
 import ./report { CoreReport, Fault, Report, ending_of, has_right_ending }
 import ./trace { Trace }
-import ./turns { turn_length, window_end }
+import ./turns { turn_length }
 
 // A host message is handed to its group up to this many cycles early. With fewer, windows would be
 // cut short. With more, it wouldn't fit in a lap of the calendar, and an urgent one would keep
 // cohorts from running ahead for longer.
 const host_lead = 1000
 
-// Room for this many messages isn't worth looking at in every window.
-const trifling_room = 100_000
+// Storage for this many messages isn't worth looking at in every window.
+const trifling_storage = 100_000
 
 pub type Crew {
   pub readonly layout: Layout,
@@ -161,7 +161,7 @@ fn Crew.prepare_window(edit self, setup: Setup, most_messages: Int, keeps_ledger
 
   @limit_starts(setup)
   @admit_host_messages()
-  @limit_room(setup)
+  @free_spare_storage(setup)
 
   // This comes last, since a group that has been compacted is a new one.
   most_each = if @groups.size == 1 { most_messages } else { Int.max_value() }
@@ -218,14 +218,14 @@ fn Crew.keep_latest_starts(edit self, limit: StartCount) {
   }
 }
 
-// Each group keeps room for its own largest backlog, so backlogs that move from group to group
-// would add up. Room is left alone while the whole machine may need it again.
-fn Crew.limit_room(edit self, setup: Setup) {
+// Each group keeps storage for its own largest backlog, so backlogs that move from group to group
+// would add up. Storage is left alone while the whole machine may need it again.
+fn Crew.free_spare_storage(edit self, setup: Setup) {
   proved require @is_between_windows()
   claim @is_between_windows()
 
-  if @groups.size == 1 or @peak_pending * @groups.size < trifling_room { return }
-  if @groups.sum(each => each.room()) <= 2 * @peak_pending { return }
+  if @groups.size == 1 or @peak_pending * @groups.size < trifling_storage { return }
+  if @groups.sum(each => each.storage()) <= 2 * @peak_pending { return }
   for edit each in @groups {
     if each.is_mostly_spare() { each = each.compacted(@layout, setup, @next_event) }
   }
@@ -248,7 +248,7 @@ fn Crew.run_window(edit self, setup: Setup, limit: Cycle) fails Fault {
     @post_mail(min(stop, @groups[0].next_event))
   } else {
     (posted, layout, from) = (@posted[..], @layout, @next_event)
-    until = window_end(from, layout.window, stop)
+    until = span_end(from, layout.window, stop)
     @groups.parallel_each((index, edit each) => {
       invariant every done in 0..index { has_run(@groups[done], layout, done, until) }
 

@@ -46,7 +46,7 @@ test "the starts that are held stay near their limit, with a lone handler or man
   expect report.cores.all(core => core.starts[0].cycle == 105_000 - 21 * 1000 / core_count)
 }
 
-test "a backlog that moves from group to group doesn't leave room in each" {
+test "a backlog that moves from group to group doesn't leave storage in each" {
   // Every 25,000 cycles, all the cores send 2,000 messages to the next of them.
   source = """
     handler boot / set r8, 2000 / more: / send r1, take / sub r8, r8, 1 / bne r8, r0, more
@@ -58,7 +58,7 @@ test "a backlog that moves from group to group doesn't leave room in each" {
   var limits = Watch(300_000, max_pending: 1_000_000)
   while team.next_event < 300_000 {
     limits.advance(edit team, setup, limits.max_cycles)
-    expect team.groups.sum(each => each.room()) <= 3 * 8 * 2001
+    expect team.groups.sum(each => each.storage()) <= 3 * 8 * 2001
   }
 
   expect team.into_report(setup, 300_000, limits.max_pending).handler_counts == [64, 8 * 8 * 2000]

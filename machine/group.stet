@@ -31,15 +31,15 @@ pub spec fn is_in_time(mail: Mail, layout: Layout, cycle: Int) -> Bool {
   }
 }
 
-// All the groups' outboxes together keep room for about this many messages between windows, and so
-// does their mail. Otherwise each list would keep room for the most that it ever held.
-const kept_room = 1 << 17
+// All the groups' outboxes together keep storage for about this many messages between windows, and
+// so does their mail. Otherwise each list would keep enough for the most that it ever held.
+const kept_storage = 1 << 17
 
-// Empties one of `list_count` lists that share that room.
+// Empties one of `list_count` lists that share that storage.
 fn recycle(edit list: List<Message>, list_count: Int) {
   claim list.size == 0
 
-  if list.size * list_count > kept_room { list = [] } else { list.clear() }
+  if list.size * list_count > kept_storage { list = [] } else { list.clear() }
 }
 
 const most_patience = 256
@@ -157,23 +157,23 @@ pub fn Group.prepare(edit self, most_messages: Int, keeps_ledger: Bool, from: Cy
   @cores.common.ledger.reset(keeps_ledger, from)
 }
 
-// How many messages its inboxes have room for.
-pub fn Group.room(self) -> Size { @cores.common.inboxes.peak_size() }
+// How many messages its inboxes have storage for.
+pub fn Group.storage(self) -> Size { @cores.common.inboxes.peak_size() }
 
 // Roughly the bytes that would be copied if these cores were put in other groups.
 pub fn Group.footprint(self) -> Int {
   200 * @cores.states.size
-    + message_footprint * @room()
+    + message_footprint * @storage()
     + @cores.common.memories.packed.size
     + 8 * @cores.common.handler_counts.size
 }
 
 // Whether compacting it would free more than it copied.
 pub fn Group.is_mostly_spare(self) -> Bool {
-  2 * message_footprint * (@room() - @pending()) > @footprint()
+  2 * message_footprint * (@storage() - @pending()) > @footprint()
 }
 
-// The same cores, with room for just the messages that they have.
+// The same cores, with storage for just the messages that they have.
 pub fn Group.compacted(take self, layout: Layout, setup: Setup, now: Cycle) -> Group {
   proved require @fits(layout, @index) and @waits_for(now)
   claim result.fits(layout, old @index) and result.waits_for(now) and is_blank(result.mail())
@@ -286,7 +286,7 @@ fn Group.choose_engine(edit self, setup: Setup) {
   } else if @engine is :lockstep(_) {
     @patience = min(2 * @patience, most_patience)
     @change_engine(setup)
-  } else if tally.is_crowded() {
+  } else if tally.fills_vectors() {
     @change_engine(setup)
   }
 }

@@ -194,7 +194,7 @@ type Registers = [u32; register_count]
 // The instruction's `x`.
 inline fn value(registers: Registers, step: Instruction) -> u32 { registers[step.c] +% step.number }
 
-// Runs an instruction that needs more room in memory, or notes its fault and returns false.
+// Runs an instruction that needs more storage for memory, or notes its fault and returns false.
 fn run_unusual(
   edit common: Common,
   state: State,

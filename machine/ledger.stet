@@ -131,56 +131,58 @@ spec fn Listing.growth_by(self, cycle: Int) -> Int {
 
 spec fn count_by(cycles: [Cycle], last: Int) -> Int { cycles.count(cycle => cycle <= last) }
 
-// The window's first cycle by whose end the sends outnumber the starts by more than `room`.
-pub fn Ledger.first_excess(take self, room: Int) -> Cycle? {
-  claim if result is some(cycle) { cycle >= old @from and (old self).growth_by(cycle) > room }
+// The window's first cycle by whose end the sends outnumber the starts by more than `headroom`.
+pub fn Ledger.first_excess(take self, headroom: Int) -> Cycle? {
+  claim if result is some(cycle) {
+    cycle >= old @from and (old self).growth_by(cycle) > headroom
+  }
 
   // No earlier cycle has too many, even for a moment. Before the first send the count only falls.
   claim every cycle: Cycle {
     cycle < old @from
       or (result is some(first) and first <= cycle)
-      or (old self).growth_by(cycle) <= room
+      or (old self).growth_by(cycle) <= headroom
       or (old @totals.size == 0 and count_by(old @later.sends, cycle) == 0)
   }
 
   var growth = 0
   for offset, amount in @totals {
-    invariant growth == @totals[..offset].sum() and (offset == 0 or growth <= room)
+    invariant growth == @totals[..offset].sum() and (offset == 0 or growth <= headroom)
 
     growth += amount
-    if growth > room { return @from + offset }
+    if growth > headroom { return @from + offset }
   }
 
-  (take @later).first_excess(room - growth)
+  (take @later).first_excess(headroom - growth)
 }
 
-// The first cycle with a send by whose end the sends outnumber the starts by more than `room`.
-fn Listing.first_excess(take self, room: Int) -> Cycle? {
+// The first cycle with a send by whose end the sends outnumber the starts by more than `headroom`.
+fn Listing.first_excess(take self, headroom: Int) -> Cycle? {
   claim if result is some(cycle) {
-    (old @sends).has(cycle) and (old self).growth_by(cycle) > room
+    (old @sends).has(cycle) and (old self).growth_by(cycle) > headroom
   }
 
   // No earlier cycle has too many, even for a moment. Before the first send the count only falls.
   claim every cycle: Cycle {
     (result is some(first) and first <= cycle)
-      or (old self).growth_by(cycle) <= room
+      or (old self).growth_by(cycle) <= headroom
       or count_by(old @sends, cycle) == 0
   }
 
-  if @sends.size <= room { return none }
+  if @sends.size <= headroom { return none }
 
   @sends.sort()
   @starts.sort()
   proof counts_in_order(old @sends, @sends)
   proof counts_in_order(old @starts, @starts)
 
-  // Once the room is used up, each send needs one more start, in its own cycle or before.
-  for index in max(room, 0)..@sends.size {
-    invariant every done in max(room, 0)..index {
-      done - room < @starts.size and @starts[done - room] <= @sends[done]
+  // Once the headroom is used up, each send needs one more start, in its own cycle or before.
+  for index in max(headroom, 0)..@sends.size {
+    invariant every done in max(headroom, 0)..index {
+      done - headroom < @starts.size and @starts[done - headroom] <= @sends[done]
     }
 
-    needed = index - room
+    needed = index - headroom
     if needed >= @starts.size or @starts[needed] > @sends[index] { return @sends[index] }
   }
 

@@ -1,8 +1,8 @@
-fn first_excess(sends: [Cycle], starts: [Cycle], room: Int) -> Cycle? {
+fn first_excess(sends: [Cycle], starts: [Cycle], headroom: Int) -> Cycle? {
   var ledger = Ledger(is_open: true)
   for cycle in sends { ledger.note_sends(cycle, 1) }
   for cycle in starts { ledger.note_start(cycle) }
-  ledger.first_excess(room)
+  ledger.first_excess(headroom)
 }
 
 test first_excess {
@@ -27,17 +27,17 @@ type Early = Int where 0 <= it < 12
 test "it finds the cycle that counting them one by one does" (
   sends: List<Early>,
   starts: List<Early>,
-  room: Early,
+  headroom: Early,
 ) {
   expected = List.filled_by(12, cycle => cycle).find_where(cycle => {
-    sends.count(sent => sent <= cycle) - starts.count(started => started <= cycle) > room
+    sends.count(sent => sent <= cycle) - starts.count(started => started <= cycle) > headroom
   })
 
   // All, some or none of the cycles have totals.
   base = each(0, totals_step - 6, most_totals - 6, most_totals)
   (sent, started) =
     (sends.map(cycle => Cycle(base + cycle)), starts.map(cycle => Cycle(base + cycle)))
-  expect first_excess(sent, started, room) == expected.map(cycle => base + cycle)
+  expect first_excess(sent, started, headroom) == expected.map(cycle => base + cycle)
 }
 
 test "a ledger is due after enough listed starts and skipped hops, but not for totalled starts" {

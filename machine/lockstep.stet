@@ -4,7 +4,7 @@
 part lockstep_dispatch, lockstep_steps
 
 import ./block { Block, compare, compute, lane_count }
-import ./calendar { Cycle, end_of_time }
+import ./calendar { Cycle, end_of_time, span_end }
 import ./cohorts { Cohorts, longest_wait }
 import ./core {
   Cores, Frame, Setup, Common, State, are_alike, compose, only_blocked_are_due,
@@ -15,7 +15,6 @@ import ./instruction { Instruction }
 import ./links { Links }
 import ./liveness { each_register }
 import ./program { Program }
-import ./turns { window_end }
 
 pub type Lockstep {
   // Every handler that's running. One that has been interrupted is in its context's frame.
@@ -175,8 +174,8 @@ pub fn Lockstep.run(
     if @ready_count > 0 { @dispatch(edit cores, setup, now) }
     proof only_blocked_are_due(cores)
 
-    // A cohort may go on through a window, unless one of its handlers might be interrupted in it.
-    horizon = window_end(now, if cores.common.last_urgent_arrival > now { 1 } else { stride }, last)
+    // A cohort may run a whole stride ahead, unless one of its handlers might be interrupted in it.
+    horizon = span_end(now, if cores.common.last_urgent_arrival > now { 1 } else { stride }, last)
     @run_cohorts(edit cores, setup, now, horizon)
     clock = now + 1
     cores.common.tally.cycles += 1

@@ -104,7 +104,7 @@ inline fn Lockstep.run_cohort(
       return @part_ways(id, position, taken, step.number, now + 1)
     }
 
-    // A core may have sent an urgent message to itself, which can arrive inside the window.
+    // A core may have sent an urgent message to itself, which can arrive before the horizon.
     (position, now) = (next, now + 1)
     if now == horizon or @is_meeting_place[position] or step.operation == :send_urgent { break }
   }

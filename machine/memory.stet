@@ -83,8 +83,8 @@ pub inline fn Memories.store(edit self, core: u16, address: u32, width: Size, va
   @try_store(core, address, width, value) or @store_further(core, address, width, value)
 }
 
-// These two call nothing. They also give up if there's no room for the bytes yet, or if only some
-// of them are packed.
+// These two call nothing. They also give up if there's no storage for the bytes yet, or if only
+// some of them are packed.
 pub inline fn Memories.try_load(self, core: u16, address: u32, width: Size) -> u32? {
   if address + width <= @reach {
     return load_at(@packed, Int(core) * @stride + address, width)
@@ -125,7 +125,7 @@ pub inline fn store_at(edit bytes: [u8], at: Int, width: Size, value: u32) {
 
 fn Memories.load_further(edit self, core: Size, address: Size, width: Size) -> u32? {
   if address + width > @size { return none }
-  @make_room(core, address, width)
+  @reserve(core, address, width)
   var bytes = [u8(0); 4]
   for offset in 0..width { bytes[offset] = @byte(core, address + offset) }
   bytes.load_le32(0)
@@ -133,7 +133,7 @@ fn Memories.load_further(edit self, core: Size, address: Size, width: Size) -> u
 
 fn Memories.store_further(edit self, core: Size, address: Size, width: Size, value: u32) -> Bool {
   if address + width > @size { return false }
-  @make_room(core, address, width)
+  @reserve(core, address, width)
   for offset in 0..width { @byte(core, address + offset) = value.le_bytes()[offset] }
   true
 }
@@ -142,7 +142,7 @@ fn Memories.byte(self, core: Size, address: Size) -> edit u8 {
   if address < most_packed { @packed[core * @stride + address] } else { @whole[core][address] }
 }
 
-inline fn Memories.make_room(edit self, core: Size, address: Size, width: Size) {
+inline fn Memories.reserve(edit self, core: Size, address: Size, width: Size) {
   end = address + width
   if address < most_packed and @reach < most_packed { @spread(min(end, most_packed)) }
   if end > most_packed and @whole[core].is_empty() { @whole[core] = pad([], @size) }

@@ -97,7 +97,7 @@ pub fn keep_latest(edit lists: [Starts], limit: StartCount) {
     tied = min(ties, count_before(list, cycle + 1) - older)
     ties -= tied
 
-    // A new list gives up the old one's room, which this core may never need again.
+    // A new list gives up the old one's storage, which this core may never need again.
     if older + tied > 0 { list = copy list[older + tied..] }
   }
 }

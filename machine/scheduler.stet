@@ -70,25 +70,24 @@ fn run_for(edit team: Crew, edit limits: Watch, setup: Setup, effort: Int) -> Wo
     team.is_sound(setup.delays.links) and team.has_stopped_by(limits.max_cycles)
   }
 
-  start = team.next_event
   var work = Workload {}, meetings = 0
   while team.next_event < limits.max_cycles
       and max(work.effort + work.crowding, meetings) < effort {
     // Without this, the proof needs a long search.
     invariant team.is_sound(setup.delays.links) and team.has_stopped_by(limits.max_cycles)
 
+    from = team.next_event
     limits.advance(edit team, setup, limits.max_cycles)
     meetings += meeting_effort(team.groups.size)
-    var crowding = 0
+    var window = Workload { elapsed_cycles: team.next_event - from }
     for edit group in team.groups {
-      crowding = max(crowding, group.workload.crowding)
-      work.add(replace(edit group.workload, Workload {}))
+      window.add_alongside(replace(edit group.workload, Workload {}))
     }
 
-    work.crowding += crowding
+    work.add(window)
   }
 
-  Workload { ..work, elapsed_cycles: team.next_event - start }
+  work
 }
 
 fn regrouping_effort(team: Crew) -> Int { 100_000 + team.groups.sum(group => group.footprint()) }

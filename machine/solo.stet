@@ -46,7 +46,7 @@ pub fn follow(
   from: Cycle,
   until: Cycle,
 ) -> (u16, Cycle) {
-  proved require cores.is_in_window(setup.delays.links, from)
+  proved require cores.is_ready_for_turn(setup.delays.links, from)
   proved require from < cores.common.today() <= until <= cores.common.outbox_from
     and until < end_of_time
   proved require first < cores.states.size and has_only(cores.states[first], first_priority)
@@ -56,7 +56,7 @@ pub fn follow(
   }
 
   // It stops before `until`, and before any message that it leaves behind could have started.
-  claim from <= result.1 <= until and cores.is_in_window(setup.delays.links, result.1)
+  claim from <= result.1 <= until and cores.is_ready_for_turn(setup.delays.links, result.1)
   claim cores.common.today() == max(result.1, (old cores).common.today())
   claim result.0 < cores.states.size == old cores.states.size
   claim every index, state in cores.states {

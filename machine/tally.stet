@@ -4,6 +4,8 @@
 // Effort is an estimate in nanoseconds, from timing bench/. The clock isn't read, so that the
 // package needs no permissions.
 
+import ./block { lane_count }
+
 // What a message takes, from being filed to the start of its handler.
 const message_effort = 40
 
@@ -32,7 +34,7 @@ pub inline fn Tally.divisible_effort(self) -> Int {
 }
 
 // Whether cores that took turns were busy enough to fill a vector.
-pub fn Tally.is_crowded(self) -> Bool { @turn_instructions >= 16 * @cycles }
+pub fn Tally.fills_vectors(self) -> Bool { @turn_instructions >= lane_count * @cycles }
 
 // Whether cores in lockstep were faster than they'd have been in turns of this many cycles.
 pub fn Tally.beats_turns(self, turn: Int) -> Bool {
@@ -71,10 +73,21 @@ pub data Workload {
   crowding: Int = 0,
 }
 
-// Adds what one group did, apart from its crowding, which overlaps that of the others.
-pub fn Workload.add(edit self, more: Workload) {
-  @effort += more.effort
-  @busy_cycles += more.busy_cycles
+// Adds what was done after this.
+pub fn Workload.add(edit self, later: Workload) {
+  @effort += later.effort
+  @busy_cycles += later.busy_cycles
+  @elapsed_cycles += later.elapsed_cycles
+  @crowding += later.crowding
+}
+
+// Adds what another group did in the same cycles. Its crowding overlaps this one's, since they're
+// on different threads.
+pub fn Workload.add_alongside(edit self, other: Workload) {
+  @effort += other.effort
+  @busy_cycles += other.busy_cycles
+  @elapsed_cycles = max(@elapsed_cycles, other.elapsed_cycles)
+  @crowding = max(@crowding, other.crowding)
 }
 
 // Whether a window of this work would keep this many threads busy for longer than they take to

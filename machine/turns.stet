@@ -1,7 +1,7 @@
-// Advances a group's cores one after another, each through the same window of cycles. This suits a
-// machine whose busy cores are few, or are all at different instructions.
+// Advances a group's cores one after another, each taking a turn of the same few cycles. This suits
+// a machine whose busy cores are few, or are all at different instructions.
 
-import ./calendar { Cycle, end_of_time }
+import ./calendar { Cycle, end_of_time, span_end }
 import ./core { Cores, Frame, Setup, Common, State, only_blocked_are_due, queues_show_earliest }
 import ./inbox { Priority, context_of, core_of }
 import ./interpreter
@@ -26,14 +26,6 @@ pub fn turn_length(setup: Setup) -> Delay {
   claim result <= setup.delays.links.shortest_delay
 
   min(setup.delays.links.shortest_delay, longest_turn)
-}
-
-// The cycle after the last one of the window that begins at `start`.
-pub fn window_end(start: Cycle, shortest_delay: Delay, limit: Cycle) -> Cycle {
-  require start < limit
-  claim start < result <= limit and result - start <= shortest_delay
-
-  min(start + shortest_delay, limit)
 }
 
 pub type Turns {
@@ -96,9 +88,9 @@ pub fn Turns.run(
     if start >= until or cores.common.needs_counting() { break }
 
     prove cores.is_on_time(start)
-    clock = window_end(start, turn, until)
+    clock = span_end(start, turn, until)
     if cores.common.inboxes.size > few_messages * cores.states.size {
-      clock = @deliver_until_crowded(edit cores, start, clock)
+      clock = @deliver_until_many_ties(edit cores, start, clock)
     } else {
       @deliver(edit cores, clock)
     }
@@ -131,8 +123,8 @@ inline fn Turns.deliver(edit self, edit cores: Cores, until: Cycle) {
   @awake_count = count
 }
 
-// Delivers a cycle at a time, and returns where the turn ends.
-fn Turns.deliver_until_crowded(edit self, edit cores: Cores, from: Cycle, until: Cycle) -> Cycle {
+// Delivers a cycle at a time, until there have been too many ties. Returns where the turn ends.
+fn Turns.deliver_until_many_ties(edit self, edit cores: Cores, from: Cycle, until: Cycle) -> Cycle {
   proved require cores.is_sound() and @lists(cores.states) and cores.common.today() <= from < until
   claim cores.is_sound() and @lists(cores.states) and cores.common.today() == result
   claim cores.has_handlers_of(old cores) and from < result <= until
@@ -155,12 +147,12 @@ inline fn Turns.try_solo(
   from: Cycle,
   until: Cycle,
 ) -> Cycle {
-  proved require cores.is_in_window(setup.delays.links, from)
+  proved require cores.is_ready_for_turn(setup.delays.links, from)
     and @lists(cores.states)
     and @awake_count == 1
   proved require from < cores.common.today() <= until <= cores.common.outbox_from
     and until < end_of_time
-  claim cores.is_in_window(setup.delays.links, result)
+  claim cores.is_ready_for_turn(setup.delays.links, result)
     and @lists(cores.states)
     and from <= result <= until
   claim cores.common.today() == max(result, (old cores).common.today())
@@ -179,7 +171,7 @@ inline fn Turns.try_solo(
 // Runs the cycles in `from..until`, which are too few for a message to pass between two cores.
 inline fn Turns.advance(edit self, edit cores: Cores, setup: Setup, from: Cycle, until: Cycle) {
   require until <= cores.common.inboxes.calendar.today
-  proved require cores.is_in_window(setup.delays.links, from) and @lists(cores.states)
+  proved require cores.is_ready_for_turn(setup.delays.links, from) and @lists(cores.states)
   proved require until == cores.common.today() < end_of_time
   claim cores.is_at(until) and @lists(cores.states)
 

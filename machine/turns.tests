@@ -8,14 +8,14 @@ import ./trace { Trace }
 
 // Runs core 1 of 2 by itself, with 16 bytes of memory and delays of 3 cycles. Returns the core's
 // report, and what it sent to others.
-fn run_alone(source: Str, window: Int = 100) -> (CoreReport, List<Message>) {
+fn run_alone(source: Str, turn: Int = 100) -> (CoreReport, List<Message>) {
   links = Links.uniform(2, 3)
   setup = Setup(program_of("handler boot / {source}"), links, 16, true)
   var cores = Cores(1, [Core(1, setup.program)], setup, 0), turns = Turns(edit cores)
   cores.common.outbox_from = 0
-  for count in 0..100 / window {
-    turns.deliver(edit cores, (count + 1) * window)
-    turns.advance(edit cores, setup, count * window, (count + 1) * window)
+  for count in 0..100 / turn {
+    turns.deliver(edit cores, (count + 1) * turn)
+    turns.advance(edit cores, setup, count * turn, (count + 1) * turn)
   }
 
   if cores.common.fault is some(fault) { fail fault }
@@ -108,7 +108,7 @@ test "an urgent handler interrupts a normal one, which then goes on with its own
     handler alarm / store r5, 4 / store r7, 8 / set r1, 99 / end
     """
 
-  (result, _) = run_alone(source, window: each(1, 2, 5, 100))
+  (result, _) = run_alone(source, turn: each(1, 2, 5, 100))
   expect result.starts.map(start => (start.cycle, start.handler)) == [(0, 0), (5, 1)]
   expect [0, 4, 8].map(address => result.memory.load_le32(address)) == [5, 1, 0]
   expect (result.normal_cycles, result.urgent_cycles) == (15, 4)
@@ -128,7 +128,7 @@ test "only an urgent message interrupts, and only a normal handler" {
     handler quick / end
     """
 
-  (result, _) = run_alone(source, window: each(1, 2, 5, 100))
+  (result, _) = run_alone(source, turn: each(1, 2, 5, 100))
   expect result.starts.map(start => (start.cycle, start.priority))
     == [(0, :normal), (5, :urgent), (8, :urgent), (11, :normal)]
 }
@@ -162,7 +162,7 @@ test "a turn ends with the cycle that brings too many ties" {
   })
 
   for message in Trace(messages, 40).messages { cores.common.receive(message) }
-  expect turns.deliver_until_crowded(edit cores, 0, 100) == ends[0]
+  expect turns.deliver_until_many_ties(edit cores, 0, 100) == ends[0]
   turns.advance(edit cores, setup, 0, ends[0])
-  expect turns.deliver_until_crowded(edit cores, ends[0], 200) == ends[1]
+  expect turns.deliver_until_many_ties(edit cores, ends[0], 200) == ends[1]
 }

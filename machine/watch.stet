@@ -51,21 +51,22 @@ pub fn Watch.advance(edit self, edit team: Crew, setup: Setup, limit: Cycle) fai
     team.is_sound(setup.delays.links) and team.has_stopped_by(@max_cycles)
   }
 
-  room = @max_pending - team.pending
-  if room < 0 and team.next_event > 0 { panic("a run went on with too many messages") }
+  // The headroom is how many more messages may be pending.
+  headroom = @max_pending - team.pending
+  if headroom < 0 and team.next_event > 0 { panic("a run went on with too many messages") }
 
-  (spare, surge) = (room - team.host_surge(), team.largest_surge(setup))
-  if spare >= surge {
+  (left_for_cores, surge) = (headroom - team.host_surge(), team.largest_surge(setup))
+  if left_for_cores >= surge {
     team.advance(setup, limit, most_messages: @max_pending - surge)
   } else if @short_windows_left >= team.groups.size {
     @short_windows_left -= team.groups.size
-    until = min(team.next_event + cycles_to_pass(spare, setup.core_count), limit)
+    until = min(team.next_event + cycles_to_pass(left_for_cores, setup.core_count), limit)
     team.advance(setup, until)
     if team.pending > @max_pending { @max_cycles = until }
   } else {
     most_messages = team.pending + team.host_surge() + most_growth
     (ledger, fault) = team.advance_with_ledger(setup, limit, most_messages)
-    @judge(ledger.first_excess(room), fault, limit)
+    @judge(ledger.first_excess(headroom), fault, limit)
   }
 }
 
@@ -85,14 +86,15 @@ fn Watch.judge(edit self, excess: Cycle?, fault: Fault?, limit: CycleCount) fail
   @max_cycles = limit
 }
 
-// The fewest cycles in which these cores could send more than `room` messages. The messages that
-// start them and the host's can make that negative, and those aren't judged until a cycle has run.
-fn cycles_to_pass(room: Int, core_count: Int) -> Int {
+// The fewest cycles in which these cores could send more than `headroom` messages. The messages
+// that start them and the host's can make that negative, and those aren't judged until a cycle has
+// run.
+fn cycles_to_pass(headroom: Int, core_count: Int) -> Int {
   require core_count >= 1
-  claim result >= 1 and result * core_count > room
+  claim result >= 1 and result * core_count > headroom
 
   // Even if they all send in every cycle, they can't pass it before the last of them.
-  claim result == 1 or (result - 1) * core_count <= room
+  claim result == 1 or (result - 1) * core_count <= headroom
 
-  if room < 0 { 1 } else { room / core_count + 1 }
+  if headroom < 0 { 1 } else { headroom / core_count + 1 }
 }
