@@ -317,8 +317,7 @@ pub inline fn Cores.deliver_next(edit self, edit hand: u32, until: Cycle) -> (Co
   if hand == no_message {
     hand = inboxes.next_chain(until)
     if hand == no_message {
-      inboxes.settle_ties()
-      inboxes.tidy()
+      inboxes.end_delivery()
       return none
     }
   }

@@ -44,7 +44,13 @@ fn recycle(edit list: List<Message>, list_count: Int) {
 
 const most_patience = 256
 
-// What each message adds to a group's footprint.
+// Changing engines goes through every core and every instruction, and moving a core is about 20 of
+// effort. A stint has ten times that for each, so changes take a small part of a run.
+const stint_effort = 200
+
+// What each core and each message adds to a group's footprint, in bytes. A core's is about that of
+// its state and its two frames.
+const core_footprint = 200
 const message_footprint = 40
 
 type Engine = turns(Turns) | lockstep(Lockstep)
@@ -162,7 +168,7 @@ pub fn Group.storage(self) -> Size { @cores.common.inboxes.peak_size() }
 
 // Roughly the bytes that would be copied if these cores were put in other groups.
 pub fn Group.footprint(self) -> Int {
-  200 * @cores.states.size
+  core_footprint * @cores.states.size
     + message_footprint * @storage()
     + @cores.common.memories.packed.size
     + 8 * @cores.common.handler_counts.size
@@ -259,7 +265,7 @@ fn Group.run_stint(edit self, setup: Setup, until: Cycle) {
   claim @has_stopped_by(min(until, @next_event)) and @clock >= old @clock
 
   patience = if @engine is :turns(_) { @patience } else { 1 }
-  effort = 200 * patience * (@cores.states.size + setup.program.code.size)
+  effort = stint_effort * patience * (@cores.states.size + setup.program.code.size)
   before = @cores.common.tally
   @clock = match edit @engine {
     :turns(turns) => turns.run(edit @cores, setup, @clock, until, effort)

@@ -78,6 +78,14 @@ const most_moves = 32
 // This many messages stay in the host's caches, wherever in the inboxes they are.
 const most_cached = 1 << 14
 
+// A backlog has gone once less than one message in this many is left. Those keep their numbers, so
+// they mustn't be enough to scatter the next backlog.
+const backlog_per_leftover = 16
+
+// Sorting the unused numbers visits every number. So that it's paid for, it's only done after a
+// backlog that had more than one message for each this many.
+const most_visits_per_message = 8
+
 pub type Inboxes {
   pub readonly calendar: Calendar,
   // How many messages are filed or queued.
@@ -247,7 +255,7 @@ pub inline fn Inboxes.label(self, id: u32) -> (Context, u32) {
   (@links[id].previous, @links[id].next)
 }
 
-// Queues the message in hand. A delivery has to end with `settle_ties`.
+// Queues the message in hand. A delivery has to end with `end_delivery`.
 pub inline fn Inboxes.deliver(
   edit self,
   edit queue: Queue,
@@ -274,22 +282,25 @@ pub spec fn Inboxes.is_followed_by(self, id: u32, next: u32) -> Bool {
   id < @links.size and @links[id].next == next
 }
 
-pub inline fn Inboxes.settle_ties(edit self) {
+// Sorts the ties that the delivery left, and the unused numbers if a large backlog has just gone.
+pub inline fn Inboxes.end_delivery(edit self) {
   proved require @is_delivering(@calendar.today)
   claim @is_sound()
 
   if @unsorted.size > 0 { @sort_ties() }
+  @sort_unused_after_backlog()
 }
 
 // Numbers are used again in the order that their messages were taken, so each large backlog would
 // be more scattered through the host's memory than the last. This sorts them once one has gone.
-pub inline fn Inboxes.tidy(edit self) {
+inline fn Inboxes.sort_unused_after_backlog(edit self) {
   proved require @is_sound()
   claim @is_sound()
 
   if not @is_large() { return }
   @recent_peak = max(@recent_peak, @size)
-  if @size < @recent_peak / 16 and @recent_peak > @links.size / 8 { @sort_unused() }
+  has_gone = @size < @recent_peak / backlog_per_leftover
+  if has_gone and @recent_peak > @links.size / most_visits_per_message { @sort_unused() }
 }
 
 fn Inboxes.sort_unused(edit self) {

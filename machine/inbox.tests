@@ -26,8 +26,7 @@ fn Post.deliver(edit self, until: Cycle) {
     }
   }
 
-  inboxes.settle_ties()
-  inboxes.tidy()
+  inboxes.end_delivery()
 }
 
 fn Post.take_first(edit self, core: u16, priority: Priority) -> Message? {

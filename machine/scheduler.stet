@@ -14,6 +14,10 @@ import ./watch { CycleCount, Overrun, PendingCount, Watch }
 // However a program's work varies, regrouping soon takes no more than one part in this many.
 const most_patience = 32
 
+// Regrouping is allowed this much effort even if there's little to copy, so that a small machine's
+// layout isn't judged again after every window.
+const least_regrouping_effort = 100_000
+
 pub fn run(
   setup: Setup,
   input: Input,
@@ -90,7 +94,9 @@ fn run_for(edit team: Crew, edit limits: Watch, setup: Setup, effort: Int) -> Wo
   work
 }
 
-fn regrouping_effort(team: Crew) -> Int { 100_000 + team.groups.sum(group => group.footprint()) }
+fn regrouping_effort(team: Crew) -> Int {
+  least_regrouping_effort + team.groups.sum(group => group.footprint())
+}
 
 // `known` keeps the layouts that have been worked out, since each takes a pass over the delays.
 fn best_layout(edit known: Map<Int, Layout>, setup: Setup, work: Workload, most: Size) -> Layout {

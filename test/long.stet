@@ -72,7 +72,7 @@ fn main() -> u8 {
     verdicts.push(agrees_at_peak("slow replay", replay.with_long_delays(seed), 8000, seed))
   }
 
-  // These have backlogs that are large enough to be tidied after.
+  // These have backlogs that are large enough for the unused numbers to be sorted afterward.
   for seed in 0..4 {
     verdicts.push(agrees("gather", Experiment.gather(seed, 40, stream: 500), 500_000, seed))
   }
