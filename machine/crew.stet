@@ -39,6 +39,8 @@ pub type Crew {
   // How many messages have been sent, start a core or have come from the host, and haven't had
   // their handlers started.
   pub readonly pending: Int = 0,
+  // The most host messages that can arrive in the next window.
+  pub readonly host_surge: Int = 0,
   // The most messages that have been pending between two windows.
   peak_pending: Int = 0,
 }
@@ -107,7 +109,7 @@ fn Crew.of(
   groups.reverse()
   posted = List.filled(layout.group_count, group.empty_mail(layout))
   var team = Crew { layout, groups, posted, trace, next_event: now }
-  team.count_pending()
+  team.count_messages()
   team
 }
 
@@ -115,11 +117,6 @@ fn Crew.of(
 // the cores can stop after any turn, and others have to finish their window.
 pub fn Crew.largest_surge(self, setup: Setup) -> Int {
   Int(setup.core_count) * if @groups.size == 1 { turn_length(setup) } else { @layout.window }
-}
-
-// The most host messages that can arrive in the next window.
-pub fn Crew.host_surge(self) -> Int {
-  @trace.early(@next_event) + @trace.due_before(@next_event + host_lead)
 }
 
 // Runs one window, which ends by `limit`. A group that has all the cores needs none, and runs for a
@@ -300,12 +297,14 @@ fn Crew.post_mail(edit self, _until: Cycle) fails Fault {
   }
 
   if first_fault is some(fault) { fail fault }
-  @count_pending()
+  @count_messages()
 }
 
-fn Crew.count_pending(edit self) {
+fn Crew.count_messages(edit self) {
   in_the_mail = @posted.sum(mail => mail.sum(list => list.size))
-  @pending = @groups.sum(each => each.pending()) + in_the_mail - @trace.early(@next_event)
+  early = @trace.early(@next_event)
+  @pending = @groups.sum(each => each.pending()) + in_the_mail - early
+  @host_surge = early + @trace.due_within(host_lead, @next_event)
   @peak_pending = max(@peak_pending, @pending)
 }
 

@@ -21,9 +21,10 @@ test "a long window stops at a host message that its group hasn't been handed" {
     [host_lead - 1, host_lead + 500].map(cycle => HostMessage { cycle, core: 1, handler: 0 })
   var (team, setup) =
     crew_of("handler boot / jump boot", Links.uniform(2, 4000), 2, Input { messages })
-  expect (team.pending, team.host_surge()) == (2, 1)
+  expect (team.pending, team.host_surge) == (2, 1)
   team.advance(setup, 10_000)
-  expect (team.next_event, team.pending, team.trace.handed) == (host_lead + 500, 1, 1)
+  expect (team.next_event, team.pending, team.trace.early(team.next_event))
+    == (host_lead + 500, 1, 0)
   report = team.into_report(setup, host_lead + 500, max_pending: 1_000_000)
   expect report.busy_cycles() == 2 * (host_lead + 500)
 }

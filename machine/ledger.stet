@@ -15,7 +15,7 @@
 import ./calendar { Cycle }
 import ./layout { longest_window }
 
-// So a window of several groups lists nothing, and never has to stop for its ledger to be read.
+// The totals cover any window of several groups, which can't stop early for a ledger to be read.
 const most_totals = longest_window
 
 // A ledger is due to be read after this many listed starts and skipped hops. That keeps its lists

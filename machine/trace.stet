@@ -60,10 +60,11 @@ pub fn Trace.next_arrival(self) -> Cycle {
   if @handed < @messages.size { @messages[@handed].arrival } else { end_of_time }
 }
 
-// How many of the rest arrive before `until`. There are usually few, so a search would be slower.
-pub fn Trace.due_before(self, until: Cycle) -> Size {
+// How many of the rest arrive within this many cycles of `now`. There are usually few, so a binary
+// search would be slower.
+pub fn Trace.due_within(self, cycles: Int, now: Cycle) -> Size {
   rest = @messages[@handed..]
-  rest.find_where(message => message.arrival >= until) else rest.size
+  rest.find_where(message => message.arrival - now >= cycles) else rest.size
 }
 
 // Counts the rest of the messages that arrive before `until` as handed out.

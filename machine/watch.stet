@@ -55,7 +55,7 @@ pub fn Watch.advance(edit self, edit team: Crew, setup: Setup, limit: Cycle) fai
   headroom = @max_pending - team.pending
   if headroom < 0 and team.next_event > 0 { panic("a run went on with too many messages") }
 
-  (left_for_cores, surge) = (headroom - team.host_surge(), team.largest_surge(setup))
+  (left_for_cores, surge) = (headroom - team.host_surge, team.largest_surge(setup))
   if left_for_cores >= surge {
     team.advance(setup, limit, most_messages: @max_pending - surge)
   } else if @short_windows_left >= team.groups.size {
@@ -64,7 +64,7 @@ pub fn Watch.advance(edit self, edit team: Crew, setup: Setup, limit: Cycle) fai
     team.advance(setup, until)
     if team.pending > @max_pending { @max_cycles = until }
   } else {
-    most_messages = team.pending + team.host_surge() + most_growth
+    most_messages = team.pending + team.host_surge + most_growth
     (ledger, fault) = team.advance_with_ledger(setup, limit, most_messages)
     @judge(ledger.first_excess(headroom), fault, limit)
   }

@@ -30,7 +30,7 @@ pub fn run_restlessly(
   var limits =
     Watch(max_cycles, experiment.max_pending, short_windows: [0, 5, 1 << 40][rng.below(3)])
   while team.next_event < limits.max_cycles {
-    invariant team.is_sound(setup.delays.links)
+    invariant team.is_sound(setup.delays.links) and team.has_stopped_by(limits.max_cycles)
 
     now = team.next_event
     if now > 0 and rng.below(10) == 0 {
