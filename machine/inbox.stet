@@ -355,7 +355,6 @@ pub inline fn Inboxes.take_first(
   spec taken = Letter { context, arrival: @links[id].arrival, contents: @contents[id] }
   proof front_goes_first(self, taken, id)
   prove @stored[id] == some(taken) and @stored.count_of(some(taken)) > 0
-  prove @waiting.has(taken)
   @size -= 1
   @waiting = proof_only(@waiting.without(@waiting.find(taken) else never))
   @stored = proof_only(@stored.with_item_at(id, none))

@@ -67,6 +67,7 @@ pub inline fn run(
     // This loop calls nothing, so that its variables stay in the host's registers.
     edit memories = common.memories
     while now < stop {
+      // Only a `break` leaves this loop with any other pause.
       invariant from <= now <= stop and pause == :out_of_time
 
       step = code[position]

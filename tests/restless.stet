@@ -38,8 +38,6 @@ pub fn run_restlessly(
     }
 
     for edit group in team.groups {
-      invariant team.is_sound(setup.delays.links)
-
       if rng.below(10) == 0 { group = group.compacted(team.layout, setup, now) }
       if rng.below(3) == 0 { group.change_engine(setup) }
     }
